@@ -1,0 +1,38 @@
+// Everything that lives in the forest, and the order in which it moves. Nothing here draws.
+import shading { Vec2, vec2 }
+import ./air { Air }
+import ./dice { Dice }
+import ./land
+import ./pack { Pack }
+import ./roster { PackId, pack_count }
+import ./scent { Scent }
+
+pub type Forest {
+  pub readonly ticks: Int = 0,
+  pub readonly packs: List<Pack>,
+  pub readonly scent: Scent = Scent(),
+  dice: Dice,
+}
+
+pub fn Forest.new(seed: u32) -> Forest {
+  var dice = Dice(seed), packs = List<Pack>()
+  for id in 0..pack_count { packs.push(Pack(id, den_site(id, edit dice), edit dice)) }
+  Forest { packs, dice }
+}
+
+// The dens begin in five staggered rows of eight, and each is nudged out of line.
+fn den_site(pack: PackId, edit dice: Dice) -> Vec2 {
+  (column, row) = (pack % 8, pack / 8)
+  stagger: F32 = if row % 2 == 0 { 0.3 } else { 0.7 }
+  in_line = vec2((F32(column) + stagger) / 8, (F32(row) + 0.5) / 5) * land.size
+  land.inside(in_line + dice.direction() * dice.between(4, 14), 14)
+}
+
+pub fn Forest.step(edit self) {
+  @ticks += 1
+  @scent.fade(_ => false)
+
+  // Every pack smells the marks as they were when the tick began, so none gains by going first.
+  air = Air.of(@scent.marks)
+  for edit pack in @packs { pack.step(air, edit @scent, edit @dice) }
+}

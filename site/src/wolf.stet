@@ -1,0 +1,134 @@
+// One wolf: what it's doing, how it answers a stranger's mark, and how it moves.
+import shading { Vec2, direction }
+import ./air { Sniff }
+import ./dice { Dice }
+import ./land { second }
+import ./meat { WolfId }
+import ./nerve { Smell, Verdict }
+
+// A pace is in paces a tick. A wolf gives up an outbound errand when it turns back.
+pub table Errand | pace: F32 | is_outbound: Bool {
+  rest           | 0         | false
+  roam           | 0.5       | true
+  retreat        | 0.65      | false
+  go_home        | 0.55      | false
+}
+
+// With no border to stop it, a wolf would roam this far from its den.
+const range = 75
+
+const ticks_between_border_marks = 2 * second
+const ticks_between_idle_marks = 24 * second
+
+// `stride` is how far it moved in the last tick, and `patience` how many more ticks it will give to
+// its errand. `bearing` is the direction from the den in which it last set out.
+pub type Wolf {
+  pub readonly id: WolfId,
+  pub readonly at: Vec2,
+  pub readonly stride: Vec2 = Vec2.zero(),
+  pub readonly errand: Errand = :rest,
+  pub readonly smell: Smell = Smell {},
+  pub readonly companions: Size = 0,
+  pub readonly verdict: Verdict = :at_ease,
+  pub readonly heading: Vec2,
+  goal: Vec2,
+  patience: Int,
+  bearing: Vec2,
+  since_mark: Int,
+}
+
+pub fn Wolf.new(id: WolfId, at: Vec2, edit dice: Dice) -> Wolf {
+  Wolf {
+    id,
+    at,
+    heading: dice.direction(),
+    goal: at,
+    patience: dice.pick(0, 3 * second),
+    bearing: dice.direction(),
+    since_mark: dice.pick(0, ticks_between_idle_marks),
+  }
+}
+
+pub fn Wolf.begin(edit self, errand: Errand, goal: Vec2, patience: Int) {
+  (@errand, @goal, @patience) = (errand, land.inside(goal, 2), patience)
+}
+
+// Moves on to the next errand if this one is over.
+pub fn Wolf.think(edit self, den: Vec2, edit dice: Dice) {
+  @patience -= 1
+  if @patience > 0 and (@errand == :rest or not @has_arrived()) { return }
+
+  match @errand {
+    :go_home => @begin(:rest, @at, dice.pick(second, 4 * second))
+    :rest => {
+      @bearing = dice.direction()
+      @set_out(den, edit dice)
+    }
+    :retreat if @verdict == :turn_back => @head_home(den, edit dice)
+    else => if dice.chance(0.12) { @head_home(den, edit dice) } else { @set_out(den, edit dice) }
+  }
+}
+
+fn Wolf.has_arrived(self) -> Bool { land.is_within(@at, @goal, 1.5) }
+
+fn Wolf.head_home(edit self, den: Vec2, edit dice: Dice) {
+  @begin(:go_home, den + dice.direction() * dice.between(3, 6), 30 * second)
+}
+
+// Each trip goes a little further round the den than the last, so a wolf works along its border.
+fn Wolf.set_out(edit self, den: Vec2, edit dice: Dice) {
+  sweep: F32 = if @id % 2 == 0 { 1 } else { -1 }
+  @bearing = @bearing.rotate(direction(sweep * dice.between(0.3, 1.1))).normalize_or_zero()
+  distance = if dice.chance(0.7) { range } else { dice.between(6, 24) }
+  @begin(:roam, den + @bearing * distance, 14 * second)
+}
+
+// Judges the border, and drops whatever it was doing if it has to turn back. Returns whether it
+// marks the place.
+pub fn Wolf.heed(edit self, sniff: Sniff, companions: Size, den: Vec2) -> Bool {
+  claim @verdict == nerve.judge(sniff.smell, companions)
+
+  // Nothing, not even a chase, keeps a lone wolf going once it smells a stranger.
+  claim if sniff.smell.foreign > 0 and companions == 0 { not @errand.is_outbound }
+  claim if @verdict != :turn_back { @errand == old @errand }
+
+  verdict = nerve.judge(sniff.smell, companions)
+  is_going_out = @errand.is_outbound
+  (@smell, @companions, @verdict) = (sniff.smell, companions, verdict)
+  if verdict == :turn_back and is_going_out { @turn_back(sniff.stranger?.at else @at, den) }
+
+  // A wolf that's already making for home doesn't stop for strangers.
+  is_provoked = verdict != :at_ease and is_going_out
+  @since_mark += 1
+  if @since_mark
+      < (if is_provoked { ticks_between_border_marks } else { ticks_between_idle_marks }) {
+    return false
+  }
+
+  @since_mark = 0
+  true
+}
+
+// Home pulls harder than the stranger pushes, so a wolf that's beyond the mark still gets back.
+fn Wolf.turn_back(edit self, stranger: Vec2, den: Vec2) {
+  way_back = (land.toward(@at, den) + land.toward(stranger, @at) * 0.6).normalize_or_zero()
+  @heading = way_back
+  @begin(:retreat, @at + way_back * 10, 3 * second)
+}
+
+pub fn Wolf.walk(edit self, edit dice: Dice) {
+  if @errand == :rest or @has_arrived() {
+    @stride = Vec2.zero()
+    return
+  }
+
+  // A roaming wolf casts about, until it's so near its goal that it would only circle it.
+  is_casting = @errand == :roam and not land.is_within(@at, @goal, 8)
+  eagerness: F32 = if is_casting { 0.12 } else { 0.5 }
+  to_goal = @goal - @at
+  off_course = @heading.cross(to_goal).atan2(@heading.dot(to_goal))
+  turn = off_course * eagerness + dice.between(-0.25, 0.25)
+  @heading = @heading.rotate(direction(turn)).normalize_or_zero()
+  next = land.inside(@at + @heading * @errand.pace, 1)
+  (@stride, @at) = (next - @at, next)
+}
