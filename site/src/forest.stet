@@ -2,7 +2,7 @@
 import shading { Vec2, vec2 }
 import ./air { Air }
 import ./dice { Dice }
-import ./land
+import ./land { second }
 import ./pack { Pack }
 import ./roster { PackId, pack_count }
 import ./scent { Scent }
@@ -18,6 +18,13 @@ pub fn Forest.new(seed: u32) -> Forest {
   var dice = Dice(seed), packs = List<Pack>()
   for id in 0..pack_count { packs.push(Pack(id, den_site(id, edit dice), edit dice)) }
   Forest { packs, dice }
+}
+
+// A forest whose packs have had time to find their neighbors.
+pub fn Forest.settled(seed: u32) -> Forest {
+  var forest = Forest(seed)
+  for _ in 0..60 * second { forest.step() }
+  forest
 }
 
 // The dens begin in five staggered rows of eight, and each is nudged out of line.

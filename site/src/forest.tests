@@ -1,5 +1,3 @@
-import ./land { second }
-
 fn run_for(edit forest: Forest, seconds: Int) {
   for _ in 0..seconds * second { forest.step() }
 }

@@ -12,3 +12,6 @@ const names: [Str; pack_count] = [
 ]
 
 pub fn name(pack: PackId) -> Str { names[pack] }
+
+// In degrees. Steps of 63 keep each pack's hue well away from those of the dens around it.
+pub fn hue(pack: PackId) -> Int { (pack * 63 + 20) % 360 }

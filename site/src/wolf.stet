@@ -21,7 +21,8 @@ const ticks_between_border_marks = 2 * second
 const ticks_between_idle_marks = 24 * second
 
 // `stride` is how far it moved in the last tick, and `patience` how many more ticks it will give to
-// its errand. `bearing` is the direction from the den in which it last set out.
+// its errand. `bearing` is the direction from the den in which it last set out, and `facing`
+// is its heading with the swerves smoothed out.
 pub type Wolf {
   pub readonly id: WolfId,
   pub readonly at: Vec2,
@@ -30,7 +31,8 @@ pub type Wolf {
   pub readonly smell: Smell = Smell {},
   pub readonly companions: Size = 0,
   pub readonly verdict: Verdict = :at_ease,
-  pub readonly heading: Vec2,
+  pub readonly facing: Vec2 = Vec2.zero(),
+  heading: Vec2,
   goal: Vec2,
   patience: Int,
   bearing: Vec2,
@@ -129,6 +131,7 @@ pub fn Wolf.walk(edit self, edit dice: Dice) {
   off_course = @heading.cross(to_goal).atan2(@heading.dot(to_goal))
   turn = off_course * eagerness + dice.between(-0.25, 0.25)
   @heading = @heading.rotate(direction(turn)).normalize_or_zero()
+  @facing = @facing.mix(@heading, 0.3)
   next = land.inside(@at + @heading * @errand.pace, 1)
   (@stride, @at) = (next - @at, next)
 }

@@ -1,0 +1,46 @@
+// Which part of the forest the window shows. At its widest, the forest just covers the window.
+import shading { Camera2d, Vec2, vec2 }
+import extra/gestures { Motion }
+import extra/zoomable/zoom { Extent, Zoom }
+import ./land
+
+pub const closest = 14.0
+
+// `width` and `height` are the window's, in CSS pixels.
+pub type Camera { pub readonly zoom: Zoom = Zoom(), width: F64 = 1.0, height: F64 = 1.0 }
+
+pub fn Camera.new() -> Camera { Camera {} }
+
+fn Camera.extents(self) -> (Extent, Extent) {
+  pixels_per_pace = max(@width / land.width, @height / land.height)
+  (Extent(@width, land.width * pixels_per_pace), Extent(@height, land.height * pixels_per_pace))
+}
+
+pub fn Camera.follow(edit self, motion: Motion) {
+  (across, down) = @extents()
+  @zoom.follow(motion, across, down, closest)
+}
+
+// Zooms about the middle of the window. Even a factor of 1.0 brings the view back inside the
+// forest.
+pub fn Camera.magnify(edit self, factor: F64) {
+  @follow(Motion { x: @width / 2.0, y: @height / 2.0, scale: factor })
+}
+
+pub fn Camera.resize(edit self, width: F64, height: F64) {
+  (@width, @height) = (width, height)
+  @magnify(1.0)
+}
+
+// The place in the forest that's under a pixel of the window.
+pub fn Camera.place_at(self, x: F64, y: F64) -> Vec2 {
+  (across, down) = @extents()
+  east = zoom.point_at(x, @zoom.x, @zoom.scale, across)
+  south = zoom.point_at(y, @zoom.y, @zoom.scale, down)
+  vec2(F32(east), F32(south)) * land.size
+}
+
+pub fn Camera.view(self) -> Camera2d {
+  top_left = @place_at(0.0, 0.0)
+  Camera2d { top_left, size: @place_at(@width, @height) - top_left }
+}

@@ -1,0 +1,91 @@
+// How wolves look.
+import gpu
+import graphics { RenderPass }
+import shading { Rgb, Rgba, Vec2, cos, direction, gray, sin, smoothstep, transparent, vec2 }
+import ../pack { Pack }
+import ../wolf { Wolf }
+import ./colors
+import ./lens { Lens }
+import ./shapes { cover, disc, limb, paint }
+import ./standing { Spot, Stance }
+
+pub const size: F32 = 2.7
+
+// `gait` is the angle that its legs have reached in their cycle, and `swing` how far they reach.
+// `crouch` is how far its body is lowered, and `gaze` the angle by which its muzzle is raised.
+data Figure { stance: Stance, coat: Rgb, gait: F32, swing: F32, crouch: F32, gaze: F32 }
+
+pub fn draw(edit pass: RenderPass, lens: Lens, packs: [Pack]) {
+  var figures = List<Figure>()
+  for pack in packs {
+    for wolf in pack.wolves { figures.push(figure_of(wolf, colors.dark(pack.id), lens)) }
+  }
+
+  figures.sort_by(figure => figure.stance.foot.y)
+  standing.draw(
+    edit pass,
+    lens,
+    gpu.Buffer.of(figures),
+    :test_only,
+    figure => figure.stance,
+    (figure, spot) => figure.look(spot),
+  )
+}
+
+fn figure_of(wolf: Wolf, coat: Rgb, lens: Lens) -> Figure {
+  foot = lens.ease(wolf.at, wolf.stride)
+  Figure {
+    stance: Stance { foot, size, height: 1.2, facing: wolf.facing },
+    coat,
+    gait: lens.time * 13 + F32(wolf.id % 100),
+    swing: min(wolf.stride.length() * 0.4, 0.3),
+    crouch: if wolf.errand == :rest { 0.33 } else { 0 },
+    gaze: if wolf.errand == :roam { -0.35 } else { 0 },
+  }
+}
+
+fn Figure.look(self, spot: Spot) -> Rgba {
+  (point, blur) = (spot.point, spot.blur)
+  var color = transparent
+  paint(edit color, colors.shadow, smoothstep(1, 0.5, (point / vec2(0.8, 0.17)).length()) * 0.35)
+  paint(edit color, @coat * 0.3, cover(@legs(point, @gait + 3.1), blur))
+
+  on_body = point + vec2(0, @crouch - sin(@gait * 2) * @swing * 0.08)
+  on_head = (on_body - vec2(0.46, 0.68)).rotate(direction(-@gaze))
+  outline = min(min(@body(on_body), head(on_head)), @legs(point, @gait))
+
+  // The back is darker than the belly, and the throat is pale.
+  fur = (@coat * 1.3).mix(@coat * 0.35, smoothstep(0.4, 0.68, on_body.y))
+  throat = smoothstep(0.16, 0.06, (on_head - vec2(0.06, -0.14)).length())
+  paint(edit color, fur.mix(gray(0.55), throat * 0.7), cover(outline, blur))
+  paint(edit color, gray(0.9), cover(disc(on_head, vec2(0.15, 0.055), 0.016), blur) * 0.8)
+  color
+}
+
+fn Figure.body(self, point: Vec2) -> F32 {
+  trunk = limb(point, vec2(-0.36, 0.53), vec2(0.2, 0.53), 0.13, 0.18)
+  neck = limb(point, vec2(0.22, 0.56), vec2(0.46, 0.68), 0.17, 0.12)
+  brush = vec2(-0.7, 0.38 + @swing * 0.5)
+  tip = brush + vec2(-0.2, @swing * 0.4 - 0.13)
+  tail =
+    min(limb(point, vec2(-0.46, 0.58), brush, 0.035, 0.08), limb(point, brush, tip, 0.08, 0.015))
+  min(min(trunk, neck), tail)
+}
+
+// The point is measured from the top of the neck.
+fn head(point: Vec2) -> F32 {
+  muzzle = limb(point, vec2(0.07, 0.02), vec2(0.34, -0.02), 0.11, 0.035)
+  min(muzzle, limb(point, vec2(0.03, 0.09), vec2(0.01, 0.26), 0.06, 0.006))
+}
+
+// A trotting wolf moves a foreleg together with the opposite hind leg.
+fn Figure.legs(self, point: Vec2, gait: F32) -> F32 {
+  min(@leg(point, 0.24, gait, 0.01), @leg(point, -0.37, gait + 3.1, -0.07))
+}
+
+fn Figure.leg(self, point: Vec2, x: F32, gait: F32, bend: F32) -> F32 {
+  hip = vec2(x, 0.48 - @crouch)
+  paw = vec2(x + sin(gait) * @swing + @crouch, 0.03 + max(cos(gait), 0) * @swing * 0.5)
+  knee = hip.mix(paw, 0.55) + vec2(bend, 0)
+  min(limb(point, hip, knee, 0.085, 0.04), limb(point, knee, paw, 0.04, 0.034))
+}

@@ -1,0 +1,71 @@
+// Helpers for the tests that look at the picture. The page opens paused, so a test can build the
+// same forest for itself, and knows where everything should be.
+import shading { Vec2, vec2 }
+import test_tabs { BrowserTab, TestColor, css, open_blank_tab, wait }
+
+pub const canvas = css("canvas")
+
+const window = vec2(960, 600)
+
+// `middle` is the place in the middle of the window, and `scale` the number of pixels in a pace.
+pub data Viewer { tab: BrowserTab, middle: Vec2 = vec2(240, 150), scale: F32 = 2 }
+
+pub fn open_paused() -> Viewer {
+  tab = open_blank_tab()
+  tab.add_gpu()
+  tab.resize(960, 600)
+  tab.set_reduced_motion(true)
+  tab.set_frame_rate(4)
+  tab.set_gpu_drawing(false)
+  tab.visit("/")
+  wait(1s)
+  Viewer { tab }
+}
+
+pub fn Viewer.pixel_of(self, place: Vec2) -> (F64, F64) {
+  pixel = window / 2 + (place - @middle) * @scale
+  (F64(pixel.x), F64(pixel.y))
+}
+
+pub fn Viewer.point_at(self, place: Vec2) {
+  (x, y) = @pixel_of(place)
+  @tab.point_at(canvas, x, y)
+}
+
+// Zooms all the way in, drags a place to the middle, and draws it. It mustn't be near an edge.
+pub fn Viewer.close_in(edit self, place: Vec2) {
+  @tab.set_gpu_drawing(false)
+  for _ in 0..10 { @tab.scroll_by(canvas, 0.0, -900.0) }
+  @scale = 28
+  while (place - @middle).length() > 1 {
+    move = (place - @middle).min(vec2(10, 10)).max(vec2(-10, -10)).map(shading.round)
+    @point_at(@middle + move)
+    @tab.pointer_down()
+    @point_at(@middle)
+    @tab.pointer_up()
+    @middle += move
+  }
+
+  @draw()
+}
+
+pub fn Viewer.draw(self) {
+  @tab.set_gpu_drawing(true)
+  wait(260ms)
+}
+
+pub fn Viewer.color_at(self, place: Vec2) -> TestColor {
+  (x, y) = @pixel_of(place)
+  @tab.color_at(canvas, x, y)
+}
+
+// From 0 to 255.
+pub fn lightness(color: TestColor) -> Int { (Int(color.r) + color.g + color.b) / 3 }
+
+// Whether each channel is within `slack` of those of a color that a shader would give.
+pub fn is_like(seen: TestColor, color: shading.Rgb, slack: F32) -> Bool {
+  wanted = color.to_srgb() * 255
+  (F32(seen.r) - wanted.r).abs() <= slack
+    and (F32(seen.g) - wanted.g).abs() <= slack
+    and (F32(seen.b) - wanted.b).abs() <= slack
+}

@@ -1,0 +1,76 @@
+// The page's state, and the loop that moves the forest and draws it.
+import browser
+import gpu
+import graphics
+import extra/gestures { Motion }
+import ./camera { Camera }
+import ./draw/scene { Scene }
+import ./forest { Forest }
+import ./land { second }
+
+// A hidden tab gets no frames, and a slow machine mustn't fall further behind with each one.
+const most_ticks_a_frame = 3.0
+
+pub const first_seed: u32 = 1
+
+pub var has_gpu: Bool? = none
+pub var camera = Camera()
+pub var is_paused = Window.matches_media("(prefers-reduced-motion: reduce)")
+
+var screen: HTMLCanvasElement? = none
+
+pub fn show_on(canvas: HTMLCanvasElement) { @screen = canvas }
+
+pub fn move_camera(motion: Motion) { @camera.follow(motion) }
+
+// A browser may take its GPU away, as after a long sleep, and then have none for a while.
+task find_gpu {
+  loop {
+    @has_gpu = await gpu.start()
+    if @has_gpu == true {
+      await gpu.lost()
+      @has_gpu = none
+    }
+
+    await sleep(2s)
+  }
+}
+
+// The forest is a local, so that it outlives a lost GPU and no view has to watch it.
+task play {
+  run while @screen is some(canvas)
+
+  var forest = Forest.settled(first_seed)
+  loop {
+    await play_while_gpu_lasts(canvas, edit forest)
+    await sleep(100ms)
+  }
+}
+
+fn play_while_gpu_lasts(canvas: HTMLCanvasElement, edit forest: Forest) {
+  if @has_gpu != true { return }
+
+  var scene = Scene(forest), last_frame = await Window.next_frame(), lag = 0.0
+  loop {
+    now = await Window.next_frame()
+    if @has_gpu != true { return }
+
+    if not @is_paused {
+      lag -= min((now - last_frame) / 1000.0 * second, most_ticks_a_frame)
+    }
+
+    last_frame = now
+    is_tick_due = lag < 0.0
+    while lag < 0.0 {
+      forest.step()
+      lag += 1.0
+    }
+
+    if is_tick_due { scene.update(forest) }
+
+    graphics.resize_to_display(canvas)
+    (width, height) = Window.size()
+    @camera.resize(F64(width), F64(height))
+    scene.draw(canvas, forest, @camera.view(), F32(lag))
+  }
+}
