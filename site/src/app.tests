@@ -33,3 +33,23 @@ test "a fresh mark has its own pack's color" {
     expect is_like(viewer.color_at(mark.at), colors.bright(pack), 12)
   }
 }
+
+test "a territory is washed with its pack's color, and has muddy prints in it" {
+  set_time_limit(2m)
+  forest = Forest.settled(session.first_seed)
+  var viewer = open_paused()
+  viewer.draw()
+
+  // Pack 0 is red, and pack 3 is a greenish blue.
+  red = viewer.mean_color_around(forest.packs[0].den)
+  blue = viewer.mean_color_around(forest.packs[3].den)
+  expect red.r > red.g + 10 and blue.g > blue.r + 10
+
+  prints = forest.tracks.prints
+  latest = List.filled_by(2000, k => prints[prints.size - 2000 + k])
+  print = latest.first_where(it => it.pack == 19) else panic("no print")
+  viewer.close_in(print.at)
+  pad = viewer.color_at(print.at - print.heading * 0.12)
+  expect lightness(pad) + 30
+    < lightness(viewer.color_at(print.at + print.heading.perpendicular() * 0.5))
+}

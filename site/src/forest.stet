@@ -6,11 +6,13 @@ import ./land { second }
 import ./pack { Pack }
 import ./roster { PackId, pack_count }
 import ./scent { Scent }
+import ./tracks { Print, Tracks }
 
 pub type Forest {
   pub readonly ticks: Int = 0,
   pub readonly packs: List<Pack>,
   pub readonly scent: Scent = Scent(),
+  pub readonly tracks: Tracks = Tracks(),
   dice: Dice,
 }
 
@@ -42,4 +44,20 @@ pub fn Forest.step(edit self) {
   // Every pack smells the marks as they were when the tick began, so none gains by going first.
   air = Air.of(@scent.marks)
   for edit pack in @packs { pack.step(air, edit @scent, edit @dice) }
+  @leave_tracks()
+}
+
+// A wolf that's moving leaves a print at every other tick, with its left and right paws in turn.
+fn Forest.leave_tracks(edit self) {
+  if @ticks % second == 0 { @tracks.snow_over(@ticks) }
+  if @ticks % 2 != 0 { return }
+
+  side: F32 = if @ticks % 4 == 0 { 0.2 } else { -0.2 }
+  for pack in @packs {
+    for wolf in pack.wolves {
+      heading = wolf.stride.normalize() else continue
+      at = wolf.at - wolf.stride + heading.perpendicular() * side
+      @tracks.tread(Print { at, heading, pack: pack.id, tick: @ticks })
+    }
+  }
 }

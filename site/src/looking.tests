@@ -69,3 +69,15 @@ pub fn is_like(seen: TestColor, color: shading.Rgb, slack: F32) -> Bool {
     and (F32(seen.g) - wanted.g).abs() <= slack
     and (F32(seen.b) - wanted.b).abs() <= slack
 }
+
+// The mean of sixteen pixels, over a square that's twelve paces wide. Each channel is from 0
+// to 255.
+pub fn Viewer.mean_color_around(self, place: Vec2) -> shading.Rgb {
+  var sum = shading.black
+  for k in 0..16 {
+    seen = @color_at(place + vec2(F32(k % 4), F32(k / 4)) * 4 - 6)
+    sum += shading.rgb(F32(seen.r), F32(seen.g), F32(seen.b))
+  }
+
+  sum / 16
+}

@@ -17,12 +17,11 @@ pub table Errand | pace: F32 | is_outbound: Bool {
 // With no border to stop it, a wolf would roam this far from its den.
 const range = 75
 
-const ticks_between_border_marks = 2 * second
-const ticks_between_idle_marks = 24 * second
+const ticks_between_marks = 15
+const faint = 35
 
 // `stride` is how far it moved in the last tick, and `patience` how many more ticks it will give to
-// its errand. `bearing` is the direction from the den in which it last set out, and `facing`
-// is its heading with the swerves smoothed out.
+// its errand. `facing` is its heading with the swerves smoothed out.
 pub type Wolf {
   pub readonly id: WolfId,
   pub readonly at: Vec2,
@@ -35,20 +34,11 @@ pub type Wolf {
   heading: Vec2,
   goal: Vec2,
   patience: Int,
-  bearing: Vec2,
-  since_mark: Int,
+  since_mark: Int = 0,
 }
 
 pub fn Wolf.new(id: WolfId, at: Vec2, edit dice: Dice) -> Wolf {
-  Wolf {
-    id,
-    at,
-    heading: dice.direction(),
-    goal: at,
-    patience: dice.pick(0, 3 * second),
-    bearing: dice.direction(),
-    since_mark: dice.pick(0, ticks_between_idle_marks),
-  }
+  Wolf { id, at, heading: dice.direction(), goal: at, patience: dice.pick(0, 3 * second) }
 }
 
 pub fn Wolf.begin(edit self, errand: Errand, goal: Vec2, patience: Int) {
@@ -62,12 +52,9 @@ pub fn Wolf.think(edit self, den: Vec2, edit dice: Dice) {
 
   match @errand {
     :go_home => @begin(:rest, @at, dice.pick(second, 4 * second))
-    :rest => {
-      @bearing = dice.direction()
-      @set_out(den, edit dice)
-    }
+    :rest => @set_out(den, edit dice)
     :retreat if @verdict == :turn_back => @head_home(den, edit dice)
-    else => if dice.chance(0.12) { @head_home(den, edit dice) } else { @set_out(den, edit dice) }
+    else => if dice.chance(0.08) { @head_home(den, edit dice) } else { @set_out(den, edit dice) }
   }
 }
 
@@ -80,9 +67,10 @@ fn Wolf.head_home(edit self, den: Vec2, edit dice: Dice) {
 // Each trip goes a little further round the den than the last, so a wolf works along its border.
 fn Wolf.set_out(edit self, den: Vec2, edit dice: Dice) {
   sweep: F32 = if @id % 2 == 0 { 1 } else { -1 }
-  @bearing = @bearing.rotate(direction(sweep * dice.between(0.3, 1.1))).normalize_or_zero()
+  side = if land.is_within(@at, den, 8) { dice.direction() } else { land.toward(den, @at) }
+  bearing = side.rotate(direction(sweep * dice.between(0.25, 0.8)))
   distance = if dice.chance(0.7) { range } else { dice.between(6, 24) }
-  @begin(:roam, den + @bearing * distance, 14 * second)
+  @begin(:roam, den + bearing * distance, 14 * second)
 }
 
 // Judges the border, and drops whatever it was doing if it has to turn back. Returns whether it
@@ -99,13 +87,11 @@ pub fn Wolf.heed(edit self, sniff: Sniff, companions: Size, den: Vec2) -> Bool {
   (@smell, @companions, @verdict) = (sniff.smell, companions, verdict)
   if verdict == :turn_back and is_going_out { @turn_back(sniff.stranger?.at else @at, den) }
 
-  // A wolf that's already making for home doesn't stop for strangers.
-  is_provoked = verdict != :at_ease and is_going_out
+  // A wolf marks where it smells strangers, and wherever its own pack's scent has run out. One
+  // that's already making for home doesn't stop for either.
+  has_reason = verdict != :at_ease or sniff.smell.own < faint
   @since_mark += 1
-  if @since_mark
-      < (if is_provoked { ticks_between_border_marks } else { ticks_between_idle_marks }) {
-    return false
-  }
+  if not is_going_out or not has_reason or @since_mark < ticks_between_marks { return false }
 
   @since_mark = 0
   true
@@ -115,7 +101,7 @@ pub fn Wolf.heed(edit self, sniff: Sniff, companions: Size, den: Vec2) -> Bool {
 fn Wolf.turn_back(edit self, stranger: Vec2, den: Vec2) {
   way_back = (land.toward(@at, den) + land.toward(stranger, @at) * 0.6).normalize_or_zero()
   @heading = way_back
-  @begin(:retreat, @at + way_back * 10, 3 * second)
+  @begin(:retreat, @at + way_back * 7, 3 * second)
 }
 
 pub fn Wolf.walk(edit self, edit dice: Dice) {

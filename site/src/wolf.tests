@@ -10,13 +10,15 @@ const stranger = vec2(140, 100)
 fn walk_east(companions: Size, seed: u32) -> (List<F32>, List<F32>) {
   strangers = Air.of([Mark { number: 0, pack: 1, at: stranger, age: 0 }])
   var dice = Dice(seed), wolf = Wolf(0, den, edit dice), path = List<F32>(), marked = List<F32>()
-  (wolf.since_mark, wolf.heading) = (0, vec2(1, 0))
+  wolf.heading = vec2(1, 0)
   wolf.begin(:roam, stranger, 99 * second)
   for _ in 0..16 * second {
     path.push((wolf.at - stranger).length())
-    if wolf.heed(strangers.sniff(wolf.at, 0), companions, den) {
-      marked.push((wolf.at - stranger).length())
-    }
+
+    // The whole way smells of its own pack, so only the stranger gives it a reason to mark.
+    var sniff = strangers.sniff(wolf.at, 0)
+    sniff.smell.own = 100
+    if wolf.heed(sniff, companions, den) { marked.push((wolf.at - stranger).length()) }
 
     wolf.walk(edit dice)
   }
@@ -37,3 +39,13 @@ test "a large party presses on right up to the mark, and marks as it goes" (seed
 
 // With this seed, the wolf once missed its goal and circled it.
 expect walk_east(3, 196863).0.any(distance => distance < 2)
+
+test "a roaming wolf marks ground where its pack's scent has run out" {
+  var dice = Dice(1), wolf = Wolf(0, den, edit dice)
+  wolf.begin(:roam, stranger, 99 * second)
+  for _ in 0..30 {
+    expect not wolf.heed(Sniff { smell: Smell { own: 35 } }, 0, den)
+  }
+
+  expect wolf.heed(Sniff { smell: Smell { own: 34 } }, 0, den)
+}

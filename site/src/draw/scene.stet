@@ -9,15 +9,25 @@ import ./colors
 import ./ground
 import ./lens { Lens }
 import ./marks { Stain }
+import ./prints { Ring }
+import ./territories { Wash }
 import ./wolves
 
 // What the GPU keeps from one frame to the next.
-pub type Scene { stains: gpu.Buffer<Stain> }
+pub type Scene { stains: gpu.Buffer<Stain>, prints: Ring, wash: Wash }
 
-pub fn Scene.new(forest: Forest) -> Scene { Scene { stains: marks.stains_of(forest.scent.marks) } }
+pub fn Scene.new(forest: Forest) -> Scene {
+  var scene = Scene { stains: marks.stains_of([]), prints: Ring(), wash: Wash() }
+  scene.update(forest)
+  scene
+}
 
 // Call this when the forest has changed.
-pub fn Scene.update(edit self, forest: Forest) { @stains = marks.stains_of(forest.scent.marks) }
+pub fn Scene.update(edit self, forest: Forest) {
+  @stains = marks.stains_of(forest.scent.marks)
+  @prints.catch_up(forest.tracks.prints, forest.ticks)
+  @wash.update(forest.tracks.patches)
+}
 
 // The shaders' clock starts over once an hour, before an F32 gets too coarse for it.
 const ticks_on_clock = 3600 * second
@@ -28,7 +38,8 @@ pub fn Scene.draw(self, canvas: HTMLCanvasElement, forest: Forest, view: Camera2
   lens = Lens { view, pixel: view.size.y / F32(frame.height), time, lag }
   frame.render_to_screen(colors.snow, (edit pass) => {
     pass.camera = view
-    pass.fill(pixel => ground.color_at(pixel.position_2d(), lens))
+    pass.fill(pixel => @wash.over(ground.color_at(pixel.position_2d(), lens), pixel.position_2d()))
+    @prints.draw(edit pass, lens)
     marks.draw(edit pass, lens, @stains)
     wolves.draw(edit pass, lens, forest.packs)
   })

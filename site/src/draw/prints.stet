@@ -1,0 +1,81 @@
+// How pawprints look. There are too many to send at each tick, so the GPU keeps a ring of them, and
+// new ones replace the oldest.
+import gpu
+import graphics { RenderPass }
+import shading { Quad, Rgb, Vec2, black, mix, smoothstep, srgb, vec2 }
+import ../tracks { Print, print_lifetime }
+import ./colors
+import ./lens { Lens }
+import ./shapes { cover, disc }
+
+const capacity = 140_000
+const radius: F32 = 0.36
+const mud = srgb(0x5e4630)
+
+// `tick` wraps round, as `Ring.tick` does, and their difference is still the print's age.
+data Paw { at: Vec2, heading: Vec2, color: Rgb, tick: u32 }
+
+// `next` is the slot that will be filled next. Prints made up to `tick` have been sent.
+pub type Ring { paws: gpu.Buffer<Paw>, next: Size = 0, tick: Int = -1 }
+
+pub fn Ring.new() -> Ring {
+  unused = Paw { at: Vec2.zero(), heading: Vec2.zero(), color: black, tick: 0 }
+  Ring { paws: gpu.Buffer.filled_by(capacity, _ => unused) }
+}
+
+pub fn Ring.catch_up(edit self, prints: Deque<Print>, now: Int) {
+  var first = prints.size
+  while first > 0 and prints[first - 1].tick > @tick and prints.size - first < capacity {
+    first -= 1
+  }
+
+  @tick = now
+  if first == prints.size { return }
+
+  fresh = gpu.Buffer.of(List.filled_by(prints.size - first, k => paw_of(prints[first + k])))
+  (start, count) = (i32(@next), i32(fresh.size))
+  @paws.each((slot, edit paw) => {
+    k = (i32.wrap(slot) -% start +% capacity) % capacity
+    if 0 <= k < count and fresh.items().get(k) is some(latest) { paw = latest }
+  })
+
+  @next = (@next + fresh.size) % capacity
+}
+
+fn paw_of(print: Print) -> Paw {
+  color = mud.mix(colors.dark(print.pack), 0.6)
+  Paw { at: print.at, heading: print.heading, color, tick: u32.wrap(print.tick) }
+}
+
+pub fn Ring.draw(self, edit pass: RenderPass, lens: Lens) {
+  now = u32.wrap(@tick)
+
+  // From afar a print is drawn larger and fainter, so that it doesn't fall between the pixels.
+  reach = max(radius, lens.pixel * 1.2)
+  pass.draw_quads(
+    @paws,
+    :alpha,
+    paw => Quad {
+      center: paw.at,
+      across: paw.heading * reach,
+      down: paw.heading.perpendicular() * reach,
+    },
+    (pixel, paw) => {
+      point = pixel.uv * 2 - 1
+      freshness = 1 - F32(now -% paw.tick) / print_lifetime
+      sharp = cover(outline(point), lens.pixel / reach)
+      blurred = smoothstep(1, 0.3, point.length()) * min(1.15 * radius / reach, 0.9)
+      shape = mix(sharp, blurred, smoothstep(0.12, 0.3, lens.pixel))
+      paw.color.with_alpha(
+        shape * smoothstep(0, 0.7, freshness) * (0.42 + freshness.powi(12) * 0.45)
+      )
+    },
+  )
+}
+
+// A pad and four toes, which point along x.
+fn outline(point: Vec2) -> F32 {
+  half = vec2(point.x, point.y.abs())
+  pad = min(disc(half, vec2(-0.5, 0.17), 0.3), disc(half, vec2(-0.27, 0), 0.3))
+  min(pad, min(disc(half, vec2(0.58, 0.25), 0.22), disc(half, vec2(0.12, 0.6), 0.21)))
+}

@@ -1,0 +1,68 @@
+// What wolves leave underfoot: their pawprints, and how trodden each patch of ground is.
+import shading { Vec2, saturate }
+import ./land { Lattice, second }
+import ./roster { PackId, pack_count }
+
+pub const lattice = Lattice(3)
+
+// A pawprint shows for this many ticks.
+pub const print_lifetime = 80 * second
+
+// `heading` has a length of 1.0, and `tick` is when it was made.
+pub data Print { at: Vec2, heading: Vec2, pack: PackId, tick: Int }
+
+// `mud` grows as wolves cross the patch. It belongs to one pack, and any other has to tread it out
+// before the patch becomes theirs.
+pub data Patch { pack: PackId = 0, mud: F32 = 0 }
+
+// A patch with this much mud is part of its pack's territory.
+const held: F32 = 0.12
+
+const most_mud: F32 = 1.5
+const tread_radius: F32 = 3.5
+
+// The oldest prints come first.
+pub type Tracks { pub readonly prints: Deque<Print>, pub readonly patches: List<Patch> }
+
+pub fn Tracks.new() -> Tracks {
+  Tracks { prints: Deque(), patches: List.filled(lattice.cell_count(), Patch {}) }
+}
+
+pub fn Tracks.tread(edit self, print: Print) {
+  @prints.push_back(print)
+  lattice.around(print.at, tread_radius, (cell, middle) => {
+    nearness = saturate(1 - (middle - print.at).length() / tread_radius)
+    @patches[cell].tread(print.pack, nearness * 0.2)
+  })
+}
+
+fn Patch.tread(edit self, pack: PackId, mud: F32) {
+  if @pack == pack {
+    @mud = min(@mud + mud, most_mud)
+  } else if @mud > mud * 2 {
+    @mud -= mud * 2
+  } else {
+    (@pack, @mud) = (pack, mud)
+  }
+}
+
+// Fresh snow slowly covers the tracks. Call this once a second.
+pub fn Tracks.snow_over(edit self, now: Int) {
+  for edit patch in @patches { patch.mud *= 0.97 }
+  while @prints.size > 0 and now - @prints[0].tick > print_lifetime { _ = @prints.pop_front() }
+}
+
+pub fn Tracks.holder_at(self, at: Vec2) -> PackId? {
+  patch = @patches[lattice.cell_of(at)]
+  if patch.mud >= held { patch.pack } else { none }
+}
+
+// The number of patches that each pack holds.
+pub fn Tracks.holdings(self) -> List<Int> {
+  var counts = List.filled(pack_count, 0)
+  for patch in @patches {
+    if patch.mud >= held { counts[patch.pack] += 1 }
+  }
+
+  counts
+}
