@@ -2,8 +2,9 @@
 // new ones replace the oldest.
 import gpu
 import graphics { RenderPass }
-import shading { Quad, Rgb, Vec2, black, mix, smoothstep, srgb, vec2 }
+import shading { Rgb, Vec2, black, mix, smoothstep, srgb, vec2 }
 import ../tracks { Print, print_lifetime }
+import ./batch { Corner }
 import ./colors
 import ./lens { Lens }
 import ./shapes { cover, disc }
@@ -52,23 +53,22 @@ pub fn Ring.draw(self, edit pass: RenderPass, lens: Lens) {
 
   // From afar a print is drawn larger and fainter, so that it doesn't fall between the pixels.
   reach = max(radius, lens.pixel * 1.2)
-  pass.draw_quads(
+  batch.draw(
+    edit pass,
+    lens,
     @paws,
-    :alpha,
-    paw => Quad {
-      center: paw.at,
-      across: paw.heading * reach,
-      down: paw.heading.perpendicular() * reach,
+    :ignore,
+    (paw, point) => {
+      if paw.tick == 0 or now -% paw.tick > print_lifetime or not lens.sees(paw.at, reach) { return none }
+      Corner { at: paw.at + point.rotate(paw.heading) * reach, point }
     },
-    (pixel, paw) => {
-      point = pixel.uv * 2 - 1
+    (paw, point) => {
       freshness = 1 - F32(now -% paw.tick) / print_lifetime
       sharp = cover(outline(point), lens.pixel / reach)
       blurred = smoothstep(1, 0.3, point.length()) * min(1.15 * radius / reach, 0.9)
       shape = mix(sharp, blurred, smoothstep(0.12, 0.3, lens.pixel))
-      paw.color.with_alpha(
-        shape * smoothstep(0, 0.7, freshness) * (0.42 + freshness.powi(12) * 0.45)
-      )
+      depth = smoothstep(0, 0.7, freshness) * (0.42 + freshness.powi(12) * 0.45)
+      paw.color.opaque() * (shape * depth)
     },
   )
 }

@@ -2,8 +2,9 @@
 // map.
 import gpu
 import graphics { Depth, RenderPass }
-import shading { Rgba, Vec2, vec2, vec4 }
+import shading { Rgba, Vec2, vec2 }
 import ../land
+import ./batch { Corner }
 import ./lens { Lens }
 
 // A figure has its own units, each `size` paces long. In those it stands at (0, 0), faces along x
@@ -27,26 +28,19 @@ pub fn draw<T: Plain>(
   stance_of: pure fn(T) -> Stance,
   look: pure fn(T, Spot) -> Rgba,
 ) {
-  pass.draw(
-    :triangle_strip,
-    4,
-    items.size,
-    :premultiplied,
-    (corner, k) => {
-      stance = stance_of(items.items()[k])
+  batch.draw(
+    edit pass,
+    lens,
+    items,
+    depth,
+    (item, corner) => {
+      stance = stance_of(item)
       if not lens.sees(stance.foot, stance.size * 3) { return none }
 
-      x: F32 = if corner % 2 == 0 { -1 } else { 1 }
-      point = vec2(x, if corner < 2 { stance.height } else { -below_foot })
-      on_screen = lens.view.project(stance.place_of(point))
-      distance = 0.9 - 0.8 * stance.foot.y / land.size.y
-      (vec4(on_screen.x, on_screen.y, distance, 1), Spot { point, blur: lens.pixel / stance.size })
+      point = vec2(corner.x, if corner.y < 0 { stance.height } else { -below_foot })
+      Corner { at: stance.place_of(point), point, distance: 0.9 - 0.8 * stance.foot.y / land.size.y }
     },
-    (_, spot, k) => {
-      color = look(items.items()[k], spot)
-      if color.a < 0.02 { none } else { color }
-    },
-    depth: depth,
+    (item, point) => look(item, Spot { point, blur: lens.pixel / stance_of(item).size }),
   )
 }
 
