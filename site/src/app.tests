@@ -2,6 +2,7 @@ import shading { vec2 }
 import test_tabs { open_tab, role, wait }
 import ./draw/colors
 import ./forest { Forest }
+import ./land
 import ./looking { is_like, lightness, open_paused }
 
 with test_tabs
@@ -18,7 +19,7 @@ test "a wolf is a dark figure on the snow" {
   wolf = forest.packs[19].wolves.first_where(it => it.errand == :roam) else panic("none roams")
   var viewer = open_paused()
   viewer.close_in(wolf.at)
-  expect lightness(viewer.color_at(wolf.at - vec2(0, 1.45))) < 110
+  expect lightness(viewer.color_at(wolf.at - vec2(0, 1.22))) < 110
   expect lightness(viewer.color_at(wolf.at - vec2(0, 3.2))) > 150
 }
 
@@ -52,4 +53,16 @@ test "a territory is washed with its pack's color, and has muddy prints in it" {
   pad = viewer.color_at(print.at - print.heading * 0.12)
   expect lightness(pad) + 30
     < lightness(viewer.color_at(print.at + print.heading.perpendicular() * 0.5))
+}
+
+test "a deer is a brown figure" {
+  set_time_limit(2m)
+  forest = Forest.settled(session.first_seed)
+  deer = forest.herd.deer.first_where(
+    it => it.pace < 0.1 and land.is_within(it.at, vec2(240, 150), 40)
+  ) else panic("no deer")
+  var viewer = open_paused()
+  viewer.close_in(deer.at)
+  flank = viewer.color_at(deer.at - vec2(0, 0.69))
+  expect flank.r > flank.g + 30 and flank.g > flank.b + 15 and flank.r < 200
 }

@@ -2,6 +2,7 @@
 import shading { Vec2, vec2 }
 import ./air { Air }
 import ./dice { Dice }
+import ./herd { Herd }
 import ./land { second }
 import ./pack { Pack }
 import ./roster { PackId, pack_count }
@@ -13,19 +14,23 @@ pub type Forest {
   pub readonly packs: List<Pack>,
   pub readonly scent: Scent = Scent(),
   pub readonly tracks: Tracks = Tracks(),
+  pub readonly herd: Herd,
   dice: Dice,
 }
 
 pub fn Forest.new(seed: u32) -> Forest {
   var dice = Dice(seed), packs = List<Pack>()
   for id in 0..pack_count { packs.push(Pack(id, den_site(id, edit dice), edit dice)) }
-  Forest { packs, dice }
+  herd = Herd(edit dice)
+  Forest { packs, herd, dice }
 }
 
-// A forest whose packs have had time to find their neighbors.
+// A forest whose packs have had time to find their neighbors. The deer take far longer to work out,
+// so they only move for the last few seconds.
 pub fn Forest.settled(seed: u32) -> Forest {
   var forest = Forest(seed)
-  for _ in 0..60 * second { forest.step() }
+  for _ in 0..50 * second { forest.move_wolves() }
+  for _ in 0..10 * second { forest.step() }
   forest
 }
 
@@ -38,6 +43,12 @@ fn den_site(pack: PackId, edit dice: Dice) -> Vec2 {
 }
 
 pub fn Forest.step(edit self) {
+  @move_wolves()
+  wolves = @packs.flat_map(pack => pack.wolves.map(wolf => wolf.at))
+  @herd.step(@tracks.patches, wolves, edit @dice)
+}
+
+fn Forest.move_wolves(edit self) {
   @ticks += 1
   @scent.fade(_ => false)
 

@@ -12,3 +12,11 @@ test "within a minute every pack has a border, and its wolves keep to their own 
   wolves = forest.packs.flat_map(pack => pack.wolves)
   expect wolves.count(wolf => wolf.smell.foreign > 100) * 20 < wolves.size
 }
+
+test "deer crowd into the strips between the territories" {
+  var forest = Forest.settled(2)
+  run_for(edit forest, 20)
+  unheld = 1.0 - F64(forest.tracks.holdings().sum()) / F64(forest.tracks.patches.size)
+  between = F64(forest.herd.deer.count(deer => forest.tracks.holder_at(deer.at) is none)) / 30_000.0
+  expect 0.1 < unheld < 0.3 and between > unheld * 2.5
+}

@@ -1,7 +1,7 @@
 // How scent looks: a stain in its pack's color, which shrinks and pales as it ages.
 import gpu
 import graphics { RenderPass }
-import shading { Quad, Rgb, Vec2, noise, smoothstep }
+import shading { Quad, Rgb, Vec2, clamp, noise, smoothstep }
 import ../scent { Mark }
 import ./colors
 import ./lens { Lens }
@@ -26,7 +26,8 @@ pub fn draw(edit pass: RenderPass, lens: Lens, stains: gpu.Buffer<Stain>) {
     stain => Quad.square(stain.at, halo_radius),
     (pixel, stain) => {
       distance = (pixel.position_2d() - stain.at).length()
-      radius = (0.3 + stain.strength * 0.5) * (0.75 + noise(pixel.position_2d() * 2.2) * 0.5)
+      radius = (0.4 + stain.strength * 0.6) * clamp(lens.pixel * 3, 0.5, 1)
+        * (0.75 + noise(pixel.position_2d() * 2.2) * 0.5)
       core = cover(distance - radius, lens.pixel) * smoothstep(0, 0.4, stain.strength)
       halo = smoothstep(halo_radius, 0, distance).powi(2) * stain.strength * 0.5
       stain.color.with_alpha(max(core, halo))

@@ -11,7 +11,7 @@ import ./shapes { cover, disc }
 
 const capacity = 140_000
 const radius: F32 = 0.36
-const mud = srgb(0x5e4630)
+const mud = srgb(0x6b4423)
 
 // `tick` wraps round, as `Ring.tick` does, and their difference is still the print's age.
 data Paw { at: Vec2, heading: Vec2, color: Rgb, tick: u32 }
@@ -44,7 +44,7 @@ pub fn Ring.catch_up(edit self, prints: Deque<Print>, now: Int) {
 }
 
 fn paw_of(print: Print) -> Paw {
-  color = mud.mix(colors.dark(print.pack), 0.6)
+  color = mud.mix(colors.dark(print.pack), 0.45)
   Paw { at: print.at, heading: print.heading, color, tick: u32.wrap(print.tick) }
 }
 
@@ -59,13 +59,16 @@ pub fn Ring.draw(self, edit pass: RenderPass, lens: Lens) {
     @paws,
     :ignore,
     (paw, point) => {
-      if paw.tick == 0 or now -% paw.tick > print_lifetime or not lens.sees(paw.at, reach) { return none }
+      if paw.tick == 0 or now -% paw.tick > print_lifetime or not lens.sees(paw.at, reach) {
+        return none
+      }
+
       Corner { at: paw.at + point.rotate(paw.heading) * reach, point }
     },
     (paw, point) => {
       freshness = 1 - F32(now -% paw.tick) / print_lifetime
       sharp = cover(outline(point), lens.pixel / reach)
-      blurred = smoothstep(1, 0.3, point.length()) * min(1.15 * radius / reach, 0.9)
+      blurred = smoothstep(1, 0.3, point.length()) * min(radius / reach, 0.8)
       shape = mix(sharp, blurred, smoothstep(0.12, 0.3, lens.pixel))
       depth = smoothstep(0, 0.7, freshness) * (0.42 + freshness.powi(12) * 0.45)
       paw.color.opaque() * (shape * depth)

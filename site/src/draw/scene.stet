@@ -6,6 +6,7 @@ import shading { Camera2d }
 import ../forest { Forest }
 import ../land { second }
 import ./colors
+import ./deer
 import ./ground
 import ./lens { Lens }
 import ./marks { Stain }
@@ -14,10 +15,21 @@ import ./territories { Wash }
 import ./wolves
 
 // What the GPU keeps from one frame to the next.
-pub type Scene { stains: gpu.Buffer<Stain>, prints: Ring, wash: Wash }
+pub type Scene {
+  stains: gpu.Buffer<Stain>,
+  deer: gpu.Buffer<deer.Figure>,
+  prints: Ring,
+  wash: Wash,
+}
 
 pub fn Scene.new(forest: Forest) -> Scene {
-  var scene = Scene { stains: marks.stains_of([]), prints: Ring(), wash: Wash() }
+  var scene = Scene {
+    stains: marks.stains_of([]),
+    deer: deer.figures_of([]),
+    prints: Ring(),
+    wash: Wash(),
+  }
+
   scene.update(forest)
   scene
 }
@@ -25,6 +37,7 @@ pub fn Scene.new(forest: Forest) -> Scene {
 // Call this when the forest has changed.
 pub fn Scene.update(edit self, forest: Forest) {
   @stains = marks.stains_of(forest.scent.marks)
+  @deer = deer.figures_of(forest.herd.deer)
   @prints.catch_up(forest.tracks.prints, forest.ticks)
   @wash.update(forest.tracks.patches)
 }
@@ -41,6 +54,7 @@ pub fn Scene.draw(self, canvas: HTMLCanvasElement, forest: Forest, view: Camera2
     pass.fill(pixel => @wash.over(ground.color_at(pixel.position_2d(), lens), pixel.position_2d()))
     @prints.draw(edit pass, lens)
     marks.draw(edit pass, lens, @stains)
+    deer.draw(edit pass, lens, @deer)
     wolves.draw(edit pass, lens, forest.packs)
   })
 }

@@ -2,9 +2,10 @@
 // map.
 import gpu
 import graphics { Depth, RenderPass }
-import shading { Rgba, Vec2, vec2 }
+import shading { Rgba, Vec2, smoothstep, vec2 }
 import ../land
 import ./batch { Corner }
+import ./colors
 import ./lens { Lens }
 
 // A figure has its own units, each `size` paces long. In those it stands at (0, 0), faces along x
@@ -38,7 +39,11 @@ pub fn draw<T: Plain>(
       if not lens.sees(stance.foot, stance.size * 3) { return none }
 
       point = vec2(corner.x, if corner.y < 0 { stance.height } else { -below_foot })
-      Corner { at: stance.place_of(point), point, distance: 0.9 - 0.8 * stance.foot.y / land.size.y }
+      Corner {
+        at: stance.place_of(point),
+        point,
+        distance: 0.9 - 0.8 * stance.foot.y / land.size.y,
+      }
     },
     (item, point) => look(item, Spot { point, blur: lens.pixel / stance_of(item).size }),
   )
@@ -49,4 +54,9 @@ fn Stance.place_of(self, point: Vec2) -> Vec2 {
   length = 0.7 + 0.3 * @facing.x.abs()
   forward = vec2(if @facing.x < 0 { -length } else { length }, @facing.y * 0.25)
   @foot + (forward * point.x - vec2(0, point.y)) * @size
+}
+
+// The shadow under a figure, which reaches this far to each side.
+pub fn shadow(spot: Spot, reach: F32) -> Rgba {
+  colors.shadow.opaque() * (smoothstep(1, 0.4, (spot.point / vec2(reach, 0.17)).length()) * 0.28)
 }

@@ -1,15 +1,13 @@
 // How wolves look.
 import gpu
 import graphics { RenderPass }
-import shading { Rgb, Rgba, Vec2, cos, direction, gray, sin, smoothstep, transparent, vec2 }
+import shading { Rgb, Rgba, Vec2, clamp, cos, direction, gray, sin, smoothstep, vec2 }
 import ../pack { Pack }
 import ../wolf { Wolf }
 import ./colors
 import ./lens { Lens }
 import ./shapes { cover, disc, limb, paint }
 import ./standing { Spot, Stance }
-
-pub const size: F32 = 2.7
 
 // `gait` is the angle that its legs have reached in their cycle, and `swing` how far they reach.
 // `crouch` is how far its body is lowered, and `gaze` the angle by which its muzzle is raised.
@@ -34,6 +32,9 @@ pub fn draw(edit pass: RenderPass, lens: Lens, packs: [Pack]) {
 
 fn figure_of(wolf: Wolf, coat: Rgb, lens: Lens) -> Figure {
   foot = lens.ease(wolf.at, wolf.stride)
+
+  // From afar a wolf is drawn larger than life, so that it can still be made out.
+  size = clamp(lens.pixel * 11, 2.3, 4.2)
   Figure {
     stance: Stance { foot, size, height: 1.2, facing: wolf.facing },
     coat,
@@ -46,8 +47,7 @@ fn figure_of(wolf: Wolf, coat: Rgb, lens: Lens) -> Figure {
 
 fn Figure.look(self, spot: Spot) -> Rgba {
   (point, blur) = (spot.point, spot.blur)
-  var color = transparent
-  paint(edit color, colors.shadow, smoothstep(1, 0.5, (point / vec2(0.8, 0.17)).length()) * 0.35)
+  var color = standing.shadow(spot, 0.8)
   paint(edit color, @coat * 0.3, cover(@legs(point, @gait + 3.1), blur))
 
   on_body = point + vec2(0, @crouch - sin(@gait * 2) * @swing * 0.08)

@@ -1,0 +1,83 @@
+// What a deer can sense from each patch of ground: the tracks underfoot, the deer around it and any
+// wolf that's close. It knows nothing of packs, marks or borders.
+import shading { Vec2, saturate, vec2 }
+import ./land
+import ./tracks { Patch, lattice }
+
+// `unease` runs from 0.0 on clean snow to 1.0 on well-trodden ground. `pull` leads away from tracks
+// and from crowds, and along with the other deer.
+pub data Feel { unease: F32 = 0, pull: Vec2 = Vec2.zero() }
+
+// Deer run from a wolf that's this close.
+pub const flight_distance = 5.5
+
+pub type Pasture { feels: List<Feel>, wolves: List<Vec2?>, crowds: List<F32>, flows: List<Vec2> }
+
+pub fn Pasture.new() -> Pasture {
+  count = lattice.cell_count()
+  Pasture {
+    feels: List.filled(count, Feel {}),
+    wolves: List.filled(count, none),
+    crowds: List.filled(count, 0),
+    flows: List.filled(count, Vec2.zero()),
+  }
+}
+
+pub fn Pasture.feel_at(self, at: Vec2) -> read Feel { @feels[lattice.cell_of(at)] }
+
+// A wolf within a deer's flight distance of this place, if there is one.
+pub fn Pasture.wolf_near(self, at: Vec2) -> Vec2? {
+  wolf = try @wolves[lattice.cell_of(at)]
+  if land.is_within(wolf, at, flight_distance) { wolf } else { none }
+}
+
+// Each patch keeps the wolf that's nearest to its middle.
+pub fn Pasture.watch(edit self, wolves: [Vec2]) {
+  @wolves.fill(none)
+  for wolf in wolves {
+    lattice.around(wolf, flight_distance, (cell, middle) => {
+      if @wolves[cell] is some(other) and land.is_within(other, middle, (wolf - middle).length()) {
+        return
+      }
+
+      @wolves[cell] = wolf
+    })
+  }
+}
+
+// Counts a deer toward the next survey.
+pub fn Pasture.count(edit self, at: Vec2, heading: Vec2) {
+  cell = lattice.cell_of(at)
+  @crowds[cell] += 1
+  @flows[cell] += heading
+}
+
+// Works out how each patch feels, from the tracks and from the deer that have been counted.
+pub fn Pasture.survey(edit self, patches: [Patch]) {
+  trodden = patches.map(patch => saturate(patch.mud * 1.6))
+  for row in 0..lattice.rows {
+    for column in 0..lattice.columns {
+      cell = row * lattice.columns + column
+      to_quiet = downhill(trodden, column, row, 1) + downhill(trodden, column, row, 3) * 0.3
+      to_room = downhill(@crowds, column, row, 1)
+      along = @flows[cell] / (@crowds[cell] + 1)
+      @feels[cell] = Feel {
+        unease: trodden[cell],
+        pull: to_quiet * 0.42 + to_room * 0.022 + along * 0.12,
+      }
+    }
+  }
+
+  @crowds.fill(0)
+  @flows.fill(Vec2.zero())
+}
+
+// Which way the values fall, and how far, between the patches that are `span` away on each side.
+fn downhill(values: [F32], column: Int, row: Int, span: Int) -> Vec2 {
+  (west, east) = (max(column - span, 0), min(column + span, lattice.columns - 1))
+  (north, south) = (max(row - span, 0), min(row + span, lattice.rows - 1))
+  vec2(
+    values[row * lattice.columns + west] - values[row * lattice.columns + east],
+    values[north * lattice.columns + column] - values[south * lattice.columns + column],
+  )
+}
