@@ -4,6 +4,7 @@ import ./air { Air }
 import ./dice { Dice }
 import ./herd { Herd }
 import ./land { second }
+import ./meat { Meat }
 import ./pack { Pack }
 import ./roster { PackId, pack_count }
 import ./scent { Scent }
@@ -14,6 +15,7 @@ pub type Forest {
   pub readonly packs: List<Pack>,
   pub readonly scent: Scent = Scent(),
   pub readonly tracks: Tracks = Tracks(),
+  pub readonly meat: Meat = Meat(),
   pub readonly herd: Herd,
   dice: Dice,
 }
@@ -46,6 +48,8 @@ pub fn Forest.step(edit self) {
   @move_wolves()
   wolves = @packs.flat_map(pack => pack.wolves.map(wolf => wolf.at))
   @herd.step(@tracks.patches, wolves, edit @dice)
+  for edit pack in @packs { pack.provide(edit @herd, edit @meat, edit @dice) }
+  if @ticks % second == 0 { @meat.scavenge() }
 }
 
 fn Forest.move_wolves(edit self) {

@@ -20,3 +20,10 @@ test "deer crowd into the strips between the territories" {
   between = F64(forest.herd.deer.count(deer => forest.tracks.holder_at(deer.at) is none)) / 30_000.0
   expect 0.1 < unheld < 0.3 and between > unheld * 2.5
 }
+
+test "packs kill deer, and carry the meat home" {
+  var forest = Forest.settled(3)
+  run_for(edit forest, 30)
+  expect forest.meat.stored.count(portions => portions > 0) > 25
+  expect forest.meat.eaten_by_ravens > 0
+}

@@ -21,7 +21,10 @@ const survey_interval = 5
 // spot.
 pub data Deer { at: Vec2, heading: Vec2, bias: Vec2, pace: F32 = 0, daring: i32 = 0 }
 
+pub type DeerId = Int where 0 <= it < deer_count
+
 pub type Herd { pub readonly deer: List<Deer>, pasture: Pasture, ticks: Int = 0 }
+  claim @deer.size == deer_count
 
 pub fn Herd.new(edit dice: Dice) -> Herd {
   var deer = List<Deer>()
@@ -39,7 +42,8 @@ pub fn Herd.new(edit dice: Dice) -> Herd {
 
 pub fn Herd.step(edit self, patches: [Patch], wolves: [Vec2], edit dice: Dice) {
   if @ticks % survey_interval == 0 {
-    for deer in @deer { @pasture.count(deer.at, deer.heading) }
+    @pasture.forget_deer()
+    for id, deer in @deer { @pasture.count(id, deer.at, deer.heading) }
     @pasture.survey(patches)
   }
 
@@ -54,6 +58,19 @@ pub fn Herd.step(edit self, patches: [Patch], wolves: [Vec2], edit dice: Dice) {
 
     deer.walk()
   }
+}
+
+// One of the deer within `distance`, and about the nearest. It's none if they've all just arrived.
+pub fn Herd.deer_near(self, at: Vec2, distance: F32) -> DeerId? {
+  seen = @pasture.deer_around(at, distance)
+  nearest = try seen.min_by(id => (@deer[id].at - at).length_squared())
+  if land.is_within(@deer[nearest].at, at, distance) { nearest } else { none }
+}
+
+// For each deer that's killed, a fawn is born beside another.
+pub fn Herd.replace_with_fawn(edit self, killed: DeerId, edit dice: Dice) {
+  mother = (killed + dice.pick(1, deer_count - 1)) % deer_count
+  @deer[killed] = Deer { ..@deer[mother], bias: @deer[killed].bias, daring: 0 }
 }
 
 fn Deer.flee(edit self, wolf: Vec2) {

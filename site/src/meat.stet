@@ -4,8 +4,11 @@ import ./roster { PackId, pack_count }
 
 pub type WolfId = Int
 
-// What's left of a kill. It lies there until the ravens have picked it clean.
-pub data Scraps { at: Vec2, portions: Size }
+// What's left of a kill. It has lain there for `seconds`, and stays until the ravens have eaten it.
+pub data Scraps { at: Vec2, portions: Size, seconds: Int = 0 }
+
+// The ravens take this long over each portion.
+const seconds_to_peck = 8
 
 pub type Meat {
   pub readonly killed: Int = 0,
@@ -97,10 +100,18 @@ pub fn Meat.serve(edit self, pack: PackId, portions: Size) -> Bool {
   true
 }
 
-// The ravens take one portion from each heap of scraps.
+// Lets a second pass, in which the ravens may finish a portion of each heap of scraps.
 pub fn Meat.scavenge(edit self) {
-  @eaten_by_ravens += @scraps.count(left => left.portions > 0)
+  @eaten_by_ravens += @scraps.sum(left => left.pecked())
   @scraps = @scraps
-    .filter(left => left.portions > 1)
-    .map(left => Scraps { ..left, portions: left.portions - 1 })
+    .map(left => Scraps {
+      ..left,
+      portions: left.portions - left.pecked(),
+      seconds: left.seconds + 1,
+    })
+    .filter(left => left.portions > 0)
+}
+
+fn Scraps.pecked(self) -> Size {
+  if (@seconds + 1) % seconds_to_peck == 0 { min(@portions, 1) } else { 0 }
 }

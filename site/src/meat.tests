@@ -18,8 +18,8 @@ test "a kill that divides evenly leaves nothing" {
 test "a kill that nobody stays for is all left, and ravens eat it a portion at a time" {
   var meat = Meat()
   meat.divide(place, 2, Set<WolfId>())
-  meat.scavenge()
-  expect meat.scraps == [Scraps { at: place, portions: 1 }]
+  for _ in 0..15 { meat.scavenge() }
+  expect meat.scraps == [Scraps { at: place, portions: 1, seconds: 15 }]
 
   meat.scavenge()
   expect meat.scraps.is_empty() and meat.eaten_by_ravens == 2

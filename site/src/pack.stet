@@ -2,7 +2,10 @@
 import shading { Vec2 }
 import ./air { Air }
 import ./dice { Dice }
+import ./herd { Herd }
+import ./hunt { Hunt }
 import ./land
+import ./meat { Meat }
 import ./roster { PackId }
 import ./scent { Scent }
 import ./wolf { Wolf }
@@ -13,7 +16,9 @@ pub const most_wolves = 12
 // Wolves of a pack that are this close are each other's companions.
 pub const company_radius = 9
 
-pub type Pack { pub readonly id: PackId, pub readonly den: Vec2, pub readonly wolves: List<Wolf> }
+const den_radius = 7
+
+pub type Pack { pub readonly id: PackId, pub readonly den: Vec2, pub readonly wolves: List<Wolf>, pub readonly hunt: Hunt = Hunt() }
 
 pub fn Pack.new(id: PackId, den: Vec2, edit dice: Dice) -> Pack {
   var wolves = List<Wolf>()
@@ -33,5 +38,18 @@ pub fn Pack.step(edit self, air: Air, edit scent: Scent, edit dice: Dice) {
     companions = places.count(place => land.is_within(place, wolf.at, company_radius)) - 1
     if wolf.heed(air.sniff(wolf.at, @id), companions, @den) { scent.lay(@id, wolf.at) }
     wolf.walk(edit dice)
+  }
+}
+
+// The wolves hunt, and any that has meat takes it to the den before it does anything else.
+pub fn Pack.provide(edit self, edit herd: Herd, edit meat: Meat, edit dice: Dice) {
+  @hunt.step(edit @wolves, edit herd, edit meat, edit dice)
+  for edit wolf in @wolves {
+    if meat.load(wolf.id) == 0 { continue }
+    if land.is_within(wolf.at, @den, den_radius) {
+      meat.deliver(wolf.id, @id)
+    } else if wolf.errand != :go_home {
+      wolf.head_home(@den, edit dice)
+    }
   }
 }

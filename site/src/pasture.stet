@@ -11,13 +11,15 @@ pub data Feel { unease: F32 = 0, pull: Vec2 = Vec2.zero() }
 // Deer run from a wolf that's this close.
 pub const flight_distance = 5.5
 
-pub type Pasture { feels: List<Feel>, wolves: List<Vec2?>, crowds: List<F32>, flows: List<Vec2> }
+// `deer` has the number of one deer in each patch, as of the last count.
+pub type Pasture { feels: List<Feel>, wolves: List<Vec2?>, deer: List<Int?>, crowds: List<F32>, flows: List<Vec2> }
 
 pub fn Pasture.new() -> Pasture {
   count = lattice.cell_count()
   Pasture {
     feels: List.filled(count, Feel {}),
     wolves: List.filled(count, none),
+    deer: List.filled(count, none),
     crowds: List.filled(count, 0),
     flows: List.filled(count, Vec2.zero()),
   }
@@ -45,9 +47,25 @@ pub fn Pasture.watch(edit self, wolves: [Vec2]) {
   }
 }
 
+pub fn Pasture.deer_around(self, at: Vec2, distance: F32) -> List<Int> {
+  var found = List<Int>()
+  lattice.around(at, distance, (cell, _) => {
+    if @deer[cell] is some(id) { found.push(id) }
+  })
+
+  found
+}
+
+pub fn Pasture.forget_deer(edit self) {
+  @deer.fill(none)
+  @crowds.fill(0)
+  @flows.fill(Vec2.zero())
+}
+
 // Counts a deer toward the next survey.
-pub fn Pasture.count(edit self, at: Vec2, heading: Vec2) {
+pub fn Pasture.count(edit self, id: Int, at: Vec2, heading: Vec2) {
   cell = lattice.cell_of(at)
+  @deer[cell] = id
   @crowds[cell] += 1
   @flows[cell] += heading
 }
@@ -67,9 +85,6 @@ pub fn Pasture.survey(edit self, patches: [Patch]) {
       }
     }
   }
-
-  @crowds.fill(0)
-  @flows.fill(Vec2.zero())
 }
 
 // Which way the values fall, and how far, between the patches that are `span` away on each side.

@@ -2,16 +2,20 @@
 import shading { Vec2, direction }
 import ./air { Sniff }
 import ./dice { Dice }
+import ./herd { DeerId }
 import ./land { second }
 import ./meat { WolfId }
 import ./nerve { Smell, Verdict }
 
-// A pace is in paces a tick. A wolf gives up an outbound errand when it turns back.
-pub table Errand | pace: F32 | is_outbound: Bool {
-  rest           | 0         | false
-  roam           | 0.5       | true
-  retreat        | 0.65      | false
-  go_home        | 0.55      | false
+// A pace is in paces a tick. A wolf gives up an outbound errand when it turns back. An errand that
+// lingers goes on after the wolf has reached its goal, until its patience runs out.
+pub table Errand | pace: F32 | is_outbound: Bool | lingers: Bool {
+  rest | 0 | false | true
+  roam | 0.5 | true | false
+  chase | 1.1 | true | true
+  feed | 0.85 | true | true
+  retreat | 0.65 | false | false
+  go_home | 0.55 | false | false
 }
 
 // With no border to stop it, a wolf would roam this far from its den.
@@ -31,6 +35,7 @@ pub type Wolf {
   pub readonly companions: Size = 0,
   pub readonly verdict: Verdict = :at_ease,
   pub readonly facing: Vec2 = Vec2.zero(),
+  pub readonly quarry: DeerId = 0,
   heading: Vec2,
   goal: Vec2,
   patience: Int,
@@ -45,10 +50,19 @@ pub fn Wolf.begin(edit self, errand: Errand, goal: Vec2, patience: Int) {
   (@errand, @goal, @patience) = (errand, land.inside(goal, 2), patience)
 }
 
+pub fn Wolf.chase(edit self, deer: DeerId, at: Vec2) {
+  @quarry = deer
+  @begin(:chase, at, 4 * second)
+}
+
+pub fn Wolf.aim(edit self, goal: Vec2) { @goal = goal }
+
+pub fn Wolf.give_up(edit self) { @begin(:rest, @at, second) }
+
 // Moves on to the next errand if this one is over.
 pub fn Wolf.think(edit self, den: Vec2, edit dice: Dice) {
   @patience -= 1
-  if @patience > 0 and (@errand == :rest or not @has_arrived()) { return }
+  if @patience > 0 and (@errand.lingers or not @has_arrived()) { return }
 
   match @errand {
     :go_home => @begin(:rest, @at, dice.pick(second, 4 * second))
@@ -60,7 +74,7 @@ pub fn Wolf.think(edit self, den: Vec2, edit dice: Dice) {
 
 fn Wolf.has_arrived(self) -> Bool { land.is_within(@at, @goal, 1.5) }
 
-fn Wolf.head_home(edit self, den: Vec2, edit dice: Dice) {
+pub fn Wolf.head_home(edit self, den: Vec2, edit dice: Dice) {
   @begin(:go_home, den + dice.direction() * dice.between(3, 6), 30 * second)
 }
 

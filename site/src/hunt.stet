@@ -1,0 +1,83 @@
+// A pack's hunting: the chase, the kill, and the sharing out of the meat.
+import shading { Vec2 }
+import ./dice { Dice }
+import ./herd { Herd }
+import ./land { second }
+import ./meat { Meat, WolfId }
+import ./wolf { Wolf }
+
+// A wolf notices a deer from this far away, and has lost it at half as far again.
+const sight = 9
+
+// Packmates come from this far to a kill, and get a share if they're at it when it's divided.
+const call_distance = 30
+const sharing_distance = 4
+const ticks_before_sharing = 5 * second
+
+// `wait` is the number of ticks until it's divided.
+pub data Kill { at: Vec2, portions: Size, wait: Int = ticks_before_sharing }
+
+// A pack has one kill at a time. `rest` is for how many more ticks it will start no chase.
+pub type Hunt { pub readonly kill: Kill? = none, pub readonly kills: Int = 0, rest: Int = 0 }
+
+pub fn Hunt.new() -> Hunt { Hunt {} }
+
+pub fn Hunt.step(
+  edit self,
+  edit wolves: [Wolf],
+  edit herd: Herd,
+  edit meat: Meat,
+  edit dice: Dice,
+) {
+  @rest -= 1
+  if @kill is some(kill) {
+    @kill = feed(kill, edit wolves, edit meat, edit dice)
+    return
+  }
+
+  for edit wolf in wolves {
+    if wolf.errand == :chase and @kill is none {
+      @run_down(edit wolf, edit herd, edit dice)
+    } else if wolf.errand == :roam and @rest <= 0 and dice.chance(0.04) {
+      if herd.deer_near(wolf.at, sight) is some(deer) { wolf.chase(deer, herd.deer[deer].at) }
+    }
+  }
+}
+
+fn Hunt.run_down(edit self, edit wolf: Wolf, edit herd: Herd, edit dice: Dice) {
+  at = herd.deer[wolf.quarry].at
+  if not land.is_within(wolf.at, at, sight * 1.5) { return wolf.give_up() }
+  if not land.is_within(wolf.at, at, 2) { return wolf.aim(at) }
+
+  // A deer often kicks free of one wolf, and seldom of three.
+  if not dice.chance(0.3 + 0.25 * F32(wolf.companions)) {
+    @rest = 3 * second
+    return wolf.give_up()
+  }
+
+  herd.replace_with_fawn(wolf.quarry, edit dice)
+  @kill = Kill { at, portions: dice.pick(11, 23) }
+  @kills += 1
+  @rest = ticks_before_sharing + dice.pick(0, 16 * second)
+}
+
+// Returns the kill as it is a tick later, or none once it has been divided.
+fn feed(kill: Kill, edit wolves: [Wolf], edit meat: Meat, edit dice: Dice) -> Kill? {
+  for edit wolf in wolves {
+    if wolf.errand is :roam | :chase and land.is_within(wolf.at, kill.at, call_distance) {
+      wolf.begin(:feed, kill.at + dice.direction() * 1.6, kill.wait + 2)
+    }
+  }
+
+  if kill.wait > 0 { return Kill { ..kill, wait: kill.wait - 1 } }
+
+  var party = Set<WolfId>()
+  for wolf in wolves {
+    if wolf.errand == :feed and land.is_within(wolf.at, kill.at, sharing_distance) {
+      party.add(wolf.id)
+    }
+  }
+
+  meat.divide(kill.at, kill.portions, party)
+  none
+}
