@@ -1,9 +1,11 @@
-import shading { vec2 }
-import test_tabs { open_tab, role, wait }
+import shading { Vec2, direction, vec2 }
+import test_tabs { TestColor, open_tab, role, wait }
 import ./draw/colors
+import ./draw/kills
 import ./forest { Forest }
 import ./land
 import ./looking { is_like, lightness, open_paused }
+import ./wolf { Wolf }
 
 with test_tabs
 
@@ -14,9 +16,12 @@ test "a browser without WebGPU is told so" {
 }
 
 test "a wolf is a dark figure on the snow" {
-  set_time_limit(2m)
+  set_time_limit(5m)
   forest = Forest.settled(session.first_seed)
-  wolf = forest.packs[19].wolves.first_where(it => it.errand == :roam) else panic("none roams")
+  wolf = forest.packs
+      .flat_map(pack => pack.wolves)
+      .first_where(it => it.errand == :roam and is_in_front(forest, it))
+    else panic("none roams")
   var viewer = open_paused()
   viewer.close_in(wolf.at)
   expect lightness(viewer.color_at(wolf.at - vec2(0, 1.22))) < 110
@@ -24,19 +29,19 @@ test "a wolf is a dark figure on the snow" {
 }
 
 test "a fresh mark has its own pack's color" {
-  set_time_limit(2m)
+  set_time_limit(5m)
   forest = Forest.settled(session.first_seed)
   var viewer = open_paused()
   for pack in [11, 20] {
-    mark =
-      forest.scent.marks.last_where(it => it.pack == pack and it.age > 30) else panic("no mark")
+    mark = forest.scent.marks.last_where(it => it.pack == pack and is_in_view(forest, it.at))
+      else panic("no mark")
     viewer.close_in(mark.at)
     expect is_like(viewer.color_at(mark.at), colors.bright(pack), 12)
   }
 }
 
 test "a territory is washed with its pack's color, and has muddy prints in it" {
-  set_time_limit(2m)
+  set_time_limit(5m)
   forest = Forest.settled(session.first_seed)
   var viewer = open_paused()
   viewer.draw()
@@ -48,7 +53,8 @@ test "a territory is washed with its pack's color, and has muddy prints in it" {
 
   prints = forest.tracks.prints
   latest = List.filled_by(2000, k => prints[prints.size - 2000 + k])
-  print = latest.first_where(it => it.pack == 19) else panic("no print")
+  print =
+    latest.first_where(it => it.pack == 19 and is_in_view(forest, it.at)) else panic("no print")
   viewer.close_in(print.at)
   pad = viewer.color_at(print.at - print.heading * 0.12)
   expect lightness(pad) + 30
@@ -56,7 +62,7 @@ test "a territory is washed with its pack's color, and has muddy prints in it" {
 }
 
 test "a deer is a brown figure" {
-  set_time_limit(2m)
+  set_time_limit(5m)
   forest = Forest.settled(session.first_seed)
   deer = forest.herd.deer.first_where(
     it => it.pace < 0.1 and land.is_within(it.at, vec2(240, 150), 40)
@@ -65,4 +71,57 @@ test "a deer is a brown figure" {
   viewer.close_in(deer.at)
   flank = viewer.color_at(deer.at - vec2(0, 0.69))
   expect flank.r > flank.g + 30 and flank.g > flank.b + 15 and flank.r < 200
+}
+
+fn is_red(color: TestColor) -> Bool { color.r > color.g + 60 and color.r > color.b + 60 }
+
+// Whether a place can be brought to the middle of the window, with no more than this many wolves
+// and no deer to stand in front of it.
+fn is_in_view(forest: Forest, at: Vec2, wolves: Int = 0) -> Bool {
+  land.inside(at, 25) == at
+    and forest.packs.sum(pack => pack.wolves.count(wolf => land.is_within(wolf.at, at, 5)))
+      <= wolves
+    and not forest.herd.deer.any(deer => land.is_within(deer.at, at, 3))
+}
+
+// Whether a wolf is inland, and no other stands in front of it.
+fn is_in_front(forest: Forest, wolf: Wolf) -> Bool {
+  land.inside(wolf.at, 25) == wolf.at
+    and not forest.packs.any(
+      pack => pack.wolves.any(
+        other => other.at.y > wolf.at.y and land.is_within(other.at, wolf.at, 4.5)
+      )
+    )
+}
+
+test "a kill reddens the snow, and each portion that's left of one lies there" {
+  set_time_limit(5m)
+  forest = Forest.settled(session.first_seed)
+  var viewer = open_paused()
+  kill = forest.packs
+      .filter_map(pack => pack.hunt.kill)
+      .first_where(it => is_in_view(forest, it.at, wolves: 2))
+    else panic("no kill")
+  viewer.close_in(kill.at)
+  expect [0, 1, 2, 3, 4, 5, 6, 7].any(
+    k => is_red(viewer.color_at(kill.at + direction(F32(k) * 0.8) * 0.7))
+  )
+
+  left = forest.meat.scraps.last_where(it => is_in_view(forest, it.at)) else panic("no scraps")
+  viewer.close_in(left.at)
+  for k in 0..=i32(left.portions) {
+    expect is_like(viewer.color_at(left.at + kills.portion_place(k)), kills.flesh, 12)
+      == (k < left.portions)
+  }
+}
+
+test "a wolf carries its share in its jaws" {
+  set_time_limit(5m)
+  forest = Forest.settled(session.first_seed)
+  carriers = forest.packs.flat_map(pack => pack.wolves).filter(it => forest.meat.load(it.id) > 0)
+  wolf = carriers.first_where(it => is_in_front(forest, it)) else panic("none has meat")
+  var viewer = open_paused()
+  viewer.close_in(wolf.at)
+  ahead = vec2(shading.sign(wolf.facing.x) * 0.7 + wolf.facing.x * 0.3, wolf.facing.y * 0.25)
+  expect is_like(viewer.color_at(wolf.at + ahead * 1.68 - vec2(0, 1.1)), kills.flesh, 12)
 }

@@ -1,5 +1,5 @@
 // A pack's hunting: the chase, the kill, and the sharing out of the meat.
-import shading { Vec2 }
+import shading { Vec2, direction }
 import ./dice { Dice }
 import ./herd { Herd }
 import ./land { second }
@@ -31,7 +31,7 @@ pub fn Hunt.step(
 ) {
   @rest -= 1
   if @kill is some(kill) {
-    @kill = feed(kill, edit wolves, edit meat, edit dice)
+    @kill = feed(kill, edit wolves, edit meat)
     return
   }
 
@@ -62,10 +62,11 @@ fn Hunt.run_down(edit self, edit wolf: Wolf, edit herd: Herd, edit dice: Dice) {
 }
 
 // Returns the kill as it is a tick later, or none once it has been divided.
-fn feed(kill: Kill, edit wolves: [Wolf], edit meat: Meat, edit dice: Dice) -> Kill? {
-  for edit wolf in wolves {
+fn feed(kill: Kill, edit wolves: [Wolf], edit meat: Meat) -> Kill? {
+  for k, edit wolf in wolves {
+    if wolf.errand == :feed and wolf.has_arrived() { wolf.face(kill.at) }
     if wolf.errand is :roam | :chase and land.is_within(wolf.at, kill.at, call_distance) {
-      wolf.begin(:feed, kill.at + dice.direction() * 1.6, kill.wait + 2)
+      wolf.begin(:feed, kill.at + direction(F32(k) * 2.4) * 2.6, kill.wait + 2)
     }
   }
 

@@ -13,7 +13,7 @@ test "packmates within call share a kill, and one that's far away gets nothing" 
 
   var kill: Kill? = Kill { at: vec2(100, 100), portions: 17 }
   while kill is some(lying) {
-    kill = feed(lying, edit wolves, edit meat, edit dice)
+    kill = feed(lying, edit wolves, edit meat)
     for edit wolf in wolves { wolf.walk(edit dice) }
   }
 

@@ -18,7 +18,12 @@ pub const company_radius = 9
 
 const den_radius = 7
 
-pub type Pack { pub readonly id: PackId, pub readonly den: Vec2, pub readonly wolves: List<Wolf>, pub readonly hunt: Hunt = Hunt() }
+pub type Pack {
+  pub readonly id: PackId,
+  pub readonly den: Vec2,
+  pub readonly wolves: List<Wolf>,
+  pub readonly hunt: Hunt = Hunt(),
+}
 
 pub fn Pack.new(id: PackId, den: Vec2, edit dice: Dice) -> Pack {
   var wolves = List<Wolf>()

@@ -12,7 +12,13 @@ pub data Feel { unease: F32 = 0, pull: Vec2 = Vec2.zero() }
 pub const flight_distance = 5.5
 
 // `deer` has the number of one deer in each patch, as of the last count.
-pub type Pasture { feels: List<Feel>, wolves: List<Vec2?>, deer: List<Int?>, crowds: List<F32>, flows: List<Vec2> }
+pub type Pasture {
+  feels: List<Feel>,
+  wolves: List<Vec2?>,
+  deer: List<Int?>,
+  crowds: List<F32>,
+  flows: List<Vec2>,
+}
 
 pub fn Pasture.new() -> Pasture {
   count = lattice.cell_count()

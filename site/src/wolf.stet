@@ -10,12 +10,12 @@ import ./nerve { Smell, Verdict }
 // A pace is in paces a tick. A wolf gives up an outbound errand when it turns back. An errand that
 // lingers goes on after the wolf has reached its goal, until its patience runs out.
 pub table Errand | pace: F32 | is_outbound: Bool | lingers: Bool {
-  rest | 0 | false | true
-  roam | 0.5 | true | false
-  chase | 1.1 | true | true
-  feed | 0.85 | true | true
-  retreat | 0.65 | false | false
-  go_home | 0.55 | false | false
+  rest           | 0         | false             | true
+  roam           | 0.5       | true              | false
+  chase          | 1.1       | true              | true
+  feed           | 0.85      | true              | true
+  retreat        | 0.65      | false             | false
+  go_home        | 0.55      | false             | false
 }
 
 // With no border to stop it, a wolf would roam this far from its den.
@@ -57,6 +57,8 @@ pub fn Wolf.chase(edit self, deer: DeerId, at: Vec2) {
 
 pub fn Wolf.aim(edit self, goal: Vec2) { @goal = goal }
 
+pub fn Wolf.face(edit self, place: Vec2) { @facing = land.toward(@at, place) }
+
 pub fn Wolf.give_up(edit self) { @begin(:rest, @at, second) }
 
 // Moves on to the next errand if this one is over.
@@ -72,7 +74,7 @@ pub fn Wolf.think(edit self, den: Vec2, edit dice: Dice) {
   }
 }
 
-fn Wolf.has_arrived(self) -> Bool { land.is_within(@at, @goal, 1.5) }
+pub fn Wolf.has_arrived(self) -> Bool { land.is_within(@at, @goal, 0.8) }
 
 pub fn Wolf.head_home(edit self, den: Vec2, edit dice: Dice) {
   @begin(:go_home, den + dice.direction() * dice.between(3, 6), 30 * second)
@@ -132,6 +134,8 @@ pub fn Wolf.walk(edit self, edit dice: Dice) {
   turn = off_course * eagerness + dice.between(-0.25, 0.25)
   @heading = @heading.rotate(direction(turn)).normalize_or_zero()
   @facing = @facing.mix(@heading, 0.3)
-  next = land.inside(@at + @heading * @errand.pace, 1)
+
+  // It slows as it arrives, so that it doesn't overshoot.
+  next = land.inside(@at + @heading * min(@errand.pace, to_goal.length() * 0.6), 1)
   (@stride, @at) = (next - @at, next)
 }

@@ -8,6 +8,7 @@ import ../land { second }
 import ./colors
 import ./deer
 import ./ground
+import ./kills
 import ./lens { Lens }
 import ./marks { Stain }
 import ./prints { Ring }
@@ -54,7 +55,9 @@ pub fn Scene.draw(self, canvas: HTMLCanvasElement, forest: Forest, view: Camera2
     pass.fill(pixel => @wash.over(ground.color_at(pixel.position_2d(), lens), pixel.position_2d()))
     @prints.draw(edit pass, lens)
     marks.draw(edit pass, lens, @stains)
+    kills.draw(edit pass, lens, forest)
     deer.draw(edit pass, lens, @deer)
-    wolves.draw(edit pass, lens, forest.packs)
+    wolves.draw(edit pass, lens, forest)
+    kills.draw_ravens(edit pass, lens, forest)
   })
 }

@@ -2,21 +2,37 @@
 import gpu
 import graphics { RenderPass }
 import shading { Rgb, Rgba, Vec2, clamp, cos, direction, gray, sin, smoothstep, vec2 }
-import ../pack { Pack }
+import ../forest { Forest }
 import ../wolf { Wolf }
 import ./colors
+import ./kills
 import ./lens { Lens }
 import ./shapes { cover, disc, limb, paint }
 import ./standing { Spot, Stance }
 
 // `gait` is the angle that its legs have reached in their cycle, and `swing` how far they reach.
 // `crouch` is how far its body is lowered, and `gaze` the angle by which its muzzle is raised.
-data Figure { stance: Stance, coat: Rgb, gait: F32, swing: F32, crouch: F32, gaze: F32 }
+data Figure {
+  stance: Stance,
+  gait: F32,
+  swing: F32,
+  crouch: F32,
+  gaze: F32,
+  coat: Rgb = gray(0.2),
+  has_meat: Bool = false,
+}
 
-pub fn draw(edit pass: RenderPass, lens: Lens, packs: [Pack]) {
+pub fn draw(edit pass: RenderPass, lens: Lens, forest: Forest) {
   var figures = List<Figure>()
-  for pack in packs {
-    for wolf in pack.wolves { figures.push(figure_of(wolf, colors.dark(pack.id), lens)) }
+  for pack in forest.packs {
+    for wolf in pack.wolves {
+      has_meat = forest.meat.load(wolf.id) > 0
+      figures.push(Figure {
+        ..figure_of(wolf, lens),
+        coat: colors.dark(pack.id).mix(gray(0.07), 0.45),
+        has_meat,
+      })
+    }
   }
 
   figures.sort_by(figure => figure.stance.foot.y)
@@ -30,18 +46,21 @@ pub fn draw(edit pass: RenderPass, lens: Lens, packs: [Pack]) {
   )
 }
 
-fn figure_of(wolf: Wolf, coat: Rgb, lens: Lens) -> Figure {
+fn figure_of(wolf: Wolf, lens: Lens) -> Figure {
   foot = lens.ease(wolf.at, wolf.stride)
 
   // From afar a wolf is drawn larger than life, so that it can still be made out.
   size = clamp(lens.pixel * 11, 2.3, 4.2)
   Figure {
     stance: Stance { foot, size, height: 1.2, facing: wolf.facing },
-    coat,
     gait: lens.time * 13 + F32(wolf.id % 100),
     swing: min(wolf.stride.length() * 0.4, 0.3),
     crouch: if wolf.errand == :rest { 0.33 } else { 0 },
-    gaze: if wolf.errand == :roam { -0.35 } else { 0 },
+    gaze: match wolf.errand {
+      :roam => -0.35
+      :feed if wolf.stride == Vec2.zero() => sin(lens.time * 9 + F32(wolf.id % 100)) * 0.15 - 1
+      else => 0
+    },
   }
 }
 
@@ -59,6 +78,14 @@ fn Figure.look(self, spot: Spot) -> Rgba {
   throat = smoothstep(0.16, 0.06, (on_head - vec2(0.06, -0.14)).length())
   paint(edit color, fur.mix(gray(0.55), throat * 0.7), cover(outline, blur))
   paint(edit color, gray(0.9), cover(disc(on_head, vec2(0.15, 0.055), 0.016), blur) * 0.8)
+  if @has_meat {
+    paint(
+      edit color,
+      kills.flesh,
+      cover(limb(on_head, vec2(0.29, -0.08), vec2(0.27, -0.2), 0.06, 0.1), blur),
+    )
+  }
+
   color
 }
 
