@@ -1,7 +1,7 @@
 // What can be smelled where. The marks are sorted by place, so that a sniff only tries those
 // nearby.
 import shading { Vec2 }
-import ./land { Lattice }
+import ./land { Lattice, second }
 import ./nerve { Smell }
 import ./roster { PackId }
 import ./scent { Mark }
@@ -43,4 +43,21 @@ pub fn Air.sniff(self, at: Vec2, pack: PackId) -> Sniff {
   })
 
   sniff
+}
+
+// Whether a stranger has lately marked where this pack's scent already was. A lone wolf stops at
+// the first whiff, so this is the work of a large party, or of a forger.
+pub fn Air.is_trespass(self, stranger: Mark, pack: PackId) -> Bool {
+  if stranger.age > 25 * second { return false }
+
+  var overlaid = 0
+  lattice.around(stranger.at, reach, (cell, _) => {
+    for mark in @cells[cell] {
+      if mark.pack == pack and mark.number < stranger.number {
+        overlaid += whiff(mark, stranger.at)
+      }
+    }
+  })
+
+  overlaid >= 45
 }

@@ -33,3 +33,12 @@ test "a sniff misses no mark" (laid: List<(u8, u8, Bool)>, x: u8, y: u8) {
   expect smell.own == marks.filter(it => it.pack == 0).sum(it => whiff(it, at))
   expect smell.foreign == marks.filter(it => it.pack != 0).sum(it => whiff(it, at))
 }
+
+test "a trespass is a recent mark that was laid within an earlier one's scent" {
+  ours = Mark { ..mark(1, 50, 50), number: 5 }
+  air = Air.of([ours])
+  expect air.is_trespass(Mark { ..mark(2, 55, 50), number: 6 }, 1)
+  expect not air.is_trespass(Mark { ..mark(2, 55, 50), number: 4 }, 1)
+  expect not air.is_trespass(Mark { ..mark(2, 62.5, 50), number: 6 }, 1)
+  expect not air.is_trespass(Mark { ..mark(2, 55, 50, age: 300), number: 6 }, 1)
+}

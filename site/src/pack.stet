@@ -2,6 +2,7 @@
 import shading { Vec2 }
 import ./air { Air }
 import ./dice { Dice }
+import ./dispute { Disputes }
 import ./herd { Herd }
 import ./hunt { Hunt }
 import ./land
@@ -23,6 +24,7 @@ pub type Pack {
   pub readonly den: Vec2,
   pub readonly wolves: List<Wolf>,
   pub readonly hunt: Hunt = Hunt(),
+  pub readonly disputes: Disputes,
 }
 
 pub fn Pack.new(id: PackId, den: Vec2, edit dice: Dice) -> Pack {
@@ -31,17 +33,21 @@ pub fn Pack.new(id: PackId, den: Vec2, edit dice: Dice) -> Pack {
     wolves.push(Wolf(k * roster.pack_count + id, den + dice.direction() * 4, edit dice))
   }
 
-  Pack { id, den, wolves }
+  Pack { id, den, wolves, disputes: Disputes(edit dice) }
 }
 
 pub fn Pack.step(edit self, air: Air, edit scent: Scent, edit dice: Dice) {
   places = @wolves.map(wolf => wolf.at)
-  for edit wolf in @wolves {
-    wolf.think(@den, edit dice)
+  for edit wolf in @wolves { wolf.think(@den, edit dice) }
+  @disputes.step(edit @wolves, @den, edit dice)
 
+  // Each wolf heeds the marks just before it moves, so nothing that it was told can overrule them.
+  for edit wolf in @wolves {
     // The wolf's own place is one of those that are counted.
     companions = places.count(place => land.is_within(place, wolf.at, company_radius)) - 1
-    if wolf.heed(air.sniff(wolf.at, @id), companions, @den) { scent.lay(@id, wolf.at) }
+    sniff = air.sniff(wolf.at, @id)
+    if sniff.stranger is some(mark) { @disputes.note(mark, air.is_trespass(mark, @id), @den) }
+    if wolf.heed(sniff, companions, @den) { scent.lay(@id, wolf.at) }
     wolf.walk(edit dice)
   }
 }

@@ -14,6 +14,8 @@ pub table Errand | pace: F32 | is_outbound: Bool | lingers: Bool {
   roam           | 0.5       | true              | false
   chase          | 1.1       | true              | true
   feed           | 0.85      | true              | true
+  gather         | 0.9       | false             | true
+  march          | 0.62      | true              | false
   retreat        | 0.65      | false             | false
   go_home        | 0.55      | false             | false
 }

@@ -49,7 +49,7 @@ pub fn draw(edit pass: RenderPass, lens: Lens, forest: Forest) {
 fn Remains.look(self, point: Vec2, blur: F32) -> Rgba {
   var color = transparent
   spatter = (point / vec2(1, 0.75)).length() - 0.8 - noise((point + @at) * 2.4) * 1.3
-  paint(edit color, blood, smoothstep(0.15, -0.5, spatter) * 0.7)
+  paint(edit color, blood, smoothstep(0.15, -0.5, spatter) * 0.94)
   if @is_whole {
     paint(edit color, hide, cover(fallen_deer(point), blur))
     return color

@@ -12,6 +12,7 @@ import ./kills
 import ./lens { Lens }
 import ./marks { Stain }
 import ./prints { Ring }
+import ./rings
 import ./territories { Wash }
 import ./wolves
 
@@ -55,6 +56,7 @@ pub fn Scene.draw(self, canvas: HTMLCanvasElement, forest: Forest, view: Camera2
     pass.fill(pixel => @wash.over(ground.color_at(pixel.position_2d(), lens), pixel.position_2d()))
     @prints.draw(edit pass, lens)
     marks.draw(edit pass, lens, @stains)
+    rings.draw(edit pass, lens, rings.of_disputes(forest, lens))
     kills.draw(edit pass, lens, forest)
     deer.draw(edit pass, lens, @deer)
     wolves.draw(edit pass, lens, forest)

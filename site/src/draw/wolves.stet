@@ -58,6 +58,7 @@ fn figure_of(wolf: Wolf, lens: Lens) -> Figure {
     crouch: if wolf.errand == :rest { 0.33 } else { 0 },
     gaze: match wolf.errand {
       :roam => -0.35
+      :gather if wolf.stride == Vec2.zero() => 0.95
       :feed if wolf.stride == Vec2.zero() => sin(lens.time * 9 + F32(wolf.id % 100)) * 0.15 - 1
       else => 0
     },
