@@ -48,9 +48,16 @@ pub fn Forest.step(edit self) {
   @move_wolves()
   wolves = @packs.flat_map(pack => pack.wolves.map(wolf => wolf.at))
   @herd.step(@tracks.patches, wolves, edit @dice)
-  for edit pack in @packs { pack.provide(edit @herd, edit @meat, edit @dice) }
+  for edit pack in @packs {
+    pack.provide(edit @herd, edit @meat, edit @dice)
+    if is_mealtime(pack.id, @ticks) { pack.dine(edit @meat, edit @dice) }
+  }
+
   if @ticks % second == 0 { @meat.scavenge() }
 }
+
+// A pack eats every ten seconds, and each at its own time.
+fn is_mealtime(pack: PackId, ticks: Int) -> Bool { (ticks + pack * 3) % (10 * second) == 0 }
 
 fn Forest.move_wolves(edit self) {
   @ticks += 1
@@ -58,7 +65,11 @@ fn Forest.move_wolves(edit self) {
 
   // Every pack smells the marks as they were when the tick began, so none gains by going first.
   air = Air.of(@scent.marks)
-  for edit pack in @packs { pack.step(air, edit @scent, edit @dice) }
+  for edit pack in @packs {
+    pack.step(air, edit @scent, edit @dice)
+    if is_mealtime(pack.id, @ticks) { pack.move_den_if_overrun(air, @scent.marks) }
+  }
+
   @leave_tracks()
 }
 

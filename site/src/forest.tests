@@ -18,7 +18,7 @@ test "deer crowd into the strips between the territories" {
   run_for(edit forest, 20)
   unheld = 1.0 - F64(forest.tracks.holdings().sum()) / F64(forest.tracks.patches.size)
   between = F64(forest.herd.deer.count(deer => forest.tracks.holder_at(deer.at) is none)) / 30_000.0
-  expect 0.1 < unheld < 0.3 and between > unheld * 2.5
+  expect 0.1 < unheld < 0.35 and between > unheld * 2.5
 }
 
 test "packs kill deer, and carry the meat home" {

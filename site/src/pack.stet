@@ -8,7 +8,7 @@ import ./hunt { Hunt }
 import ./land
 import ./meat { Meat }
 import ./roster { PackId }
-import ./scent { Scent }
+import ./scent { Mark, Scent }
 import ./wolf { Wolf }
 
 pub const fewest_wolves = 3
@@ -19,21 +19,31 @@ pub const company_radius = 9
 
 const den_radius = 7
 
+// Raising a pup takes this many portions.
+const pup_cost = 8
+
 pub type Pack {
   pub readonly id: PackId,
   pub readonly den: Vec2,
   pub readonly wolves: List<Wolf>,
   pub readonly hunt: Hunt = Hunt(),
   pub readonly disputes: Disputes,
+  pub readonly missed_meals: Int = 0,
+  births: Int,
 }
+  // No pack ever dies out, or grows without limit.
+  claim fewest_wolves <= @wolves.size <= most_wolves
 
 pub fn Pack.new(id: PackId, den: Vec2, edit dice: Dice) -> Pack {
   var wolves = List<Wolf>()
-  for k in 0..dice.pick(5, 10) {
-    wolves.push(Wolf(k * roster.pack_count + id, den + dice.direction() * 4, edit dice))
-  }
+  for birth in 0..dice.pick(5, 10) { wolves.push(newborn(id, birth, den, edit dice)) }
 
-  Pack { id, den, wolves, disputes: Disputes(edit dice) }
+  Pack { id, den, births: wolves.size, wolves, disputes: Disputes(edit dice) }
+}
+
+// No two wolves in the forest ever have the same number.
+fn newborn(pack: PackId, birth: Int, den: Vec2, edit dice: Dice) -> Wolf {
+  Wolf(birth * roster.pack_count + pack, den + dice.direction() * 3, edit dice)
 }
 
 pub fn Pack.step(edit self, air: Air, edit scent: Scent, edit dice: Dice) {
@@ -63,4 +73,41 @@ pub fn Pack.provide(edit self, edit herd: Herd, edit meat: Meat, edit dice: Dice
       wolf.head_home(@den, edit dice)
     }
   }
+}
+
+// Each wolf eats one portion. A pack with plenty left raises a pup, and one that keeps going
+// without loses a wolf.
+pub fn Pack.dine(edit self, edit meat: Meat, edit dice: Dice) {
+  if not meat.serve(@id, @wolves.size) {
+    @missed_meals += 1
+    if @missed_meals >= 2 { @lose_wolf(meat) }
+    return
+  }
+
+  @missed_meals = 0
+  has_plenty = meat.stored[@id] >= @wolves.size + pup_cost
+  if has_plenty and @wolves.size < most_wolves and meat.serve(@id, pup_cost) {
+    @wolves.push(newborn(@id, @births, @den, edit dice))
+    @births += 1
+  }
+}
+
+// A wolf that's carrying meat stays, or its share would be lost with it.
+fn Pack.lose_wolf(edit self, meat: Meat) {
+  if @wolves.size == fewest_wolves { return }
+  leaver = @wolves.find_where(wolf => meat.load(wolf.id) == 0) else return
+  _ = @wolves.remove(leaver)
+}
+
+// A pack whose den smells of strangers digs a new one in the middle of its own marks.
+pub fn Pack.move_den_if_overrun(edit self, air: Air, marks: [Mark]) {
+  if air.sniff(@den, @id).smell.foreign == 0 { return }
+
+  var sum = @den, count: F32 = 1
+  for mark in marks {
+    if mark.pack == @id { (sum, count) = (sum + mark.at, count + 1) }
+  }
+
+  middle = land.inside(sum / count, den_radius)
+  if not land.is_within(middle, @den, den_radius) { @den = middle }
 }

@@ -1,0 +1,40 @@
+import shading { vec2 }
+
+const den = vec2(100, 100)
+
+fn stock(edit meat: Meat, portions: Size) {
+  meat.divide(den, portions, Set.of([-1]))
+  meat.deliver(-1, 0)
+}
+
+test "a pack with plenty grows to twelve, and a starving one shrinks to three" (seed: u32) {
+  var dice = Dice(seed), meat = Meat(), pack = Pack(0, den, edit dice)
+  stock(edit meat, 250)
+  for _ in 0..9 { pack.dine(edit meat, edit dice) }
+  expect Set.of(pack.wolves.map(wolf => wolf.id)).size == 12
+
+  for _ in 0..40 { pack.dine(edit meat, edit dice) }
+  expect pack.wolves.size == 3
+}
+
+test "one missed meal costs no wolf, and a second costs one that carries no meat" {
+  var dice = Dice(1), meat = Meat(), pack = Pack(0, den, edit dice)
+  ids = pack.wolves.map(wolf => wolf.id)
+  meat.divide(den, 5, Set.of([ids[0]]))
+  pack.dine(edit meat, edit dice)
+  expect pack.wolves.size == ids.size
+
+  pack.dine(edit meat, edit dice)
+  expect pack.wolves.map(wolf => wolf.id) == ids.filter(id => id != ids[1])
+}
+
+test "a den only moves once strangers can be smelled from it" {
+  var dice = Dice(1), scent = Scent(), pack = Pack(0, den, edit dice)
+  for _ in 0..3 { scent.lay(0, vec2(140, 100)) }
+  pack.move_den_if_overrun(Air.of(scent.marks), scent.marks)
+  expect pack.den == den
+
+  scent.lay(1, vec2(95, 100))
+  pack.move_den_if_overrun(Air.of(scent.marks), scent.marks)
+  expect pack.den == vec2(130, 100)
+}
