@@ -9,6 +9,7 @@ import ./pack { Pack }
 import ./roster { PackId, pack_count }
 import ./scent { Scent }
 import ./tracks { Print, Tracks }
+import ./weather { Weather, shower_radius }
 
 pub type Forest {
   pub readonly ticks: Int = 0,
@@ -16,6 +17,7 @@ pub type Forest {
   pub readonly scent: Scent = Scent(),
   pub readonly tracks: Tracks = Tracks(),
   pub readonly meat: Meat = Meat(),
+  pub readonly weather: Weather = Weather(),
   pub readonly herd: Herd,
   dice: Dice,
 }
@@ -61,7 +63,7 @@ fn is_mealtime(pack: PackId, ticks: Int) -> Bool { (ticks + pack * 3) % (10 * se
 
 fn Forest.move_wolves(edit self) {
   @ticks += 1
-  @scent.fade(_ => false)
+  @weather_the_ground()
 
   // Every pack smells the marks as they were when the tick began, so none gains by going first.
   air = Air.of(@scent.marks)
@@ -73,9 +75,16 @@ fn Forest.move_wolves(edit self) {
   @leave_tracks()
 }
 
+fn Forest.weather_the_ground(edit self) {
+  weather = @weather
+  @scent.fade(at => weather.is_wet(at))
+  for shower in weather.showers { @tracks.rinse(shower.at, shower_radius) }
+  @weather.step()
+  if @ticks % second == 0 { @tracks.snow_over(@ticks) }
+}
+
 // A wolf that's moving leaves a print at every other tick, with its left and right paws in turn.
 fn Forest.leave_tracks(edit self) {
-  if @ticks % second == 0 { @tracks.snow_over(@ticks) }
   if @ticks % 2 != 0 { return }
 
   side: F32 = if @ticks % 4 == 0 { 0.2 } else { -0.2 }
@@ -86,4 +95,25 @@ fn Forest.leave_tracks(edit self) {
       @tracks.tread(Print { at, heading, pack: pack.id, tick: @ticks })
     }
   }
+}
+
+// ## What the viewer can do
+
+pub fn Forest.rain_on(edit self, at: Vec2) { @weather.rain_on(at) }
+
+// A forged mark is laid just as a wolf's is, so no nose can tell them apart.
+pub fn Forest.forge(edit self, pack: PackId, at: Vec2) { @scent.lay(pack, land.inside(at, 0)) }
+
+// The pack that holds a place, or else the one whose den is nearest.
+pub fn Forest.pack_at(self, at: Vec2) -> PackId {
+  @tracks.holder_at(at) else @nearest_den(at, none)
+}
+
+// The neighbor whose mark would give most offense at a place.
+pub fn Forest.rival_at(self, at: Vec2) -> PackId { @nearest_den(at, @pack_at(at)) }
+
+fn Forest.nearest_den(self, at: Vec2, except: PackId?) -> PackId {
+  dens = @packs.map(pack => (pack.id, pack.den)).filter(((id, _)) => id != except)
+  nearest = dens.min_by(((_, den)) => (den - at).length()) else panic("there's only one pack")
+  nearest.0
 }

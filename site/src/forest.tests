@@ -27,3 +27,49 @@ test "packs kill deer, and carry the meat home" {
   expect forest.meat.stored.count(portions => portions > 0) > 25
   expect forest.meat.eaten_by_ravens > 0
 }
+
+test "a shower washes away the scent and the mud under it, and leaves the rest" {
+  var forest = Forest.settled(1)
+  at = forest.packs[19].den
+  first_new = forest.scent.marks.last()?.number else panic("no marks")
+  forest.rain_on(at)
+  run_for(edit forest, 2)
+
+  earlier = forest.scent.marks.filter(mark => mark.number <= first_new)
+  expect earlier.count(mark => land.is_within(mark.at, at, 17)) == 0
+  expect earlier.count(mark => land.is_within(mark.at, at, 25)) > 5
+  expect forest.weather.showers.is_empty()
+  expect [0, 1, 2, 3, 4, 5].any(
+    k => forest.tracks.holder_at(at + shading.direction(F32(k)) * 9) is none
+  )
+}
+
+// Whether a pack marches on a rival's mark within twenty seconds.
+fn answers(edit forest: Forest, pack: PackId, rival: PackId) -> Bool {
+  for _ in 0..20 * second {
+    forest.move_wolves()
+    if forest.packs[pack].disputes.march is some(march) and march.rival == rival { return true }
+  }
+
+  false
+}
+
+test "a mark that's forged in a pack's land starts a dispute, where there would have been none" {
+  set_time_limit(2m)
+  start = Forest.settled(1)
+  var tried = 0, provoked = 0, unprovoked = 0
+  for pack in start.packs {
+    at = pack.den + vec2(10, 5)
+    if start.tracks.holder_at(at) != pack.id or pack.disputes.march is not none { continue }
+
+    rival = start.rival_at(at)
+    expect rival != pack.id
+    var forged = copy start, untouched = copy start
+    forged.forge(rival, at)
+    tried += 1
+    if answers(edit forged, pack.id, rival) { provoked += 1 }
+    if answers(edit untouched, pack.id, rival) { unprovoked += 1 }
+  }
+
+  expect tried > 25 and provoked * 10 >= tried * 8 and unprovoked * 10 <= tried
+}

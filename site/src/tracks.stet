@@ -1,5 +1,5 @@
 // What wolves leave underfoot: their pawprints, and how trodden each patch of ground is.
-import shading { Vec2, saturate }
+import shading { Vec2, saturate, smoothstep }
 import ./land { Lattice, second }
 import ./roster { PackId, pack_count }
 
@@ -50,6 +50,13 @@ fn Patch.tread(edit self, pack: PackId, mud: F32) {
 pub fn Tracks.snow_over(edit self, now: Int) {
   for edit patch in @patches { patch.mud *= 0.97 }
   while @prints.size > 0 and now - @prints[0].tick > print_lifetime { _ = @prints.pop_front() }
+}
+
+// A tick of rain thins the mud, most of all in the middle of the shower.
+pub fn Tracks.rinse(edit self, at: Vec2, radius: F32) {
+  lattice.around(at, radius, (cell, middle) => {
+    @patches[cell].mud *= 1 - 0.3 * smoothstep(radius, radius * 0.6, (middle - at).length())
+  })
 }
 
 pub fn Tracks.holder_at(self, at: Vec2) -> PackId? {
