@@ -13,3 +13,15 @@ canvas { position: fixed; inset: 0; width: 100%; height: 100%; touch-action: non
 }
 
 .notice { position: fixed; top: 50%; left: 50%; translate: -50% -50%; }
+
+canvas.using-look { cursor: grab; }
+canvas.using-look:active { cursor: grabbing; }
+canvas.using-rain, canvas.using-forge { cursor: crosshair; }
+
+/* The dock is as wide as the window, so only its panels take the pointer. */
+.dock { position: fixed; inset: auto 0.5rem 0.75rem; display: grid; justify-items: center; gap: 0.4rem; pointer-events: none; }
+.dock .toolbar, .dock select { pointer-events: auto; }
+.toolbar { padding: 0.4rem; justify-content: center; --gap: 0.5rem; }
+.hint { padding: 0.25rem 0.8rem; justify-content: center; font-size: 0.85rem; text-align: center; }
+.hint p { margin: 0; }
+.hint select { width: auto; }

@@ -5,6 +5,7 @@ import ./draw/kills
 import ./forest { Forest }
 import ./land
 import ./looking { is_like, lightness, open_paused }
+import ./roster { PackId }
 import ./wolf { Wolf }
 
 with test_tabs
@@ -124,4 +125,41 @@ test "a wolf carries its share in its jaws" {
   viewer.close_in(wolf.at)
   ahead = vec2(shading.sign(wolf.facing.x) * 0.7 + wolf.facing.x * 0.3, wolf.facing.y * 0.25)
   expect is_like(viewer.color_at(wolf.at + ahead * 1.68 - vec2(0, 1.1)), kills.flesh, 12)
+}
+
+// A place that's well inside a pack's land, with nothing standing on it.
+fn open_ground(forest: Forest, pack: PackId) -> Vec2 {
+  places = List.filled_by(
+    60,
+    k => (forest.packs[pack].den + direction(F32(k) * 2.4) * (9 + F32(k) * 0.1)).map(shading.round),
+  )
+  places.first_where(at => forest.tracks.holder_at(at) == pack and is_in_view(forest, at))
+    else panic("no open ground")
+}
+
+test "a click forges a mark in the chosen scent, and a ring shows how far it will carry" {
+  set_time_limit(5m)
+  at = open_ground(Forest.settled(session.first_seed), 19)
+  var viewer = open_paused()
+  viewer.close_in(at)
+  expect not is_like(viewer.color_at(at), colors.bright(0), 40)
+
+  viewer.tab.click("Forge")
+  viewer.tab.type("Whose scent", "Alder's scent")
+  viewer.click(at)
+  viewer.draw()
+  expect is_like(viewer.color_at(at), colors.bright(0), 12)
+  expect is_like(viewer.color_at(at + vec2(13, 0)), colors.bright(0), 12)
+}
+
+test "a click with the rain puts a dark cloud there, and nowhere else" {
+  set_time_limit(5m)
+  viewer = open_paused()
+  viewer.tab.click("Rain")
+  expect viewer.tab.is_visible("Hold to wash the scent away, and see who takes the ground.")
+
+  viewer.click(vec2(300, 100))
+  viewer.draw()
+  expect viewer.mean_color_around(vec2(300, 100)).r < 140
+  expect viewer.mean_color_around(vec2(335, 100)).r > 160
 }

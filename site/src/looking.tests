@@ -39,9 +39,9 @@ pub fn Viewer.close_in(edit self, place: Vec2) {
   @scale = 28
   while (place - @middle).length() > 1 {
     move = (place - @middle).min(vec2(10, 10)).max(vec2(-10, -10)).map(shading.round)
-    @point_at(@middle + move)
-    @tab.pointer_down()
     @point_at(@middle)
+    @tab.pointer_down()
+    @point_at(@middle - move)
     @tab.pointer_up()
     @middle += move
   }
@@ -80,4 +80,10 @@ pub fn Viewer.mean_color_around(self, place: Vec2) -> shading.Rgb {
   }
 
   sum / 16
+}
+
+pub fn Viewer.click(self, place: Vec2) {
+  @point_at(place)
+  @tab.pointer_down()
+  @tab.pointer_up()
 }

@@ -6,7 +6,9 @@ import extra/gestures { Motion }
 import ./camera { Camera }
 import ./draw/scene { Scene }
 import ./forest { Forest }
+import ./hand { Hand, Tool }
 import ./land { second }
+import ./roster { PackId }
 
 // A hidden tab gets no frames, and a slow machine mustn't fall further behind with each one.
 const most_ticks_a_frame = 3.0
@@ -15,6 +17,7 @@ pub const first_seed: u32 = 1
 
 pub var has_gpu: Bool? = none
 pub var camera = Camera()
+pub var hand = Hand()
 pub var is_paused = Window.matches_media("(prefers-reduced-motion: reduce)")
 
 var screen: HTMLCanvasElement? = none
@@ -22,6 +25,20 @@ var screen: HTMLCanvasElement? = none
 pub fn show_on(canvas: HTMLCanvasElement) { @screen = canvas }
 
 pub fn move_camera(motion: Motion) { @camera.follow(motion) }
+
+pub fn take_up(tool: Tool) { @hand.tool = tool }
+
+pub fn choose_scent(pack: PackId?) { @hand.chosen_scent = pack }
+
+pub fn press(x: F64, y: F64) { @hand.press(@camera.place_at(x, y)) }
+
+pub fn hover(x: F64, y: F64) { @hand.move(@camera.place_at(x, y)) }
+
+pub fn lift() { @hand.lift() }
+
+pub fn leave() { @hand.leave() }
+
+pub fn withdraw() { @hand.withdraw() }
 
 // A browser may take its GPU away, as after a long sleep, and then have none for a while.
 task find_gpu {
@@ -60,17 +77,18 @@ fn play_while_gpu_lasts(canvas: HTMLCanvasElement, edit forest: Forest) {
     }
 
     last_frame = now
+    is_touched = @hand.touch(edit forest)
     is_tick_due = lag < 0.0
     while lag < 0.0 {
       forest.step()
       lag += 1.0
     }
 
-    if is_tick_due { scene.update(forest) }
+    if is_tick_due or is_touched { scene.update(forest) }
 
     graphics.resize_to_display(canvas)
     (width, height) = Window.size()
     @camera.resize(F64(width), F64(height))
-    scene.draw(canvas, forest, @camera.view(), F32(lag))
+    scene.draw(canvas, forest, @hand, @camera.view(), F32(lag))
   }
 }

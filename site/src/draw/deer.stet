@@ -70,7 +70,10 @@ fn Figure.look(self, spot: Spot, time: F32) -> Rgba {
 
   var color = transparent
   coat = russet.mix(dun, @quirk) * mix(0.55, 1, smoothstep(0.25, 0.55, point.y))
-  paint(edit color, coat, cover(min(min(legs, trunk), min(neck, ear)), spot.blur))
+
+  // A small figure is thickened, or the snow would outshine it.
+  outline = min(min(legs, trunk), min(neck, ear)) - spot.blur * 0.22
+  paint(edit color, coat, cover(outline, spot.blur))
 
   // The finer parts would only be a smear from afar.
   if spot.blur > 0.15 { return color }

@@ -3,7 +3,10 @@
 import gpu
 import graphics { RenderPass }
 import shading { Rgb, Vec2, black, mix, smoothstep, srgb, vec2 }
+import ../land
+import ../scent { rain_aging }
 import ../tracks { Print, print_lifetime }
+import ../weather { Shower, shower_radius }
 import ./batch { Corner }
 import ./colors
 import ./lens { Lens }
@@ -13,18 +16,35 @@ const capacity = 140_000
 const radius: F32 = 0.36
 const mud = srgb(0x6b4423)
 
-// `tick` wraps round, as `Ring.tick` does, and their difference is still the print's age.
+// `tick` wraps round, as `Pawprints.tick` does, and their difference is still the print's age.
 data Paw { at: Vec2, heading: Vec2, color: Rgb, tick: u32 }
 
 // `next` is the slot that will be filled next. Prints made up to `tick` have been sent.
-pub type Ring { paws: gpu.Buffer<Paw>, next: Size = 0, tick: Int = -1 }
+pub type Pawprints { paws: gpu.Buffer<Paw>, next: Size = 0, tick: Int = -1 }
 
-pub fn Ring.new() -> Ring {
+pub fn Pawprints.new() -> Pawprints {
+  // A print with no heading has no size, and so isn't seen.
   unused = Paw { at: Vec2.zero(), heading: Vec2.zero(), color: black, tick: 0 }
-  Ring { paws: gpu.Buffer.filled_by(capacity, _ => unused) }
+  Pawprints { paws: gpu.Buffer.filled_by(capacity, _ => unused) }
 }
 
-pub fn Ring.catch_up(edit self, prints: Deque<Print>, now: Int) {
+// Rain ages the prints under it, as it does marks. Call this before `catch_up`.
+pub fn Pawprints.rinse(edit self, showers: [Shower], now: Int) {
+  if showers.is_empty() or now == @tick { return }
+
+  aging = u32.wrap((now - @tick) * rain_aging)
+  places = gpu.Buffer.of(showers.map(shower => shower.at))
+  @paws.each((_, edit paw) => {
+    for place in places.items() {
+      if land.is_within(paw.at, place, shower_radius - 2) {
+        paw.tick = paw.tick -% aging
+        return
+      }
+    }
+  })
+}
+
+pub fn Pawprints.catch_up(edit self, prints: Deque<Print>, now: Int) {
   var first = prints.size
   while first > 0 and prints[first - 1].tick > @tick and prints.size - first < capacity {
     first -= 1
@@ -48,7 +68,7 @@ fn paw_of(print: Print) -> Paw {
   Paw { at: print.at, heading: print.heading, color, tick: u32.wrap(print.tick) }
 }
 
-pub fn Ring.draw(self, edit pass: RenderPass, lens: Lens) {
+pub fn Pawprints.draw(self, edit pass: RenderPass, lens: Lens) {
   now = u32.wrap(@tick)
 
   // From afar a print is drawn larger and fainter, so that it doesn't fall between the pixels.
@@ -59,9 +79,7 @@ pub fn Ring.draw(self, edit pass: RenderPass, lens: Lens) {
     @paws,
     :ignore,
     (paw, point) => {
-      if paw.tick == 0 or now -% paw.tick > print_lifetime or not lens.sees(paw.at, reach) {
-        return none
-      }
+      if now -% paw.tick > print_lifetime or not lens.sees(paw.at, reach) { return none }
 
       Corner { at: paw.at + point.rotate(paw.heading) * reach, point }
     },

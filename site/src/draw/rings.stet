@@ -1,8 +1,11 @@
-// Rings on the ground: the howls of a pack that's gathering, and the mark that it means to answer.
+// Rings on the ground: howls, the marks that packs mean to answer, and the reach of a tool.
 import gpu
 import graphics { RenderPass }
 import shading { Quad, Rgba, Vec2, fract, sin, step }
+import ../air
 import ../forest { Forest }
+import ../hand { Hand }
+import ../weather { shower_radius }
 import ./colors
 import ./lens { Lens }
 import ./shapes { cover }
@@ -25,7 +28,7 @@ pub fn of_disputes(forest: Forest, lens: Lens) -> List<Ring> {
       rings.push(Ring {
         at: pack.den,
         radius: 3 + spread * 24,
-        color: color.with_alpha((1 - spread) * 0.8),
+        color: color.with_alpha(1 - spread * spread),
       })
     }
   }
@@ -33,8 +36,20 @@ pub fn of_disputes(forest: Forest, lens: Lens) -> List<Ring> {
   rings
 }
 
+// How far the tool in hand would reach.
+pub fn of_hand(hand: Hand, forest: Forest) -> List<Ring> {
+  at = hand.at else return []
+  match hand.tool {
+    :look => []
+    :rain => [Ring { at, radius: shower_radius, color: colors.shadow.opaque() }]
+    :forge => [
+      Ring { at, radius: air.reach, color: colors.bright(hand.scent_for(forest, at)).opaque() },
+    ]
+  }
+}
+
 pub fn draw(edit pass: RenderPass, lens: Lens, rings: [Ring]) {
-  half_width = max(lens.pixel * 0.8, 0.08)
+  half_width = max(lens.pixel * 1.1, 0.08)
   pass.draw_quads(
     gpu.Buffer.of(rings),
     :alpha,

@@ -4,6 +4,7 @@ import gpu
 import graphics { Frame }
 import shading { Camera2d }
 import ../forest { Forest }
+import ../hand { Hand }
 import ../land { second }
 import ./colors
 import ./deer
@@ -11,7 +12,8 @@ import ./ground
 import ./kills
 import ./lens { Lens }
 import ./marks { Stain }
-import ./prints { Ring }
+import ./prints { Pawprints }
+import ./rain
 import ./rings
 import ./territories { Wash }
 import ./wolves
@@ -20,7 +22,7 @@ import ./wolves
 pub type Scene {
   stains: gpu.Buffer<Stain>,
   deer: gpu.Buffer<deer.Figure>,
-  prints: Ring,
+  prints: Pawprints,
   wash: Wash,
 }
 
@@ -28,7 +30,7 @@ pub fn Scene.new(forest: Forest) -> Scene {
   var scene = Scene {
     stains: marks.stains_of([]),
     deer: deer.figures_of([]),
-    prints: Ring(),
+    prints: Pawprints(),
     wash: Wash(),
   }
 
@@ -40,6 +42,7 @@ pub fn Scene.new(forest: Forest) -> Scene {
 pub fn Scene.update(edit self, forest: Forest) {
   @stains = marks.stains_of(forest.scent.marks)
   @deer = deer.figures_of(forest.herd.deer)
+  @prints.rinse(forest.weather.showers, forest.ticks)
   @prints.catch_up(forest.tracks.prints, forest.ticks)
   @wash.update(forest.tracks.patches)
 }
@@ -47,7 +50,14 @@ pub fn Scene.update(edit self, forest: Forest) {
 // The shaders' clock starts over once an hour, before an F32 gets too coarse for it.
 const ticks_on_clock = 3600 * second
 
-pub fn Scene.draw(self, canvas: HTMLCanvasElement, forest: Forest, view: Camera2d, lag: F32) {
+pub fn Scene.draw(
+  self,
+  canvas: HTMLCanvasElement,
+  forest: Forest,
+  hand: Hand,
+  view: Camera2d,
+  lag: F32,
+) {
   frame = Frame(canvas)
   time = (F32(forest.ticks % ticks_on_clock) - lag) / second
   lens = Lens { view, pixel: view.size.y / F32(frame.height), time, lag }
@@ -61,5 +71,7 @@ pub fn Scene.draw(self, canvas: HTMLCanvasElement, forest: Forest, view: Camera2
     deer.draw(edit pass, lens, @deer)
     wolves.draw(edit pass, lens, forest)
     kills.draw_ravens(edit pass, lens, forest)
+    rain.draw(edit pass, lens, forest.weather.showers)
+    rings.draw(edit pass, lens, rings.of_hand(hand, forest))
   })
 }

@@ -1,5 +1,5 @@
 // Shapes, as the distance from a point to their outline. That's negative inside them.
-import shading { Rgb, Rgba, Vec2, mix, saturate }
+import shading { Rgb, Rgba, Vec2, mix, random, saturate, vec2 }
 
 pub fn disc(point: Vec2, center: Vec2, radius: F32) -> F32 { (point - center).length() - radius }
 
@@ -15,3 +15,11 @@ pub fn cover(distance: F32, blur: F32) -> F32 { saturate(0.5 - distance / blur) 
 
 // Paints a color over a premultiplied one.
 pub fn paint(edit under: Rgba, color: Rgb, alpha: F32) { under = under.mix(color.opaque(), alpha) }
+
+// Two numbers from 0.0 to 1.0, which look random and are always the same for a cell of whole
+// numbers.
+pub fn scatter(cell: Vec2) -> Vec2 {
+  seed = u32.wrap(cell.x.to_int_clamped(-99_999, 99_999)) *% 15_731
+    +% u32.wrap(cell.y.to_int_clamped(-99_999, 99_999)) *% 789_221
+  vec2(random(seed), random(seed +% 1))
+}

@@ -77,7 +77,7 @@ fn Figure.look(self, spot: Spot) -> Rgba {
   // The back is darker than the belly, and the throat is pale.
   fur = (@coat * 1.3).mix(@coat * 0.35, smoothstep(0.4, 0.68, on_body.y))
   throat = smoothstep(0.16, 0.06, (on_head - vec2(0.06, -0.14)).length())
-  paint(edit color, fur.mix(gray(0.55), throat * 0.7), cover(outline, blur))
+  paint(edit color, fur.mix(gray(0.55), throat * 0.7), cover(outline - blur * 0.2, blur))
   paint(edit color, gray(0.9), cover(disc(on_head, vec2(0.15, 0.055), 0.016), blur) * 0.8)
   if @has_meat {
     paint(

@@ -1,0 +1,45 @@
+// The canvas, and what the pointer does on it.
+import browser
+import extra/gestures
+import ../session
+
+pub view ForestView() {
+  var pointers = gestures.Pointers()
+
+  // With a tool in hand, the view is moved by another button, or by two fingers.
+  var is_using_tool = false
+
+  fn press(event: PointerEvent) {
+    @pointers.press(event)
+    @is_using_tool = session.hand.tool != :look and event.button == 0 and @pointers.count() == 1
+    if @is_using_tool { session.press(event.x, event.y) } else { session.withdraw() }
+  }
+
+  fn move(event: PointerEvent) {
+    if @pointers.move(event) is some(motion) and not @is_using_tool { session.move_camera(motion) }
+    session.hover(event.x, event.y)
+  }
+
+  fn lift(event: PointerEvent) {
+    @pointers.lift(event)
+    session.lift()
+  }
+
+  <canvas
+    class="using-{session.hand.tool.name}"
+    role="img"
+    aria-label="A snowy forest, where wolf packs mark their borders and deer gather between them."
+    tabindex="0"
+    on.mount={session.show_on(element)}
+    on.pointerdown={press(event)}
+    on.pointermove={move(event)}
+    on.pointerup={lift(event)}
+    on.pointerleave={session.leave()}
+    on.pointercancel={
+      @pointers.cancel(event)
+      session.withdraw()
+    }
+    on.contextmenu.prevent={}
+    on.wheel.prevent={session.move_camera(gestures.wheel(event, always_zooms: true))}
+  ></canvas>
+}
