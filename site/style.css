@@ -25,3 +25,6 @@ canvas.using-rain, canvas.using-forge { cursor: crosshair; }
 .hint { padding: 0.25rem 0.8rem; justify-content: center; font-size: 0.85rem; text-align: center; }
 .hint p { margin: 0; }
 .hint select { width: auto; }
+.toolbar .icon[aria-pressed="true"] { color: #141b2d; background: #dfe8fb; }
+
+.zoom { position: fixed; right: 0.25rem; bottom: 0.25rem; width: 12rem; height: 0; }

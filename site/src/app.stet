@@ -1,15 +1,27 @@
 // The page: the forest fills the window, and the controls lie over it.
+import extra/zoomable/buttons
+import widgets/tooltips
+import ./camera
 import ./session
+import ./views/commands
 import ./views/forest_view { ForestView }
 import ./views/toolbar { Toolbar }
 
 view Page() {
-  <main class="dark">
+  <main class="dark" on.keydown={commands.press(event)}>
     <ForestView/>
     if session.has_gpu == false {
       <p class="panel notice" role="alert">"This page needs WebGPU."</p>
     } else {
       <Toolbar/>
+      <div class="zoom wide-only">
+        <buttons.Buttons
+          can_zoom_in={session.camera.zoom.scale < camera.closest}
+          can_zoom_out={session.camera.zoom.scale > 1.0}
+          on.zoom={session.magnify(value)}
+        />
+      </div>
+      <tooltips.Tooltips/>
     }
   </main>
 }

@@ -1,5 +1,5 @@
 import shading { Vec2, direction, vec2 }
-import test_tabs { TestColor, open_tab, role, wait }
+import test_tabs { TestColor, css, open_tab, role, wait }
 import ./draw/colors
 import ./draw/kills
 import ./forest { Forest }
@@ -162,4 +162,51 @@ test "a click with the rain puts a dark cloud there, and nowhere else" {
   viewer.draw()
   expect viewer.mean_color_around(vec2(300, 100)).r < 140
   expect viewer.mean_color_around(vec2(335, 100)).r > 160
+}
+
+test "once time runs, a shower leaves clean snow where there were marks and mud" {
+  set_time_limit(5m)
+  at = open_ground(Forest.settled(session.first_seed), 19)
+  var viewer = open_paused()
+  viewer.close_in(at)
+  viewer.tab.press("f")
+  viewer.click(at)
+  viewer.tab.press("r")
+  viewer.click(at)
+  viewer.run_for(2500ms)
+  viewer.draw()
+  expect lightness(viewer.color_at(at)) > 200
+
+  around = viewer.mean_color_around(at)
+  expect around.b > 215 and around.b >= around.g
+}
+
+test "the keys choose tools, pause and hurry" {
+  set_time_limit(5m)
+  tab = open_paused().tab
+  pressed = css("[aria-pressed=true]")
+  expect tab.attribute("Pause", "aria-pressed") == "true"
+
+  tab.press("r")
+  tab.press("p")
+  expect tab.texts(pressed) == ["Rain"]
+
+  tab.press("s")
+  expect tab.attribute("Fast forward", "aria-pressed") == "true"
+}
+
+test "starting over brings fresh snow, and the picture comes back if the GPU is lost" {
+  set_time_limit(5m)
+  den = Forest.settled(session.first_seed).packs[0].den
+  viewer = open_paused()
+  viewer.tab.lose_gpu(missing_for: 1s)
+  wait(3s)
+  viewer.draw()
+  trodden = viewer.mean_color_around(den + vec2(0, 12))
+  expect trodden.r > trodden.b + 10
+
+  viewer.tab.click("Start over on fresh snow")
+  viewer.draw()
+  fresh = viewer.mean_color_around(den + vec2(0, 12))
+  expect fresh.r < fresh.b + 10 and fresh.b > 190
 }

@@ -87,3 +87,11 @@ pub fn Viewer.click(self, place: Vec2) {
   @tab.pointer_down()
   @tab.pointer_up()
 }
+
+// Lets the forest run, without drawing it, and pauses it again.
+pub fn Viewer.run_for(self, time: Duration) {
+  @tab.set_gpu_drawing(false)
+  @tab.click("Pause")
+  wait(time)
+  @tab.click("Pause")
+}

@@ -13,18 +13,31 @@ import ./roster { PackId }
 // A hidden tab gets no frames, and a slow machine mustn't fall further behind with each one.
 const most_ticks_a_frame = 3.0
 
+const hurried_speed = 4.0
+
 pub const first_seed: u32 = 1
 
 pub var has_gpu: Bool? = none
 pub var camera = Camera()
 pub var hand = Hand()
 pub var is_paused = Window.matches_media("(prefers-reduced-motion: reduce)")
+pub var is_hurrying = false
 
+var next_seed: u32? = none
 var screen: HTMLCanvasElement? = none
 
 pub fn show_on(canvas: HTMLCanvasElement) { @screen = canvas }
 
 pub fn move_camera(motion: Motion) { @camera.follow(motion) }
+
+pub fn magnify(factor: F64) { @camera.magnify(factor) }
+
+pub fn toggle_pause() { @is_paused = not @is_paused }
+
+pub fn toggle_hurry() { (@is_hurrying, @is_paused) = (not @is_hurrying, false) }
+
+// The new forest isn't settled first, so the viewer can watch its borders being drawn.
+pub fn start_over() { @next_seed = u32(Random.below(1_000_000)) }
 
 pub fn take_up(tool: Tool) { @hand.tool = tool }
 
@@ -64,6 +77,11 @@ task play {
   }
 }
 
+fn ticks_in(milliseconds: F64) -> F64 {
+  speed = if @is_paused { 0.0 } else if @is_hurrying { hurried_speed } else { 1.0 }
+  min(milliseconds / 1000.0 * second * speed, most_ticks_a_frame)
+}
+
 fn play_while_gpu_lasts(canvas: HTMLCanvasElement, edit forest: Forest) {
   if @has_gpu != true { return }
 
@@ -72,10 +90,12 @@ fn play_while_gpu_lasts(canvas: HTMLCanvasElement, edit forest: Forest) {
     now = await Window.next_frame()
     if @has_gpu != true { return }
 
-    if not @is_paused {
-      lag -= min((now - last_frame) / 1000.0 * second, most_ticks_a_frame)
+    if @next_seed.take() is some(seed) {
+      forest = Forest(seed)
+      scene = Scene(forest)
     }
 
+    lag -= ticks_in(now - last_frame)
     last_frame = now
     is_touched = @hand.touch(edit forest)
     is_tick_due = lag < 0.0

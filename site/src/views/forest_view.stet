@@ -2,6 +2,7 @@
 import browser
 import extra/gestures
 import ../session
+import ./commands
 
 pub view ForestView() {
   var pointers = gestures.Pointers()
@@ -31,6 +32,7 @@ pub view ForestView() {
     aria-label="A snowy forest, where wolf packs mark their borders and deer gather between them."
     tabindex="0"
     on.mount={session.show_on(element)}
+    on.keydown={commands.press_on_forest(event)}
     on.pointerdown={press(event)}
     on.pointermove={move(event)}
     on.pointerup={lift(event)}

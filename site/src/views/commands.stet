@@ -1,0 +1,38 @@
+// All that the keyboard can do. The same list fills the help sheet.
+import extra/gestures
+import widgets/shortcuts { Command }
+import ../session
+
+pub type Action = look | rain | forge | pause | hurry
+
+pub const all: List<Command<Action>> = [
+  Command { id: :look, label: "Look", keys: "l" },
+  Command { id: :rain, label: "Rain", keys: "r" },
+  Command { id: :forge, label: "Forge", keys: "f" },
+  Command { id: :pause, label: "Pause", keys: "p" },
+  Command { id: :hurry, label: "Fast forward", keys: "s" },
+]
+
+var listener = shortcuts.Listener()
+
+pub fn press(event: KeyEvent) {
+  action = @listener.press(event, all) else return
+  match action {
+    :look => session.take_up(:look)
+    :rain => session.take_up(:rain)
+    :forge => session.take_up(:forge)
+    :pause => session.toggle_pause()
+    :hurry => session.toggle_hurry()
+  }
+}
+
+// With the focus on the forest, the arrows move the view, + and - zoom it, and Enter uses the tool
+// in the middle of the window.
+pub fn press_on_forest(event: KeyEvent) {
+  (width, height) = (session.camera.width, session.camera.height)
+  if gestures.key(event, width, height) is some(motion) { session.move_camera(motion) }
+  if event.key == "Enter" {
+    session.press(width / 2.0, height / 2.0)
+    session.lift()
+  }
+}
