@@ -1,7 +1,9 @@
 import shading { Vec2, direction, vec2 }
 import test_tabs { TestColor, css, open_tab, role, wait }
 import ./draw/colors
+import ./draw/dens
 import ./draw/kills
+import ./draw/trees
 import ./forest { Forest }
 import ./land
 import ./looking { is_like, lightness, open_paused }
@@ -76,10 +78,18 @@ test "a deer is a brown figure" {
 
 fn is_red(color: TestColor) -> Bool { color.r > color.g + 60 and color.r > color.b + 60 }
 
-// Whether a place can be brought to the middle of the window, with no more than this many wolves
-// and no deer to stand in front of it.
-fn is_in_view(forest: Forest, at: Vec2, wolves: Int = 0) -> Bool {
+// Whether a place can be brought to the middle of the window, and is clear of trees and dens.
+fn is_in_the_open(forest: Forest, at: Vec2) -> Bool {
+  dens = forest.packs.map(pack => pack.den)
   land.inside(at, 25) == at
+    and not dens.any(den => land.is_within(den, at, 6))
+    and not trees.plant(dens).any(tree => land.is_within(tree.at - vec2(0, 2), at, 6))
+}
+
+// Whether a place is in the open, with no deer and at most this many wolves to stand in front of
+// it.
+fn is_in_view(forest: Forest, at: Vec2, wolves: Int = 0) -> Bool {
+  is_in_the_open(forest, at)
     and forest.packs.sum(pack => pack.wolves.count(wolf => land.is_within(wolf.at, at, 5)))
       <= wolves
     and not forest.herd.deer.any(deer => land.is_within(deer.at, at, 3))
@@ -87,7 +97,7 @@ fn is_in_view(forest: Forest, at: Vec2, wolves: Int = 0) -> Bool {
 
 // Whether a wolf is inland, and no other stands in front of it.
 fn is_in_front(forest: Forest, wolf: Wolf) -> Bool {
-  land.inside(wolf.at, 25) == wolf.at
+  is_in_the_open(forest, wolf.at)
     and not forest.packs.any(
       pack => pack.wolves.any(
         other => other.at.y > wolf.at.y and land.is_within(other.at, wolf.at, 4.5)
@@ -209,4 +219,22 @@ test "starting over brings fresh snow, and the picture comes back if the GPU is 
   viewer.draw()
   fresh = viewer.mean_color_around(den + vec2(0, 12))
   expect fresh.r < fresh.b + 10 and fresh.b > 190
+}
+
+test "a den has a dark mouth, and a spruce has green boughs" {
+  set_time_limit(5m)
+  forest = Forest.settled(session.first_seed)
+  all_dens = forest.packs.map(pack => pack.den)
+  quiet = forest.packs.first_where(
+    pack => land.inside(pack.den, 25) == pack.den
+      and not pack.wolves.any(wolf => land.is_within(wolf.at, pack.den, 6))
+  ) else panic("every den is busy")
+  var viewer = open_paused()
+  viewer.close_in(quiet.den)
+  expect is_like(viewer.color_at(quiet.den - vec2(0.2, 0.5)), dens.darkness, 12)
+
+  tree = trees.plant(all_dens).min_by(it => (it.at - quiet.den).length()) else panic("no trees")
+  viewer.close_in(tree.at)
+  bough = viewer.color_at(tree.at - vec2(0, 0.52) * tree.size)
+  expect bough.g > bough.r + 25 and lightness(bough) < 120
 }

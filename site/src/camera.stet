@@ -7,7 +7,11 @@ import ./land
 pub const closest = 14.0
 
 // `width` and `height` are the window's, in CSS pixels.
-pub type Camera { pub readonly zoom: Zoom = Zoom(), pub readonly width: F64 = 1.0, pub readonly height: F64 = 1.0 }
+pub type Camera {
+  pub readonly zoom: Zoom = Zoom(),
+  pub readonly width: F64 = 1.0,
+  pub readonly height: F64 = 1.0,
+}
 
 pub fn Camera.new() -> Camera { Camera {} }
 

@@ -8,6 +8,7 @@ import ../hand { Hand }
 import ../land { second }
 import ./colors
 import ./deer
+import ./dens
 import ./ground
 import ./kills
 import ./lens { Lens }
@@ -16,6 +17,7 @@ import ./prints { Pawprints }
 import ./rain
 import ./rings
 import ./territories { Wash }
+import ./trees { Tree }
 import ./wolves
 
 // What the GPU keeps from one frame to the next.
@@ -24,6 +26,7 @@ pub type Scene {
   deer: gpu.Buffer<deer.Figure>,
   prints: Pawprints,
   wash: Wash,
+  trees: gpu.Buffer<Tree>,
 }
 
 pub fn Scene.new(forest: Forest) -> Scene {
@@ -32,6 +35,7 @@ pub fn Scene.new(forest: Forest) -> Scene {
     deer: deer.figures_of([]),
     prints: Pawprints(),
     wash: Wash(),
+    trees: gpu.Buffer.of(trees.plant(forest.packs.map(pack => pack.den))),
   }
 
   scene.update(forest)
@@ -63,11 +67,14 @@ pub fn Scene.draw(
   lens = Lens { view, pixel: view.size.y / F32(frame.height), time, lag }
   frame.render_to_screen(colors.snow, (edit pass) => {
     pass.camera = view
-    pass.fill(pixel => @wash.over(ground.color_at(pixel.position_2d(), lens), pixel.position_2d()))
+    pass.fill(pixel => @wash.over(ground.color_at(pixel.position_2d(), lens), pixel.position_2d(), lens))
     @prints.draw(edit pass, lens)
+    trees.draw_shadows(edit pass, @trees)
     marks.draw(edit pass, lens, @stains)
     rings.draw(edit pass, lens, rings.of_disputes(forest, lens))
     kills.draw(edit pass, lens, forest)
+    dens.draw(edit pass, lens, forest.packs)
+    trees.draw(edit pass, lens, @trees)
     deer.draw(edit pass, lens, @deer)
     wolves.draw(edit pass, lens, forest)
     kills.draw_ravens(edit pass, lens, forest)

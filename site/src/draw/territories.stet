@@ -5,6 +5,7 @@ import shading { Rgb, Rgba, Vec2, noise, saturate, smoothstep, transparent, vec2
 import ../land
 import ../tracks { Patch, lattice }
 import ./colors
+import ./lens { Lens }
 
 // The texture has a premultiplied color for each patch.
 pub type Wash { texture: Texture }
@@ -33,12 +34,14 @@ pub fn Wash.update(self, patches: [Patch]) {
   })
 }
 
-// As in a watercolor, the edge is ragged and a little darker than the middle.
-pub fn Wash.over(self, ground: Rgb, at: Vec2) -> Rgb {
+// As in a watercolor, the edge is ragged and a little darker than the middle. It's bolder from
+// afar, where the forest is read as a map.
+pub fn Wash.over(self, ground: Rgb, at: Vec2, lens: Lens) -> Rgb {
   tint = @texture.sample(at / land.size)
   depth = tint.a + (noise(at * 0.4) - 0.5) * 0.14 + (noise(at * 1.3) - 0.5) * 0.06
   inside = smoothstep(0.5, 0.58, depth)
   rim = inside * smoothstep(0.9, 0.5, depth)
+  boldness = 1 + smoothstep(0.08, 0.3, lens.pixel) * 0.5
   color = tint.rgb() / max(tint.a, 0.001)
-  ground.mix(color, inside * 0.22 + rim * 0.14)
+  ground.mix(color, (inside * 0.22 + rim * 0.14) * boldness)
 }

@@ -23,15 +23,35 @@ pub view Toolbar() {
           </button>
         }
       </div>
-      <IconButton label="Pause" icon={icons.pause} is_on={session.is_paused} on.press={session.toggle_pause()}/>
-      <IconButton label="Fast forward" icon={icons.fast_forward} is_on={session.is_hurrying} on.press={session.toggle_hurry()}/>
-      <IconButton label="Start over on fresh snow" icon={icons.snowflake} on.press={session.start_over()}/>
+      <IconButton
+        label="Pause"
+        icon={icons.pause}
+        is_on={session.is_paused}
+        on.press={session.toggle_pause()}
+      />
+      <IconButton
+        label="Fast forward"
+        icon={icons.fast_forward}
+        is_on={session.is_hurrying}
+        on.press={session.toggle_hurry()}
+      />
+      <IconButton
+        label="Start over on fresh snow"
+        icon={icons.snowflake}
+        on.press={session.start_over()}
+      />
     </div>
   </footer>
 }
 
 view IconButton(label: Str, icon: icons.Drawing, is_on: Bool? = none, on.press) {
-  <button class="icon ghost" aria-label={label} data-tip={label} aria-pressed={is_on} on.click={on.press()}>
+  <button
+    class="icon ghost"
+    aria-label={label}
+    data-tip={label}
+    aria-pressed={is_on}
+    on.click={on.press()}
+  >
     <Icon name={icon}/>
   </button>
 }
