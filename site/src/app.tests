@@ -39,7 +39,7 @@ test "a fresh mark has its own pack's color" {
     mark = forest.scent.marks.last_where(it => it.pack == pack and is_in_view(forest, it.at))
       else panic("no mark")
     viewer.close_in(mark.at)
-    expect is_like(viewer.color_at(mark.at), colors.bright(pack), 12)
+    expect viewer.shows(colors.bright(pack), mark.at)
   }
 }
 
@@ -121,8 +121,7 @@ test "a kill reddens the snow, and each portion that's left of one lies there" {
   left = forest.meat.scraps.last_where(it => is_in_view(forest, it.at)) else panic("no scraps")
   viewer.close_in(left.at)
   for k in 0..=i32(left.portions) {
-    expect is_like(viewer.color_at(left.at + kills.portion_place(k)), kills.flesh, 12)
-      == (k < left.portions)
+    expect viewer.shows(kills.flesh, left.at + kills.portion_place(k)) == (k < left.portions)
   }
 }
 
@@ -134,7 +133,7 @@ test "a wolf carries its share in its jaws" {
   var viewer = open_paused()
   viewer.close_in(wolf.at)
   ahead = vec2(shading.sign(wolf.facing.x) * 0.7 + wolf.facing.x * 0.3, wolf.facing.y * 0.25)
-  expect is_like(viewer.color_at(wolf.at + ahead * 1.68 - vec2(0, 1.1)), kills.flesh, 12)
+  expect viewer.shows(kills.flesh, wolf.at + ahead * 1.68 - vec2(0, 1.1))
 }
 
 // A place that's well inside a pack's land, with nothing standing on it.
@@ -152,14 +151,14 @@ test "a click forges a mark in the chosen scent, and a ring shows how far it wil
   at = open_ground(Forest.settled(session.first_seed), 19)
   var viewer = open_paused()
   viewer.close_in(at)
-  expect not is_like(viewer.color_at(at), colors.bright(0), 40)
+  expect not viewer.shows(colors.bright(0), at)
 
   viewer.tab.click("Forge")
   viewer.tab.type("Whose scent", "Alder's scent")
   viewer.click(at)
   viewer.draw()
-  expect is_like(viewer.color_at(at), colors.bright(0), 12)
-  expect is_like(viewer.color_at(at + vec2(13, 0)), colors.bright(0), 12)
+  expect viewer.shows(colors.bright(0), at)
+  expect is_like(viewer.color_at(at + vec2(13, 0)), colors.bright(0))
 }
 
 test "a click with the rain puts a dark cloud there, and nowhere else" {
@@ -231,10 +230,26 @@ test "a den has a dark mouth, and a spruce has green boughs" {
   ) else panic("every den is busy")
   var viewer = open_paused()
   viewer.close_in(quiet.den)
-  expect is_like(viewer.color_at(quiet.den - vec2(0.2, 0.5)), dens.darkness, 12)
+  expect viewer.shows(dens.darkness, quiet.den - vec2(0.2, 0.5))
 
   tree = trees.plant(all_dens).min_by(it => (it.at - quiet.den).length()) else panic("no trees")
   viewer.close_in(tree.at)
   bough = viewer.color_at(tree.at - vec2(0, 0.52) * tree.size)
   expect bough.g > bough.r + 25 and lightness(bough) < 120
+}
+
+test "night falls, and a fresh mark glows in the dark" {
+  set_time_limit(10m)
+  viewer = open_paused()
+  at = vec2(240, 150)
+  viewer.tab.press("s")
+  wait(90s)
+  viewer.tab.press("p")
+  viewer.tab.press("f")
+  viewer.tab.type("Whose scent", "Alder's scent")
+  viewer.click(at)
+  viewer.draw()
+  ground = viewer.mean_color_around(at + vec2(6, 24))
+  expect ground.r < 130 and 70 < ground.b < 190
+  expect viewer.color_at(at).r > 220
 }

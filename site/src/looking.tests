@@ -2,6 +2,7 @@
 // same forest for itself, and knows where everything should be.
 import shading { Vec2, vec2 }
 import test_tabs { BrowserTab, TestColor, css, open_blank_tab, wait }
+import ./draw/sky
 
 pub const canvas = css("canvas")
 
@@ -62,12 +63,12 @@ pub fn Viewer.color_at(self, place: Vec2) -> TestColor {
 // From 0 to 255.
 pub fn lightness(color: TestColor) -> Int { (Int(color.r) + color.g + color.b) / 3 }
 
-// Whether each channel is within `slack` of those of a color that a shader would give.
-pub fn is_like(seen: TestColor, color: shading.Rgb, slack: F32) -> Bool {
+// Whether each channel is within 12 of those of a color that a shader would give.
+pub fn is_like(seen: TestColor, color: shading.Rgb) -> Bool {
   wanted = color.to_srgb() * 255
-  (F32(seen.r) - wanted.r).abs() <= slack
-    and (F32(seen.g) - wanted.g).abs() <= slack
-    and (F32(seen.b) - wanted.b).abs() <= slack
+  (F32(seen.r) - wanted.r).abs() <= 12
+    and (F32(seen.g) - wanted.g).abs() <= 12
+    and (F32(seen.b) - wanted.b).abs() <= 12
 }
 
 // The mean of sixteen pixels, over a square that's twelve paces wide. Each channel is from 0
@@ -94,4 +95,9 @@ pub fn Viewer.run_for(self, time: Duration) {
   @tab.click("Pause")
   wait(time)
   @tab.click("Pause")
+}
+
+// Whether a place has this color, in the light of the moment at which the page opens.
+pub fn Viewer.shows(self, color: shading.Rgb, place: Vec2) -> Bool {
+  is_like(@color_at(place), color * sky.light_at(place, 60))
 }

@@ -1,7 +1,7 @@
 // How scent looks: a stain in its pack's color, which shrinks and pales as it ages.
 import gpu
 import graphics { RenderPass }
-import shading { Quad, Rgb, Vec2, clamp, noise, smoothstep }
+import shading { Quad, Rgb, Vec2, clamp, noise, smoothstep, vec2 }
 import ../scent { Mark }
 import ./colors
 import ./lens { Lens }
@@ -31,6 +31,27 @@ pub fn draw(edit pass: RenderPass, lens: Lens, stains: gpu.Buffer<Stain>) {
       core = cover(distance - radius, lens.pixel) * smoothstep(0, 0.4, stain.strength)
       halo = smoothstep(halo_radius, 0, distance).powi(2) * stain.strength * 0.5
       stain.color.with_alpha(max(core, halo))
+    },
+  )
+}
+
+const glow_radius: F32 = 7
+
+// By night the scent itself can be seen, as a wolf might picture it, drifting up from each mark.
+pub fn draw_glow(edit pass: RenderPass, lens: Lens, stains: gpu.Buffer<Stain>, night: F32) {
+  if night <= 0 { return }
+
+  pass.draw_quads(
+    stains,
+    :screen,
+    stain => Quad.square(stain.at, glow_radius),
+    (pixel, stain) => {
+      at = pixel.position_2d()
+      distance = (at - stain.at).length()
+      wisps = 0.4 + noise(at * 0.45 + vec2(-0.2, 0.7) * lens.time) * 1.2
+      haze = smoothstep(glow_radius, 0, distance).powi(3) * wisps * 0.3
+      ember = smoothstep(clamp(lens.pixel * 4, 0.7, 1.4), 0.2, distance)
+      (stain.color + ember * 0.12).opaque() * (min(haze + ember, 1) * stain.strength * night * 0.85)
     },
   )
 }

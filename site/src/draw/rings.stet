@@ -1,7 +1,7 @@
 // Rings on the ground: howls, the marks that packs mean to answer, and the reach of a tool.
 import gpu
 import graphics { RenderPass }
-import shading { Quad, Rgba, Vec2, fract, sin, step }
+import shading { Quad, Rgba, Vec2, fract, sin, srgb, step }
 import ../air
 import ../forest { Forest }
 import ../hand { Hand }
@@ -9,6 +9,7 @@ import ../weather { shower_radius }
 import ./colors
 import ./lens { Lens }
 import ./shapes { cover }
+import ./sky
 
 // A ring with no `dashes` is unbroken.
 pub data Ring { at: Vec2, radius: F32, color: Rgba, dashes: F32 = 0 }
@@ -19,7 +20,7 @@ pub fn of_disputes(forest: Forest, lens: Lens) -> List<Ring> {
   var rings = List<Ring>()
   for pack in forest.packs {
     march = pack.disputes.march else continue
-    color = colors.bright(pack.id).mix(colors.dark(pack.id), 0.6)
+    color = colors.bright(pack.id).mix(colors.dark(pack.id), 0.6 * (1 - sky.night(lens.time)))
     rings.push(Ring { at: march.at, radius: target_radius, color: color.opaque(), dashes: 10 })
     if march.stage != :gathering { continue }
 
@@ -41,7 +42,7 @@ pub fn of_hand(hand: Hand, forest: Forest) -> List<Ring> {
   at = hand.at else return []
   match hand.tool {
     :look => []
-    :rain => [Ring { at, radius: shower_radius, color: colors.shadow.opaque() }]
+    :rain => [Ring { at, radius: shower_radius, color: srgb(0x4a78d0).opaque() }]
     :forge => [
       Ring { at, radius: air.reach, color: colors.bright(hand.scent_for(forest, at)).opaque() },
     ]

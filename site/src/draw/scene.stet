@@ -1,7 +1,7 @@
 // Draws the forest, from the ground up.
 import browser
 import gpu
-import graphics { Frame }
+import graphics { Frame, RenderPass }
 import shading { Camera2d }
 import ../forest { Forest }
 import ../hand { Hand }
@@ -16,6 +16,7 @@ import ./marks { Stain }
 import ./prints { Pawprints }
 import ./rain
 import ./rings
+import ./sky
 import ./territories { Wash }
 import ./trees { Tree }
 import ./wolves
@@ -67,18 +68,34 @@ pub fn Scene.draw(
   lens = Lens { view, pixel: view.size.y / F32(frame.height), time, lag }
   frame.render_to_screen(colors.snow, (edit pass) => {
     pass.camera = view
-    pass.fill(pixel => @wash.over(ground.color_at(pixel.position_2d(), lens), pixel.position_2d(), lens))
-    @prints.draw(edit pass, lens)
-    trees.draw_shadows(edit pass, @trees)
-    marks.draw(edit pass, lens, @stains)
-    rings.draw(edit pass, lens, rings.of_disputes(forest, lens))
-    kills.draw(edit pass, lens, forest)
-    dens.draw(edit pass, lens, forest.packs)
-    trees.draw(edit pass, lens, @trees)
-    deer.draw(edit pass, lens, @deer)
-    wolves.draw(edit pass, lens, forest)
-    kills.draw_ravens(edit pass, lens, forest)
+    @draw_ground(edit pass, lens, forest)
+    @draw_standing(edit pass, lens, forest)
     rain.draw(edit pass, lens, forest.weather.showers)
-    rings.draw(edit pass, lens, rings.of_hand(hand, forest))
+    sky.shade(edit pass, lens)
+
+    // What follows isn't dimmed by the night.
+    marks.draw_glow(edit pass, lens, @stains, sky.night(time))
+    rings.draw(edit pass, lens, rings.of_disputes(forest, lens) + rings.of_hand(hand, forest))
+    sky.draw_snowfall(edit pass, lens)
   })
+}
+
+fn Scene.draw_ground(self, edit pass: RenderPass, lens: Lens, forest: Forest) {
+  pass.fill(pixel => {
+    at = pixel.position_2d()
+    @wash.over(ground.color_at(at, lens), at, lens)
+  })
+
+  @prints.draw(edit pass, lens)
+  trees.draw_shadows(edit pass, @trees)
+  marks.draw(edit pass, lens, @stains)
+  kills.draw(edit pass, lens, forest)
+}
+
+fn Scene.draw_standing(self, edit pass: RenderPass, lens: Lens, forest: Forest) {
+  dens.draw(edit pass, lens, forest.packs)
+  trees.draw(edit pass, lens, @trees)
+  deer.draw(edit pass, lens, @deer)
+  wolves.draw(edit pass, lens, forest)
+  kills.draw_ravens(edit pass, lens, forest)
 }

@@ -75,7 +75,8 @@ fn Tree.look(self, spot: Spot, time: F32) -> Rgba {
   rough = noise(vec2(x * 7 + @quirk * 90, spot.point.y * 3)) - 0.5
 
   // From afar the needles are paler, so that the wolves stand out from them.
-  green = needles.mix(frosted, smoothstep(0.04, 0.16, spot.blur)) * mix(1.1, 0.55, smoothstep(-0.25, 0.35, x))
+  green = needles.mix(frosted, smoothstep(0.04, 0.16, spot.blur))
+    * mix(1.1, 0.55, smoothstep(-0.25, 0.35, x))
   for tier in 0..4 {
     hem = skirt + F32(tier) * 0.6
     height = (spot.point.y - hem + x.abs() * 0.1 + rough * 0.16) / (1.25 - F32(tier) * 0.12)
