@@ -28,3 +28,20 @@ canvas.using-rain, canvas.using-forge { cursor: crosshair; }
 .toolbar .icon[aria-pressed="true"] { color: #141b2d; background: #dfe8fb; }
 
 .zoom { position: fixed; right: 0.25rem; bottom: 0.25rem; width: 12rem; height: 0; }
+
+.names { position: fixed; inset: 0; overflow: hidden; pointer-events: none; }
+.names span {
+  position: absolute;
+  transform: translate(-50%, 0.55em);
+  padding: 0 0.45em;
+  border-radius: 1em;
+  font: italic 600 0.75rem/1.35 Georgia, serif;
+  background: rgb(255 255 255 / 0.7);
+}
+
+.news { position: fixed; top: 0.75rem; left: 0.75rem; width: 17rem; font-size: 0.82rem; }
+.news h1 { margin: 0; font: italic 1.2rem/1.3 Georgia, serif; letter-spacing: 0; }
+.news .census { margin: 0.15rem 0 0; color: #b9c5de; }
+.news ul { margin: 0; padding: 0; max-height: 9.6rem; overflow-y: auto; list-style: none; }
+.news li:first-child { margin-top: 0.4rem; }
+.swatch { display: inline-block; flex: none; width: 0.7em; height: 0.7em; margin-right: 0.5em; border-radius: 50%; }

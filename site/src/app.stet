@@ -5,6 +5,7 @@ import ./camera
 import ./session
 import ./views/commands
 import ./views/forest_view { ForestView }
+import ./views/news { Names, News }
 import ./views/toolbar { Toolbar }
 
 view Page() {
@@ -13,6 +14,8 @@ view Page() {
     if session.has_gpu == false {
       <p class="panel notice" role="alert">"This page needs WebGPU."</p>
     } else {
+      <Names/>
+      <News/>
       <Toolbar/>
       <div class="zoom wide-only">
         <buttons.Buttons

@@ -253,3 +253,36 @@ test "night falls, and a fresh mark glows in the dark" {
   expect ground.r < 130 and 70 < ground.b < 190
   expect viewer.color_at(at).r > 220
 }
+
+test "the page counts the wolves, and writes each pack's name under its den" {
+  set_time_limit(5m)
+  forest = Forest.settled(session.first_seed)
+  viewer = open_paused()
+  wolves = forest.packs.flat_map(pack => pack.wolves).size
+  between = forest.herd.deer.filter(deer => forest.tracks.holder_at(deer.at) is none).size / 300
+  expect viewer.tab.texts(css(".census"))
+    == ["{wolves} wolves in 40 packs. {between}% of 30,000 deer keep between them."]
+
+  name = viewer.tab.bounding_box(css(".names span", text: "Hemlock"))
+  (x, y) = viewer.pixel_of(forest.packs[19].den)
+  expect (name.x + name.width / 2.0 - x).abs() < 2.0 and 0.0 < name.y - y < 12.0
+}
+
+test "a forged mark brings a headline, and a ring where the pack will march" {
+  set_time_limit(5m)
+  at = open_ground(Forest.settled(session.first_seed), 19)
+  var viewer = open_paused()
+  viewer.close_in(at)
+  expect not viewer.tab.is_visible("Hemlock smells Alder on its land")
+
+  viewer.tab.click("Forge")
+  viewer.tab.type("Whose scent", "Alder's scent")
+  viewer.click(at)
+  viewer.run_for(4s)
+  viewer.draw()
+  expect viewer.tab.is_visible("Hemlock smells Alder on its land")
+
+  ring = colors.bright(19).mix(colors.dark(19), 0.6)
+  around = List.filled_by(20, k => viewer.color_at(at + direction(F32(k) * 0.314) * 5))
+  expect 5 <= around.count(color => is_like(color, ring)) < 20
+}

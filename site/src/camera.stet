@@ -48,3 +48,9 @@ pub fn Camera.view(self) -> Camera2d {
   top_left = @place_at(0.0, 0.0)
   Camera2d { top_left, size: @place_at(@width, @height) - top_left }
 }
+
+pub fn Camera.pixel_of(self, place: Vec2) -> (F64, F64) {
+  (across, down) = @extents()
+  x = zoom.drawn_at(F64(place.x) / land.width, @zoom.x, @zoom.scale, across)
+  (x, zoom.drawn_at(F64(place.y) / land.height, @zoom.y, @zoom.scale, down))
+}

@@ -8,17 +8,20 @@ import ./draw/scene { Scene }
 import ./forest { Forest }
 import ./hand { Hand, Tool }
 import ./land { second }
+import ./report { Report }
 import ./roster { PackId }
 
 // A hidden tab gets no frames, and a slow machine mustn't fall further behind with each one.
 const most_ticks_a_frame = 3.0
 
 const hurried_speed = 4.0
+const milliseconds_between_reports = 240.0
 
 pub const first_seed: u32 = 1
 
 pub var has_gpu: Bool? = none
 pub var camera = Camera()
+pub var report = Report {}
 pub var hand = Hand()
 pub var is_paused = Window.matches_media("(prefers-reduced-motion: reduce)")
 pub var is_hurrying = false
@@ -85,7 +88,7 @@ fn ticks_in(milliseconds: F64) -> F64 {
 fn play_while_gpu_lasts(canvas: HTMLCanvasElement, edit forest: Forest) {
   if @has_gpu != true { return }
 
-  var scene = Scene(forest), last_frame = await Window.next_frame(), lag = 0.0
+  var scene = Scene(forest), last_frame = await Window.next_frame(), lag = 0.0, reported = 0.0
   loop {
     now = await Window.next_frame()
     if @has_gpu != true { return }
@@ -97,18 +100,27 @@ fn play_while_gpu_lasts(canvas: HTMLCanvasElement, edit forest: Forest) {
 
     lag -= ticks_in(now - last_frame)
     last_frame = now
-    is_touched = @hand.touch(edit forest)
-    is_tick_due = lag < 0.0
-    while lag < 0.0 {
-      forest.step()
-      lag += 1.0
-    }
+    if advance(edit forest, edit lag) { scene.update(forest) }
+    if now - reported >= milliseconds_between_reports { (@report, reported) = (Report.of(forest), now) }
 
-    if is_tick_due or is_touched { scene.update(forest) }
-
-    graphics.resize_to_display(canvas)
-    (width, height) = Window.size()
-    @camera.resize(F64(width), F64(height))
+    fit_to_window(canvas)
     scene.draw(canvas, forest, @hand, @camera.view(), F32(lag))
   }
+}
+
+// Applies the viewer's touch, and runs the ticks that are due. Returns whether the forest changed.
+fn advance(edit forest: Forest, edit lag: F64) -> Bool {
+  var has_changed = @hand.touch(edit forest)
+  while lag < 0.0 {
+    forest.step()
+    (lag, has_changed) = (lag + 1.0, true)
+  }
+
+  has_changed
+}
+
+fn fit_to_window(canvas: HTMLCanvasElement) {
+  graphics.resize_to_display(canvas)
+  (width, height) = Window.size()
+  if (F64(width), F64(height)) != (@camera.width, @camera.height) { @camera.resize(F64(width), F64(height)) }
 }

@@ -1,0 +1,62 @@
+// What the page says about the forest. The views show this, and work nothing out for themselves.
+import fields
+import shading { Vec2 }
+import ./dispute { March }
+import ./forest { Forest }
+import ./pack { Pack }
+import ./roster { PackId }
+
+// `land` is its share of the forest, as a percentage to one decimal place.
+pub data Standing { key pack: Int, name: Text, wolves: Int, land: F64, kills: Int, stored: Int }
+pub Standing is fields.Fields
+
+pub data Home { key pack: PackId, den: Vec2 }
+
+pub data Headline { key pack: PackId, text: Text }
+
+// `deer_between` is the percentage of the deer that are on ground which no pack holds.
+pub data Report {
+  standings: List<Standing> = [],
+  homes: List<Home> = [],
+  headlines: List<Headline> = [],
+  wolves: Int = 0,
+  deer_between: Int = 0,
+}
+
+pub fn Report.of(forest: Forest) -> Report {
+  holdings = forest.tracks.holdings()
+  between = forest.herd.deer.count(deer => forest.tracks.holder_at(deer.at) is none)
+  Report {
+    standings: forest.packs.map(pack => standing_of(pack, holdings[pack.id], forest)),
+    homes: forest.packs.map(pack => Home { pack: pack.id, den: pack.den }),
+    headlines: forest.packs.filter_map(headline_of),
+    wolves: forest.packs.sum(pack => pack.wolves.size),
+    deer_between: between * 100 / forest.herd.deer.size,
+  }
+}
+
+fn standing_of(pack: Pack, patches: Int, forest: Forest) -> Standing {
+  Standing {
+    pack: pack.id,
+    name: roster.name(pack.id),
+    wolves: pack.wolves.size,
+    land: F64(patches * 1000 / forest.tracks.patches.size) / 10.0,
+    kills: pack.hunt.kills,
+    stored: forest.meat.stored[pack.id],
+  }
+}
+
+fn headline_of(pack: Pack) -> Headline? {
+  march = try pack.disputes.march
+  Headline { pack: pack.id, text: "{roster.name(pack.id)} {describe(march)}" }
+}
+
+fn describe(march: March) -> Text {
+  rival = roster.name(march.rival)
+  match (march.stage, march.is_answer) {
+    (:gathering, true) => "smells {rival} on its land"
+    (:gathering, false) => "gathers against {rival}"
+    (:marching, true) => "marches to answer {rival}"
+    (:marching, false) => "pushes at {rival}'s border"
+  }
+}

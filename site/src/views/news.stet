@@ -1,0 +1,35 @@
+// The title, the census and the disputes of the moment, and the names on the map.
+import ../herd { deer_count }
+import ../roster { PackId, pack_count }
+import ../session
+
+pub view News() {
+  <header class="panel news">
+    <h1>"Borders Written in Scent"</h1>
+    <p class="census">
+      "{session.report.wolves} wolves in {pack_count} packs. "
+      "{session.report.deer_between}% of {deer_count.with_commas()} deer keep between them."
+    </p>
+    <ul aria-label="Disputes">
+      for headline in session.report.headlines {
+        <li><Swatch pack={headline.pack}/>{headline.text}</li>
+      }
+    </ul>
+  </header>
+}
+
+pub view Swatch(pack: PackId) {
+  <span class="swatch" style.background-color="oklch(0.68 0.17 {roster.hue(pack)})"></span>
+}
+
+// Each pack's name is written under its den.
+pub view Names() {
+  <div class="names" aria-hidden="true">
+    for home in session.report.homes {
+      (x, y) = session.camera.pixel_of(home.den)
+      <span style.translate="{x}px {y}px" style.color="oklch(0.36 0.11 {roster.hue(home.pack)})">
+        {roster.name(home.pack)}
+      </span>
+    }
+  </div>
+}
