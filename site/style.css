@@ -45,3 +45,18 @@ canvas.using-rain, canvas.using-forge { cursor: crosshair; }
 .news ul { margin: 0; padding: 0; max-height: 9.6rem; overflow-y: auto; list-style: none; }
 .news li:first-child { margin-top: 0.4rem; }
 .swatch { display: inline-block; flex: none; width: 0.7em; height: 0.7em; margin-right: 0.5em; border-radius: 50%; }
+.news li button { display: block; width: 100%; padding: 0.15rem 0; text-align: start; }
+.news li button:hover { text-decoration: underline; }
+
+.wolf { position: fixed; top: 0.75rem; right: 0.75rem; width: 17rem; font-size: 0.82rem; }
+.wolf header { display: flex; align-items: center; justify-content: space-between; }
+.wolf h2 { margin: 0; font: italic 1rem/1.3 Georgia, serif; }
+.wolf p { margin: 0; }
+.wolf .doing { color: #b9c5de; }
+.wolf dl { display: grid; grid-template-columns: auto 1fr 2.2em; gap: 0.15rem 0.6rem; align-items: center; margin: 0.5rem 0; }
+.wolf dt, .wolf dd { margin: 0; font-size: inherit; }
+.wolf .number { text-align: end; }
+.gauge { height: 0.4rem; border-radius: 1rem; overflow: hidden; background: rgb(255 255 255 / 0.15); }
+.gauge span { display: block; height: 100%; background: #bcd0f7; }
+.judgment.turn_back { color: #ffb3a7; }
+.judgment.press_on { color: #ffe08a; }

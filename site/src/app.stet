@@ -7,6 +7,7 @@ import ./views/commands
 import ./views/forest_view { ForestView }
 import ./views/news { Names, News }
 import ./views/toolbar { Toolbar }
+import ./views/wolf_card { WolfCard }
 
 view Page() {
   <main class="dark" on.keydown={commands.press(event)}>
@@ -16,6 +17,7 @@ view Page() {
     } else {
       <Names/>
       <News/>
+      if session.followed is some(seen) { <WolfCard seen={seen}/> }
       <Toolbar/>
       <div class="zoom wide-only">
         <buttons.Buttons

@@ -3,10 +3,11 @@ import test_tabs { TestColor, css, open_tab, role, wait }
 import ./draw/colors
 import ./draw/dens
 import ./draw/kills
+import ./draw/rings
 import ./draw/trees
 import ./forest { Forest }
 import ./land
-import ./looking { is_like, lightness, open_paused }
+import ./looking { Viewer, is_like, lightness, open_paused }
 import ./roster { PackId }
 import ./wolf { Wolf }
 
@@ -285,4 +286,24 @@ test "a forged mark brings a headline, and a ring where the pack will march" {
   ring = colors.bright(19).mix(colors.dark(19), 0.6)
   around = List.filled_by(20, k => viewer.color_at(at + direction(F32(k) * 0.314) * 5))
   expect 5 <= around.count(color => is_like(color, ring)) < 20
+}
+
+test "a click on a wolf follows it, and shows what it smells" {
+  set_time_limit(5m)
+  forest = Forest.settled(session.first_seed)
+  wolf = forest.packs[20].wolves.max_by(it => it.smell.own) else panic("no wolves")
+  viewer = open_paused()
+  viewer.click(wolf.at - vec2(0, 1.2))
+  wait(5s)
+  expect viewer.tab.texts(css(".wolf h2")) == ["A wolf of the Hollow pack"]
+  expect viewer.tab.texts(css(".wolf .number"))
+    == ["{wolf.smell.own}", "{wolf.smell.foreign}", "{wolf.companions}"]
+
+  // The view has closed in on it, and a ring shows how near a companion has to be.
+  close = Viewer { ..viewer, middle: wolf.at, scale: 9 }
+  close.draw()
+  expect is_like(close.color_at(wolf.at + vec2(9, 0)), rings.company_color)
+
+  viewer.tab.press("escape")
+  expect viewer.tab.count(css(".wolf")) == 0
 }

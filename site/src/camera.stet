@@ -54,3 +54,9 @@ pub fn Camera.pixel_of(self, place: Vec2) -> (F64, F64) {
   x = zoom.drawn_at(F64(place.x) / land.width, @zoom.x, @zoom.scale, across)
   (x, zoom.drawn_at(F64(place.y) / land.height, @zoom.y, @zoom.scale, down))
 }
+
+// Moves the middle of the window this fraction of the way to a place.
+pub fn Camera.glide(edit self, to: Vec2, fraction: F64) {
+  (x, y) = @pixel_of(to)
+  @follow(Motion { x, y, dx: (@width / 2.0 - x) * fraction, dy: (@height / 2.0 - y) * fraction })
+}

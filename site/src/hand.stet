@@ -5,7 +5,7 @@ import ./land
 import ./roster { PackId }
 
 pub table Tool | label: Str | hint: Str {
-  look         | "Look"     | "Drag to move, and scroll or pinch to zoom."
+  look         | "Look"     | "Drag to move, scroll or pinch to zoom, and click a wolf to follow it."
   rain         | "Rain"     | "Hold to wash the scent away, and see who takes the ground."
   forge        | "Forge"    | "Leave a false mark in a pack's land, or drag out a whole false border."
 }

@@ -3,6 +3,7 @@ import browser
 import gpu
 import graphics
 import extra/gestures { Motion }
+import shading { vec2 }
 import ./camera { Camera }
 import ./draw/scene { Scene }
 import ./forest { Forest }
@@ -10,11 +11,13 @@ import ./hand { Hand, Tool }
 import ./land { second }
 import ./report { Report }
 import ./roster { PackId }
+import ./sighting { Sighting, Wanted }
 
 // A hidden tab gets no frames, and a slow machine mustn't fall further behind with each one.
 const most_ticks_a_frame = 3.0
 
 const hurried_speed = 4.0
+const following_scale = 4.5
 const milliseconds_between_reports = 240.0
 
 pub const first_seed: u32 = 1
@@ -22,25 +25,49 @@ pub const first_seed: u32 = 1
 pub var has_gpu: Bool? = none
 pub var camera = Camera()
 pub var report = Report {}
+pub var followed: Sighting? = none
 pub var hand = Hand()
 pub var is_paused = Window.matches_media("(prefers-reduced-motion: reduce)")
 pub var is_hurrying = false
 
+var wanted: Wanted? = none
+var is_closing_in = false
 var next_seed: u32? = none
 var screen: HTMLCanvasElement? = none
 
 pub fn show_on(canvas: HTMLCanvasElement) { @screen = canvas }
 
-pub fn move_camera(motion: Motion) { @camera.follow(motion) }
+// Zooming keeps hold of a wolf that's being followed, but moving the view lets it go.
+pub fn move_camera(motion: Motion) {
+  @camera.follow(motion)
+  @is_closing_in = false
+  if motion.scale == 1.0 and motion.pointer_count < 2 { stop_following() }
+}
 
-pub fn magnify(factor: F64) { @camera.magnify(factor) }
+pub fn magnify(factor: F64) {
+  @camera.magnify(factor)
+  @is_closing_in = false
+}
+
+pub fn follow(wanted: Wanted) { (@wanted, @is_closing_in) = (wanted, true) }
+
+// A wolf's body is a little above its feet, and a finger may miss it by some way.
+pub fn follow_at(x: F64, y: F64) {
+  feet = @camera.place_at(x, y) + vec2(0, 1.2)
+  follow(:nearest(feet, 3 + @camera.view().size.y / F32(@camera.height) * 16))
+}
+
+pub fn stop_following() { (@wanted, @followed) = (none, none) }
 
 pub fn toggle_pause() { @is_paused = not @is_paused }
 
 pub fn toggle_hurry() { (@is_hurrying, @is_paused) = (not @is_hurrying, false) }
 
 // The new forest isn't settled first, so the viewer can watch its borders being drawn.
-pub fn start_over() { @next_seed = u32(Random.below(1_000_000)) }
+pub fn start_over() {
+  @next_seed = u32(Random.below(1_000_000))
+  stop_following()
+}
 
 pub fn take_up(tool: Tool) { @hand.tool = tool }
 
@@ -80,9 +107,9 @@ task play {
   }
 }
 
-fn ticks_in(milliseconds: F64) -> F64 {
+fn ticks_in(seconds: F64) -> F64 {
   speed = if @is_paused { 0.0 } else if @is_hurrying { hurried_speed } else { 1.0 }
-  min(milliseconds / 1000.0 * second * speed, most_ticks_a_frame)
+  min(seconds * second * speed, most_ticks_a_frame)
 }
 
 fn play_while_gpu_lasts(canvas: HTMLCanvasElement, edit forest: Forest) {
@@ -98,13 +125,15 @@ fn play_while_gpu_lasts(canvas: HTMLCanvasElement, edit forest: Forest) {
       scene = Scene(forest)
     }
 
-    lag -= ticks_in(now - last_frame)
+    seconds = (now - last_frame) / 1000.0
+    lag -= ticks_in(seconds)
     last_frame = now
     if advance(edit forest, edit lag) { scene.update(forest) }
     if now - reported >= milliseconds_between_reports { (@report, reported) = (Report.of(forest), now) }
 
     fit_to_window(canvas)
-    scene.draw(canvas, forest, @hand, @camera.view(), F32(lag))
+    keep_up_with_wolf(forest, lag, seconds)
+    scene.draw(canvas, forest, @hand, @followed?.wolf, @camera.view(), F32(lag))
   }
 }
 
@@ -117,6 +146,19 @@ fn advance(edit forest: Forest, edit lag: F64) -> Bool {
   }
 
   has_changed
+}
+
+fn keep_up_with_wolf(forest: Forest, lag: F64, seconds: F64) {
+  if @wanted is not some(wanted) { return }
+  seen = sighting.find(forest, wanted) else return stop_following()
+  (@wanted, @followed) = (:numbered(seen.wolf.id), seen)
+
+  fraction = 1.0 - (-3.0 * seconds).exp()
+  if @is_closing_in and @camera.zoom.scale < following_scale {
+    @camera.magnify((following_scale / @camera.zoom.scale).pow(fraction))
+  }
+
+  @camera.glide(seen.wolf.at - seen.wolf.stride * F32(lag), fraction)
 }
 
 fn fit_to_window(canvas: HTMLCanvasElement) {

@@ -1,11 +1,13 @@
-// Rings on the ground: howls, the marks that packs mean to answer, and the reach of a tool.
+// Rings on the ground: howls, the marks that packs mean to answer, a wolf's company and a tool's reach.
 import gpu
 import graphics { RenderPass }
 import shading { Quad, Rgba, Vec2, fract, sin, srgb, step }
 import ../air
 import ../forest { Forest }
 import ../hand { Hand }
+import ../pack { company_radius }
 import ../weather { shower_radius }
+import ../wolf { Wolf }
 import ./colors
 import ./lens { Lens }
 import ./shapes { cover }
@@ -35,6 +37,13 @@ pub fn of_disputes(forest: Forest, lens: Lens) -> List<Ring> {
   }
 
   rings
+}
+
+pub const company_color = srgb(0xf0a010)
+
+// Packmates inside this ring are the wolf's companions.
+pub fn of_company(wolf: Wolf, lens: Lens) -> Ring {
+  Ring { at: lens.ease(wolf.at, wolf.stride), radius: company_radius, color: company_color.opaque() }
 }
 
 // How far the tool in hand would reach.

@@ -6,6 +6,7 @@ import shading { Camera2d }
 import ../forest { Forest }
 import ../hand { Hand }
 import ../land { second }
+import ../wolf { Wolf }
 import ./colors
 import ./deer
 import ./dens
@@ -60,6 +61,7 @@ pub fn Scene.draw(
   canvas: HTMLCanvasElement,
   forest: Forest,
   hand: Hand,
+  followed: Wolf?,
   view: Camera2d,
   lag: F32,
 ) {
@@ -76,6 +78,7 @@ pub fn Scene.draw(
     // What follows isn't dimmed by the night.
     marks.draw_glow(edit pass, lens, @stains, sky.night(time))
     rings.draw(edit pass, lens, rings.of_disputes(forest, lens) + rings.of_hand(hand, forest))
+    if followed is some(wolf) { rings.draw(edit pass, lens, [rings.of_company(wolf, lens)]) }
     sky.draw_snowfall(edit pass, lens)
   })
 }

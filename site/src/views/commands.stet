@@ -3,7 +3,7 @@ import extra/gestures
 import widgets/shortcuts { Command }
 import ../session
 
-pub type Action = look | rain | forge | pause | hurry
+pub type Action = look | rain | forge | pause | hurry | stop_following
 
 pub const all: List<Command<Action>> = [
   Command { id: :look, label: "Look", keys: "l" },
@@ -11,6 +11,7 @@ pub const all: List<Command<Action>> = [
   Command { id: :forge, label: "Forge", keys: "f" },
   Command { id: :pause, label: "Pause", keys: "p" },
   Command { id: :hurry, label: "Fast forward", keys: "s" },
+  Command { id: :stop_following, label: "Stop following a wolf", keys: "escape" },
 ]
 
 var listener = shortcuts.Listener()
@@ -23,6 +24,7 @@ pub fn press(event: KeyEvent) {
     :forge => session.take_up(:forge)
     :pause => session.toggle_pause()
     :hurry => session.toggle_hurry()
+    :stop_following => session.stop_following()
   }
 }
 

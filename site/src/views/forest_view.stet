@@ -22,7 +22,8 @@ pub view ForestView() {
   }
 
   fn lift(event: PointerEvent) {
-    @pointers.lift(event)
+    is_tap = @pointers.lift(event)
+    if is_tap and session.hand.tool == :look { session.follow_at(event.x, event.y) }
     session.lift()
   }
 

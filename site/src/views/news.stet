@@ -12,7 +12,11 @@ pub view News() {
     </p>
     <ul aria-label="Disputes">
       for headline in session.report.headlines {
-        <li><Swatch pack={headline.pack}/>{headline.text}</li>
+        <li>
+          <button class="plain" on.click={session.follow(:one_of(headline.pack))}>
+            <Swatch pack={headline.pack}/>{headline.text}
+          </button>
+        </li>
       }
     </ul>
   </header>

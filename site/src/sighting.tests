@@ -1,0 +1,31 @@
+import shading { vec2 }
+import ./air { Sniff }
+import ./nerve { Smell }
+
+test "a wolf is found by its place, its pack or its number" {
+  forest = Forest(1)
+  wolf = forest.packs[6].wolves[2]
+  expect find(forest, :nearest(wolf.at, 5))?.wolf == wolf
+  expect find(forest, :nearest(vec2(-50, -50), 5)) is none
+  expect find(forest, :one_of(6))?.pack == 6
+  expect find(forest, :numbered(wolf.id)) == Sighting { wolf, pack: 6, load: 0 }
+  expect find(forest, :numbered(-1)) is none
+}
+
+test "the words follow the wolf's verdict and its load" {
+  var seen = Sighting { wolf: Forest(1).packs[0].wolves[0], pack: 0, load: 1 }
+  seen.wolf.begin(:go_home, vec2(9, 9), 9)
+  expect seen.doing() == "Carrying 1 portion home"
+
+  var judgments = List<Text>()
+  for companions in [0, 2, 3] {
+    _ = seen.wolf.heed(Sniff { smell: Smell { foreign: 50 } }, companions, vec2(9, 9))
+    judgments.push(seen.judgment())
+  }
+
+  expect judgments == [
+    "It's alone, and turns back.",
+    "Its party is too small, and it turns back.",
+    "It has the company to press on.",
+  ]
+}
