@@ -8,7 +8,8 @@ canvas { position: fixed; inset: 0; width: 100%; height: 100%; touch-action: non
   padding: 0.6rem 0.85rem;
   border-radius: 0.75rem;
   color: #eef2fa;
-  background: rgb(20 27 45 / 0.88);
+  background: rgb(20 27 45 / 0.9);
+  backdrop-filter: blur(6px);
   box-shadow: 0 2px 14px rgb(10 16 34 / 0.3);
 }
 
@@ -41,7 +42,7 @@ canvas.using-rain, canvas.using-forge { cursor: crosshair; }
 
 .news { position: fixed; top: 0.75rem; left: 0.75rem; width: 17rem; font-size: 0.82rem; }
 .news h1 { margin: 0; font: italic 1.2rem/1.3 Georgia, serif; letter-spacing: 0; }
-.news .census { margin: 0.15rem 0 0; color: #b9c5de; }
+.news .census { margin: 0.15rem 0 0; font-variant-numeric: tabular-nums; color: #b9c5de; }
 .news ul { margin: 0; padding: 0; max-height: 9.6rem; overflow-y: auto; list-style: none; }
 .news li:first-child { margin-top: 0.4rem; }
 .swatch { display: inline-block; flex: none; width: 0.7em; height: 0.7em; margin-right: 0.5em; border-radius: 50%; }
@@ -60,3 +61,26 @@ canvas.using-rain, canvas.using-forge { cursor: crosshair; }
 .gauge span { display: block; height: 100%; background: #bcd0f7; }
 .judgment.turn_back { color: #ffb3a7; }
 .judgment.press_on { color: #ffe08a; }
+
+.heading { display: flex; align-items: center; justify-content: space-between; }
+.heading h2 { margin: 0; font: italic 1.3rem/1.3 Georgia, serif; }
+dialog { --background: #161d30; --card: #161d30; --popover: #161d30; background: #161d30; }
+dialog::backdrop { background: rgb(10 16 34 / 0.25); backdrop-filter: none; }
+dialog.standings { display: grid; grid-template-rows: auto minmax(8rem, 1fr) auto auto; gap: 0.6rem; width: min(30rem, 100vw); }
+dialog.standings > * { margin: 0; min-width: 0; }
+.standings h3 { font-size: 0.95rem; }
+.standings .link { color: inherit; }
+.ledger { display: grid; grid-template-columns: 1fr auto; gap: 0.1rem 1rem; font-size: 0.85rem; }
+.ledger dt, .ledger dd { margin: 0; font-size: inherit; }
+.ledger dd { text-align: end; }
+.ledger :is(dt, dd):last-of-type { color: inherit; font-weight: 600; }
+
+/* On a phone, the panels span the window and say less. */
+@media (max-width: 40rem) {
+  .news, .wolf { inset: 0.5rem 0.5rem auto; width: auto; }
+  .news ul { max-height: 3.6rem; }
+  .toolbar { padding: 0.3rem; --gap: 0; }
+  .toolbar .segmented svg { display: none; }
+  .toolbar .segmented button { padding-inline: 0.55rem; }
+  main:has(.wolf) .news { display: none; }
+}

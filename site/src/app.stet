@@ -5,7 +5,9 @@ import ./camera
 import ./session
 import ./views/commands
 import ./views/forest_view { ForestView }
+import ./views/help { Help }
 import ./views/news { Names, News }
+import ./views/standings { Standings }
 import ./views/toolbar { Toolbar }
 import ./views/wolf_card { WolfCard }
 
@@ -26,6 +28,8 @@ view Page() {
           on.zoom={session.magnify(value)}
         />
       </div>
+      if commands.sheet == :standings { <Standings on.close={commands.close()}/> }
+      if commands.sheet == :help { <Help on.close={commands.close()}/> }
       <tooltips.Tooltips/>
     }
   </main>

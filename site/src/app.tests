@@ -1,5 +1,5 @@
 import shading { Vec2, direction, vec2 }
-import test_tabs { TestColor, css, open_tab, role, wait }
+import test_tabs { TestColor, css, in_row, open_tab, role, wait }
 import ./draw/colors
 import ./draw/dens
 import ./draw/kills
@@ -306,4 +306,49 @@ test "a click on a wolf follows it, and shows what it smells" {
 
   viewer.tab.press("escape")
   expect viewer.tab.count(css(".wolf")) == 0
+}
+
+test "the table has each pack's figures and the meat's ledger, and a name there follows a wolf" {
+  set_time_limit(5m)
+  forest = Forest.settled(session.first_seed)
+  tab = open_paused().tab
+  tab.click("The packs")
+
+  birch = forest.packs[3]
+  tenths = forest.tracks.holdings()[3] / 16
+  expect tab.texts(in_row("Birch", css("td"))) == [
+    "Birch",
+    "{birch.wolves.size}",
+    "{tenths / 10}.{tenths % 10}%",
+    "{birch.hunt.kills}",
+    "{forest.meat.stored[3]}",
+  ]
+
+  meat = forest.meat
+  ledger = [
+    meat.carried.values().sum(),
+    meat.stored.sum(),
+    meat.scraps.sum(left => left.portions),
+    meat.eaten_by_wolves,
+    meat.eaten_by_ravens,
+    meat.killed,
+  ]
+  expect tab.texts(css(".ledger dd")) == ledger.map(portions => portions.with_commas())
+
+  tab.click("Birch")
+  wait(1s)
+  expect tab.count(role(:dialog)) == 0
+  expect tab.texts(css(".wolf h2")) == ["A wolf of the Birch pack"]
+}
+
+test "the help opens by its key, and the controls fit a phone" {
+  set_time_limit(5m)
+  tab = open_paused().tab
+  tab.press("?")
+  expect tab.is_visible("Stop following a wolf")
+
+  tab.click("Close")
+  tab.resize(390, 800)
+  bar = tab.bounding_box(css(".toolbar"))
+  expect bar.x >= 0.0 and bar.x + bar.width <= 390.0 and bar.height < 64.0
 }

@@ -3,22 +3,26 @@ import fields
 import shading { Vec2 }
 import ./dispute { March }
 import ./forest { Forest }
+import ./meat { Meat }
 import ./pack { Pack }
 import ./roster { PackId }
 
 // `land` is its share of the forest, as a percentage to one decimal place.
-pub data Standing { key pack: Int, name: Text, wolves: Int, land: F64, kills: Int, stored: Int }
+pub data Standing { key pack: PackId, name: Text, wolves: Int, land: F64, kills: Int, stored: Int }
 pub Standing is fields.Fields
 
 pub data Home { key pack: PackId, den: Vec2 }
 
 pub data Headline { key pack: PackId, text: Text }
 
+pub data Entry { key label: Text, portions: Int }
+
 // `deer_between` is the percentage of the deer that are on ground which no pack holds.
 pub data Report {
   standings: List<Standing> = [],
   homes: List<Home> = [],
   headlines: List<Headline> = [],
+  ledger: List<Entry> = [],
   wolves: Int = 0,
   deer_between: Int = 0,
 }
@@ -30,6 +34,7 @@ pub fn Report.of(forest: Forest) -> Report {
     standings: forest.packs.map(pack => standing_of(pack, holdings[pack.id], forest)),
     homes: forest.packs.map(pack => Home { pack: pack.id, den: pack.den }),
     headlines: forest.packs.filter_map(headline_of),
+    ledger: ledger_of(forest.meat),
     wolves: forest.packs.sum(pack => pack.wolves.size),
     deer_between: between * 100 / forest.herd.deer.size,
   }
@@ -44,6 +49,20 @@ fn standing_of(pack: Pack, patches: Int, forest: Forest) -> Standing {
     kills: pack.hunt.kills,
     stored: forest.meat.stored[pack.id],
   }
+}
+
+fn ledger_of(meat: Meat) -> List<Entry> {
+  // The last line is the total of the five above it.
+  claim result.size == 6 and result[..5].sum(entry => entry.portions) == result[5].portions
+
+  [
+    Entry { label: "In wolves' jaws", portions: meat.carried.values().sum() },
+    Entry { label: "In the dens", portions: meat.stored.sum() },
+    Entry { label: "Left on the snow", portions: meat.scraps.sum(left => left.portions) },
+    Entry { label: "Eaten by wolves", portions: meat.eaten_by_wolves },
+    Entry { label: "Eaten by ravens", portions: meat.eaten_by_ravens },
+    Entry { label: "All that has been divided", portions: meat.killed },
+  ]
 }
 
 fn headline_of(pack: Pack) -> Headline? {

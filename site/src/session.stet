@@ -2,8 +2,8 @@
 import browser
 import gpu
 import graphics
-import extra/gestures { Motion }
 import shading { vec2 }
+import extra/gestures { Motion }
 import ./camera { Camera }
 import ./draw/scene { Scene }
 import ./forest { Forest }
@@ -129,7 +129,9 @@ fn play_while_gpu_lasts(canvas: HTMLCanvasElement, edit forest: Forest) {
     lag -= ticks_in(seconds)
     last_frame = now
     if advance(edit forest, edit lag) { scene.update(forest) }
-    if now - reported >= milliseconds_between_reports { (@report, reported) = (Report.of(forest), now) }
+    if now - reported >= milliseconds_between_reports {
+      (@report, reported) = (Report.of(forest), now)
+    }
 
     fit_to_window(canvas)
     keep_up_with_wolf(forest, lag, seconds)
@@ -164,5 +166,7 @@ fn keep_up_with_wolf(forest: Forest, lag: F64, seconds: F64) {
 fn fit_to_window(canvas: HTMLCanvasElement) {
   graphics.resize_to_display(canvas)
   (width, height) = Window.size()
-  if (F64(width), F64(height)) != (@camera.width, @camera.height) { @camera.resize(F64(width), F64(height)) }
+  if (F64(width), F64(height)) != (@camera.width, @camera.height) {
+    @camera.resize(F64(width), F64(height))
+  }
 }

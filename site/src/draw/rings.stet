@@ -1,4 +1,5 @@
-// Rings on the ground: howls, the marks that packs mean to answer, a wolf's company and a tool's reach.
+// Rings on the ground: howls, the marks that packs mean to answer, a wolf's company and a tool's
+// reach.
 import gpu
 import graphics { RenderPass }
 import shading { Quad, Rgba, Vec2, fract, sin, srgb, step }
@@ -43,7 +44,11 @@ pub const company_color = srgb(0xf0a010)
 
 // Packmates inside this ring are the wolf's companions.
 pub fn of_company(wolf: Wolf, lens: Lens) -> Ring {
-  Ring { at: lens.ease(wolf.at, wolf.stride), radius: company_radius, color: company_color.opaque() }
+  Ring {
+    at: lens.ease(wolf.at, wolf.stride),
+    radius: company_radius,
+    color: company_color.opaque(),
+  }
 }
 
 // How far the tool in hand would reach.

@@ -1,9 +1,9 @@
-// All that the keyboard can do. The same list fills the help sheet.
+// All that the keyboard can do, and which sheet is open. The list of commands fills the help too.
 import extra/gestures
 import widgets/shortcuts { Command }
 import ../session
 
-pub type Action = look | rain | forge | pause | hurry | stop_following
+pub type Action = look | rain | forge | pause | hurry | stop_following | packs | help
 
 pub const all: List<Command<Action>> = [
   Command { id: :look, label: "Look", keys: "l" },
@@ -12,9 +12,18 @@ pub const all: List<Command<Action>> = [
   Command { id: :pause, label: "Pause", keys: "p" },
   Command { id: :hurry, label: "Fast forward", keys: "s" },
   Command { id: :stop_following, label: "Stop following a wolf", keys: "escape" },
+  Command { id: :packs, label: "The packs", keys: "t" },
+  Command { id: :help, label: "How the forest works", keys: "?" },
 ]
 
+pub type Sheet = standings | help
+
+pub var sheet: Sheet? = none
 var listener = shortcuts.Listener()
+
+pub fn open(sheet: Sheet) { @sheet = sheet }
+
+pub fn close() { @sheet = none }
 
 pub fn press(event: KeyEvent) {
   action = @listener.press(event, all) else return
@@ -25,6 +34,8 @@ pub fn press(event: KeyEvent) {
     :pause => session.toggle_pause()
     :hurry => session.toggle_hurry()
     :stop_following => session.stop_following()
+    :packs => open(:standings)
+    :help => open(:help)
   }
 }
 

@@ -3,6 +3,7 @@ import icons { Icon }
 import ../hand { Tool }
 import ../roster { PackId, pack_count }
 import ../session
+import ./commands
 
 pub view Toolbar() {
   <footer class="dock">
@@ -40,6 +41,8 @@ pub view Toolbar() {
         icon={icons.snowflake}
         on.press={session.start_over()}
       />
+      <IconButton label="The packs" icon={icons.list} on.press={commands.open(:standings)}/>
+      <IconButton label="How the forest works" icon={icons.info} on.press={commands.open(:help)}/>
     </div>
   </footer>
 }

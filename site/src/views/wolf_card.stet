@@ -9,7 +9,11 @@ pub view WolfCard(seen: Sighting) {
   <section class="panel wolf" aria-label="The wolf that you're following">
     <header>
       <h2><Swatch pack={seen.pack}/>"A wolf of the {roster.name(seen.pack)} pack"</h2>
-      <button class="icon ghost small" aria-label="Stop following" on.click={session.stop_following()}>
+      <button
+        class="icon ghost small"
+        aria-label="Stop following"
+        on.click={session.stop_following()}
+      >
         <Icon name={icons.x}/>
       </button>
     </header>
@@ -25,6 +29,8 @@ pub view WolfCard(seen: Sighting) {
 
 view Gauge(label: Str, amount: Size, full: Size) {
   <dt>{label}</dt>
-  <dd class="gauge" aria-hidden="true"><span style.width="{min(amount * 100 / full, 100)}%"></span></dd>
+  <dd class="gauge" aria-hidden="true">
+    <span style.width="{min(amount * 100 / full, 100)}%"></span>
+  </dd>
   <dd class="number">"{amount}"</dd>
 }

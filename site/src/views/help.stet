@@ -1,0 +1,32 @@
+// What the picture means, and the keys.
+import widgets/dialog
+import widgets/shortcuts
+import ./commands
+import ./standings { Heading }
+
+pub view Help(on.close) {
+  <dialog.Dialog class="help" aria-label="How the forest works" on.close={on.close()}>
+    <Heading title="How the forest works" on.close={on.close()}/>
+    <p>
+      "Nobody draws these borders. A wolf that smells a stranger leaves a mark of its own and turns "
+      "back, unless it has the company to press on. The bright spots are those marks, and by night "
+      "they glow."
+    </p>
+    <p>
+      "Between two lines of marks is a strip that neither pack will enter. The deer know nothing of "
+      "scent. They only hurry over pawprints and linger on clean snow, and so they find every strip."
+    </p>
+    <p>
+      "When a pack finds a stranger's mark on its land, it howls, gathers and marches on the dashed "
+      "ring. It can't tell a forgery from the real thing."
+    </p>
+    <p>
+      "Wolves at a kill take equal whole portions home, and the ravens get the remainder. A well-fed "
+      "pack grows, and a hungry one shrinks."
+    </p>
+    <shortcuts.Sheet commands={commands.all}/>
+    <p class="muted">
+      "With the focus on the forest, the arrows move, + and − zoom, and Enter uses a tool."
+    </p>
+  </dialog.Dialog>
+}

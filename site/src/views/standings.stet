@@ -1,0 +1,59 @@
+// A sheet that compares the packs, and accounts for all the meat.
+import icons { Icon }
+import extra/data_table
+import widgets/dialog
+import ../roster { PackId }
+import ../session
+import ./news { Swatch }
+
+pub view Standings(on.close) {
+  live columns = [
+    data_table.column("name", "Pack", width: 108),
+    data_table.column("wolves", "Wolves", width: 84),
+    data_table.column("land", "Land", width: 72),
+    data_table.column("kills", "Kills", width: 68),
+    data_table.column("stored", "Meat", width: 72),
+  ]
+  live table = data_table.table(
+    session.report.standings,
+    row => row.name,
+    @columns,
+    default_sort: "name",
+    is_paged: false,
+  )
+
+  fn visit(pack: PackId) {
+    session.follow(:one_of(pack))
+    on.close()
+  }
+
+  <dialog.Sheet side={:right} class="standings" aria-label="The packs" on.close={on.close()}>
+    <Heading title="The packs" on.close={on.close()}/>
+    <data_table.Table table={@table} label="Packs" cards={false}>
+      view cell(row, field) {
+        match field {
+          "name" => <button class="link" on.click={visit(row.pack)}>
+            <Swatch pack={row.pack}/>{row.name}
+          </button>
+          "land" => "{row.land.to_fixed(1)}%"
+          else => "{@table.cell_text(row, field)}"
+        }
+      }
+    </data_table.Table>
+    <h3>"Where every portion of meat is"</h3>
+    <dl class="ledger">
+      for entry in session.report.ledger {
+        <dt>{entry.label}</dt><dd class="number">{entry.portions.with_commas()}</dd>
+      }
+    </dl>
+  </dialog.Sheet>
+}
+
+pub view Heading(title: Str, on.close) {
+  <header class="heading">
+    <h2>{title}</h2>
+    <button class="icon ghost" aria-label="Close" on.click={on.close()}>
+      <Icon name={icons.x}/>
+    </button>
+  </header>
+}
