@@ -3,6 +3,7 @@ import extra/zoomable/buttons
 import widgets/tooltips
 import ./camera
 import ./session
+import ./viewpoint
 import ./views/commands
 import ./views/forest_view { ForestView }
 import ./views/help { Help }
@@ -19,13 +20,13 @@ view Page() {
     } else {
       <Names/>
       <News/>
-      if session.followed is some(seen) { <WolfCard seen={seen}/> }
+      if viewpoint.followed is some(seen) { <WolfCard seen={seen}/> }
       <Toolbar/>
       <div class="zoom wide-only">
         <buttons.Buttons
-          can_zoom_in={session.camera.zoom.scale < camera.closest}
-          can_zoom_out={session.camera.zoom.scale > 1.0}
-          on.zoom={session.magnify(value)}
+          can_zoom_in={viewpoint.camera.zoom.scale < camera.closest}
+          can_zoom_out={viewpoint.camera.zoom.scale > 1.0}
+          on.zoom={viewpoint.magnify(value)}
         />
       </div>
       if commands.sheet == :standings { <Standings on.close={commands.close()}/> }

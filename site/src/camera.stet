@@ -60,3 +60,5 @@ pub fn Camera.glide(edit self, to: Vec2, fraction: F64) {
   (x, y) = @pixel_of(to)
   @follow(Motion { x, y, dx: (@width / 2.0 - x) * fraction, dy: (@height / 2.0 - y) * fraction })
 }
+
+pub fn Camera.paces_per_pixel(self) -> F32 { @view().size.y / F32(max(@height, 1.0)) }

@@ -2,62 +2,32 @@
 import browser
 import gpu
 import graphics
-import shading { vec2 }
-import extra/gestures { Motion }
-import ./camera { Camera }
 import ./draw/scene { Scene }
 import ./forest { Forest }
 import ./hand { Hand, Tool }
 import ./land { second }
 import ./report { Report }
 import ./roster { PackId }
-import ./sighting { Sighting, Wanted }
+import ./viewpoint
 
 // A hidden tab gets no frames, and a slow machine mustn't fall further behind with each one.
 const most_ticks_a_frame = 3.0
 
 const hurried_speed = 4.0
-const following_scale = 4.5
 const milliseconds_between_reports = 240.0
 
 pub const first_seed: u32 = 1
 
 pub var has_gpu: Bool? = none
-pub var camera = Camera()
 pub var report = Report {}
-pub var followed: Sighting? = none
 pub var hand = Hand()
 pub var is_paused = Window.matches_media("(prefers-reduced-motion: reduce)")
 pub var is_hurrying = false
 
-var wanted: Wanted? = none
-var is_closing_in = false
 var next_seed: u32? = none
 var screen: HTMLCanvasElement? = none
 
 pub fn show_on(canvas: HTMLCanvasElement) { @screen = canvas }
-
-// Zooming keeps hold of a wolf that's being followed, but moving the view lets it go.
-pub fn move_camera(motion: Motion) {
-  @camera.follow(motion)
-  @is_closing_in = false
-  if motion.scale == 1.0 and motion.pointer_count < 2 { stop_following() }
-}
-
-pub fn magnify(factor: F64) {
-  @camera.magnify(factor)
-  @is_closing_in = false
-}
-
-pub fn follow(wanted: Wanted) { (@wanted, @is_closing_in) = (wanted, true) }
-
-// A wolf's body is a little above its feet, and a finger may miss it by some way.
-pub fn follow_at(x: F64, y: F64) {
-  feet = @camera.place_at(x, y) + vec2(0, 1.2)
-  follow(:nearest(feet, 3 + @camera.view().size.y / F32(@camera.height) * 16))
-}
-
-pub fn stop_following() { (@wanted, @followed) = (none, none) }
 
 pub fn toggle_pause() { @is_paused = not @is_paused }
 
@@ -66,16 +36,16 @@ pub fn toggle_hurry() { (@is_hurrying, @is_paused) = (not @is_hurrying, false) }
 // The new forest isn't settled first, so the viewer can watch its borders being drawn.
 pub fn start_over() {
   @next_seed = u32(Random.below(1_000_000))
-  stop_following()
+  viewpoint.stop_following()
 }
 
 pub fn take_up(tool: Tool) { @hand.tool = tool }
 
 pub fn choose_scent(pack: PackId?) { @hand.chosen_scent = pack }
 
-pub fn press(x: F64, y: F64) { @hand.press(@camera.place_at(x, y)) }
+pub fn press(x: F64, y: F64) { @hand.press(viewpoint.camera.place_at(x, y)) }
 
-pub fn hover(x: F64, y: F64) { @hand.move(@camera.place_at(x, y)) }
+pub fn hover(x: F64, y: F64) { @hand.move(viewpoint.camera.place_at(x, y)) }
 
 pub fn lift() { @hand.lift() }
 
@@ -100,6 +70,8 @@ task find_gpu {
 task play {
   run while @screen is some(canvas)
 
+  // Settling takes about a second, so the page is given time to show itself first.
+  await sleep(50ms)
   var forest = Forest.settled(first_seed)
   loop {
     await play_while_gpu_lasts(canvas, edit forest)
@@ -133,9 +105,10 @@ fn play_while_gpu_lasts(canvas: HTMLCanvasElement, edit forest: Forest) {
       (@report, reported) = (Report.of(forest), now)
     }
 
-    fit_to_window(canvas)
-    keep_up_with_wolf(forest, lag, seconds)
-    scene.draw(canvas, forest, @hand, @followed?.wolf, @camera.view(), F32(lag))
+    graphics.resize_to_display(canvas)
+    viewpoint.fit_to_window()
+    viewpoint.keep_up(forest, F32(lag), seconds)
+    scene.draw(canvas, forest, @hand, viewpoint.followed?.wolf, viewpoint.camera, F32(lag))
   }
 }
 
@@ -148,25 +121,4 @@ fn advance(edit forest: Forest, edit lag: F64) -> Bool {
   }
 
   has_changed
-}
-
-fn keep_up_with_wolf(forest: Forest, lag: F64, seconds: F64) {
-  if @wanted is not some(wanted) { return }
-  seen = sighting.find(forest, wanted) else return stop_following()
-  (@wanted, @followed) = (:numbered(seen.wolf.id), seen)
-
-  fraction = 1.0 - (-3.0 * seconds).exp()
-  if @is_closing_in and @camera.zoom.scale < following_scale {
-    @camera.magnify((following_scale / @camera.zoom.scale).pow(fraction))
-  }
-
-  @camera.glide(seen.wolf.at - seen.wolf.stride * F32(lag), fraction)
-}
-
-fn fit_to_window(canvas: HTMLCanvasElement) {
-  graphics.resize_to_display(canvas)
-  (width, height) = Window.size()
-  if (F64(width), F64(height)) != (@camera.width, @camera.height) {
-    @camera.resize(F64(width), F64(height))
-  }
 }

@@ -2,7 +2,7 @@
 import browser
 import gpu
 import graphics { Frame, RenderPass }
-import shading { Camera2d }
+import ../camera { Camera }
 import ../forest { Forest }
 import ../hand { Hand }
 import ../land { second }
@@ -62,11 +62,12 @@ pub fn Scene.draw(
   forest: Forest,
   hand: Hand,
   followed: Wolf?,
-  view: Camera2d,
+  camera: Camera,
   lag: F32,
 ) {
   frame = Frame(canvas)
   time = (F32(forest.ticks % ticks_on_clock) - lag) / second
+  view = camera.view()
   lens = Lens { view, pixel: view.size.y / F32(frame.height), time, lag }
   frame.render_to_screen(colors.snow, (edit pass) => {
     pass.camera = view

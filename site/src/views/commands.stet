@@ -2,6 +2,7 @@
 import extra/gestures
 import widgets/shortcuts { Command }
 import ../session
+import ../viewpoint
 
 pub type Action = look | rain | forge | pause | hurry | stop_following | packs | help
 
@@ -33,7 +34,7 @@ pub fn press(event: KeyEvent) {
     :forge => session.take_up(:forge)
     :pause => session.toggle_pause()
     :hurry => session.toggle_hurry()
-    :stop_following => session.stop_following()
+    :stop_following => viewpoint.stop_following()
     :packs => open(:standings)
     :help => open(:help)
   }
@@ -42,8 +43,8 @@ pub fn press(event: KeyEvent) {
 // With the focus on the forest, the arrows move the view, + and - zoom it, and Enter uses the tool
 // in the middle of the window.
 pub fn press_on_forest(event: KeyEvent) {
-  (width, height) = (session.camera.width, session.camera.height)
-  if gestures.key(event, width, height) is some(motion) { session.move_camera(motion) }
+  (width, height) = (viewpoint.camera.width, viewpoint.camera.height)
+  if gestures.key(event, width, height) is some(motion) { viewpoint.move(motion) }
   if event.key == "Enter" {
     session.press(width / 2.0, height / 2.0)
     session.lift()

@@ -2,6 +2,7 @@
 import browser
 import extra/gestures
 import ../session
+import ../viewpoint
 import ./commands
 
 pub view ForestView() {
@@ -17,13 +18,13 @@ pub view ForestView() {
   }
 
   fn move(event: PointerEvent) {
-    if @pointers.move(event) is some(motion) and not @is_using_tool { session.move_camera(motion) }
+    if @pointers.move(event) is some(motion) and not @is_using_tool { viewpoint.move(motion) }
     session.hover(event.x, event.y)
   }
 
   fn lift(event: PointerEvent) {
     is_tap = @pointers.lift(event)
-    if is_tap and session.hand.tool == :look { session.follow_at(event.x, event.y) }
+    if is_tap and session.hand.tool == :look { viewpoint.follow_at(event.x, event.y) }
     session.lift()
   }
 
@@ -43,6 +44,6 @@ pub view ForestView() {
       session.withdraw()
     }
     on.contextmenu.prevent={}
-    on.wheel.prevent={session.move_camera(gestures.wheel(event, always_zooms: true))}
+    on.wheel.prevent={viewpoint.move(gestures.wheel(event, always_zooms: true))}
   ></canvas>
 }

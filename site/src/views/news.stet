@@ -2,18 +2,23 @@
 import ../herd { deer_count }
 import ../roster { PackId, pack_count }
 import ../session
+import ../viewpoint
 
 pub view News() {
   <header class="panel news">
     <h1>"Borders Written in Scent"</h1>
     <p class="census">
-      "{session.report.wolves} wolves in {pack_count} packs. "
-      "{session.report.deer_between}% of {deer_count.with_commas()} deer keep between them."
+      if session.report.wolves == 0 {
+        "The wolves are finding their borders…"
+      } else {
+        "{session.report.wolves} wolves in {pack_count} packs. "
+        "{session.report.deer_between}% of {deer_count.with_commas()} deer keep between them."
+      }
     </p>
     <ul aria-label="Disputes">
       for headline in session.report.headlines {
         <li>
-          <button class="plain" on.click={session.follow(:one_of(headline.pack))}>
+          <button class="plain" on.click={viewpoint.follow(:one_of(headline.pack))}>
             <Swatch pack={headline.pack}/>{headline.text}
           </button>
         </li>
@@ -30,7 +35,7 @@ pub view Swatch(pack: PackId) {
 pub view Names() {
   <div class="names" aria-hidden="true">
     for home in session.report.homes {
-      (x, y) = session.camera.pixel_of(home.den)
+      (x, y) = viewpoint.camera.pixel_of(home.den)
       <span style.translate="{x}px {y}px" style.color="oklch(0.36 0.11 {roster.hue(home.pack)})">
         {roster.name(home.pack)}
       </span>

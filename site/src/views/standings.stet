@@ -4,6 +4,7 @@ import extra/data_table
 import widgets/dialog
 import ../roster { PackId }
 import ../session
+import ../viewpoint
 import ./news { Swatch }
 
 pub view Standings(on.close) {
@@ -23,7 +24,7 @@ pub view Standings(on.close) {
   )
 
   fn visit(pack: PackId) {
-    session.follow(:one_of(pack))
+    viewpoint.follow(:one_of(pack))
     on.close()
   }
 

@@ -1,7 +1,7 @@
 // The card for the wolf that's being followed. It shows all that the wolf judges a border by.
 import icons { Icon }
 import ../roster
-import ../session
+import ../viewpoint
 import ../sighting { Sighting }
 import ./news { Swatch }
 
@@ -12,7 +12,7 @@ pub view WolfCard(seen: Sighting) {
       <button
         class="icon ghost small"
         aria-label="Stop following"
-        on.click={session.stop_following()}
+        on.click={viewpoint.stop_following()}
       >
         <Icon name={icons.x}/>
       </button>

@@ -1,0 +1,58 @@
+// Where the viewer is looking: the camera, and the wolf that it's following, if any.
+import shading { vec2 }
+import extra/gestures { Motion }
+import ./camera { Camera }
+import ./forest { Forest }
+import ./sighting { Sighting, Wanted }
+
+// The view closes in this far on a wolf, unless the viewer zooms meanwhile.
+const following_scale = 4.5
+
+pub var camera = Camera()
+pub var followed: Sighting? = none
+
+var wanted: Wanted? = none
+var is_closing_in = false
+
+pub fn fit_to_window() {
+  (width, height) = Window.size()
+  if (F64(width), F64(height)) != (@camera.width, @camera.height) {
+    @camera.resize(F64(width), F64(height))
+  }
+}
+
+// Zooming keeps hold of a wolf that's being followed, but moving the view lets it go.
+pub fn move(motion: Motion) {
+  @camera.follow(motion)
+  @is_closing_in = false
+  if motion.scale == 1.0 and motion.pointer_count < 2 { stop_following() }
+}
+
+pub fn magnify(factor: F64) {
+  @camera.magnify(factor)
+  @is_closing_in = false
+}
+
+pub fn follow(wanted: Wanted) { (@wanted, @is_closing_in) = (wanted, true) }
+
+// A wolf's body is a little above its feet, and a finger may miss it by some way.
+pub fn follow_at(x: F64, y: F64) {
+  feet = @camera.place_at(x, y) + vec2(0, 1.2)
+  follow(:nearest(feet, 3 + @camera.paces_per_pixel() * 16))
+}
+
+pub fn stop_following() { (@wanted, @followed) = (none, none) }
+
+// Call this at each frame, with the seconds since the last.
+pub fn keep_up(forest: Forest, lag: F32, seconds: F64) {
+  if @wanted is not some(wanted) { return }
+  seen = sighting.find(forest, wanted) else return stop_following()
+  (@wanted, @followed) = (:numbered(seen.wolf.id), seen)
+
+  fraction = 1.0 - (-3.0 * seconds).exp()
+  if @is_closing_in and @camera.zoom.scale < following_scale {
+    @camera.magnify((following_scale / @camera.zoom.scale).pow(fraction))
+  }
+
+  @camera.glide(seen.wolf.at - seen.wolf.stride * lag, fraction)
+}
