@@ -27,7 +27,7 @@ pub fn figures_of(herd: [Deer]) -> gpu.Buffer<Figure> {
 
 pub fn draw(edit pass: RenderPass, lens: Lens, figures: gpu.Buffer<Figure>) {
   // From afar a deer is a speck, which has no shadow and is too faint to hide another.
-  is_close = lens.pixel < 0.13
+  is_close = lens.farness < 0.13
   if is_close {
     standing.draw(
       edit pass,

@@ -26,7 +26,7 @@ pub fn draw(edit pass: RenderPass, lens: Lens, stains: gpu.Buffer<Stain>) {
     stain => Quad.square(stain.at, halo_radius),
     (pixel, stain) => {
       distance = (pixel.position_2d() - stain.at).length()
-      radius = (0.4 + stain.strength * 0.6) * clamp(lens.pixel * 3, 0.5, 1)
+      radius = (0.4 + stain.strength * 0.6) * clamp(lens.farness * 3, 0.5, 1)
         * (0.75 + noise(pixel.position_2d() * 2.2) * 0.5)
       core = cover(distance - radius, lens.pixel) * smoothstep(0, 0.4, stain.strength)
       halo = smoothstep(halo_radius, 0, distance).powi(2) * stain.strength * 0.5
@@ -50,7 +50,7 @@ pub fn draw_glow(edit pass: RenderPass, lens: Lens, stains: gpu.Buffer<Stain>, n
       distance = (at - stain.at).length()
       wisps = 0.4 + noise(at * 0.45 + vec2(-0.2, 0.7) * lens.time) * 1.2
       haze = smoothstep(glow_radius, 0, distance).powi(3) * wisps * 0.3
-      ember = smoothstep(clamp(lens.pixel * 4, 0.7, 1.4), 0.2, distance)
+      ember = smoothstep(clamp(lens.farness * 4, 0.7, 1.4), 0.2, distance)
       (stain.color + ember * 0.12).opaque() * (min(haze + ember, 1) * stain.strength * night * 0.85)
     },
   )

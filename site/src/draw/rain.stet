@@ -35,7 +35,7 @@ pub fn draw(edit pass: RenderPass, lens: Lens, showers: [Shower]) {
     paint(
       edit color,
       water,
-      max(streaks(vec2(pixel.x, pixel.y), lens.time) * 0.55, splashes(at, lens) * 0.5) * wetness,
+      max(streaks(lens.on_screen(at), lens.time) * 0.55, splashes(at, lens) * 0.5) * wetness,
     )
     color
   })

@@ -64,7 +64,7 @@ pub fn of_hand(hand: Hand, forest: Forest) -> List<Ring> {
 }
 
 pub fn draw(edit pass: RenderPass, lens: Lens, rings: [Ring]) {
-  half_width = max(lens.pixel * 1.1, 0.08)
+  half_width = max(lens.farness * 1.1, 0.08)
   pass.draw_quads(
     gpu.Buffer.of(rings),
     :alpha,

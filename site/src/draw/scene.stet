@@ -68,11 +68,18 @@ pub fn Scene.draw(
   frame = Frame(canvas)
   time = (F32(forest.ticks % ticks_on_clock) - lag) / second
   view = camera.view()
-  lens = Lens { view, pixel: view.size.y / F32(frame.height), time, lag }
+  lens = Lens {
+    view,
+    pixel: view.size.y / F32(frame.height),
+    farness: camera.paces_per_pixel(),
+    time,
+    lag,
+  }
+
   frame.render_to_screen(colors.snow, (edit pass) => {
     pass.camera = view
     @draw_ground(edit pass, lens, forest)
-    @draw_standing(edit pass, lens, forest)
+    @draw_standing(edit pass, lens, forest, followed)
     rain.draw(edit pass, lens, forest.weather.showers)
     sky.shade(edit pass, lens)
 
@@ -96,10 +103,10 @@ fn Scene.draw_ground(self, edit pass: RenderPass, lens: Lens, forest: Forest) {
   kills.draw(edit pass, lens, forest)
 }
 
-fn Scene.draw_standing(self, edit pass: RenderPass, lens: Lens, forest: Forest) {
+fn Scene.draw_standing(self, edit pass: RenderPass, lens: Lens, forest: Forest, followed: Wolf?) {
   dens.draw(edit pass, lens, forest.packs)
   trees.draw(edit pass, lens, @trees)
   deer.draw(edit pass, lens, @deer)
-  wolves.draw(edit pass, lens, forest)
+  wolves.draw(edit pass, lens, forest, followed?.id)
   kills.draw_ravens(edit pass, lens, forest)
 }

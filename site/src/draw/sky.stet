@@ -39,7 +39,7 @@ pub fn shade(edit pass: RenderPass, lens: Lens) {
 pub fn draw_snowfall(edit pass: RenderPass, lens: Lens) {
   color = light(lens.time).mix(white, 0.45)
   pass.fill_with_alpha(:alpha, pixel => {
-    on_screen = (pixel.position_2d() - lens.view.top_left) / lens.view.size.y
+    on_screen = lens.on_screen(pixel.position_2d()) / 900
     color.with_alpha(
       max(flakes(on_screen * 9, lens.time), flakes(on_screen * 17 + 5, lens.time) * 0.7)
     )

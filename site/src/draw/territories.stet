@@ -41,7 +41,7 @@ pub fn Wash.over(self, ground: Rgb, at: Vec2, lens: Lens) -> Rgb {
   depth = tint.a + (noise(at * 0.4) - 0.5) * 0.14 + (noise(at * 1.3) - 0.5) * 0.06
   inside = smoothstep(0.5, 0.58, depth)
   rim = inside * smoothstep(0.9, 0.5, depth)
-  boldness = 1 + smoothstep(0.08, 0.3, lens.pixel) * 0.5
+  boldness = 1 + smoothstep(0.08, 0.3, lens.farness) * 0.5
   color = tint.rgb() / max(tint.a, 0.001)
   ground.mix(color, (inside * 0.22 + rim * 0.14) * boldness)
 }

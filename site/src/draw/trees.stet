@@ -62,12 +62,12 @@ pub fn draw(edit pass: RenderPass, lens: Lens, trees: gpu.Buffer<Tree>) {
     trees,
     :test_and_write,
     tree => Stance { foot: tree.at, size: tree.size, height: top + 0.1 },
-    (tree, spot) => tree.look(spot, lens.time),
+    (tree, spot) => tree.look(spot, lens),
   )
 }
 
-fn Tree.look(self, spot: Spot, time: F32) -> Rgba {
-  x = spot.point.x - sin(time * 0.9 + @at.x * 0.06) * spot.point.y.powi(2) * 0.007
+fn Tree.look(self, spot: Spot, lens: Lens) -> Rgba {
+  x = spot.point.x - sin(lens.time * 0.9 + @at.x * 0.06) * spot.point.y.powi(2) * 0.007
   var color = transparent
   paint(edit color, bark, cover(limb(spot.point, vec2(0, 0), vec2(0, 1), 0.08, 0.06), spot.blur))
 
@@ -75,7 +75,7 @@ fn Tree.look(self, spot: Spot, time: F32) -> Rgba {
   rough = noise(vec2(x * 7 + @quirk * 90, spot.point.y * 3)) - 0.5
 
   // From afar the needles are paler, so that the wolves stand out from them.
-  green = needles.mix(frosted, smoothstep(0.04, 0.16, spot.blur))
+  green = needles.mix(frosted, smoothstep(0.07, 0.28, lens.farness))
     * mix(1.1, 0.55, smoothstep(-0.25, 0.35, x))
   for tier in 0..4 {
     hem = skirt + F32(tier) * 0.6

@@ -1,8 +1,10 @@
 // How wolves look.
 import gpu
-import graphics { RenderPass }
+import graphics { Depth, RenderPass }
 import shading { Rgb, Rgba, Vec2, clamp, cos, direction, gray, sin, smoothstep, vec2 }
 import ../forest { Forest }
+import ../meat { WolfId }
+import ../roster { PackId }
 import ../wolf { Wolf }
 import ./colors
 import ./kills
@@ -18,39 +20,41 @@ data Figure {
   swing: F32,
   crouch: F32,
   gaze: F32,
-  coat: Rgb = gray(0.2),
-  has_meat: Bool = false,
+  coat: Rgb,
+  has_meat: Bool,
 }
 
-pub fn draw(edit pass: RenderPass, lens: Lens, forest: Forest) {
-  var figures = List<Figure>()
+// No tree may hide the wolf that's being followed.
+pub fn draw(edit pass: RenderPass, lens: Lens, forest: Forest, followed: WolfId?) {
+  var crowd = List<Figure>(), in_front = List<Figure>()
   for pack in forest.packs {
     for wolf in pack.wolves {
-      has_meat = forest.meat.load(wolf.id) > 0
-      figures.push(Figure {
-        ..figure_of(wolf, lens),
-        coat: colors.dark(pack.id).mix(gray(0.07), 0.45),
-        has_meat,
-      })
+      figure = figure_of(wolf, pack.id, forest.meat.load(wolf.id) > 0, lens)
+      if wolf.id == followed { in_front.push(figure) } else { crowd.push(figure) }
     }
   }
 
-  figures.sort_by(figure => figure.stance.foot.y)
+  crowd.sort_by(figure => figure.stance.foot.y)
+  draw_figures(edit pass, lens, crowd, :test_only)
+  draw_figures(edit pass, lens, in_front, :ignore)
+}
+
+fn draw_figures(edit pass: RenderPass, lens: Lens, figures: [Figure], depth: Depth) {
   standing.draw(
     edit pass,
     lens,
     gpu.Buffer.of(figures),
-    :test_only,
+    depth,
     figure => figure.stance,
     (figure, spot) => figure.look(spot),
   )
 }
 
-fn figure_of(wolf: Wolf, lens: Lens) -> Figure {
+fn figure_of(wolf: Wolf, pack: PackId, has_meat: Bool, lens: Lens) -> Figure {
   foot = lens.ease(wolf.at, wolf.stride)
 
   // From afar a wolf is drawn larger than life, so that it can still be made out.
-  size = clamp(lens.pixel * 11, 2.3, 4.2)
+  size = clamp(lens.farness * 11, 2.3, 4.2)
   Figure {
     stance: Stance { foot, size, height: 1.2, facing: wolf.facing },
     gait: lens.time * 13 + F32(wolf.id % 100),
@@ -62,6 +66,8 @@ fn figure_of(wolf: Wolf, lens: Lens) -> Figure {
       :feed if wolf.stride == Vec2.zero() => sin(lens.time * 9 + F32(wolf.id % 100)) * 0.15 - 1
       else => 0
     },
+    coat: colors.dark(pack).mix(gray(0.07), 0.45),
+    has_meat,
   }
 }
 
