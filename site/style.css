@@ -38,7 +38,9 @@ canvas.using-rain, canvas.using-forge { cursor: crosshair; }
   border-radius: 1em;
   font: italic 600 0.75rem/1.35 Georgia, serif;
   background: rgb(255 255 255 / 0.7);
+  transition: color 1.5s, background-color 1.5s;
 }
+.names.night span { background: rgb(20 27 45 / 0.55); }
 
 .news { position: fixed; top: 0.75rem; left: 0.75rem; width: 17rem; font-size: 0.82rem; }
 .news h1 { margin: 0; font: italic 1.2rem/1.3 Georgia, serif; letter-spacing: 0; }

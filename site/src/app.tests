@@ -253,6 +253,7 @@ test "night falls, and a fresh mark glows in the dark" {
   ground = viewer.mean_color_around(at + vec2(6, 24))
   expect ground.r < 130 and 70 < ground.b < 190
   expect viewer.color_at(at).r > 220
+  expect viewer.tab.count(css(".names.night")) == 1
 }
 
 test "the page counts the wolves, and writes each pack's name under its den" {

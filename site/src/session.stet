@@ -3,6 +3,7 @@ import browser
 import gpu
 import graphics
 import ./draw/scene { Scene }
+import ./draw/sky
 import ./forest { Forest }
 import ./hand { Hand, Tool }
 import ./land { second }
@@ -20,6 +21,7 @@ pub const first_seed: u32 = 1
 
 pub var has_gpu: Bool? = none
 pub var report = Report {}
+pub var is_night = false
 pub var hand = Hand()
 pub var is_paused = Window.matches_media("(prefers-reduced-motion: reduce)")
 pub var is_hurrying = false
@@ -103,6 +105,7 @@ fn play_while_gpu_lasts(canvas: HTMLCanvasElement, edit forest: Forest) {
     if advance(edit forest, edit lag) { scene.update(forest) }
     if now - reported >= milliseconds_between_reports {
       (@report, reported) = (Report.of(forest), now)
+      @is_night = sky.night(F32(forest.ticks) / second) > 0.5
     }
 
     graphics.resize_to_display(canvas)

@@ -10,7 +10,7 @@ import ./news { Swatch }
 pub view Standings(on.close) {
   live columns = [
     data_table.column("name", "Pack", width: 108),
-    data_table.column("wolves", "Wolves", width: 84),
+    data_table.column("wolves", "Wolves", width: 96),
     data_table.column("land", "Land", width: 72),
     data_table.column("kills", "Kills", width: 68),
     data_table.column("stored", "Meat", width: 72),
