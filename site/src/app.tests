@@ -1,5 +1,5 @@
-import shading { Vec2, direction, vec2 }
-import test_tabs { TestColor, css, in_row, open_tab, role, wait }
+import shading { direction, vec2 }
+import test_tabs { css, in_row, open_tab, role, wait }
 import ./draw/colors
 import ./draw/dens
 import ./draw/kills
@@ -7,9 +7,8 @@ import ./draw/rings
 import ./draw/trees
 import ./forest { Forest }
 import ./land
-import ./looking { Viewer, is_like, lightness, open_paused }
-import ./roster { PackId }
-import ./wolf { Wolf }
+import ./looking { Viewer, is_like, is_red, lightness, open_paused }
+import ./subjects { is_in_front, is_in_view, open_ground }
 
 with test_tabs
 
@@ -77,35 +76,6 @@ test "a deer is a brown figure" {
   expect flank.r > flank.g + 30 and flank.g > flank.b + 15 and flank.r < 200
 }
 
-fn is_red(color: TestColor) -> Bool { color.r > color.g + 60 and color.r > color.b + 60 }
-
-// Whether a place can be brought to the middle of the window, and is clear of trees and dens.
-fn is_in_the_open(forest: Forest, at: Vec2) -> Bool {
-  dens = forest.packs.map(pack => pack.den)
-  land.inside(at, 25) == at
-    and not dens.any(den => land.is_within(den, at, 6))
-    and not trees.plant(dens).any(tree => land.is_within(tree.at - vec2(0, 2), at, 6))
-}
-
-// Whether a place is in the open, with no deer and at most this many wolves to stand in front of
-// it.
-fn is_in_view(forest: Forest, at: Vec2, wolves: Int = 0) -> Bool {
-  is_in_the_open(forest, at)
-    and forest.packs.sum(pack => pack.wolves.count(wolf => land.is_within(wolf.at, at, 5)))
-      <= wolves
-    and not forest.herd.deer.any(deer => land.is_within(deer.at, at, 3))
-}
-
-// Whether a wolf is inland, and no other stands in front of it.
-fn is_in_front(forest: Forest, wolf: Wolf) -> Bool {
-  is_in_the_open(forest, wolf.at)
-    and not forest.packs.any(
-      pack => pack.wolves.any(
-        other => other.at.y > wolf.at.y and land.is_within(other.at, wolf.at, 4.5)
-      )
-    )
-}
-
 test "a kill reddens the snow, and each portion that's left of one lies there" {
   set_time_limit(5m)
   forest = Forest.settled(session.first_seed)
@@ -135,16 +105,6 @@ test "a wolf carries its share in its jaws" {
   viewer.close_in(wolf.at)
   ahead = vec2(shading.sign(wolf.facing.x) * 0.7 + wolf.facing.x * 0.3, wolf.facing.y * 0.25)
   expect viewer.shows(kills.flesh, wolf.at + ahead * 1.68 - vec2(0, 1.1))
-}
-
-// A place that's well inside a pack's land, with nothing standing on it.
-fn open_ground(forest: Forest, pack: PackId) -> Vec2 {
-  places = List.filled_by(
-    60,
-    k => (forest.packs[pack].den + direction(F32(k) * 2.4) * (9 + F32(k) * 0.1)).map(shading.round),
-  )
-  places.first_where(at => forest.tracks.holder_at(at) == pack and is_in_view(forest, at))
-    else panic("no open ground")
 }
 
 test "a click forges a mark in the chosen scent, and a ring shows how far it will carry" {
@@ -352,4 +312,15 @@ test "the help opens by its key, and the controls fit a phone" {
   tab.resize(390, 800)
   bar = tab.bounding_box(css(".toolbar"))
   expect bar.x >= 0.0 and bar.x + bar.width <= 390.0 and bar.height < 64.0
+}
+
+test "ravens land beside what's left of a kill" {
+  set_time_limit(5m)
+  forest = Forest.settled(session.first_seed)
+  left = forest.meat.scraps.first_where(it => it.seconds >= 4 and land.inside(it.at, 25) == it.at)
+    else panic("no scraps")
+  var viewer = open_paused()
+  viewer.close_in(left.at)
+  raven = left.at + direction(left.at.x) * 1.4
+  expect viewer.shows(kills.feathers, raven - vec2(0, 0.33))
 }

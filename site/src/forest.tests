@@ -73,3 +73,56 @@ test "a mark that's forged in a pack's land starts a dispute, where there would 
 
   expect tried > 25 and provoked * 10 >= tried * 8 and unprovoked * 10 <= tried
 }
+
+// Checks what no one module can see for itself.
+fn expect_order(forest: Forest) {
+  wolves = forest.packs.flat_map(pack => pack.wolves)
+  ids = Set.of(wolves.map(wolf => wolf.id))
+  expect ids.size == wolves.size
+  expect forest.meat.carried.all((id, load) => load == 0 or ids.has(id))
+  expect wolves.all(wolf => land.inside(wolf.at, 0) == wolf.at)
+}
+
+test "minutes later, every pack still has land, the borders have moved and the deer still trace them" {
+  set_time_limit(10m)
+  var forest = Forest.settled(4), marches = 0
+  before = copy forest.tracks.patches
+  for _ in 0..240 {
+    run_for(edit forest, 1)
+    expect_order(forest)
+    marches += forest.packs.count(pack => pack.disputes.march is not none)
+  }
+
+  expect forest.tracks.holdings().all(patches => patches > 40)
+  expect forest.herd.deer.count(deer => forest.tracks.holder_at(deer.at) is none) > 22_500
+  expect 240 < marches < 240 * 8
+
+  var changed_hands = 0
+  for cell, patch in forest.tracks.patches {
+    if patch.mud > 0.5 and before[cell].mud > 0.5 and patch.pack != before[cell].pack {
+      changed_hands += 1
+    }
+  }
+
+  expect changed_hands > 100
+}
+
+test "the packs recover from forgeries everywhere, and then from rain everywhere" {
+  set_time_limit(10m)
+  var forest = Forest.settled(5)
+
+  // These places reach beyond the forest's edge, as a drag can.
+  places = List.filled_by(35 * 23, k => vec2(F32(k % 35), F32(k / 35)) * 15 - 15)
+  for k, place in places { forest.forge(k % pack_count, place) }
+  run_for(edit forest, 25)
+  expect_order(forest)
+
+  for place in places { forest.rain_on(place) }
+  run_for(edit forest, 2)
+  expect forest.tracks.holdings().sum() < 1000
+
+  run_for(edit forest, 80)
+  expect_order(forest)
+  expect forest.tracks.holdings().all(patches => patches > 20)
+  expect forest.tracks.holdings().sum() > 7000
+}

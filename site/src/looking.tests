@@ -101,3 +101,5 @@ pub fn Viewer.run_for(self, time: Duration) {
 pub fn Viewer.shows(self, color: shading.Rgb, place: Vec2) -> Bool {
   is_like(@color_at(place), color * sky.light_at(place, 60))
 }
+
+pub fn is_red(color: TestColor) -> Bool { color.r > color.g + 60 and color.r > color.b + 60 }

@@ -46,6 +46,7 @@ pub fn Meat.divide(edit self, at: Vec2, portions: Size, party: Set<WolfId>) {
   spec remainder = split(portions, party.size).1
 
   claim @killed == old @killed + portions
+  claim @stored == old @stored
   claim every wolf: WolfId {
     @load(wolf) == old @load(wolf) + (if party.has(wolf) { share } else { 0 })
   }

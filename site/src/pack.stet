@@ -47,6 +47,10 @@ fn newborn(pack: PackId, birth: Int, den: Vec2, edit dice: Dice) -> Wolf {
 }
 
 pub fn Pack.step(edit self, air: Air, edit scent: Scent, edit dice: Dice) {
+  // Whatever its pack wanted, a wolf that has just moved without a large party, and with a stranger
+  // in its nose, wasn't roaming, chasing, feeding or marching.
+  claim every wolf in @wolves { is_heedful(wolf) }
+
   places = @wolves.map(wolf => wolf.at)
   for edit wolf in @wolves { wolf.think(@den, edit dice) }
   @disputes.step(edit @wolves, @den, edit dice)
@@ -60,6 +64,12 @@ pub fn Pack.step(edit self, air: Air, edit scent: Scent, edit dice: Dice) {
     if wolf.heed(sniff, companions, @den) { scent.lay(@id, wolf.at) }
     wolf.walk(edit dice)
   }
+}
+
+spec fn is_heedful(wolf: Wolf) -> Bool {
+  wolf.smell.foreign == 0
+    or wolf.companions >= 3
+    or wolf.errand is not :roam | :chase | :feed | :march
 }
 
 // The wolves hunt, and any that has meat takes it to the den before it does anything else.

@@ -95,9 +95,11 @@ fn Wolf.set_out(edit self, den: Vec2, edit dice: Dice) {
 // marks the place.
 pub fn Wolf.heed(edit self, sniff: Sniff, companions: Size, den: Vec2) -> Bool {
   claim @verdict == nerve.judge(sniff.smell, companions)
+  claim @smell == sniff.smell and @companions == companions
 
   // Nothing, not even a chase, keeps a lone wolf going once it smells a stranger.
   claim if sniff.smell.foreign > 0 and companions == 0 { not @errand.is_outbound }
+  claim if @verdict == :turn_back { @errand is :rest | :gather | :retreat | :go_home }
   claim if @verdict != :turn_back { @errand == old @errand }
 
   verdict = nerve.judge(sniff.smell, companions)

@@ -15,7 +15,7 @@ pub const flesh = srgb(0xa8141e)
 const blood = srgb(0xcf3340)
 const hide = srgb(0x8a4a22)
 const bone = srgb(0xfff4de)
-const feathers = srgb(0x12121e)
+pub const feathers = srgb(0x12121e)
 
 const radius: F32 = 2.6
 

@@ -34,10 +34,14 @@ pub view Swatch(pack: PackId) {
 // Each pack's name is written under its den.
 pub view Names() {
   lightness = if session.is_night { 0.88 } else { 0.36 }
+
   <div class="names" class.night={session.is_night} aria-hidden="true">
     for home in session.report.homes {
       (x, y) = viewpoint.camera.pixel_of(home.den)
-      <span style.translate="{x}px {y}px" style.color="oklch({lightness} 0.1 {roster.hue(home.pack)})">
+      <span
+        style.translate="{x}px {y}px"
+        style.color="oklch({lightness} 0.1 {roster.hue(home.pack)})"
+      >
         {roster.name(home.pack)}
       </span>
     }
