@@ -8,7 +8,9 @@ import ./draw/trees
 import ./forest { Forest }
 import ./land
 import ./looking { Viewer, is_like, is_red, lightness, open_paused }
-import ./subjects { is_in_front, is_in_view, open_ground }
+import ./report { Report }
+import ./roster
+import ./subjects { is_in_front, is_in_the_open, is_in_view, open_ground }
 
 with test_tabs
 
@@ -323,4 +325,50 @@ test "ravens land beside what's left of a kill" {
   viewer.close_in(left.at)
   raven = left.at + direction(left.at.x) * 1.4
   expect viewer.shows(kills.feathers, raven - vec2(0, 0.33))
+}
+
+test "two seconds on, the deer have moved and there are new prints" {
+  set_time_limit(5m)
+  var forest = Forest.settled(session.first_seed), viewer = open_paused()
+  before = copy forest
+  viewer.run_for(2s)
+  for _ in 0..20 { forest.step() }
+
+  // This deer has come to a place where there was none.
+  deer = forest.herd.deer.first_where(
+    it => 0.2 < it.pace < 0.4 and is_in_view(before, it.at) and is_in_the_open(forest, it.at)
+  ) else panic("no deer")
+  viewer.close_in(deer.at)
+  flank = viewer.color_at(deer.at - vec2(0, 0.69))
+  expect flank.r > flank.g + 30 and flank.g > flank.b + 15 and flank.r < 200
+
+  prints = forest.tracks.prints
+  latest = List.filled_by(1500, k => prints[prints.size - 1 - k])
+  print = latest.first_where(it => is_in_view(forest, it.at)) else panic("no print")
+  viewer.close_in(print.at)
+  expect lightness(viewer.color_at(print.at - print.heading * 0.12)) < 160
+}
+
+test "fast forward brings a dispute sooner, and a click on its headline follows that pack" {
+  set_time_limit(5m)
+  var forest = Forest.settled(session.first_seed)
+  viewer = open_paused()
+
+  // At the usual speed, this would be only 20 ticks.
+  viewer.tab.set_frame_rate(20)
+  wait(250ms)
+  viewer.tab.click("Fast forward")
+  wait(2s)
+  viewer.tab.click("Pause")
+  wait(1s)
+  for _ in 0..80 { forest.step() }
+  headlines = Report.of(forest).headlines
+  expect viewer.tab.texts(css(".news li")) == headlines.map(headline => headline.text)
+  expect viewer.tab.texts(css(".census"))
+    .all(text => text.starts_with("{Report.of(forest).wolves} wolves"))
+
+  last = headlines.last() else panic("no disputes")
+  viewer.tab.click(last.text)
+  wait(1s)
+  expect viewer.tab.texts(css(".wolf h2")) == ["A wolf of the {roster.name(last.pack)} pack"]
 }

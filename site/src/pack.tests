@@ -38,3 +38,11 @@ test "a den only moves once strangers can be smelled from it" {
   pack.move_den_if_overrun(Air.of(scent.marks), scent.marks)
   expect pack.den == vec2(130, 100)
 }
+
+test "a wolf's companions are the packmates within nine paces, not counting itself" {
+  var dice = Dice(1), scent = Scent(), pack = Pack(0, den, edit dice), wolves = List<Wolf>()
+  for id, x in [100, 108, 116, 126] { wolves.push(Wolf(id, vec2(F32(x), 100), edit dice)) }
+  pack = Pack { ..pack, wolves }
+  pack.step(Air.of([]), edit scent, edit dice)
+  expect pack.wolves.map(wolf => wolf.companions) == [1, 2, 1, 0]
+}
