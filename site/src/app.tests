@@ -51,10 +51,13 @@ test "a territory is washed with its pack's color, and has muddy prints in it" {
   var viewer = open_paused()
   viewer.draw()
 
-  // Pack 0 is red, and pack 3 is a greenish blue.
+  // Pack 0 is red, pack 3 is a greenish blue, and pack 34, in the far south, is pink.
   red = viewer.mean_color_around(forest.packs[0].den)
   blue = viewer.mean_color_around(forest.packs[3].den)
   expect red.r > red.g + 10 and blue.g > blue.r + 10
+
+  pink = viewer.mean_color_around(forest.packs[34].den)
+  expect pink.r > pink.g + 10 and pink.b > pink.g
 
   prints = forest.tracks.prints
   latest = List.filled_by(2000, k => prints[prints.size - 2000 + k])
@@ -136,9 +139,10 @@ test "a click with the rain puts a dark cloud there, and nowhere else" {
   expect viewer.mean_color_around(vec2(335, 100)).r > 160
 }
 
-test "once time runs, a shower leaves clean snow where there were marks and mud" {
+test "once time runs, a shower leaves clean snow where there were marks and prints" {
   set_time_limit(5m)
-  at = open_ground(Forest.settled(session.first_seed), 19)
+  forest = Forest.settled(session.first_seed)
+  at = open_ground(forest, 19)
   var viewer = open_paused()
   viewer.close_in(at)
   viewer.tab.press("f")
@@ -151,6 +155,14 @@ test "once time runs, a shower leaves clean snow where there were marks and mud"
 
   around = viewer.mean_color_around(at)
   expect around.b > 215 and around.b >= around.g
+
+  prints = forest.tracks.prints
+  washed = List
+    .filled_by(prints.size, k => prints[prints.size - 1 - k])
+    .filter(print => land.is_within(print.at, at, 3))
+  for print in washed[..5] {
+    expect lightness(viewer.color_at(print.at - print.heading * 0.12)) > 200
+  }
 }
 
 test "the keys choose tools, pause and hurry" {
