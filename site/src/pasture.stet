@@ -6,14 +6,17 @@ import ./tracks { Patch, lattice }
 
 // `unease` runs from 0.0 on clean snow to 1.0 on well-trodden ground. `pull` leads away from tracks
 // and from crowds, and along with the other deer.
-pub data Feel { unease: F32 = 0, pull: Vec2 = Vec2.zero() }
+pub data Feel { unease: F32, pull: Vec2 }
 
 // Deer run from a wolf that's this close.
 pub const flight_distance = 5.5
 
-// `deer` has the number of one deer in each patch, as of the last count.
+// `deer` has the number of one deer in each patch, as of the last count. Each part of a Feel has a
+// list of its own, since a browser reads plain numbers far faster than it does records.
 pub type Pasture {
-  feels: List<Feel>,
+  unease: List<F32>,
+  pull_east: List<F32>,
+  pull_south: List<F32>,
   wolves: List<Vec2?>,
   deer: List<Int?>,
   crowds: List<F32>,
@@ -23,7 +26,9 @@ pub type Pasture {
 pub fn Pasture.new() -> Pasture {
   count = lattice.cell_count()
   Pasture {
-    feels: List.filled(count, Feel {}),
+    unease: List.filled(count, 0),
+    pull_east: List.filled(count, 0),
+    pull_south: List.filled(count, 0),
     wolves: List.filled(count, none),
     deer: List.filled(count, none),
     crowds: List.filled(count, 0),
@@ -31,7 +36,10 @@ pub fn Pasture.new() -> Pasture {
   }
 }
 
-pub fn Pasture.feel_at(self, at: Vec2) -> read Feel { @feels[lattice.cell_of(at)] }
+pub inline fn Pasture.feel_at(self, at: Vec2) -> Feel {
+  cell = lattice.cell_of(at)
+  Feel { unease: @unease[cell], pull: vec2(@pull_east[cell], @pull_south[cell]) }
+}
 
 // A wolf within a deer's flight distance of this place, if there is one.
 pub fn Pasture.wolf_near(self, at: Vec2) -> Vec2? {
@@ -78,17 +86,15 @@ pub fn Pasture.count(edit self, id: Int, at: Vec2, heading: Vec2) {
 
 // Works out how each patch feels, from the tracks and from the deer that have been counted.
 pub fn Pasture.survey(edit self, patches: [Patch]) {
-  trodden = patches.map(patch => saturate(patch.mud * 1.6))
+  @unease = patches.map(patch => saturate(patch.mud * 1.6))
   for row in 0..lattice.rows {
     for column in 0..lattice.columns {
       cell = row * lattice.columns + column
-      to_quiet = downhill(trodden, column, row, 1) + downhill(trodden, column, row, 3) * 0.3
+      to_quiet = downhill(@unease, column, row, 1) + downhill(@unease, column, row, 3) * 0.3
       to_room = downhill(@crowds, column, row, 1)
       along = @flows[cell] / (@crowds[cell] + 1)
-      @feels[cell] = Feel {
-        unease: trodden[cell],
-        pull: to_quiet * 0.42 + to_room * 0.022 + along * 0.12,
-      }
+      pull = to_quiet * 0.42 + to_room * 0.022 + along * 0.12
+      (@pull_east[cell], @pull_south[cell]) = (pull.x, pull.y)
     }
   }
 }
