@@ -25,8 +25,8 @@ The judgment is given nothing else. It's proved that:
 - With fewer than three companions it always turns back from one. With three or more it always dares
   as much as one fresh mark, and no party of up to twelve dares as much as six.
 - More company, more of its own scent or less of a stranger's never makes it turn back.
-- Whatever its pack wanted, a wolf that smells a stranger and has fewer than three companions doesn't
-  take its next step roaming, chasing, feeding or marching.
+- Whatever its pack wanted, a wolf that has just smelled a stranger, with fewer than three
+  companions, is no longer roaming, chasing, feeding or marching.
 
 Adding up the marks that it smells, counting its companions and which way it then walks are only
 tested.
