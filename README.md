@@ -41,10 +41,12 @@ Where it's wet, and that an older mark smells fainter, are only tested.
 
 **Meat is divided in whole portions, and the remainder is left on the snow** (meat.stet). It's proved
 that:
+- Every deer that's killed becomes a kill of 11 to 23 portions. That lies whole for five seconds, and
+  is then divided, once and in full, even if no wolf has stayed for it.
 - Each wolf of the party gets the same whole share, and no other wolf gets any. The remainder is less
   than one portion for each of them, and is left where the kill was. With no party, all of it is.
-- Every portion that was ever divided is being carried, in a den, on the snow, or eaten by wolves or
-  ravens. The ledger that the page is given adds up.
+- Every portion that was ever caught is still on its kill, being carried, in a den, on the snow, or
+  eaten by wolves or ravens. The ledger that the page is given adds up.
 
 Which wolves count as the party, that they carry their shares home, and that a wolf never leaves its
 pack while it has meat are only tested.

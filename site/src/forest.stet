@@ -3,6 +3,7 @@ import shading { Vec2, vec2 }
 import ./air { Air }
 import ./dice { Dice }
 import ./herd { Herd }
+import ./hunt
 import ./land { second }
 import ./meat { Meat }
 import ./pack { Pack }
@@ -21,6 +22,8 @@ pub type Forest {
   pub readonly herd: Herd,
   dice: Dice,
 }
+  // Every portion of every kill is in the meat's ledger once, unless that kill still lies whole.
+  claim @meat.killed == @packs.sum(pack => pack.hunt.divided())
 
 pub fn Forest.new(seed: u32) -> Forest {
   var dice = Dice(seed), packs = List<Pack>()
@@ -47,6 +50,10 @@ fn den_site(pack: PackId, edit dice: Dice) -> Vec2 {
 }
 
 pub fn Forest.step(edit self) {
+  // No kill is kept waiting, or taken early.
+  claim @packs.size == old @packs.size
+    and every k, pack in @packs { hunt.is_a_tick_later((old @packs)[k].hunt, pack.hunt) }
+
   @move_wolves()
   wolves = @packs.flat_map(pack => pack.wolves.map(wolf => wolf.at))
   @herd.step(@tracks.patches, wolves, edit @dice)

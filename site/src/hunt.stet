@@ -15,12 +15,42 @@ const sharing_distance = 4
 const ticks_before_sharing = 5 * second
 
 // `wait` is the number of ticks until it's divided.
-pub data Kill { at: Vec2, portions: Size, wait: Int = ticks_before_sharing }
+pub data Kill { at: Vec2, portions: Size, wait: Size = ticks_before_sharing }
 
-// A pack has one kill at a time. `rest` is for how many more ticks it will start no chase.
-pub type Hunt { pub readonly kill: Kill? = none, pub readonly kills: Int = 0, rest: Int = 0 }
+// A pack has one kill at a time. `caught` adds up the portions of all its kills, from the moment
+// that each deer falls. `rest` is for how many more ticks it will start no chase.
+pub type Hunt {
+  pub readonly kill: Kill? = none,
+  pub readonly kills: Int = 0,
+  pub readonly caught: Int = 0,
+  rest: Int = 0,
+}
 
 pub fn Hunt.new() -> Hunt { Hunt {} }
+
+// The portions that have been caught, and no longer lie whole.
+pub spec fn Hunt.divided(self) -> Int { @caught - (@kill?.portions else 0) }
+
+// What a tick does to a hunt. A kill lies untouched until its wait is over, and is then gone.
+// There's only a new one if there was none, and it's counted at once.
+pub spec fn is_a_tick_later(before: Hunt, after: Hunt) -> Bool {
+  if before.kill is some(kill) {
+    after.kills == before.kills
+      and after.caught == before.caught
+      and if kill.wait == 0 {
+        after.kill is none
+      } else {
+        identical(after.kill, some(Kill { ..kill, wait: kill.wait - 1 }))
+      }
+  } else if after.kill is some(kill) {
+    after.kills == before.kills + 1
+      and after.caught == before.caught + kill.portions
+      and 11 <= kill.portions <= 23
+      and kill.wait == 5 * second
+  } else {
+    after.kills == before.kills and after.caught == before.caught
+  }
+}
 
 pub fn Hunt.step(
   edit self,
@@ -29,6 +59,12 @@ pub fn Hunt.step(
   edit meat: Meat,
   edit dice: Dice,
 ) {
+  claim is_a_tick_later(old self, self)
+  claim meat.killed - old meat.killed == @divided() - (old self).divided()
+
+  // No deer dies without becoming a kill.
+  claim Herd.replace_with_fawn.calls.size == @kills - old @kills
+
   @rest -= 1
   if @kill is some(kill) {
     @kill = feed(kill, edit wolves, edit meat)
@@ -56,8 +92,10 @@ fn Hunt.run_down(edit self, edit wolf: Wolf, edit herd: Herd, edit dice: Dice) {
   }
 
   herd.replace_with_fawn(wolf.quarry, edit dice)
-  @kill = Kill { at, portions: dice.pick(11, 23) }
+  portions = dice.pick(11, 23)
+  @kill = Kill { at, portions }
   @kills += 1
+  @caught += portions
   @rest = ticks_before_sharing + dice.pick(0, 16 * second)
 }
 

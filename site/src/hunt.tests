@@ -39,3 +39,15 @@ test "a wolf runs down a deer, and the deer is gone from where it fell" {
   expect hunt.kills == 1 and land.is_within(kill.at, wolves[0].at, 2)
   expect not land.is_within(herd.deer[wolves[0].quarry].at, kill.at, 10)
 }
+
+test "a kill that every wolf has left is still divided, and all of it stays on the snow" {
+  var dice = Dice(1), herd = Herd(edit dice), meat = Meat()
+  var hunt = Hunt { kill: Kill { at: vec2(100, 100), portions: 17 }, kills: 1, caught: 17 }
+  var wolves = [roaming_wolf(0, vec2(160, 100), edit dice)]
+  for _ in 0..5 * second { hunt.step(edit wolves, edit herd, edit meat, edit dice) }
+  expect hunt.kill is not none and meat.killed == 0
+
+  hunt.step(edit wolves, edit herd, edit meat, edit dice)
+  expect hunt.kill is none and meat.killed == 17 and meat.load(0) == 0
+  expect meat.scraps.map(left => (left.at, left.portions)) == [(vec2(100, 100), 17)]
+}
