@@ -43,16 +43,19 @@ Where it's wet, and that an older mark smells fainter, are only tested.
 that:
 - Every deer that's killed becomes a kill of 11 to 23 portions. That lies whole for five seconds, and
   is then divided, once and in full, even if no wolf has stayed for it.
-- Each wolf of the party gets the same whole share, and no other wolf gets any. The remainder is less
-  than one portion for each of them, and is left where the kill was. With no party, all of it is.
+- The party is the pack's wolves that have come to feed and are within four paces. Each gets the same
+  whole share, and no other wolf gets any. The remainder is less than one portion for each of them,
+  and is left where the kill was. With no party, all of it is.
+- A wolf that gets a share makes for home, only puts it down within seven paces of its own den, and
+  never leaves its pack while it has it. No two wolves have the same number, so none gets another's.
 - Every portion that was ever caught is still on its kill, being carried, in a den, on the snow, or
-  eaten by wolves or ravens. The ledger that the page is given adds up.
+  eaten by wolves or ravens. The ledger that the page is given adds up to all that has been divided.
 
-Which wolves count as the party, that they carry their shares home, and that a wolf never leaves its
-pack while it has meat are only tested.
+That wolves catch deer at all, that packmates come to a kill, that a carrier reaches its den and how
+fast the ravens eat are only tested.
 
-**Nothing dies out.** It's proved that a pack always has from 3 to 12 wolves, and that there are
-always 30,000 deer.
+**Nothing dies out.** It's proved that there are always 40 packs, each of 3 to 12 wolves, and 30,000
+deer.
 
 The rest is only tested: that borders form and move, that deer find them, that a forgery starts a
 dispute, and that the packs recover from rain and forgeries everywhere. The tests in app.tests open

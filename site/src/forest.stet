@@ -5,7 +5,7 @@ import ./dice { Dice }
 import ./herd { Herd }
 import ./hunt
 import ./land { second }
-import ./meat { Meat }
+import ./meat { Meat, WolfId }
 import ./pack { Pack }
 import ./roster { PackId, pack_count }
 import ./scent { Scent }
@@ -22,8 +22,14 @@ pub type Forest {
   pub readonly herd: Herd,
   dice: Dice,
 }
+  // No pack comes, goes or takes another's place.
+  claim @packs.size == pack_count and every id, pack in @packs { pack.id == id }
   // Every portion of every kill is in the meat's ledger once, unless that kill still lies whole.
   claim @meat.killed == @packs.sum(pack => pack.hunt.divided())
+  // All the meat that's being carried has a wolf to carry it.
+  claim every id: WolfId {
+    @meat.load(id) == 0 or any pack in @packs { pack.has_wolf(id) }
+  }
 
 pub fn Forest.new(seed: u32) -> Forest {
   var dice = Dice(seed), packs = List<Pack>()
@@ -51,24 +57,35 @@ fn den_site(pack: PackId, edit dice: Dice) -> Vec2 {
 
 pub fn Forest.step(edit self) {
   // No kill is kept waiting, or taken early.
-  claim @packs.size == old @packs.size
-    and every k, pack in @packs { hunt.is_a_tick_later((old @packs)[k].hunt, pack.hunt) }
+  claim every k, pack in @packs { hunt.is_a_tick_later((old @packs)[k].hunt, pack.hunt) }
 
   @move_wolves()
   wolves = @packs.flat_map(pack => pack.wolves.map(wolf => wolf.at))
   @herd.step(@tracks.patches, wolves, edit @dice)
-  for edit pack in @packs {
+  @feed_packs()
+  if @ticks % second == 0 { @meat.scavenge() }
+}
+
+fn Forest.feed_packs(edit self) {
+  claim every k, pack in @packs { hunt.is_a_tick_later((old @packs)[k].hunt, pack.hunt) }
+
+  for done, edit pack in @packs {
+    invariant every k in 0..done { hunt.is_a_tick_later((old @packs)[k].hunt, @packs[k].hunt) }
+    invariant every id: WolfId {
+      @meat.load(id) == 0 or any other in @packs { other.has_wolf(id) }
+    }
+
     pack.provide(edit @herd, edit @meat, edit @dice)
     if is_mealtime(pack.id, @ticks) { pack.dine(edit @meat, edit @dice) }
   }
-
-  if @ticks % second == 0 { @meat.scavenge() }
 }
 
 // A pack eats every ten seconds, and each at its own time.
 fn is_mealtime(pack: PackId, ticks: Int) -> Bool { (ticks + pack * 3) % (10 * second) == 0 }
 
 fn Forest.move_wolves(edit self) {
+  claim every k, pack in @packs { identical(pack.hunt, (old @packs)[k].hunt) }
+
   @ticks += 1
   @weather_the_ground()
 

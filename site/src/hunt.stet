@@ -3,7 +3,7 @@ import shading { Vec2, direction }
 import ./dice { Dice }
 import ./herd { Herd }
 import ./land { second }
-import ./meat { Meat, WolfId }
+import ./meat { Meat, Scraps, WolfId, split }
 import ./wolf { Wolf }
 
 // A wolf notices a deer from this far away, and has lost it at half as far again.
@@ -52,6 +52,38 @@ pub spec fn is_a_tick_later(before: Hunt, after: Hunt) -> Bool {
   }
 }
 
+pub spec fn have_own_numbers(wolves: [Wolf]) -> Bool {
+  every later in 0..wolves.size {
+    every earlier in 0..later { wolves[earlier].id < wolves[later].id }
+  }
+}
+
+pub spec fn are_the_same_wolves(before: [Wolf], after: [Wolf]) -> Bool {
+  after.size == before.size and every k, wolf in after { wolf.id == before[k].id }
+}
+
+spec fn is_in_party(wolf: Wolf, kill: Kill) -> Bool {
+  wolf.errand == :feed and land.is_within(wolf.at, kill.at, 4)
+}
+
+// Each wolf that has come to feed, and is within four paces, gets the same whole share. No other
+// wolf in the forest gets any, and the remainder is left where the kill was.
+spec fn is_shared_out(kill: Kill, wolves: [Wolf], before: Meat, after: Meat) -> Bool {
+  (share, left) = split(kill.portions, wolves.count(wolf => is_in_party(wolf, kill)))
+  identical(
+    after.scraps,
+    if left == 0 {
+      before.scraps
+    } else {
+      before.scraps + [Scraps { at: kill.at, portions: left }]
+    },
+  )
+    and every id: WolfId {
+      is_fed = any wolf in wolves { wolf.id == id and is_in_party(wolf, kill) }
+      after.load(id) == before.load(id) + (if is_fed { share } else { 0 })
+    }
+}
+
 pub fn Hunt.step(
   edit self,
   edit wolves: [Wolf],
@@ -59,8 +91,16 @@ pub fn Hunt.step(
   edit meat: Meat,
   edit dice: Dice,
 ) {
+  proved require have_own_numbers(wolves)
+  claim are_the_same_wolves(old wolves, wolves)
   claim is_a_tick_later(old self, self)
   claim meat.killed - old meat.killed == @divided() - (old self).divided()
+
+  claim if old @kill is some(kill) and kill.wait == 0 {
+    is_shared_out(kill, wolves, old meat, meat)
+  } else {
+    identical(meat, old meat)
+  }
 
   // No deer dies without becoming a kill.
   claim Herd.replace_with_fawn.calls.size == @kills - old @kills
@@ -101,6 +141,8 @@ fn Hunt.run_down(edit self, edit wolf: Wolf, edit herd: Herd, edit dice: Dice) {
 
 // Returns the kill as it is a tick later, or none once it has been divided.
 fn feed(kill: Kill, edit wolves: [Wolf], edit meat: Meat) -> Kill? {
+  proved require have_own_numbers(wolves)
+
   for k, edit wolf in wolves {
     if wolf.errand == :feed and wolf.has_arrived() { wolf.face(kill.at) }
     if wolf.errand is :roam | :chase and land.is_within(wolf.at, kill.at, call_distance) {
@@ -110,13 +152,28 @@ fn feed(kill: Kill, edit wolves: [Wolf], edit meat: Meat) -> Kill? {
 
   if kill.wait > 0 { return Kill { ..kill, wait: kill.wait - 1 } }
 
+  meat.divide(kill.at, kill.portions, party_at(kill, wolves))
+  none
+}
+
+fn party_at(kill: Kill, wolves: [Wolf]) -> Set<WolfId> {
+  proved require have_own_numbers(wolves)
+  claim result.size == wolves.count(wolf => is_in_party(wolf, kill))
+  claim every id: WolfId {
+    result.has(id) == any wolf in wolves { wolf.id == id and is_in_party(wolf, kill) }
+  }
+
   var party = Set<WolfId>()
-  for wolf in wolves {
+  for k, wolf in wolves {
+    invariant party.size == wolves[..k].count(other => is_in_party(other, kill))
+    invariant every id: WolfId {
+      party.has(id) == any other in wolves[..k] { other.id == id and is_in_party(other, kill) }
+    }
+
     if wolf.errand == :feed and land.is_within(wolf.at, kill.at, sharing_distance) {
       party.add(wolf.id)
     }
   }
 
-  meat.divide(kill.at, kill.portions, party)
-  none
+  party
 }

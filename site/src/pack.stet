@@ -4,10 +4,10 @@ import ./air { Air }
 import ./dice { Dice }
 import ./dispute { Disputes }
 import ./herd { Herd }
-import ./hunt { Hunt }
+import ./hunt { Hunt, are_the_same_wolves, have_own_numbers }
 import ./land
-import ./meat { Meat }
-import ./roster { PackId }
+import ./meat { Meat, WolfId }
+import ./roster { PackId, pack_count }
 import ./scent { Mark, Scent }
 import ./wolf { Wolf }
 
@@ -33,6 +33,15 @@ pub type Pack {
 }
   // No pack ever dies out, or grows without limit.
   claim fewest_wolves <= @wolves.size <= most_wolves
+  // No two wolves in the forest have the same number, so none can get another's meat.
+  claim have_own_numbers(@wolves)
+  claim every wolf in @wolves {
+    wolf.id % pack_count == @id and 0 <= wolf.id < @births * pack_count
+  }
+  claim every method { @id == old @id }
+  // Only hunting changes the hunt, and wolves only come and go at meals.
+  claim every method except [provide] { identical(@hunt, old @hunt) }
+  claim every method except [dine, lose_wolf] { are_the_same_wolves(old @wolves, @wolves) }
 
 pub fn Pack.new(id: PackId, den: Vec2, edit dice: Dice) -> Pack {
   var wolves = List<Wolf>()
@@ -41,9 +50,12 @@ pub fn Pack.new(id: PackId, den: Vec2, edit dice: Dice) -> Pack {
   Pack { id, den, births: wolves.size, wolves, disputes: Disputes(edit dice) }
 }
 
-// No two wolves in the forest ever have the same number.
+pub spec fn Pack.has_wolf(self, id: WolfId) -> Bool {
+  any wolf in @wolves { wolf.id == id }
+}
+
 fn newborn(pack: PackId, birth: Int, den: Vec2, edit dice: Dice) -> Wolf {
-  Wolf(birth * roster.pack_count + pack, den + dice.direction() * 3, edit dice)
+  Wolf(birth * pack_count + pack, den + dice.direction() * 3, edit dice)
 }
 
 pub fn Pack.step(edit self, air: Air, edit scent: Scent, edit dice: Dice) {
@@ -74,6 +86,20 @@ spec fn is_heedful(wolf: Wolf) -> Bool {
 
 // The wolves hunt, and any that has meat takes it to the den before it does anything else.
 pub fn Pack.provide(edit self, edit herd: Herd, edit meat: Meat, edit dice: Dice) {
+  claim every wolf in @wolves {
+    meat.load(wolf.id) == 0 or (wolf.errand == :go_home and not land.is_within(wolf.at, @den, 7))
+  }
+
+  claim hunt.is_a_tick_later(old @hunt, @hunt)
+  claim meat.killed - old meat.killed == @hunt.divided() - (old @hunt).divided()
+  claim every id: WolfId { @has_wolf(id) or meat.load(id) == old meat.load(id) }
+
+  // A wolf only puts its meat down at its own den.
+  claim before Meat.deliver(_, carrier, pack) {
+    pack == old @id
+      and any wolf in old @wolves { wolf.id == carrier and land.is_within(wolf.at, old @den, 7) }
+  }
+
   @hunt.step(edit @wolves, edit herd, edit meat, edit dice)
   for edit wolf in @wolves {
     if meat.load(wolf.id) == 0 { continue }
@@ -88,6 +114,11 @@ pub fn Pack.provide(edit self, edit herd: Herd, edit meat: Meat, edit dice: Dice
 // Each wolf eats one portion. A pack with plenty left raises a pup, and one that keeps going
 // without loses a wolf.
 pub fn Pack.dine(edit self, edit meat: Meat, edit dice: Dice) {
+  claim meat.killed == old meat.killed and identical(meat.carried, old meat.carried)
+
+  // No wolf leaves with meat in its jaws.
+  claim every wolf in old @wolves { meat.load(wolf.id) == 0 or @has_wolf(wolf.id) }
+
   if not meat.serve(@id, @wolves.size) {
     @missed_meals += 1
     if @missed_meals >= 2 { @lose_wolf(meat) }

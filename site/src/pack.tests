@@ -1,4 +1,5 @@
 import shading { vec2 }
+import ./land { second }
 
 const den = vec2(100, 100)
 
@@ -45,4 +46,27 @@ test "a wolf's companions are the packmates within nine paces, not counting itse
   pack = Pack { ..pack, wolves }
   pack.step(Air.of([]), edit scent, edit dice)
   expect pack.wolves.map(wolf => wolf.companions) == [1, 2, 1, 0]
+}
+
+test "a wolf carries its share home through a stranger's marks, and puts it in its own den" {
+  var dice = Dice(1), scent = Scent(), meat = Meat(), herd = Herd(edit dice)
+  var pack = Pack(5, den, edit dice)
+  carrier = pack.wolves[0].id
+  pack.wolves[0] = Wolf(carrier, vec2(150, 100), edit dice)
+  meat.divide(vec2(150, 100), 9, Set.of([carrier]))
+  air = Air.of(List.filled_by(9, k => Mark {
+    number: k,
+    pack: 1,
+    at: vec2(125, 84 + F32(k) * 4),
+    age: 0,
+  }))
+
+  // It has 43 paces to go, at 5.5 a second.
+  for tick in 0..9 * second {
+    if tick <= 7 * second { expect meat.load(carrier) == 9 }
+    pack.provide(edit herd, edit meat, edit dice)
+    pack.step(air, edit scent, edit dice)
+  }
+
+  expect meat.load(carrier) == 0 and meat.stored[5] == 9 and meat.stored.sum() == 9
 }

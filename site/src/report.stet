@@ -28,6 +28,13 @@ pub data Report {
 }
 
 pub fn Report.of(forest: Forest) -> Report {
+  // The ledger's last line is all the meat that has been caught and no longer lies whole, and it's
+  // the total of the five above it.
+  spec divided = forest.packs.sum(pack => pack.hunt.divided())
+  claim result.ledger.size == 6
+    and result.ledger[5].portions == divided
+    and result.ledger[..5].sum(entry => entry.portions) == divided
+
   holdings = forest.tracks.holdings()
   between = forest.herd.deer.count(deer => forest.tracks.holder_at(deer.at) is none)
   Report {
