@@ -31,16 +31,22 @@ The judgment is given nothing else. It's proved that:
 Adding up the marks that it smells, counting its companions and which way it then walks are only
 tested.
 
-**Marks keep their pack's identity, and only fade with age** (scent.stet). It's proved that:
-- Nothing can change a mark's pack or place, or make it fresher.
-- Laying a mark leaves all the others as they were.
-- Each tick ages every mark by one, or by sixty where it's wet, and removes just those that have
-  reached their lifetime.
-
-Where it's wet, and that an older mark smells fainter, are only tested.
-
-**Meat is divided in whole portions, and the remainder is left on the snow** (meat.stet). It's proved
+**Marks keep their pack's identity, and only fade with age** (scent.stet, forest.stet). It's proved
 that:
+- Nothing can change a mark's pack or place, or make it fresher.
+- Each tick of the forest ages every mark by one, or by sixty within 17 paces of a shower, and removes
+  just those that have reached 700.
+- The only marks that a tick adds are fresh, and each lies where a wolf of its own pack was standing.
+  A wolf that's on its way out marks where it smells a stranger or its own pack's scent has run out,
+  but only once in a second and a half.
+- Forging adds one fresh mark, of the chosen pack, at that place or the nearest one in the forest. It
+  leaves all the others as they were, and nothing else that's done to a forest touches a mark.
+
+How long a shower lasts, that an older mark smells fainter, and how the page turns the pointer into
+forgeries and the clock into ticks are only tested.
+
+**Meat is divided in whole portions, and the remainder is left on the snow** (meat.stet, hunt.stet).
+It's proved that:
 - Every deer that's killed becomes a kill of 11 to 23 portions. That lies whole for five seconds, and
   is then divided, once and in full, even if no wolf has stayed for it.
 - The party is the pack's wolves that have come to feed and are within four paces. Each gets the same

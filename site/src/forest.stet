@@ -8,9 +8,9 @@ import ./land { second }
 import ./meat { Meat, WolfId }
 import ./pack { Pack }
 import ./roster { PackId, pack_count }
-import ./scent { Scent }
+import ./scent { Mark, Scent }
 import ./tracks { Print, Tracks }
-import ./weather { Weather, shower_radius }
+import ./weather { Shower, Weather, shower_radius }
 
 pub type Forest {
   pub readonly ticks: Int = 0,
@@ -30,6 +30,31 @@ pub type Forest {
   claim every id: WolfId {
     @meat.load(id) == 0 or any pack in @packs { pack.has_wolf(id) }
   }
+  // Only time and a forger change the marks.
+  claim every pub method except [step, forge] { identical(@scent, old @scent) }
+
+// The marks as they are a tick later. Each is a tick older, or sixty if it's within 17 paces of a
+// shower, and those that have reached 700 are gone.
+spec fn aged(marks: [Mark], showers: [Shower]) -> [Mark] {
+  marks
+    .map(mark => Mark { ..mark, age: mark.age + (if is_under(showers, mark.at) { 60 } else { 1 }) })
+    .filter(mark => mark.age < 700)
+}
+
+spec fn is_under(showers: [Shower], at: Vec2) -> Bool {
+  any shower in showers { land.is_within(shower.at, at, 17) }
+}
+
+// What a tick does to the marks. The old ones age, and any that follow them are fresh, and lie
+// where a wolf of their own pack was standing.
+spec fn are_a_tick_later(before: Forest, marks: [Mark]) -> Bool {
+  kept = aged(before.scent.marks, before.weather.showers)
+  marks.size >= kept.size
+    and identical(marks[..kept.size], kept)
+    and every mark in marks[kept.size..] {
+      mark.age == 0 and any wolf in before.packs[mark.pack].wolves { identical(wolf.at, mark.at) }
+    }
+}
 
 pub fn Forest.new(seed: u32) -> Forest {
   var dice = Dice(seed), packs = List<Pack>()
@@ -56,6 +81,8 @@ fn den_site(pack: PackId, edit dice: Dice) -> Vec2 {
 }
 
 pub fn Forest.step(edit self) {
+  claim @ticks == old @ticks + 1 and are_a_tick_later(old self, @scent.marks)
+
   // No kill is kept waiting, or taken early.
   claim every k, pack in @packs { hunt.is_a_tick_later((old @packs)[k].hunt, pack.hunt) }
 
@@ -84,6 +111,7 @@ fn Forest.feed_packs(edit self) {
 fn is_mealtime(pack: PackId, ticks: Int) -> Bool { (ticks + pack * 3) % (10 * second) == 0 }
 
 fn Forest.move_wolves(edit self) {
+  claim @ticks == old @ticks + 1 and are_a_tick_later(old self, @scent.marks)
   claim every k, pack in @packs { identical(pack.hunt, (old @packs)[k].hunt) }
 
   @ticks += 1
@@ -100,6 +128,8 @@ fn Forest.move_wolves(edit self) {
 }
 
 fn Forest.weather_the_ground(edit self) {
+  claim identical(@scent.marks, aged(old @scent.marks, old @weather.showers))
+
   weather = @weather
   @scent.fade(at => weather.is_wet(at))
   for shower in weather.showers { @tracks.rinse(shower.at, shower_radius) }
@@ -126,7 +156,16 @@ fn Forest.leave_tracks(edit self) {
 pub fn Forest.rain_on(edit self, at: Vec2) { @weather.rain_on(at) }
 
 // A forged mark is laid just as a wolf's is, so no nose can tell them apart.
-pub fn Forest.forge(edit self, pack: PackId, at: Vec2) { @scent.lay(pack, land.inside(at, 0)) }
+pub fn Forest.forge(edit self, pack: PackId, at: Vec2) {
+  spec earlier = old @scent.marks
+  claim @scent.marks.size == earlier.size + 1 and identical(@scent.marks[..earlier.size], earlier)
+  claim @scent.marks.last() is some(mark)
+    and mark.pack == pack
+    and mark.age == 0
+    and identical(mark.at, land.inside(at, 0))
+
+  @scent.lay(pack, land.inside(at, 0))
+}
 
 // The pack that holds a place, or else the one whose den is nearest.
 pub fn Forest.pack_at(self, at: Vec2) -> PackId {

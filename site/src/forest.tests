@@ -44,6 +44,24 @@ test "a shower washes away the scent and the mud under it, and leaves the rest" 
   )
 }
 
+test "a shower falls for two seconds, and then a mark that's forged there lasts for seventy" {
+  var forest = Forest(1)
+  at = vec2(240, 150)
+  forest.rain_on(at)
+  for _ in 0..19 { forest.move_wolves() }
+  expect forest.weather.is_wet(at)
+
+  forest.move_wolves()
+  forest.forge(39, at)
+  forged = forest.scent.marks.last() else panic("no marks")
+  for _ in 0..699 { forest.move_wolves() }
+  expect forest.scent.marks.first_where(mark => mark.number == forged.number)
+    == Mark { number: forged.number, pack: 39, at, age: 699 }
+
+  forest.move_wolves()
+  expect forest.scent.marks.all(mark => mark.number != forged.number)
+}
+
 // Whether a pack marches on a rival's mark within twenty seconds.
 fn answers(edit forest: Forest, pack: PackId, rival: PackId) -> Bool {
   for _ in 0..20 * second {

@@ -63,6 +63,21 @@ pub fn Pack.step(edit self, air: Air, edit scent: Scent, edit dice: Dice) {
   // in its nose, wasn't roaming, chasing, feeding or marching.
   claim every wolf in @wolves { is_heedful(wolf) }
 
+  // The marks that were there are untouched. Each new one is fresh, has this pack's scent, and lies
+  // where one of its wolves stood and marked. None of those is left out.
+  spec earlier = old scent.marks
+  claim scent.marks.size >= earlier.size and identical(scent.marks[..earlier.size], earlier)
+  claim every mark in scent.marks[earlier.size..] {
+    mark.age == 0 and mark.pack == @id and any k, wolf in @wolves {
+      wolf.has_marked() and identical(mark.at, (old @wolves)[k].at)
+    }
+  }
+
+  claim every k, wolf in @wolves {
+    not wolf.has_marked()
+      or any mark in scent.marks[earlier.size..] { identical(mark.at, (old @wolves)[k].at) }
+  }
+
   places = @wolves.map(wolf => wolf.at)
   for edit wolf in @wolves { wolf.think(@den, edit dice) }
   @disputes.step(edit @wolves, @den, edit dice)

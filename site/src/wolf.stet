@@ -41,8 +41,14 @@ pub type Wolf {
   heading: Vec2,
   goal: Vec2,
   patience: Int,
-  since_mark: Int = 0,
+  since_mark: Size = 0,
 }
+  // A wolf keeps its number, and only moves by walking.
+  claim every method { @id == old @id }
+  claim every method except [walk] { identical(@at, old @at) }
+
+// Whether it marked when it last judged the border.
+pub spec fn Wolf.has_marked(self) -> Bool { @since_mark == 0 }
 
 pub fn Wolf.new(id: WolfId, at: Vec2, edit dice: Dice) -> Wolf {
   Wolf { id, at, heading: dice.direction(), goal: at, patience: dice.pick(0, 3 * second) }
@@ -102,13 +108,20 @@ pub fn Wolf.heed(edit self, sniff: Sniff, companions: Size, den: Vec2) -> Bool {
   claim if @verdict == :turn_back { @errand is :rest | :gather | :retreat | :go_home }
   claim if @verdict != :turn_back { @errand == old @errand }
 
+  // A wolf that's on its way out marks where it smells strangers, and wherever its own pack's scent
+  // has run out, but only once in a second and a half.
+  claim result == @has_marked()
+  claim result
+    == ((old @errand) is :roam | :chase | :feed | :march
+      and (sniff.smell.foreign > 0 or sniff.smell.own < 35)
+      and old @since_mark + 1 >= 15)
+
   verdict = nerve.judge(sniff.smell, companions)
   is_going_out = @errand.is_outbound
   (@smell, @companions, @verdict) = (sniff.smell, companions, verdict)
   if verdict == :turn_back and is_going_out { @turn_back(sniff.stranger?.at else @at, den) }
 
-  // A wolf marks where it smells strangers, and wherever its own pack's scent has run out. One
-  // that's already making for home doesn't stop for either.
+  // One that's already making for home doesn't stop to mark.
   has_reason = verdict != :at_ease or sniff.smell.own < faint
   @since_mark += 1
   if not is_going_out or not has_reason or @since_mark < ticks_between_marks { return false }
