@@ -19,8 +19,14 @@ and march on each other's marks. By night the scent glows.
   If your device asks for reduced motion, the forest opens paused.
 
 ## The rules, and what's proved
-**A wolf judges a border only by the marks it smells and the companions it has nearby** (nerve.stet).
-The judgment is given nothing else. It's proved that:
+**A wolf judges a border only by the marks it smells and the companions it has nearby** (nerve.stet,
+air.stet, pack.stet). It's proved that:
+- In each tick of the forest, each wolf judges from where it stands, and from two things alone. One
+  is the smell there, which is the total of every mark on the snow, its own pack's apart from all the
+  others. The other is the number of its packmates within nine paces. Marks that are laid in that
+  tick aren't smelled until the next.
+- No mark can be smelled from 13 paces. A fresh one can be from 12, and one with half of its life
+  left from 9.
 - A wolf is at ease exactly when it smells no stranger.
 - With fewer than three companions it always turns back from one. With three or more it always dares
   as much as one fresh mark, and no party of up to twelve dares as much as six.
@@ -28,12 +34,12 @@ The judgment is given nothing else. It's proved that:
 - Whatever its pack wanted, a wolf that has just smelled a stranger, with fewer than three
   companions, is no longer roaming, chasing, feeding or marching.
 
-Adding up the marks that it smells, counting its companions and which way it then walks are only
+Just how strong one mark smells, the measuring of a distance, and which way a wolf then walks are only
 tested.
 
 **Marks keep their pack's identity, and only fade with age** (scent.stet, forest.stet). It's proved
 that:
-- Nothing can change a mark's pack or place, or make it fresher.
+- Nothing can change a mark's pack or place, or make it fresher, and it never smells stronger with age.
 - Each tick of the forest ages every mark by one, or by sixty within 17 paces of a shower, and removes
   just those that have reached 700.
 - The only marks that a tick adds are fresh, and each lies where a wolf of its own pack was standing.
@@ -42,8 +48,8 @@ that:
 - Forging adds one fresh mark, of the chosen pack, at that place or the nearest one in the forest. It
   leaves all the others as they were, and nothing else that's done to a forest touches a mark.
 
-How long a shower lasts, that an older mark smells fainter, and how the page turns the pointer into
-forgeries and the clock into ticks are only tested.
+How long a shower lasts, and how the page turns the pointer into forgeries and the clock into ticks,
+are only tested.
 
 **Meat is divided in whole portions, and the remainder is left on the snow** (meat.stet, hunt.stet).
 It's proved that:

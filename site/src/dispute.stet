@@ -5,7 +5,7 @@ import ./dice { Dice }
 import ./land { second }
 import ./roster { PackId }
 import ./scent { Mark }
-import ./wolf { Wolf }
+import ./wolf { Wolf, have_only_new_plans }
 
 pub type Stage = gathering | marching
 
@@ -61,6 +61,8 @@ pub fn Disputes.note(edit self, stranger: Mark, is_trespass: Bool, den: Vec2) {
 }
 
 pub fn Disputes.step(edit self, edit wolves: [Wolf], den: Vec2, edit dice: Dice) {
+  claim have_only_new_plans(old wolves, wolves)
+
   if @march is some(march) {
     @march = march.advance(edit wolves, den)
     if @march is none {

@@ -6,7 +6,7 @@ import ./herd { Herd }
 import ./hunt
 import ./land { second }
 import ./meat { Meat, WolfId }
-import ./pack { Pack }
+import ./pack { Pack, has_judged, keeps_judgments }
 import ./roster { PackId, pack_count }
 import ./scent { Mark, Scent }
 import ./tracks { Print, Tracks }
@@ -56,6 +56,19 @@ spec fn are_a_tick_later(before: Forest, marks: [Mark]) -> Bool {
     }
 }
 
+// Whether each wolf has judged the border from where it stood, by the marks on the snow and the
+// packmates around it. The marks have aged, but none of this tick's new ones is among them.
+spec fn have_all_judged(before: Forest, packs: [Pack]) -> Bool {
+  marks = aged(before.scent.marks, before.weather.showers)
+  every pack in packs {
+    every wolf in pack.wolves {
+      every was in before.packs[pack.id].wolves {
+        was.id != wolf.id or has_judged(wolf, was.at, before.packs[pack.id], marks)
+      }
+    }
+  }
+}
+
 pub fn Forest.new(seed: u32) -> Forest {
   var dice = Dice(seed), packs = List<Pack>()
   for id in 0..pack_count { packs.push(Pack(id, den_site(id, edit dice), edit dice)) }
@@ -83,6 +96,8 @@ fn den_site(pack: PackId, edit dice: Dice) -> Vec2 {
 pub fn Forest.step(edit self) {
   claim @ticks == old @ticks + 1 and are_a_tick_later(old self, @scent.marks)
 
+  claim have_all_judged(old self, @packs)
+
   // No kill is kept waiting, or taken early.
   claim every k, pack in @packs { hunt.is_a_tick_later((old @packs)[k].hunt, pack.hunt) }
 
@@ -94,9 +109,11 @@ pub fn Forest.step(edit self) {
 }
 
 fn Forest.feed_packs(edit self) {
+  claim every k, pack in @packs { keeps_judgments((old @packs)[k].wolves, pack.wolves) }
   claim every k, pack in @packs { hunt.is_a_tick_later((old @packs)[k].hunt, pack.hunt) }
 
   for done, edit pack in @packs {
+    invariant every k in 0..done { keeps_judgments((old @packs)[k].wolves, @packs[k].wolves) }
     invariant every k in 0..done { hunt.is_a_tick_later((old @packs)[k].hunt, @packs[k].hunt) }
     invariant every id: WolfId {
       @meat.load(id) == 0 or any other in @packs { other.has_wolf(id) }
@@ -112,6 +129,7 @@ fn is_mealtime(pack: PackId, ticks: Int) -> Bool { (ticks + pack * 3) % (10 * se
 
 fn Forest.move_wolves(edit self) {
   claim @ticks == old @ticks + 1 and are_a_tick_later(old self, @scent.marks)
+  claim have_all_judged(old self, @packs)
   claim every k, pack in @packs { identical(pack.hunt, (old @packs)[k].hunt) }
 
   @ticks += 1
@@ -119,7 +137,13 @@ fn Forest.move_wolves(edit self) {
 
   // Every pack smells the marks as they were when the tick began, so none gains by going first.
   air = Air.of(@scent.marks)
-  for edit pack in @packs {
+  for done, edit pack in @packs {
+    invariant every k in 0..done {
+      every j, wolf in @packs[k].wolves {
+        has_judged(wolf, (old @packs)[k].wolves[j].at, (old @packs)[k], air.marks)
+      }
+    }
+
     pack.step(air, edit @scent, edit @dice)
     if is_mealtime(pack.id, @ticks) { pack.move_den_if_overrun(air, @scent.marks) }
   }

@@ -4,7 +4,7 @@ import ./dice { Dice }
 import ./herd { Herd }
 import ./land { second }
 import ./meat { Meat, Scraps, WolfId, split }
-import ./wolf { Wolf }
+import ./wolf { Wolf, have_only_new_plans }
 
 // A wolf notices a deer from this far away, and has lost it at half as far again.
 const sight = 9
@@ -58,10 +58,6 @@ pub spec fn have_own_numbers(wolves: [Wolf]) -> Bool {
   }
 }
 
-pub spec fn are_the_same_wolves(before: [Wolf], after: [Wolf]) -> Bool {
-  after.size == before.size and every k, wolf in after { wolf.id == before[k].id }
-}
-
 spec fn is_in_party(wolf: Wolf, kill: Kill) -> Bool {
   wolf.errand == :feed and land.is_within(wolf.at, kill.at, 4)
 }
@@ -92,7 +88,13 @@ pub fn Hunt.step(
   edit dice: Dice,
 ) {
   proved require have_own_numbers(wolves)
-  claim are_the_same_wolves(old wolves, wolves)
+  claim have_only_new_plans(old wolves, wolves)
+
+  // No wolf that has turned back is called out again to chase or to feed.
+  claim every k, wolf in wolves {
+    (old wolves)[k].errand.is_outbound or wolf.errand == (old wolves)[k].errand
+  }
+
   claim is_a_tick_later(old self, self)
   claim meat.killed - old meat.killed == @divided() - (old self).divided()
 

@@ -1,15 +1,16 @@
 // A pack: its den and its wolves.
 import shading { Vec2 }
-import ./air { Air }
+import ./air { Air, is_smell_of }
 import ./dice { Dice }
 import ./dispute { Disputes }
 import ./herd { Herd }
-import ./hunt { Hunt, are_the_same_wolves, have_own_numbers }
+import ./hunt { Hunt, have_own_numbers }
 import ./land
 import ./meat { Meat, WolfId }
+import ./nerve
 import ./roster { PackId, pack_count }
 import ./scent { Mark, Scent }
-import ./wolf { Wolf }
+import ./wolf { Wolf, has_same_judgment, have_only_new_plans }
 
 pub const fewest_wolves = 3
 pub const most_wolves = 12
@@ -33,6 +34,8 @@ pub type Pack {
 }
   // No pack ever dies out, or grows without limit.
   claim fewest_wolves <= @wolves.size <= most_wolves
+  // Nothing sends a wolf out again after it has turned back, until it next judges the border.
+  claim every wolf in @wolves { is_heedful(wolf) }
   // No two wolves in the forest have the same number, so none can get another's meat.
   claim have_own_numbers(@wolves)
   claim every wolf in @wolves {
@@ -42,6 +45,7 @@ pub type Pack {
   // Only hunting changes the hunt, and wolves only come and go at meals.
   claim every method except [provide] { identical(@hunt, old @hunt) }
   claim every method except [dine, lose_wolf] { are_the_same_wolves(old @wolves, @wolves) }
+  claim every method except [step] { keeps_judgments(old @wolves, @wolves) }
 
 pub fn Pack.new(id: PackId, den: Vec2, edit dice: Dice) -> Pack {
   var wolves = List<Wolf>()
@@ -62,6 +66,7 @@ pub fn Pack.step(edit self, air: Air, edit scent: Scent, edit dice: Dice) {
   // Whatever its pack wanted, a wolf that has just moved without a large party, and with a stranger
   // in its nose, wasn't roaming, chasing, feeding or marching.
   claim every wolf in @wolves { is_heedful(wolf) }
+  claim every k, wolf in @wolves { has_judged(wolf, (old @wolves)[k].at, old self, air.marks) }
 
   // The marks that were there are untouched. Each new one is fresh, has this pack's scent, and lies
   // where one of its wolves stood and marked. None of those is left out.
@@ -83,13 +88,37 @@ pub fn Pack.step(edit self, air: Air, edit scent: Scent, edit dice: Dice) {
   @disputes.step(edit @wolves, @den, edit dice)
 
   // Each wolf heeds the marks just before it moves, so nothing that it was told can overrule them.
-  for edit wolf in @wolves {
+  prove have_only_new_plans(old @wolves, @wolves)
+  for done, edit wolf in @wolves {
+    invariant every k in 0..done {
+      has_judged(@wolves[k], (old @wolves)[k].at, old self, air.marks)
+    }
+
     // The wolf's own place is one of those that are counted.
     companions = places.count(place => land.is_within(place, wolf.at, company_radius)) - 1
+    prove companions + 1 == (old @wolves).count(mate => land.is_within(mate.at, wolf.at, 9))
     sniff = air.sniff(wolf.at, @id)
     if sniff.stranger is some(mark) { @disputes.note(mark, air.is_trespass(mark, @id), @den) }
     if wolf.heed(sniff, companions, @den) { scent.lay(@id, wolf.at) }
     wolf.walk(edit dice)
+  }
+}
+
+// Whether a wolf's verdict came from all of these marks, as they smell at a place, and from the
+// wolves of its pack within nine paces of there, of which it's one.
+pub spec fn has_judged(wolf: Wolf, at: Vec2, pack: Pack, marks: [Mark]) -> Bool {
+  is_smell_of(wolf.smell, marks, at, pack.id)
+    and wolf.companions + 1 == pack.wolves.count(mate => land.is_within(mate.at, at, 9))
+    and wolf.verdict == nerve.judge(wolf.smell, wolf.companions)
+}
+
+spec fn are_the_same_wolves(before: [Wolf], after: [Wolf]) -> Bool {
+  after.size == before.size and every k, wolf in after { wolf.id == before[k].id }
+}
+
+pub spec fn keeps_judgments(before: [Wolf], after: [Wolf]) -> Bool {
+  every wolf in after {
+    every was in before { was.id != wolf.id or has_same_judgment(was, wolf) }
   }
 }
 
@@ -116,7 +145,14 @@ pub fn Pack.provide(edit self, edit herd: Herd, edit meat: Meat, edit dice: Dice
   }
 
   @hunt.step(edit @wolves, edit herd, edit meat, edit dice)
-  for edit wolf in @wolves {
+  spec hunters = @wolves
+  for done, edit wolf in @wolves {
+    invariant have_only_new_plans(hunters, @wolves)
+    invariant every other in @wolves[..done] {
+      meat.load(other.id) == 0
+        or (other.errand == :go_home and not land.is_within(other.at, @den, 7))
+    }
+
     if meat.load(wolf.id) == 0 { continue }
     if land.is_within(wolf.at, @den, den_radius) {
       meat.deliver(wolf.id, @id)
@@ -157,6 +193,8 @@ fn Pack.lose_wolf(edit self, meat: Meat) {
 
 // A pack whose den smells of strangers digs a new one in the middle of its own marks.
 pub fn Pack.move_den_if_overrun(edit self, air: Air, marks: [Mark]) {
+  claim identical(self, Pack { ..old self, den: @den })
+
   if air.sniff(@den, @id).smell.foreign == 0 { return }
 
   var sum = @den, count: F32 = 1

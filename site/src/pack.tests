@@ -42,7 +42,10 @@ test "a den only moves once strangers can be smelled from it" {
 
 test "a wolf's companions are the packmates within nine paces, not counting itself" {
   var dice = Dice(1), scent = Scent(), pack = Pack(0, den, edit dice), wolves = List<Wolf>()
-  for id, x in [100, 108, 116, 126] { wolves.push(Wolf(id, vec2(F32(x), 100), edit dice)) }
+  for birth, x in [100, 108, 116, 126] {
+    wolves.push(Wolf(birth * pack_count, vec2(F32(x), 100), edit dice))
+  }
+
   pack = Pack { ..pack, wolves }
   pack.step(Air.of([]), edit scent, edit dice)
   expect pack.wolves.map(wolf => wolf.companions) == [1, 2, 1, 0]
@@ -69,4 +72,19 @@ test "a wolf carries its share home through a stranger's marks, and puts it in i
   }
 
   expect meat.load(carrier) == 0 and meat.stored[5] == 9 and meat.stored.sum() == 9
+}
+
+test "a wolf smells the marks where it stands, and it takes three companions to dare one" {
+  var dice = Dice(1), scent = Scent(), pack = Pack(0, den, edit dice), wolves = List<Wolf>()
+  for birth, x in [100, 104, 108, 112] {
+    wolves.push(Wolf(birth * pack_count, vec2(F32(x), 100), edit dice))
+  }
+
+  pack = Pack { ..pack, wolves }
+  scent.lay(0, vec2(100, 100))
+  scent.lay(1, vec2(110, 104))
+  pack.step(Air.of(scent.marks), edit scent, edit dice)
+  expect pack.wolves.map(wolf => (wolf.smell.own, wolf.smell.foreign, wolf.companions))
+    == [(100, 31, 2), (90, 69, 3), (62, 88, 3), (14, 88, 2)]
+  expect pack.wolves.map(wolf => wolf.verdict) == [:turn_back, :press_on, :press_on, :turn_back]
 }

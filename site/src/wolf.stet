@@ -46,9 +46,26 @@ pub type Wolf {
   // A wolf keeps its number, and only moves by walking.
   claim every method { @id == old @id }
   claim every method except [walk] { identical(@at, old @at) }
+  // What it last made of the border stands until it next judges.
+  claim every method except [heed] { has_same_judgment(old self, self) }
+
+pub spec fn has_same_judgment(before: Wolf, after: Wolf) -> Bool {
+  after.smell == before.smell
+    and after.companions == before.companions
+    and after.verdict == before.verdict
+}
 
 // Whether it marked when it last judged the border.
 pub spec fn Wolf.has_marked(self) -> Bool { @since_mark == 0 }
+
+// Whether the wolves differ in no more than what they mean to do.
+pub spec fn have_only_new_plans(before: [Wolf], after: [Wolf]) -> Bool {
+  after.size == before.size and every k, wolf in after {
+    wolf.id == before[k].id
+      and identical(wolf.at, before[k].at)
+      and has_same_judgment(before[k], wolf)
+  }
+}
 
 pub fn Wolf.new(id: WolfId, at: Vec2, edit dice: Dice) -> Wolf {
   Wolf { id, at, heading: dice.direction(), goal: at, patience: dice.pick(0, 3 * second) }
