@@ -32,10 +32,20 @@ air.stet, pack.stet). It's proved that:
   as much as one fresh mark, and no party of up to twelve dares as much as six.
 - More company, more of its own scent or less of a stranger's never makes it turn back.
 - Whatever its pack wanted, a wolf that has just smelled a stranger, with fewer than three
-  companions, is no longer roaming, chasing, feeding or marching.
+  companions, is no longer roaming, chasing, feeding or marching. It drops any of those to retreat.
 
-Just how strong one mark smells, the measuring of a distance, and which way a wolf then walks are only
-tested.
+Just how strong one mark smells, and the measuring of a distance, are only tested. So is where a wolf
+then walks. **Turning back means making for home, which isn't always away from the strangers:**
+- A wolf that's on its way out goes about seven paces toward its den, veering from the strongest
+  stranger's mark. If it turned seven or more paces from the den, it's nearer to it all the way.
+- That leads away from the mark, unless the mark is on the den's side. Then the wolf may go into a
+  stronger smell, and even right through a border, to get home. So may one that's already by its den,
+  which can overshoot it.
+- Lone wolves that keep coming to a line of fresh marks from their own side never get within eleven
+  paces of it. In three minutes of seed 1, a lone wolf gets no deeper than its first whiff of a
+  stranger at least 97 times in 100.
+- A wolf that's already retreating, going home or gathering keeps to its way, whatever it smells, and
+  one that's resting stays put. Its card still says that it turns back.
 
 **Marks keep their pack's identity, and only fade with age** (scent.stet, forest.stet). It's proved
 that:

@@ -1,3 +1,5 @@
+import ./wolf { Wolf }
+
 fn run_for(edit forest: Forest, seconds: Int) {
   for _ in 0..seconds * second { forest.step() }
 }
@@ -11,6 +13,59 @@ test "within a minute every pack has a border, and its wolves keep to their own 
 
   wolves = forest.packs.flat_map(pack => pack.wolves)
   expect wolves.count(wolf => wolf.smell.foreign > 100) * 20 < wolves.size
+}
+
+// Runs the forest of seed 1 for three minutes. At each tick it shows `watch` every wolf as it was
+// and as it is, and where its den was.
+fn watch_wolves(watch: fn(Wolf, Wolf, Vec2)) {
+  var forest = Forest.settled(1)
+  for _ in 0..180 * second {
+    before = copy forest.packs
+    forest.step()
+    for pack in before {
+      for was in pack.wolves {
+        wolf = forest.packs[pack.id].wolves.first_where(it => it.id == was.id) else continue
+        watch(was, wolf, pack.den)
+      }
+    }
+  }
+}
+
+test "at the forest's own borders, a retreating wolf is always nearer its den than where it turned" {
+  set_time_limit(10m)
+  var turns = Map<WolfId, (Vec2, F32)>(), steps = 0
+  watch_wolves((was, wolf, den) => {
+    if wolf.errand != :retreat { return }
+    if was.errand != :retreat { turns[wolf.id] = (den, (was.at - den).length()) }
+
+    // A retreat keeps to its way even if the den then moves.
+    if turns.get(wolf.id) is some((den_then, paces)) and paces >= 7 {
+      expect (wolf.at - den_then).length() < paces
+      steps += 1
+    }
+  })
+
+  expect steps > 30_000
+}
+
+// A meeting runs from a wolf's first whiff of a stranger until it no longer turns back.
+test "in 97 of 100 meetings with a stranger's scent, a lone wolf gets no deeper than its first whiff" {
+  set_time_limit(10m)
+  var first_whiffs = Map<WolfId, Int>(), meetings = 0, deeper = 0
+  watch_wolves((was, wolf, _) => {
+    is_lone_and_outbound = wolf.companions == 0 and was.errand.is_outbound
+    if wolf.verdict != :turn_back {
+      _ = first_whiffs.swap_remove(wolf.id)
+    } else if was.verdict == :at_ease and is_lone_and_outbound {
+      first_whiffs[wolf.id] = wolf.smell.foreign
+      meetings += 1
+    } else if first_whiffs.get(wolf.id) is some(first) and wolf.smell.foreign > first {
+      _ = first_whiffs.swap_remove(wolf.id)
+      deeper += 1
+    }
+  })
+
+  expect meetings > 2000 and deeper * 100 <= meetings * 3
 }
 
 test "deer crowd into the strips between the territories" {

@@ -88,3 +88,46 @@ test "a wolf smells the marks where it stands, and it takes three companions to 
     == [(100, 31, 2), (90, 69, 3), (62, 88, 3), (14, 88, 2)]
   expect pack.wolves.map(wolf => wolf.verdict) == [:turn_back, :press_on, :press_on, :turn_back]
 }
+
+// A rival's border runs from north to south, 30 paces east of the den. Returns how far east each
+// wolf of a pack of three is, tick by tick, if they all start at `east`.
+fn paths_by_border(east: F32, seconds: Int, seed: u32) -> List<List<F32>> {
+  var dice = Dice(seed), scent = Scent(), pack = Pack(0, den, edit dice), wolves = List<Wolf>()
+  for birth in 0..3 {
+    var wolf = Wolf(birth * pack_count, vec2(east, 80 + F32(birth) * 20), edit dice)
+    wolf.begin(:roam, vec2(400, 100), 99 * second)
+    wolves.push(wolf)
+  }
+
+  pack = Pack { ..pack, wolves }
+  air = Air.of(List.filled_by(76, k => Mark {
+    number: k,
+    pack: 1,
+    at: vec2(130, F32(k) * 4),
+    age: 0,
+  }))
+
+  var paths = List.filled(3, List<F32>())
+  for _ in 0..seconds * second {
+    pack.step(air, edit scent, edit dice)
+    for k, wolf in pack.wolves { paths[k].push(wolf.at.x) }
+  }
+
+  paths
+}
+
+test "three wolves keep coming to a border, and never get within eleven paces of its marks" (
+  seed: u32,
+) {
+  for path in paths_by_border(100, 120, seed) {
+    expect path.any(x => x > 117) and path.all(x => x < 119)
+  }
+}
+
+test "a wolf that's just beyond a border turns back through it, and stays on its own side" (
+  seed: u32,
+) {
+  for path in paths_by_border(140, 60, seed) {
+    expect path.all(x => x < 140) and path[10 * second..].all(x => x < 119)
+  }
+}

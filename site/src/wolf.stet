@@ -125,6 +125,13 @@ pub fn Wolf.heed(edit self, sniff: Sniff, companions: Size, den: Vec2) -> Bool {
   claim if @verdict == :turn_back { @errand is :rest | :gather | :retreat | :go_home }
   claim if @verdict != :turn_back { @errand == old @errand }
 
+  // Only a wolf that was on its way out turns round. Any other keeps to where it was going.
+  claim if @verdict == :turn_back and (old @errand) is :roam | :chase | :feed | :march {
+    @errand == :retreat
+  } else {
+    @errand == old @errand and identical(@goal, old @goal)
+  }
+
   // A wolf that's on its way out marks where it smells strangers, and wherever its own pack's scent
   // has run out, but only once in a second and a half.
   claim result == @has_marked()
@@ -155,6 +162,8 @@ fn Wolf.turn_back(edit self, stranger: Vec2, den: Vec2) {
 }
 
 pub fn Wolf.walk(edit self, edit dice: Dice) {
+  claim @errand == old @errand and (@errand != :rest or identical(@at, old @at))
+
   if @errand == :rest or @has_arrived() {
     @stride = Vec2.zero()
     return

@@ -1,3 +1,4 @@
+import math
 import shading { vec2 }
 import ./air { Air }
 import ./scent { Mark }
@@ -48,4 +49,52 @@ test "a roaming wolf marks ground where its pack's scent has run out" {
   }
 
   expect wolf.heed(Sniff { smell: Smell { own: 34 } }, 0, den)
+}
+
+fn bearing(part: u8) -> Vec2 { direction(F32(part) / 256 * math.tau) }
+
+// A wolf with two companions smells a stranger while it's on each kind of outing. The den and the
+// stranger lie in any two directions, and the wolf is heading in a third.
+fn expect_retreat(seed: u32, to_den: u8, to_stranger: u8, heading: u8, paces_from_den: F32) {
+  start = vec2(240, 150)
+  home = start + bearing(to_den) * paces_from_den
+  mark = Mark { number: 0, pack: 1, at: start + bearing(to_stranger) * 12, age: 0 }
+  is_on_dens_side = bearing(to_den).dot(bearing(to_stranger)) > 0
+  for errand in [Errand.roam, :chase, :feed, :march] {
+    var dice = Dice(seed), wolf = Wolf(0, start, edit dice)
+    wolf.heading = bearing(heading)
+    wolf.begin(errand, mark.at, 99 * second)
+    _ = wolf.heed(Air.of([mark]).sniff(start, 0), 2, home)
+    for _ in 0..3 * second {
+      if wolf.has_arrived() { break }
+
+      was = wolf.at
+      wolf.walk(edit dice)
+      expect (wolf.at - home).length() < paces_from_den
+      expect is_on_dens_side or (wolf.at - mark.at).length() > (was - mark.at).length()
+    }
+
+    expect wolf.has_arrived() and 6 < (wolf.at - start).length() < 8
+
+    // It aims seven paces off, at most 37 degrees from its den, and stops within 0.8 of there.
+    widest = start + vec2(0.8, 0.6).rotate(bearing(to_den)) * 7
+    expect (wolf.at - home).length() < (widest - home).length() + 0.81
+  }
+}
+
+test "a retreat is homeward, and leads from a stranger that isn't on the den's side" (
+  seed: u32,
+  to_den: u8,
+  to_stranger: u8,
+  heading: u8,
+  half_paces: u8,
+) {
+  expect_retreat(seed, to_den, to_stranger, heading, 7 + F32(half_paces) / 2)
+}
+
+// Each of these swerves about as wide as a wolf can, so not every step is nearer than the last.
+test "a wolf that veers round a stranger still ends up nearer home" {
+  expect_retreat(65535, 0, 25, 0, 12)
+  expect_retreat(44, 0, 28, 0, 12)
+  expect_retreat(513, 0, 193, 0, 18.5)
 }
