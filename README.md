@@ -14,7 +14,8 @@ and march on each other's marks. By night the scent glows.
   of packs to follow one wolf, and see what it smells and what it makes of that.
 - **Rain.** Hold the pointer down to wash away scent and prints, and see who takes the ground.
 - **Forge.** Click to leave a mark in a rival's scent, or drag out a whole false border. The pack
-  whose land it's on will usually howl, gather and march on it.
+  whose land it's on will usually howl, gather and march on it. One near a den may drive the pack
+  to dig another.
 - Pause, fast forward, or start over on fresh snow and watch the borders form. `?` lists the keys.
   If your device asks for reduced motion, the forest opens paused.
 
@@ -75,6 +76,12 @@ It's proved that:
 
 That wolves catch deer at all, that packmates come to a kill, that a carrier reaches its den and how
 fast the ravens eat are only tested.
+
+**A den moves when strangers can be smelled from it** (pack.stet). Every ten seconds, a pack that smells
+a stranger at its den digs a new one in the middle of its own marks, unless that's within seven paces.
+Its store of meat goes with it. The faintest whiff will do, so one mark that's forged eleven paces
+away moves about half of the dens. It's proved that a den never moves unless a stranger can be
+smelled there, and never by seven paces or less. That it does move, and where to, are only tested.
 
 **Nothing dies out.** It's proved that there are always 40 packs, each of 3 to 12 wolves, and 30,000
 deer.

@@ -65,6 +65,10 @@ pub spec fn is_smell_of(smell: Smell, marks: [Mark], at: Vec2, pack: PackId) -> 
     and smell.foreign == marks.sum(mark => if mark.pack != pack { whiff(mark, at) } else { 0 })
 }
 
+pub spec fn smells_of_strangers(marks: [Mark], at: Vec2, pack: PackId) -> Bool {
+  marks.sum(mark => if mark.pack != pack { whiff(mark, at) } else { 0 }) > 0
+}
+
 pub fn Air.sniff(self, at: Vec2, pack: PackId) -> Sniff {
   claim is_smell_of(result.smell, @marks, at, pack)
   claim (result.stranger is none) == (result.smell.foreign == 0)

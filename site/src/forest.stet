@@ -6,7 +6,7 @@ import ./herd { Herd }
 import ./hunt
 import ./land { second }
 import ./meat { Meat, WolfId }
-import ./pack { Pack, has_judged, keeps_judgments }
+import ./pack { Pack, has_judged, keeps_judgments, may_move_den }
 import ./roster { PackId, pack_count }
 import ./scent { Mark, Scent }
 import ./tracks { Print, Tracks }
@@ -69,6 +69,11 @@ spec fn have_all_judged(before: Forest, packs: [Pack]) -> Bool {
   }
 }
 
+spec fn may_move_dens(before: Forest, packs: [Pack]) -> Bool {
+  marks = aged(before.scent.marks, before.weather.showers)
+  every pack in packs { may_move_den(before.packs[pack.id], pack.den, marks) }
+}
+
 pub fn Forest.new(seed: u32) -> Forest {
   var dice = Dice(seed), packs = List<Pack>()
   for id in 0..pack_count { packs.push(Pack(id, den_site(id, edit dice), edit dice)) }
@@ -97,6 +102,7 @@ pub fn Forest.step(edit self) {
   claim @ticks == old @ticks + 1 and are_a_tick_later(old self, @scent.marks)
 
   claim have_all_judged(old self, @packs)
+  claim may_move_dens(old self, @packs)
 
   // No kill is kept waiting, or taken early.
   claim every k, pack in @packs { hunt.is_a_tick_later((old @packs)[k].hunt, pack.hunt) }
@@ -109,6 +115,7 @@ pub fn Forest.step(edit self) {
 }
 
 fn Forest.feed_packs(edit self) {
+  claim every k, pack in @packs { identical(pack.den, (old @packs)[k].den) }
   claim every k, pack in @packs { keeps_judgments((old @packs)[k].wolves, pack.wolves) }
   claim every k, pack in @packs { hunt.is_a_tick_later((old @packs)[k].hunt, pack.hunt) }
 
@@ -130,6 +137,7 @@ fn is_mealtime(pack: PackId, ticks: Int) -> Bool { (ticks + pack * 3) % (10 * se
 fn Forest.move_wolves(edit self) {
   claim @ticks == old @ticks + 1 and are_a_tick_later(old self, @scent.marks)
   claim have_all_judged(old self, @packs)
+  claim may_move_dens(old self, @packs)
   claim every k, pack in @packs { identical(pack.hunt, (old @packs)[k].hunt) }
 
   @ticks += 1
@@ -143,6 +151,8 @@ fn Forest.move_wolves(edit self) {
         has_judged(wolf, (old @packs)[k].wolves[j].at, (old @packs)[k], air.marks)
       }
     }
+
+    invariant every k in 0..done { may_move_den((old @packs)[k], @packs[k].den, air.marks) }
 
     pack.step(air, edit @scent, edit @dice)
     if is_mealtime(pack.id, @ticks) { pack.move_den_if_overrun(air, @scent.marks) }

@@ -147,6 +147,24 @@ test "a mark that's forged in a pack's land starts a dispute, where there would 
   expect tried > 25 and provoked * 10 >= tried * 8 and unprovoked * 10 <= tried
 }
 
+test "one mark that's forged eleven paces from a den often moves it, within ten seconds" {
+  set_time_limit(2m)
+  start = Forest.settled(1)
+  var untouched = copy start, moved = 0
+  for _ in 0..10 * second { untouched.move_wolves() }
+  for pack in start.packs {
+    expect untouched.packs[pack.id].den == pack.den
+
+    var forged = copy start
+    at = pack.den + vec2(11, 0)
+    forged.forge(start.rival_at(at), at)
+    for _ in 0..10 * second { forged.move_wolves() }
+    if forged.packs[pack.id].den != pack.den { moved += 1 }
+  }
+
+  expect 15 <= moved <= 30
+}
+
 // Checks what no one module can see for itself.
 fn expect_order(forest: Forest) {
   wolves = forest.packs.flat_map(pack => pack.wolves)

@@ -1,6 +1,6 @@
 // A pack: its den and its wolves.
 import shading { Vec2 }
-import ./air { Air, is_smell_of }
+import ./air { Air, is_smell_of, smells_of_strangers }
 import ./dice { Dice }
 import ./dispute { Disputes }
 import ./herd { Herd }
@@ -46,6 +46,7 @@ pub type Pack {
   claim every method except [provide] { identical(@hunt, old @hunt) }
   claim every method except [dine, lose_wolf] { are_the_same_wolves(old @wolves, @wolves) }
   claim every method except [step] { keeps_judgments(old @wolves, @wolves) }
+  claim every method except [move_den_if_overrun] { identical(@den, old @den) }
 
 pub fn Pack.new(id: PackId, den: Vec2, edit dice: Dice) -> Pack {
   var wolves = List<Wolf>()
@@ -191,9 +192,16 @@ fn Pack.lose_wolf(edit self, meat: Meat) {
   _ = @wolves.remove(leaver)
 }
 
+// A den stays where it is unless a stranger can be smelled there, and never moves only a little.
+pub spec fn may_move_den(pack: Pack, to: Vec2, marks: [Mark]) -> Bool {
+  identical(to, pack.den)
+    or (smells_of_strangers(marks, pack.den, pack.id) and not land.is_within(to, pack.den, 7))
+}
+
 // A pack whose den smells of strangers digs a new one in the middle of its own marks.
 pub fn Pack.move_den_if_overrun(edit self, air: Air, marks: [Mark]) {
   claim identical(self, Pack { ..old self, den: @den })
+  claim may_move_den(old self, @den, air.marks)
 
   if air.sniff(@den, @id).smell.foreign == 0 { return }
 

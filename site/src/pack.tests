@@ -40,6 +40,18 @@ test "a den only moves once strangers can be smelled from it" {
   expect pack.den == vec2(130, 100)
 }
 
+test "a den stays if the middle of its pack's marks is within seven paces" {
+  var dice = Dice(1), scent = Scent(), pack = Pack(0, den, edit dice)
+  scent.lay(1, vec2(95, 100))
+  scent.lay(0, vec2(114, 100))
+  pack.move_den_if_overrun(Air.of(scent.marks), scent.marks)
+  expect pack.den == den
+
+  scent.lay(0, vec2(110, 100))
+  pack.move_den_if_overrun(Air.of(scent.marks), scent.marks)
+  expect pack.den == vec2(108, 100)
+}
+
 test "a wolf's companions are the packmates within nine paces, not counting itself" {
   var dice = Dice(1), scent = Scent(), pack = Pack(0, den, edit dice), wolves = List<Wolf>()
   for birth, x in [100, 108, 116, 126] {
