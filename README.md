@@ -68,7 +68,7 @@ It's proved that:
   is then divided, once and in full, even if no wolf has stayed for it.
 - The party is the pack's wolves that have come to feed and are within four paces. Each gets the same
   whole share, and no other wolf gets any. The remainder is less than one portion for each of them,
-  and is left where the kill was. With no party, all of it is.
+  and is left where the kill was, for the ravens alone. With no party, all of it is.
 - A wolf that gets a share makes for home, only puts it down within seven paces of its own den, and
   never leaves its pack while it has it. No two wolves have the same number, so none gets another's.
 - Every portion that was ever caught is still on its kill, being carried, in a den, on the snow, or

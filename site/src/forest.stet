@@ -3,7 +3,7 @@ import shading { Vec2, vec2 }
 import ./air { Air }
 import ./dice { Dice }
 import ./herd { Herd }
-import ./hunt
+import ./hunt { Hunt }
 import ./land { second }
 import ./meat { Meat, WolfId }
 import ./pack { Pack, has_judged, keeps_judgments, may_move_den }
@@ -107,6 +107,15 @@ pub fn Forest.step(edit self) {
   // No kill is kept waiting, or taken early.
   claim every k, pack in @packs { hunt.is_a_tick_later((old @packs)[k].hunt, pack.hunt) }
 
+  // Every wolf that has meat is on its way home.
+  claim every pack in @packs { pack.is_carrying_home(@meat) }
+
+  // Nothing goes around the rules for killing, sharing and putting meat down.
+  claim never uses Herd.replace_with_fawn except [Hunt.step]
+  claim never uses Meat.divide except [Hunt.step]
+  claim never uses Hunt.step except [Pack.provide]
+  claim never uses Meat.deliver except [Pack.provide]
+
   @move_wolves()
   wolves = @packs.flat_map(pack => pack.wolves.map(wolf => wolf.at))
   @herd.step(@tracks.patches, wolves, edit @dice)
@@ -115,16 +124,17 @@ pub fn Forest.step(edit self) {
 }
 
 fn Forest.feed_packs(edit self) {
+  claim every pack in @packs { pack.is_carrying_home(@meat) }
   claim every k, pack in @packs { identical(pack.den, (old @packs)[k].den) }
   claim every k, pack in @packs { keeps_judgments((old @packs)[k].wolves, pack.wolves) }
   claim every k, pack in @packs { hunt.is_a_tick_later((old @packs)[k].hunt, pack.hunt) }
 
   for done, edit pack in @packs {
-    invariant every k in 0..done { keeps_judgments((old @packs)[k].wolves, @packs[k].wolves) }
-    invariant every k in 0..done { hunt.is_a_tick_later((old @packs)[k].hunt, @packs[k].hunt) }
     invariant every id: WolfId {
       @meat.load(id) == 0 or any other in @packs { other.has_wolf(id) }
     }
+
+    invariant every k in 0..done { @packs[k].is_carrying_home(@meat) }
 
     pack.provide(edit @herd, edit @meat, edit @dice)
     if is_mealtime(pack.id, @ticks) { pack.dine(edit @meat, edit @dice) }

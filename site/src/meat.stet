@@ -25,6 +25,9 @@ pub type Meat {
       + @scraps.sum(left => left.portions)
       + @eaten_by_wolves
       + @eaten_by_ravens
+  // What's left on the snow is the ravens' alone.
+  claim every method except [divide, scavenge] { identical(@scraps, old @scraps) }
+  claim every method except [scavenge] { @eaten_by_ravens == old @eaten_by_ravens }
 
 pub fn Meat.new() -> Meat { Meat { stored: List.filled(pack_count, 0) } }
 
@@ -85,6 +88,7 @@ fn hand_out(edit carried: Map<WolfId, Size>, party: Set<WolfId>, share: Size) {
 // Moves all that a wolf carries into a pack's den.
 pub fn Meat.deliver(edit self, wolf: WolfId, pack: PackId) {
   claim @load(wolf) == 0 and @stored[pack] == old @stored[pack] + old @load(wolf)
+  claim every other: WolfId { other == wolf or @load(other) == old @load(other) }
 
   if @carried.swap_remove(wolf) is some(load) { @stored[pack] += load }
 }
@@ -103,6 +107,16 @@ pub fn Meat.serve(edit self, pack: PackId, portions: Size) -> Bool {
 
 // Lets a second pass, in which the ravens may finish a portion of each heap of scraps.
 pub fn Meat.scavenge(edit self) {
+  claim identical(@carried, old @carried) and @stored == old @stored
+  claim @killed == old @killed and @eaten_by_wolves == old @eaten_by_wolves
+
+  // No heap moves, or loses more than one portion.
+  claim every heap in old @scraps {
+    heap.portions <= 1 or any left in @scraps {
+      identical(left.at, heap.at) and heap.portions - 1 <= left.portions <= heap.portions
+    }
+  }
+
   @eaten_by_ravens += @scraps.sum(left => left.pecked())
   @scraps = @scraps
     .map(left => Scraps {

@@ -59,6 +59,10 @@ pub spec fn Pack.has_wolf(self, id: WolfId) -> Bool {
   any wolf in @wolves { wolf.id == id }
 }
 
+pub spec fn Pack.is_carrying_home(self, meat: Meat) -> Bool {
+  every wolf in @wolves { meat.load(wolf.id) == 0 or wolf.errand == :go_home }
+}
+
 fn newborn(pack: PackId, birth: Int, den: Vec2, edit dice: Dice) -> Wolf {
   Wolf(birth * pack_count + pack, den + dice.direction() * 3, edit dice)
 }
@@ -139,6 +143,9 @@ pub fn Pack.provide(edit self, edit herd: Herd, edit meat: Meat, edit dice: Dice
   claim meat.killed - old meat.killed == @hunt.divided() - (old @hunt).divided()
   claim every id: WolfId { @has_wolf(id) or meat.load(id) == old meat.load(id) }
 
+  // The whole pack is there to be counted when a kill is shared.
+  claim before Hunt.step(_, hunters) { identical(hunters, old @wolves) }
+
   // A wolf only puts its meat down at its own den.
   claim before Meat.deliver(_, carrier, pack) {
     pack == old @id
@@ -146,9 +153,9 @@ pub fn Pack.provide(edit self, edit herd: Herd, edit meat: Meat, edit dice: Dice
   }
 
   @hunt.step(edit @wolves, edit herd, edit meat, edit dice)
-  spec hunters = @wolves
+  spec hunted = @wolves
   for done, edit wolf in @wolves {
-    invariant have_only_new_plans(hunters, @wolves)
+    invariant have_only_new_plans(hunted, @wolves)
     invariant every other in @wolves[..done] {
       meat.load(other.id) == 0
         or (other.errand == :go_home and not land.is_within(other.at, @den, 7))
@@ -167,6 +174,11 @@ pub fn Pack.provide(edit self, edit herd: Herd, edit meat: Meat, edit dice: Dice
 // without loses a wolf.
 pub fn Pack.dine(edit self, edit meat: Meat, edit dice: Dice) {
   claim meat.killed == old meat.killed and identical(meat.carried, old meat.carried)
+
+  // Any wolf that's here now was here before, or has just been born.
+  claim every wolf in @wolves {
+    wolf.id >= old @births * pack_count or any was in old @wolves { identical(was, wolf) }
+  }
 
   // No wolf leaves with meat in its jaws.
   claim every wolf in old @wolves { meat.load(wolf.id) == 0 or @has_wolf(wolf.id) }
