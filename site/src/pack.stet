@@ -153,9 +153,7 @@ pub fn Pack.provide(edit self, edit herd: Herd, edit meat: Meat, edit dice: Dice
   }
 
   @hunt.step(edit @wolves, edit herd, edit meat, edit dice)
-  spec hunted = @wolves
   for done, edit wolf in @wolves {
-    invariant have_only_new_plans(hunted, @wolves)
     invariant every other in @wolves[..done] {
       meat.load(other.id) == 0
         or (other.errand == :go_home and not land.is_within(other.at, @den, 7))

@@ -19,6 +19,7 @@ spec fn is_smell_up_to(smell: Smell, marks: [Mark], at: Vec2, pack: PackId, end:
     and smell.foreign == total_up_to(marks, at, pack, false, end)
 }
 
+// Whether a sniff at this place tries a cell.
 spec fn is_near(cell: Int, at: Vec2) -> Bool {
   lattice.column_of(at.x - reach) <= cell % lattice.columns <= lattice.column_of(at.x + reach)
     and lattice.row_of(at.y - reach) <= cell / lattice.columns <= lattice.row_of(at.y + reach)
@@ -31,6 +32,7 @@ proof fn add_cell(marks: [Mark], at: Vec2, pack: PackId, cell: Int) {
   }
 }
 
+// Cells that a sniff passes over would have added nothing.
 proof fn skip_cells(marks: [Mark], at: Vec2, pack: PackId, from: Int, to: Int) {
   require from <= to and every cell in from..to { not is_near(cell, at) }
   claim every is_own: Bool {
@@ -59,7 +61,7 @@ proof fn far_cell(mark: Mark, at: Vec2) {
   out_of_reach(mark, at)
 }
 
-// This is also true of a NaN.
+// This is a little under `reach`, to leave room for rounding. It's also true of a NaN.
 spec fn is_far(gap: F32) -> Bool { not (-12.99 < gap < 12.99) }
 
 proof fn far_column(x: F32, nose: F32) {
@@ -76,13 +78,7 @@ proof fn out_of_reach(mark: Mark, at: Vec2) {
   claim if is_far(mark.at.x - at.x) or is_far(mark.at.y - at.y) { whiff(mark, at) == 0 }
 
   (dx, dy) = (mark.at.x - at.x, mark.at.y - at.y)
-  far_squared(dx, dy)
-  prove mark.strength() <= 1
   too_faint(mark.strength(), dx * dx + dy * dy)
-}
-
-proof fn far_squared(dx: F32, dy: F32) {
-  claim if is_far(dx) or is_far(dy) { not (dx * dx + dy * dy < 168.5) }
 }
 
 proof fn too_faint(strength: F32, squared: F32) {
