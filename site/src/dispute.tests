@@ -43,6 +43,19 @@ test "after a march, a pack lets that rival be for a while, but answers another"
   expect disputes.march?.rival == 8
 }
 
+test "a truce ends a minute after the march does" {
+  var dice = Dice(1), disputes = settled(edit dice), wolves = scattered(5, edit dice)
+  disputes.note(mark_of(7, 130), true, den)
+  while disputes.march is not none { run(edit disputes, edit wolves, 1, edit dice) }
+  run(edit disputes, edit wolves, 60 * second - 1, edit dice)
+  disputes.note(mark_of(7, 130), true, den)
+  expect disputes.march is none
+
+  run(edit disputes, edit wolves, 1, edit dice)
+  disputes.note(mark_of(7, 130), true, den)
+  expect disputes.march?.rival == 7
+}
+
 test "only a crowded pack marches unprovoked, and it goes where it's most hemmed in" {
   for count in [6, 7] {
     var dice = Dice(1), disputes = settled(edit dice), wolves = scattered(count, edit dice)

@@ -1,3 +1,4 @@
+import ./meat { Scraps }
 import ./wolf { Wolf }
 
 fn run_for(edit forest: Forest, seconds: Int) {
@@ -81,6 +82,26 @@ test "packs kill deer, and carry the meat home" {
   run_for(edit forest, 30)
   expect forest.meat.stored.count(portions => portions > 0) > 25
   expect forest.meat.eaten_by_ravens > 0
+}
+
+test "in ten seconds each pack eats one portion a wolf, and the ravens one of a heap" {
+  var forest = Forest(1)
+
+  // Each den gets one meal and a little over. A pack that brings a kill home in time may also raise
+  // a pup, for eight portions.
+  for pack in forest.packs {
+    carrier = pack.wolves[0].id
+    forest.meat.divide(pack.den, pack.wolves.size + 2, Set.of([carrier]))
+    forest.meat.deliver(carrier, pack.id)
+  }
+
+  heap = vec2(-50, -50)
+  forest.meat.divide(heap, 9, Set<WolfId>())
+  wolves = forest.packs.sum(pack => pack.wolves.size)
+  run_for(edit forest, 10)
+  pups = forest.packs.sum(pack => pack.wolves.size) - wolves
+  expect forest.meat.eaten_by_wolves == wolves + 8 * pups
+  expect forest.meat.scraps.first() == Scraps { at: heap, portions: 8, seconds: 10 }
 }
 
 test "a shower washes away the scent and the mud under it, and leaves the rest" {
