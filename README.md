@@ -35,8 +35,8 @@ air.stet, pack.stet). It's proved that:
 - Whatever its pack wanted, a wolf that has just smelled a stranger, with fewer than three
   companions, is no longer roaming, chasing, feeding or marching. It drops any of those to retreat.
 
-Just how strong one mark smells, and the measuring of a distance, are only tested. So is where a wolf
-then walks. **Turning back means making for home, which isn't always away from the strangers:**
+Just how strong one mark smells, and which stranger's is the strongest, are only tested. So is where a
+wolf then walks. **Turning back means making for home, which isn't always away from the strangers:**
 - A wolf that's on its way out goes about seven paces toward its den, veering from the strongest
   stranger's mark. If it turned seven or more paces from the den, it's nearer to it all the way.
 - That leads away from the mark, unless the mark is on the den's side. Then the wolf may go into a
@@ -50,17 +50,18 @@ then walks. **Turning back means making for home, which isn't always away from t
 
 **Marks keep their pack's identity, and only fade with age** (scent.stet, forest.stet). It's proved
 that:
-- Nothing can change a mark's pack or place, or make it fresher, and it never smells stronger with age.
+- Nothing can change a mark's pack or place, or make it fresher. Nowhere in the forest does it smell
+  stronger as it ages.
 - Each tick of the forest ages every mark by one, or by sixty within 17 paces of a shower, and removes
   just those that have reached 700.
 - The only marks that a tick adds are fresh, and each lies where a wolf of its own pack was standing.
-  A wolf that's on its way out marks where it smells a stranger or its own pack's scent has run out,
-  but only once in a second and a half.
-- Forging adds one fresh mark, of the chosen pack, at that place or the nearest one in the forest. It
-  leaves all the others as they were, and nothing else that's done to a forest touches a mark.
+- A wolf chooses to mark just when it's on its way out, smells a stranger or too little of its own
+  pack, and has judged the border fifteen times since it last marked.
+- Forging adds one fresh mark, of the chosen pack, and leaves all the others as they were. Nothing
+  else that's done to a forest touches a mark.
 
-How long a shower lasts, and how the page turns the pointer into forgeries and the clock into ticks,
-are only tested.
+That a pack lays every mark that its wolves choose is proved, but that the forest keeps them is only
+tested. So are how long a shower lasts, and that a forgery beyond the edge is brought inside it.
 
 **Meat is divided in whole portions, and the remainder is left on the snow** (meat.stet, hunt.stet).
 It's proved that:
@@ -74,8 +75,8 @@ It's proved that:
 - Every portion that was ever caught is still on its kill, being carried, in a den, on the snow, or
   eaten by wolves or ravens. The ledger that the page is given adds up to all that has been divided.
 
-That wolves catch deer at all, that packmates come to a kill, that a carrier reaches its den and how
-fast the ravens eat are only tested.
+That wolves catch deer at all, that packmates come to a kill, that a carrier reaches its den, and how
+often the wolves and ravens eat are only tested.
 
 **A den moves when strangers can be smelled from it** (pack.stet). Every ten seconds, a pack that smells
 a stranger at its den digs a new one in the middle of its own marks, unless that's within seven paces.
@@ -85,6 +86,11 @@ smelled there, and never by seven paces or less. That it does move, and where to
 
 **Nothing dies out.** It's proved that there are always 40 packs, each of 3 to 12 wolves, and 30,000
 deer.
+
+**Where the proofs stop.** They're about a forest and the calls that move it, as long as those return.
+An index or a sum that's out of range is checked at run time, and would panic. Each "within so many
+paces" rests on `land.is_within`, which is only tested. So is how the page turns the clock into ticks
+and the pointer into rain and forgeries, and all that it draws.
 
 The rest is only tested: that borders form and move, that deer find them, that a forgery starts a
 dispute, and that the packs recover from rain and forgeries everywhere. The tests in app.tests open
@@ -107,7 +113,7 @@ ticks, and the page hasn't been tried on a real GPU.
 It's all in site/src. Start with forest.stet, which moves everything ten times a second on the CPU,
 and draws nothing. The same seed always gives the same forest. draw/ has the shaders, beginning with
 scene.stet, and they cut every shape from a formula. session.stet runs the loop, and views/ has the
-controls.
+controls. proofs/air.stet shows that a sniff misses no mark, though it only tries those nearby.
 
 The page uses Stet's look, icons, dialog, tooltips, shortcuts, data_table and gestures, and
 zoomable's rules and buttons. It leaves these:

@@ -32,6 +32,10 @@ pub type Forest {
   }
   // Only time and a forger change the marks.
   claim every pub method except [step, forge] { identical(@scent, old @scent) }
+  // Only time changes the packs, their meat and the deer.
+  claim every pub method except [step] {
+    identical(@packs, old @packs) and identical(@meat, old @meat) and identical(@herd, old @herd)
+  }
 
 // The marks as they are a tick later. Each is a tick older, or sixty if it's within 17 paces of a
 // shower, and those that have reached 700 are gone.

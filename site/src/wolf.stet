@@ -47,7 +47,9 @@ pub type Wolf {
   claim every method { @id == old @id }
   claim every method except [walk] { identical(@at, old @at) }
   // What it last made of the border stands until it next judges.
-  claim every method except [heed] { has_same_judgment(old self, self) }
+  claim every method except [heed] {
+    has_same_judgment(old self, self) and @since_mark == old @since_mark
+  }
 
 pub spec fn has_same_judgment(before: Wolf, after: Wolf) -> Bool {
   after.smell == before.smell
@@ -134,7 +136,7 @@ pub fn Wolf.heed(edit self, sniff: Sniff, companions: Size, den: Vec2) -> Bool {
 
   // A wolf that's on its way out marks where it smells strangers, and wherever its own pack's scent
   // has run out, but only once in a second and a half.
-  claim result == @has_marked()
+  claim @since_mark == (if result { 0 } else { old @since_mark + 1 })
   claim result
     == ((old @errand) is :roam | :chase | :feed | :march
       and (sniff.smell.foreign > 0 or sniff.smell.own < 35)
