@@ -98,3 +98,32 @@ test "a wolf that veers round a stranger still ends up nearer home" {
   expect_retreat(44, 0, 28, 0, 12)
   expect_retreat(513, 0, 193, 0, 18.5)
 }
+
+// A lone wolf that's roaming from `start` meets a stranger's mark. Returns its distance from that
+// mark before it turns back, and after each step of its retreat.
+fn retreat_from(mark: Vec2, start: Vec2, home: Vec2, seed: u32 = 1) -> List<F32> {
+  strangers = Air.of([Mark { number: 0, pack: 1, at: mark, age: 0 }])
+  var dice = Dice(seed)
+  var wolf = Wolf(0, start, edit dice)
+  var path: List<F32> = [(start - mark).length()]
+  wolf.begin(:roam, mark, 99 * second)
+  _ = wolf.heed(strangers.sniff(start, 0), 0, home)
+  for _ in 0..3 * second {
+    if wolf.has_arrived() { break }
+
+    wolf.walk(edit dice)
+    path.push((wolf.at - mark).length())
+  }
+
+  path
+}
+
+test "a wolf backs away from a mark that lies between it and its den" {
+  path = retreat_from(den + vec2(22, 0), den + vec2(30, 0), den)
+  expect path.min() == 8 and path.last() is some(paces) and paces > 14
+}
+
+test "a wolf by its den doesn't run past it, toward a stranger" {
+  path = retreat_from(den + vec2(10, 0), den - vec2(2, 0), den)
+  expect path.min() == 12 and path.last() is some(paces) and paces > 18
+}
