@@ -49,6 +49,35 @@ test "at the forest's own borders, a retreating wolf is always nearer its den th
   expect steps > 30_000
 }
 
+test "at the forest's own borders, a retreating wolf is never nearer the mark that turned it" {
+  set_time_limit(10m)
+  var forest = Forest.settled(1), turns = Map<WolfId, (Vec2, Vec2)>(), steps = 0
+  for _ in 0..180 * second {
+    before = copy forest.packs
+    forest.move_wolves()
+    air = Air.of(forest.scent.marks.filter(mark => mark.age > 0))
+    for pack in forest.packs {
+      for k, wolf in pack.wolves {
+        if wolf.errand != :retreat { continue }
+
+        // One retreat may follow straight on from another that has reached its end.
+        was = before[pack.id].wolves[k]
+        if was.errand != :retreat or was.has_arrived() {
+          mark = air.sniff(was.at, pack.id).stranger else panic("it turned back from nothing")
+          turns[wolf.id] = (mark.at, was.at)
+        }
+
+        if turns.get(wolf.id) is some((mark_at, start)) and land.inside(start, 9) == start {
+          expect (wolf.at - mark_at).length() > (start - mark_at).length()
+          steps += 1
+        }
+      }
+    }
+  }
+
+  expect steps > 30_000
+}
+
 // A meeting runs from a wolf's first whiff of a stranger until it no longer turns back.
 test "in 97 of 100 meetings with a stranger's scent, a lone wolf gets no deeper than its first whiff" {
   set_time_limit(10m)

@@ -127,3 +127,24 @@ test "a wolf by its den doesn't run past it, toward a stranger" {
   path = retreat_from(den + vec2(10, 0), den - vec2(2, 0), den)
   expect path.min() == 12 and path.last() is some(paces) and paces > 18
 }
+
+// The wolf is anywhere in the north-west corner, and its den anywhere from underfoot to 64 paces
+// off.
+test "wherever its den is, each step of a retreat leads away from the stranger's mark" (
+  seed: u32,
+  place: (u8, u8),
+  to_den: (u8, u8),
+  to_stranger: (u8, u8),
+) {
+  start = vec2(F32(place.0), F32(place.1)) / 5 + 1
+  home = land.inside(start + bearing(to_den.0) * F32(to_den.1) / 4, 7)
+  mark = start + bearing(to_stranger.0) * (1 + F32(to_stranger.1) / 22)
+  path = retreat_from(mark, start, home, seed: seed)
+  if land.inside(start, 9) == start {
+    for k in 1..path.size { expect path[k] > path[k - 1] }
+    expect path.last() is some(paces) and paces > path[0] + 3
+  } else {
+    // With its back to the forest's edge, it can only sidle along it.
+    expect path.all(paces => paces > path[0] - 3)
+  }
+}
