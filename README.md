@@ -36,17 +36,17 @@ air.stet, pack.stet). It's proved that:
   companions, is no longer roaming, chasing, feeding or marching. It drops any of those to retreat.
 
 Just how strong one mark smells, and which stranger's is the strongest, are only tested. So is where a
-wolf then walks. **Turning back means making for home, which isn't always away from the strangers:**
-- A wolf that's on its way out goes about seven paces toward its den, veering from the strongest
-  stranger's mark. If it turned seven or more paces from the den, it's nearer to it all the way.
-- That leads away from the mark, unless the mark is on the den's side. Then the wolf may go into a
-  stronger smell, and even right through a border, to get home. So may one that's already by its den,
-  which can overshoot it.
+wolf then walks:
+- A wolf that's on its way out backs about seven paces away from the strongest stranger's mark, and is
+  further from it at every step. It bears toward its den as far as that allows. Within nine paces of
+  the forest's edge it may have to sidle, and come up to three paces nearer.
 - Lone wolves that keep coming to a line of fresh marks from their own side never get within eleven
   paces of it. In three minutes of seed 1, a lone wolf gets no deeper than its first whiff of a
   stranger at least 97 times in 100.
-- A wolf that's already retreating, going home or gathering keeps to its way, whatever it smells, and
-  one that's resting stays put. Its card still says that it turns back.
+- **A wolf that's going home or gathering keeps to its way, whatever it smells,** even right through a
+  border. It goes home with meat, after about one errand in twelve, or if it can still smell a stranger
+  when it has backed away. One that's already retreating keeps to its way too, and one that's resting
+  stays put. Its card still says that it turns back.
 
 **Marks keep their pack's identity, and only fade with age** (scent.stet, forest.stet). It's proved
 that:

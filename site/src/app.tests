@@ -87,7 +87,7 @@ test "a kill reddens the snow, and each portion that's left of one lies there" {
   var viewer = open_paused()
   kill = forest.packs
       .filter_map(pack => pack.hunt.kill)
-      .first_where(it => is_in_view(forest, it.at, wolves: 2))
+      .first_where(it => is_in_view(forest, it.at, wolves: 3))
     else panic("no kill")
   viewer.close_in(kill.at)
   expect [0, 1, 2, 3, 4, 5, 6, 7].any(

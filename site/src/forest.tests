@@ -17,8 +17,8 @@ test "within a minute every pack has a border, and its wolves keep to their own 
 }
 
 // Runs the forest of seed 1 for three minutes. At each tick it shows `watch` every wolf as it was
-// and as it is, and where its den was.
-fn watch_wolves(watch: fn(Wolf, Wolf, Vec2)) {
+// and as it is.
+fn watch_wolves(watch: fn(Wolf, Wolf)) {
   var forest = Forest.settled(1)
   for _ in 0..180 * second {
     before = copy forest.packs
@@ -26,49 +26,39 @@ fn watch_wolves(watch: fn(Wolf, Wolf, Vec2)) {
     for pack in before {
       for was in pack.wolves {
         wolf = forest.packs[pack.id].wolves.first_where(it => it.id == was.id) else continue
-        watch(was, wolf, pack.den)
+        watch(was, wolf)
       }
     }
   }
 }
 
-test "at the forest's own borders, a retreating wolf is always nearer its den than where it turned" {
+// Where a wolf turned back, with the mark that turned it and where its den was then.
+data Turn { at: Vec2, mark: Vec2, den: Vec2 }
+
+test "at the forest's own borders, a retreat leads from the mark, and homeward if it can" {
   set_time_limit(10m)
-  var turns = Map<WolfId, (Vec2, F32)>(), steps = 0
-  watch_wolves((was, wolf, den) => {
-    if wolf.errand != :retreat { return }
-    if was.errand != :retreat { turns[wolf.id] = (den, (was.at - den).length()) }
-
-    // A retreat keeps to its way even if the den then moves.
-    if turns.get(wolf.id) is some((den_then, paces)) and paces >= 7 {
-      expect (wolf.at - den_then).length() < paces
-      steps += 1
-    }
-  })
-
-  expect steps > 30_000
-}
-
-test "at the forest's own borders, a retreating wolf is never nearer the mark that turned it" {
-  set_time_limit(10m)
-  var forest = Forest.settled(1), turns = Map<WolfId, (Vec2, Vec2)>(), steps = 0
+  var forest = Forest.settled(1), turns = Map<WolfId, Turn>(), steps = 0
   for _ in 0..180 * second {
     before = copy forest.packs
-    forest.move_wolves()
+    forest.step()
     air = Air.of(forest.scent.marks.filter(mark => mark.age > 0))
-    for pack in forest.packs {
-      for k, wolf in pack.wolves {
+    for pack in before {
+      for was in pack.wolves {
+        wolf = forest.packs[pack.id].wolves.first_where(it => it.id == was.id) else continue
         if wolf.errand != :retreat { continue }
 
         // One retreat may follow straight on from another that has reached its end.
-        was = before[pack.id].wolves[k]
         if was.errand != :retreat or was.has_arrived() {
           mark = air.sniff(was.at, pack.id).stranger else panic("it turned back from nothing")
-          turns[wolf.id] = (mark.at, was.at)
+          turns[wolf.id] = Turn { at: was.at, mark: mark.at, den: pack.den }
         }
 
-        if turns.get(wolf.id) is some((mark_at, start)) and land.inside(start, 9) == start {
-          expect (wolf.at - mark_at).length() > (start - mark_at).length()
+        turn = turns.get(wolf.id) else continue
+        (to_mark, to_den) = (turn.mark - turn.at, turn.den - turn.at)
+        is_inland = land.inside(turn.at, 9) == turn.at
+        if is_inland { expect (turn.mark - wolf.at).length() > to_mark.length() }
+        if to_den.length() >= 7 and to_den.dot(to_mark) <= 0 {
+          expect (turn.den - wolf.at).length() < to_den.length()
           steps += 1
         }
       }
@@ -82,7 +72,7 @@ test "at the forest's own borders, a retreating wolf is never nearer the mark th
 test "in 97 of 100 meetings with a stranger's scent, a lone wolf gets no deeper than its first whiff" {
   set_time_limit(10m)
   var first_whiffs = Map<WolfId, Int>(), meetings = 0, deeper = 0
-  watch_wolves((was, wolf, _) => {
+  watch_wolves((was, wolf) => {
     is_lone_and_outbound = wolf.companions == 0 and was.errand.is_outbound
     if wolf.verdict != :turn_back {
       _ = first_whiffs.swap_remove(wolf.id)
@@ -202,9 +192,11 @@ test "one mark that's forged eleven paces from a den often moves it, within ten 
   start = Forest.settled(1)
   var untouched = copy start, moved = 0
   for _ in 0..10 * second { untouched.move_wolves() }
-  for pack in start.packs {
-    expect untouched.packs[pack.id].den == pack.den
 
+  // One den was about to move anyway.
+  staying = start.packs.filter(pack => untouched.packs[pack.id].den == pack.den)
+  expect staying.size == 39
+  for pack in staying {
     var forged = copy start
     at = pack.den + vec2(11, 0)
     forged.forge(start.rival_at(at), at)

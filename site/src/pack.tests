@@ -136,10 +136,15 @@ test "three wolves keep coming to a border, and never get within eleven paces of
   }
 }
 
-test "a wolf that's just beyond a border turns back through it, and stays on its own side" (
+// These marks never fade, and only one errand in twelve takes a wolf home, so it can be minutes.
+test "a wolf that's just beyond a border backs away, but in the end goes home and stays there" (
   seed: u32,
 ) {
-  for path in paths_by_border(140, 60, seed) {
-    expect path.all(x => x < 140) and path[10 * second..].all(x => x < 119)
+  set_time_limit(5m)
+  for path in paths_by_border(140, 900, seed) {
+    expect path[..second].all(x => x > 140)
+
+    home = path.find_where(x => x < 117) else panic("it was stranded")
+    expect path[home..].all(x => x < 119)
   }
 }

@@ -156,9 +156,11 @@ pub fn Wolf.heed(edit self, sniff: Sniff, companions: Size, den: Vec2) -> Bool {
   true
 }
 
-// Home pulls harder than the stranger pushes, so a wolf that's beyond the mark still gets back.
+// It backs away from the stranger, and bears toward its den as far as that allows.
 fn Wolf.turn_back(edit self, stranger: Vec2, den: Vec2) {
-  way_back = (land.toward(@at, den) + land.toward(stranger, @at) * 0.6).normalize_or_zero()
+  (homeward, away) = (land.toward(@at, den), land.toward(stranger, @at))
+  pull_toward_stranger = max(-homeward.dot(away), 0)
+  way_back = (homeward + away * (pull_toward_stranger + 0.6)).normalize_or_zero()
   @heading = way_back
   @begin(:retreat, @at + way_back * 7, 3 * second)
 }

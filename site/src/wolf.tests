@@ -70,19 +70,19 @@ fn expect_retreat(seed: u32, to_den: u8, to_stranger: u8, heading: u8, paces_fro
 
       was = wolf.at
       wolf.walk(edit dice)
-      expect (wolf.at - home).length() < paces_from_den
-      expect is_on_dens_side or (wolf.at - mark.at).length() > (was - mark.at).length()
+      expect is_on_dens_side or (wolf.at - home).length() < paces_from_den
+      expect (wolf.at - mark.at).length() > (was - mark.at).length()
     }
 
     expect wolf.has_arrived() and 6 < (wolf.at - start).length() < 8
 
     // It aims seven paces off, at most 37 degrees from its den, and stops within 0.8 of there.
     widest = start + vec2(0.8, 0.6).rotate(bearing(to_den)) * 7
-    expect (wolf.at - home).length() < (widest - home).length() + 0.81
+    expect is_on_dens_side or (wolf.at - home).length() < (widest - home).length() + 0.81
   }
 }
 
-test "a retreat is homeward, and leads from a stranger that isn't on the den's side" (
+test "a retreat leads from the stranger, and homeward too unless the stranger is on the den's side" (
   seed: u32,
   to_den: u8,
   to_stranger: u8,
@@ -92,8 +92,8 @@ test "a retreat is homeward, and leads from a stranger that isn't on the den's s
   expect_retreat(seed, to_den, to_stranger, heading, 7 + F32(half_paces) / 2)
 }
 
-// Each of these swerves about as wide as a wolf can, so not every step is nearer than the last.
-test "a wolf that veers round a stranger still ends up nearer home" {
+// Each of these swerves about as wide as a wolf can.
+test "a wolf that veers round a stranger still gets further from it at each step" {
   expect_retreat(65535, 0, 25, 0, 12)
   expect_retreat(44, 0, 28, 0, 12)
   expect_retreat(513, 0, 193, 0, 18.5)
