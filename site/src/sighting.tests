@@ -29,3 +29,10 @@ test "the words follow the wolf's verdict and its load" {
     "It has the company to press on.",
   ]
 }
+
+test "a wolf that carries meat on through a stranger's scent isn't said to turn back" {
+  var seen = Sighting { wolf: Forest(1).packs[0].wolves[0], pack: 0, load: 1 }
+  seen.wolf.begin(:go_home, vec2(9, 9), 9)
+  _ = seen.wolf.heed(Sniff { smell: Smell { foreign: 50 } }, 0, vec2(9, 9))
+  expect seen.judgment() == "It's alone, but keeps on for its den."
+}
