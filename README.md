@@ -46,7 +46,7 @@ wolf then walks:
 - **A wolf that's going home or gathering keeps to its way, whatever it smells,** even right through a
   border. It goes home with meat, after about one errand in twelve, or if it can still smell a stranger
   when it has backed away. One that's already retreating keeps to its way too, and one that's resting
-  stays put. Its card still says that it turns back.
+  stays put.
 
 **Marks keep their pack's identity, and only fade with age** (scent.stet, forest.stet). It's proved
 that:

@@ -44,11 +44,14 @@ pub fn Sighting.doing(self) -> Text {
   }
 }
 
-pub fn Sighting.judgment(self) -> Str {
-  match @wolf.verdict {
-    :at_ease => "It smells no stranger."
-    :press_on => "It has the company to press on."
-    :turn_back if @wolf.companions == 0 => "It's alone, and turns back."
-    :turn_back => "Its party is too small, and it turns back."
+pub fn Sighting.judgment(self) -> Text {
+  if @wolf.verdict == :at_ease { return "It smells no stranger." }
+  if @wolf.verdict == :press_on { return "It has the company to press on." }
+
+  party = if @wolf.companions == 0 { "It's alone" } else { "It has too few companions" }
+  match @wolf.errand {
+    :rest => "{party}, and stays where it is."
+    :gather | :go_home => "{party}, but keeps on for its den."
+    :retreat | :roam | :chase | :feed | :march => "{party}, and turns back."
   }
 }

@@ -21,13 +21,14 @@ test "the words follow the wolf's verdict and its load" {
 
   var judgments = List<Text>()
   for companions in [0, 2, 3] {
+    seen.wolf.begin(:roam, vec2(9, 9), 9)
     _ = seen.wolf.heed(Sniff { smell: Smell { foreign: 50 } }, companions, vec2(9, 9))
     judgments.push(seen.judgment())
   }
 
   expect judgments == [
     "It's alone, and turns back.",
-    "Its party is too small, and it turns back.",
+    "It has too few companions, and turns back.",
     "It has the company to press on.",
   ]
 }
