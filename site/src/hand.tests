@@ -40,3 +40,14 @@ test "it rains for as long as the pointer is held, and not while it only hovers"
 
   expect forest.weather.showers.map(shower => shower.at) == [vec2(90, 50)]
 }
+
+test "two clicks before the next frame forge two marks, and no border between them" {
+  var forest = Forest(1), hand = Hand { tool: :forge }
+  for place in [vec2(100, 100), vec2(300, 100)] {
+    hand.press(place)
+    hand.lift()
+  }
+
+  _ = hand.touch(edit forest)
+  expect forest.scent.marks.size == 2
+}
