@@ -1,4 +1,5 @@
 import shading { vec2 }
+import ./draw/shapes
 
 test "a click forges one mark, even if it's over before the next frame" {
   var forest = Forest(1), hand = Hand { tool: :forge }
@@ -50,4 +51,74 @@ test "two clicks before the next frame forge two marks, and no border between th
 
   _ = hand.touch(edit forest)
   expect forest.scent.marks.size == 2
+}
+
+type Move = press(u8, u8) | slide(u8, u8) | lift | withdraw | take_up(Tool) | frame
+
+// The pointer was held down, with this tool, from one place to another.
+data Sweep { tool: Tool, from: Vec2, to: Vec2 }
+
+fn Sweep.passes(self, place: Vec2, paces: F32) -> Bool {
+  shapes.limb(place, @from, @to, paces, paces) <= 0
+}
+
+// Returns all the sweeps that these moves make, and those that began a stroke which was finished.
+fn play(moves: [Move], edit forest: Forest) -> (List<Sweep>, List<Sweep>) {
+  var hand = Hand { tool: :forge }, sweeps = List<Sweep>(), finished = List<Sweep>()
+  var held: Vec2? = none, begun: Sweep? = none
+  for move in moves + [:lift, :frame] {
+    was = held
+    match move {
+      :press(x, y) => {
+        at = vec2(F32(x), F32(y))
+        hand.press(at)
+        (held, begun) = (at, Sweep { tool: hand.tool, from: at, to: at })
+      }
+      :slide(x, y) => {
+        at = vec2(F32(x), F32(y))
+        hand.move(at)
+        if held is not none { held = at }
+      }
+      :lift => {
+        hand.lift()
+        if begun is some(start) { finished.push(start) }
+        (held, begun) = (none, none)
+      }
+      :withdraw => {
+        hand.withdraw()
+        (held, begun) = (none, none)
+      }
+      :take_up(tool) => hand.tool = tool
+      :frame => _ = hand.touch(edit forest)
+    }
+
+    to = held else continue
+    sweeps.push(Sweep {
+      tool: hand.tool,
+      from: if move is :slide(_, _) { was else to } else { to },
+      to,
+    })
+  }
+
+  (sweeps, finished)
+}
+
+test "whenever the frames come, a tool acts where it was pressed, and nowhere else" (
+  moves: List<Move>,
+) {
+  set_time_limit(5m)
+  var forest = Forest(1)
+  (sweeps, finished) = play(moves, edit forest)
+  for mark in forest.scent.marks {
+    expect sweeps.any(sweep => sweep.tool == :forge and sweep.passes(mark.at, 4.01))
+  }
+
+  for shower in forest.weather.showers {
+    expect sweeps.any(sweep => sweep.tool == :rain and sweep.to == shower.at)
+  }
+
+  for start in finished {
+    expect start.tool != :forge or forest.scent.marks.any(mark => mark.at == start.from)
+    expect start.tool != :rain or forest.weather.is_wet(start.from)
+  }
 }
