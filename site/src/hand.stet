@@ -16,26 +16,29 @@ const forgery_spacing = 4
 // `at` is where a stroke last forged a mark, and `pack` whose scent it began with.
 data Forgery { pack: PackId, at: Vec2 }
 
-// `trail` has the places that the pointer has pressed since the forest was last touched.
+// A place that the pointer has pressed, and the tool that was then in hand.
+data Dab { tool: Tool, at: Vec2, begins_stroke: Bool = false }
+
+// `trail` has the dabs since the forest was last touched, which may be those of several strokes.
 pub type Hand {
   pub tool: Tool = :look,
   pub chosen_scent: PackId? = none,
   pub readonly at: Vec2? = none,
   is_pressed: Bool = false,
-  trail: List<Vec2> = [],
+  trail: List<Dab> = [],
   forgery: Forgery? = none,
 }
 
 pub fn Hand.new() -> Hand { Hand {} }
 
 pub fn Hand.press(edit self, at: Vec2) {
-  (@is_pressed, @forgery) = (true, none)
-  @move(at)
+  (@is_pressed, @at) = (true, at)
+  @trail.push(Dab { tool: @tool, at, begins_stroke: true })
 }
 
 pub fn Hand.move(edit self, at: Vec2) {
   @at = at
-  if @is_pressed { @trail.push(at) }
+  if @is_pressed { @trail.push(Dab { tool: @tool, at }) }
 }
 
 pub fn Hand.lift(edit self) { @is_pressed = false }
@@ -43,7 +46,13 @@ pub fn Hand.lift(edit self) { @is_pressed = false }
 pub fn Hand.leave(edit self) { @at = none }
 
 // Drops a stroke without acting on what's left of it.
-pub fn Hand.withdraw(edit self) { (@is_pressed, @at, @trail) = (false, none, []) }
+pub fn Hand.withdraw(edit self) {
+  if @is_pressed {
+    @trail.truncate(@trail.find_last_where(dab => dab.begins_stroke) else 0)
+  }
+
+  (@is_pressed, @at) = (false, none)
+}
 
 // The pack whose mark would be forged at a place. A stroke keeps the one that it began with.
 pub fn Hand.scent_for(self, forest: Forest, at: Vec2) -> PackId {
@@ -53,17 +62,18 @@ pub fn Hand.scent_for(self, forest: Forest, at: Vec2) -> PackId {
 
 // Does all that the pointer has asked for since the last call. Returns whether there was anything.
 pub fn Hand.touch(edit self, edit forest: Forest) -> Bool {
-  var places = replace(edit @trail, [])
-  if @is_pressed and @at is some(held) { places.push(held) }
-  for place in places {
-    match @tool {
+  var dabs = replace(edit @trail, [])
+  if @is_pressed and @at is some(held) { dabs.push(Dab { tool: @tool, at: held }) }
+  for dab in dabs {
+    if dab.begins_stroke or dab.tool != :forge { @forgery = none }
+    match dab.tool {
       :look => {}
-      :rain => forest.rain_on(place)
-      :forge => @forge_toward(place, edit forest)
+      :rain => forest.rain_on(dab.at)
+      :forge => @forge_toward(dab.at, edit forest)
     }
   }
 
-  @tool != :look and not places.is_empty()
+  dabs.any(dab => dab.tool != :look)
 }
 
 fn Hand.forge_toward(edit self, place: Vec2, edit forest: Forest) {
