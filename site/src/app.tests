@@ -7,7 +7,7 @@ import ./draw/rings
 import ./draw/trees
 import ./forest { Forest }
 import ./land
-import ./looking { Viewer, is_like, is_red, lightness, open_paused }
+import ./looking { Viewer, begin_opening, is_like, is_red, lightness, open_paused }
 import ./report { Report }
 import ./roster
 import ./subjects { is_in_front, is_in_the_open, is_in_view, open_ground }
@@ -137,6 +137,16 @@ test "a click with the rain puts a dark cloud there, and nowhere else" {
   viewer.draw()
   expect viewer.mean_color_around(vec2(300, 100)).r < 140
   expect viewer.mean_color_around(vec2(335, 100)).r > 160
+}
+
+test "a click that comes before the first picture lands under the pointer" {
+  set_time_limit(5m)
+  viewer = begin_opening()
+  viewer.tab.click("Rain")
+  viewer.click(vec2(300, 100))
+  wait(1s)
+  viewer.draw()
+  expect viewer.mean_color_around(vec2(300, 100)).r < 140
 }
 
 test "once time runs, a shower leaves clean snow where there were marks and prints" {

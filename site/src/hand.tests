@@ -122,3 +122,11 @@ test "whenever the frames come, a tool acts where it was pressed, and nowhere el
     expect start.tool != :rain or forest.weather.is_wet(start.from)
   }
 }
+
+test "a drag that goes far beyond the edge forges as far as the edge, and heaps no marks there" {
+  var forest = Forest(1), hand = Hand { tool: :forge }
+  hand.press(vec2(470, 100))
+  hand.move(vec2(9000, 100))
+  _ = hand.touch(edit forest)
+  expect forest.scent.marks.map(mark => mark.at.x) == [470, 474, 478]
+}

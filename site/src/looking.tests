@@ -12,6 +12,13 @@ const window = vec2(960, 600)
 pub data Viewer { tab: BrowserTab, middle: Vec2 = vec2(240, 150), scale: F32 = 2 }
 
 pub fn open_paused() -> Viewer {
+  viewer = begin_opening()
+  wait(1s)
+  viewer
+}
+
+// The controls are there, but the forest hasn't been drawn yet.
+pub fn begin_opening() -> Viewer {
   tab = open_blank_tab()
   tab.add_gpu()
   tab.resize(960, 600)
@@ -19,7 +26,6 @@ pub fn open_paused() -> Viewer {
   tab.set_frame_rate(4)
   tab.set_gpu_drawing(false)
   tab.visit("/")
-  wait(1s)
   Viewer { tab }
 }
 
