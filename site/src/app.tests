@@ -7,7 +7,7 @@ import ./draw/rings
 import ./draw/trees
 import ./forest { Forest }
 import ./land
-import ./looking { Viewer, begin_opening, is_like, is_red, lightness, open_paused }
+import ./looking { Viewer, begin_opening, canvas, is_like, is_red, lightness, open_paused }
 import ./report { Report }
 import ./roster
 import ./subjects { is_in_front, is_in_the_open, is_in_view, open_ground }
@@ -147,6 +147,33 @@ test "a click that comes before the first picture lands under the pointer" {
   wait(1s)
   viewer.draw()
   expect viewer.mean_color_around(vec2(300, 100)).r < 140
+}
+
+// The forest is paused, so the clouds stay, and each change brings dry ground under the pointer.
+test "however the view moves, rain that's held falls under the pointer" {
+  set_time_limit(10m)
+  viewer = open_paused()
+  (tab, x, y) = (viewer.tab, 700.0, 200.0)
+  tab.click("Rain")
+  tab.point_at(canvas, x, y)
+  viewer.draw()
+  expect not viewer.has_cloud_at(x, y)
+
+  tab.pointer_down()
+  for change in ["none", "resize", "zoom", "arrows", "follow"] {
+    tab.set_gpu_drawing(false)
+    match change {
+      "resize" => tab.resize(800, 400)
+      "zoom" => for _ in 0..2 { tab.press("+") }
+      "arrows" => for _ in 0..8 { tab.press("down") }
+      "follow" => tab.press_in(css(".news li:first-child button"), "enter")
+      else => {}
+    }
+
+    wait(3s)
+    viewer.draw()
+    expect (change, viewer.has_cloud_at(x, y)) == (change, true)
+  }
 }
 
 test "once time runs, a shower leaves clean snow where there were marks and prints" {

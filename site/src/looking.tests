@@ -89,6 +89,14 @@ pub fn Viewer.mean_color_around(self, place: Vec2) -> shading.Rgb {
   sum / 16
 }
 
+// Whether a rain cloud lies round a pixel of the window.
+pub fn Viewer.has_cloud_at(self, x: F64, y: F64) -> Bool {
+  [(-12.0, 0.0), (12.0, 0.0), (0.0, -12.0), (0.0, 12.0)].all(((east, south)) => {
+    color = @tab.color_at(canvas, x + east, y + south)
+    color.r < 190 and color.b > color.r + 15
+  })
+}
+
 pub fn Viewer.click(self, place: Vec2) {
   @point_at(place)
   @tab.pointer_down()
