@@ -61,7 +61,7 @@ that:
   else that's done to a forest touches a mark.
 
 That a pack lays every mark that its wolves choose is proved, but that the forest keeps them is only
-tested. So are how long a shower lasts, and that a forgery beyond the edge is brought inside it.
+tested. So are how long a shower lasts, and that a false border stops at the forest's edge.
 
 **Meat is divided in whole portions, and the remainder is left on the snow** (meat.stet, hunt.stet).
 It's proved that:

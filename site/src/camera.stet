@@ -9,11 +9,11 @@ pub const closest = 14.0
 // `width` and `height` are the window's, in CSS pixels.
 pub type Camera {
   pub readonly zoom: Zoom = Zoom(),
-  pub readonly width: F64 = 1.0,
-  pub readonly height: F64 = 1.0,
+  pub readonly width: F64,
+  pub readonly height: F64,
 }
 
-pub fn Camera.new() -> Camera { Camera {} }
+pub fn Camera.new(width: F64, height: F64) -> Camera { Camera { width, height } }
 
 fn Camera.extents(self) -> (Extent, Extent) {
   pixels_per_pace = max(@width / land.width, @height / land.height)

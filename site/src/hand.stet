@@ -69,7 +69,7 @@ pub fn Hand.touch(edit self, edit forest: Forest) -> Bool {
     match dab.tool {
       :look => {}
       :rain => forest.rain_on(dab.at)
-      :forge => @forge_toward(dab.at, edit forest)
+      :forge => @forge_toward(land.inside(dab.at, 0), edit forest)
     }
   }
 

@@ -29,6 +29,9 @@ pub var is_hurrying = false
 var next_seed: u32? = none
 var screen: HTMLCanvasElement? = none
 
+// The pixel of the window that the hand was last over.
+var pointer = (0.0, 0.0)
+
 pub fn show_on(canvas: HTMLCanvasElement) { @screen = canvas }
 
 pub fn toggle_pause() { @is_paused = not @is_paused }
@@ -45,9 +48,15 @@ pub fn take_up(tool: Tool) { @hand.tool = tool }
 
 pub fn choose_scent(pack: PackId?) { @hand.chosen_scent = pack }
 
-pub fn press(x: F64, y: F64) { @hand.press(viewpoint.camera.place_at(x, y)) }
+pub fn press(x: F64, y: F64) {
+  @pointer = (x, y)
+  @hand.press(viewpoint.camera.place_at(x, y))
+}
 
-pub fn hover(x: F64, y: F64) { @hand.move(viewpoint.camera.place_at(x, y)) }
+pub fn hover(x: F64, y: F64) {
+  @pointer = (x, y)
+  @hand.move(viewpoint.camera.place_at(x, y))
+}
 
 pub fn lift() { @hand.lift() }
 
@@ -111,6 +120,9 @@ fn play_while_gpu_lasts(canvas: HTMLCanvasElement, edit forest: Forest) {
     graphics.resize_to_display(canvas)
     viewpoint.fit_to_window()
     viewpoint.keep_up(forest, F32(lag), seconds)
+
+    // The view may have moved under a pointer that's at rest.
+    if @hand.at is not none { hover(@pointer.0, @pointer.1) }
     scene.draw(canvas, forest, @hand, viewpoint.followed?.wolf, viewpoint.camera, F32(lag))
   }
 }

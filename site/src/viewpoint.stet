@@ -8,7 +8,7 @@ import ./sighting { Sighting, Wanted }
 // The view closes in this far on a wolf, unless the viewer zooms meanwhile.
 const following_scale = 4.5
 
-pub var camera = Camera()
+pub var camera = Camera(F64(Window.size().0), F64(Window.size().1))
 pub var followed: Sighting? = none
 
 var wanted: Wanted? = none
