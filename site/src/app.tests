@@ -176,6 +176,18 @@ test "however the view moves, rain that's held falls under the pointer" {
   }
 }
 
+test "a pinch with the rain in hand brings no rain" {
+  set_time_limit(5m)
+  viewer = open_paused()
+  viewer.tab.click("Rain")
+  viewer.tab.set_frame_rate(20)
+  wait(250ms)
+  viewer.pinch(vec2(300, 100), 100ms)
+  viewer.tab.set_frame_rate(4)
+  viewer.draw()
+  expect viewer.mean_color_around(vec2(300, 100)).r > 160
+}
+
 test "once time runs, a shower leaves clean snow where there were marks and prints" {
   set_time_limit(5m)
   forest = Forest.settled(session.first_seed)

@@ -103,6 +103,23 @@ pub fn Viewer.click(self, place: Vec2) {
   @tab.pointer_up()
 }
 
+pub fn Viewer.put_finger_on(self, place: Vec2, finger: Int = 1) {
+  (x, y) = @pixel_of(place)
+  @tab.finger_down(canvas, x, y, finger: finger)
+}
+
+// Two fingers land, one a little after the other, and close up. That doesn't move the widest view.
+pub fn Viewer.pinch(self, place: Vec2, gap: Duration) {
+  @put_finger_on(place)
+  wait(gap)
+  @put_finger_on(place + vec2(60, 0), finger: 2)
+  (x, y) = @pixel_of(place + vec2(30, 0))
+  @tab.finger_move(canvas, x, y, finger: 2)
+  wait(500ms)
+  @tab.finger_up(finger: 2)
+  @tab.finger_up()
+}
+
 // Lets the forest run, without drawing it, and pauses it again.
 pub fn Viewer.run_for(self, time: Duration) {
   @tab.set_gpu_drawing(false)
