@@ -188,6 +188,41 @@ test "a pinch with the rain in hand brings no rain" {
   expect viewer.mean_color_around(vec2(300, 100)).r > 160
 }
 
+test "one finger uses a tool, whether it taps, drags or is held, and two fingers never do" {
+  set_time_limit(10m)
+  viewer = open_paused()
+  tab = viewer.tab
+  tab.click("Forge")
+  tab.type("Whose scent", "Alder's scent")
+  for column, tool in ["Forge", "Rain"] {
+    places = List.filled_by(6, k => vec2(200 + F32(column) * 100, 20 + F32(k) * 40))
+    viewer.draw()
+    before = places.map(place => viewer.color_at(place))
+    tab.set_gpu_drawing(false)
+    tab.click(tool)
+    tab.set_frame_rate(20)
+    wait(250ms)
+    for k, gap in [0ms, 60ms, 150ms] { viewer.pinch(places[k], gap) }
+
+    viewer.put_finger_on(places[3])
+    tab.finger_up()
+
+    viewer.put_finger_on(places[4] - vec2(40, 0))
+    (x, y) = viewer.pixel_of(places[4] + vec2(24, 0))
+    tab.finger_move(canvas, x, y)
+    tab.finger_up()
+
+    viewer.put_finger_on(places[5])
+    wait(300ms)
+    tab.cancel_touch()
+
+    tab.set_frame_rate(4)
+    viewer.draw()
+    changed = List.filled_by(6, k => viewer.color_at(places[k]) != before[k])
+    expect changed == [false, false, false, true, true, true]
+  }
+}
+
 test "once time runs, a shower leaves clean snow where there were marks and prints" {
   set_time_limit(5m)
   forest = Forest.settled(session.first_seed)
