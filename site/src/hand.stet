@@ -25,14 +25,17 @@ pub type Hand {
   pub chosen_scent: PackId? = none,
   pub readonly at: Vec2? = none,
   is_pressed: Bool = false,
+  is_hesitating: Bool = false,
   trail: List<Dab> = [],
   forgery: Forgery? = none,
 }
 
 pub fn Hand.new() -> Hand { Hand {} }
 
-pub fn Hand.press(edit self, at: Vec2) {
-  (@is_pressed, @at) = (true, at)
+// A stroke that hesitates does nothing until it's confirmed or lifted, so that all of it can still
+// be withdrawn.
+pub fn Hand.press(edit self, at: Vec2, hesitates: Bool = false) {
+  (@is_pressed, @is_hesitating, @at) = (true, hesitates, at)
   @trail.push(Dab { tool: @tool, at, begins_stroke: true })
 }
 
@@ -40,6 +43,8 @@ pub fn Hand.move(edit self, at: Vec2) {
   @at = at
   if @is_pressed { @trail.push(Dab { tool: @tool, at }) }
 }
+
+pub fn Hand.confirm(edit self) { @is_hesitating = false }
 
 pub fn Hand.lift(edit self) { @is_pressed = false }
 
@@ -56,12 +61,14 @@ pub fn Hand.withdraw(edit self) {
 
 // The pack whose mark would be forged at a place. A stroke keeps the one that it began with.
 pub fn Hand.scent_for(self, forest: Forest, at: Vec2) -> PackId {
-  if @is_pressed and @forgery is some(forgery) { return forgery.pack }
+  if @is_pressed and not @is_hesitating and @forgery is some(forgery) { return forgery.pack }
   @chosen_scent else forest.rival_at(at)
 }
 
 // Does all that the pointer has asked for since the last call. Returns whether there was anything.
 pub fn Hand.touch(edit self, edit forest: Forest) -> Bool {
+  if @is_pressed and @is_hesitating { return false }
+
   var dabs = replace(edit @trail, [])
   if @is_pressed and @at is some(held) { dabs.push(Dab { tool: @tool, at: held }) }
   for dab in dabs {

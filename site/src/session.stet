@@ -48,9 +48,18 @@ pub fn take_up(tool: Tool) { @hand.tool = tool }
 
 pub fn choose_scent(pack: PackId?) { @hand.chosen_scent = pack }
 
-pub fn press(x: F64, y: F64) {
+pub fn press(x: F64, y: F64, is_finger: Bool = false) {
   @pointer = (x, y)
-  @hand.press(viewpoint.camera.place_at(x, y))
+  @hand.press(viewpoint.camera.place_at(x, y), hesitates: is_finger)
+  if is_finger { wait_for_second_finger() }
+}
+
+// The two fingers of a pinch seldom land together, and the first mustn't use the tool.
+action wait_for_second_finger() {
+  restart if running
+
+  await sleep(200ms)
+  @hand.confirm()
 }
 
 pub fn hover(x: F64, y: F64) {
