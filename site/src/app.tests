@@ -367,6 +367,18 @@ test "a click on a wolf follows it, and shows what it smells" {
   expect viewer.tab.count(css(".wolf")) == 0
 }
 
+test "Enter follows the wolf that's in the middle of the window" {
+  set_time_limit(5m)
+  forest = Forest.settled(session.first_seed)
+  wolf = forest.packs[20].wolves.max_by(it => it.smell.own) else panic("no wolves")
+  var viewer = open_paused()
+  viewer.close_in(wolf.at - vec2(0, 1.2))
+  viewer.tab.set_gpu_drawing(false)
+  viewer.tab.press_in(canvas, "enter")
+  wait(1s)
+  expect viewer.tab.texts(css(".wolf h2")) == ["A wolf of the Hollow pack"]
+}
+
 test "the table has each pack's figures and the meat's ledger, and a name there follows a wolf" {
   set_time_limit(5m)
   forest = Forest.settled(session.first_seed)
