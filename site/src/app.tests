@@ -6,10 +6,12 @@ import ./draw/kills
 import ./draw/rings
 import ./draw/trees
 import ./forest { Forest }
+import ./hand { Tool }
 import ./land
 import ./looking { Viewer, begin_opening, canvas, is_like, is_red, lightness, open_paused }
 import ./report { Report }
 import ./roster
+import ./sighting
 import ./subjects { is_in_front, is_in_the_open, is_in_view, open_ground }
 
 with test_tabs
@@ -377,6 +379,46 @@ test "Enter follows the wolf that's in the middle of the window" {
   viewer.tab.press_in(canvas, "enter")
   wait(1s)
   expect viewer.tab.texts(css(".wolf h2")) == ["A wolf of the Hollow pack"]
+}
+
+// No pointer is ever used. The view is eight pixels to a pace, and has a wolf in its middle.
+test "with the keyboard alone, each tool can be aimed and used" {
+  set_time_limit(10m)
+  tool = each(Tool.all)
+  forest = Forest.settled(session.first_seed)
+  var viewer = Viewer { ..open_paused(), scale: 8 }
+  tab = viewer.tab
+  tab.focus(canvas)
+  tab.press(match tool {
+    :look => "l"
+    :rain => "r"
+    :forge => "f"
+  })
+
+  for _ in 0..2 { tab.press("+") }
+
+  // Each arrow moves by twelve paces.
+  while sighting.find(forest, :nearest(viewer.middle + vec2(0, 1.2), 4)) is none {
+    tab.press("right")
+    viewer.middle += vec2(12, 0)
+    expect viewer.middle.x < 420
+  }
+
+  (at, rival) = (viewer.middle, colors.bright(forest.rival_at(viewer.middle)))
+  viewer.draw()
+  match tool {
+    :look => expect tab.count(css(".wolf")) == 0
+    :rain => expect is_like(viewer.color_at(at + vec2(17, 0)), rings.rain_color)
+    :forge => expect is_like(viewer.color_at(at + vec2(13, 0)), rival)
+  }
+
+  tab.press("enter")
+  viewer.draw()
+  match tool {
+    :look => expect tab.count(css(".wolf")) == 1
+    :rain => expect viewer.has_cloud_at(480.0, 300.0)
+    :forge => expect viewer.shows(rival, at)
+  }
 }
 
 test "the table has each pack's figures and the meat's ledger, and a name there follows a wolf" {

@@ -51,12 +51,14 @@ pub fn of_company(wolf: Wolf, lens: Lens) -> Ring {
   }
 }
 
+pub const rain_color = srgb(0x4a78d0)
+
 // How far the tool in hand would reach.
 pub fn of_hand(hand: Hand, forest: Forest) -> List<Ring> {
   at = hand.at else return []
   match hand.tool {
     :look => []
-    :rain => [Ring { at, radius: shower_radius, color: srgb(0x4a78d0).opaque() }]
+    :rain => [Ring { at, radius: shower_radius, color: rain_color.opaque() }]
     :forge => [
       Ring { at, radius: air.reach, color: colors.bright(hand.scent_for(forest, at)).opaque() },
     ]
