@@ -41,12 +41,18 @@ pub fn press(event: KeyEvent) {
 }
 
 // With the focus on the forest, the arrows move the view, + and - zoom it, and Enter uses the tool
-// in the middle of the window.
+// in the middle of the window. Unless the pointer is over the forest, the tool's ring is there too.
 pub fn press_on_forest(event: KeyEvent) {
   (width, height) = (viewpoint.camera.width, viewpoint.camera.height)
-  if gestures.key(event, width, height) is some(motion) { viewpoint.move(motion) }
-  if event.key == "Enter" {
-    session.press(width / 2.0, height / 2.0)
-    session.lift()
+  (x, y) = (width / 2.0, height / 2.0)
+  if gestures.key(event, width, height) is some(motion) {
+    viewpoint.move(motion)
+    if session.hand.at is none { session.hover(x, y) }
   }
+
+  if event.key != "Enter" { return }
+  if session.hand.tool == :look { return viewpoint.follow_at(x, y) }
+
+  session.press(x, y)
+  session.lift()
 }

@@ -26,7 +26,8 @@ pub view Help(on.close) {
     </p>
     <shortcuts.Sheet commands={commands.all}/>
     <p class="muted">
-      "With the focus on the forest, the arrows move, + and − zoom, and Enter uses a tool."
+      "With the focus on the forest, the arrows move, + and − zoom, and Enter uses a tool in "
+      "the middle of the window."
     </p>
   </dialog.Dialog>
 }
