@@ -281,6 +281,27 @@ test "starting over brings fresh snow, and the picture comes back if the GPU is 
   expect fresh.r < fresh.b + 10 and fresh.b > 190
 }
 
+test "prints that were washed away don't come back after the GPU is lost" {
+  set_time_limit(5m)
+  forest = Forest.settled(session.first_seed)
+  at = open_ground(forest, 19)
+  var viewer = open_paused()
+  viewer.close_in(at)
+  viewer.tab.press("r")
+  viewer.click(at)
+  viewer.run_for(2500ms)
+  viewer.tab.lose_gpu(missing_for: 1s)
+  wait(3s)
+  viewer.draw()
+  prints = forest.tracks.prints
+  washed = List
+    .filled_by(prints.size, k => prints[prints.size - 1 - k])
+    .filter(print => land.is_within(print.at, at, 3))
+  for print in washed[..5] {
+    expect lightness(viewer.color_at(print.at - print.heading * 0.12)) > 200
+  }
+}
+
 test "a den has a dark mouth, and a spruce has green boughs" {
   set_time_limit(5m)
   forest = Forest.settled(session.first_seed)
