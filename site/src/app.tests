@@ -12,7 +12,7 @@ import ./looking { Viewer, begin_opening, canvas, is_like, is_red, lightness, op
 import ./report { Report }
 import ./roster
 import ./sighting
-import ./subjects { is_in_front, is_in_the_open, is_in_view, open_ground }
+import ./subjects { den_in_a_grove, is_in_front, is_in_the_open, is_in_view, open_ground }
 
 with test_tabs
 
@@ -300,6 +300,33 @@ test "prints that were washed away don't come back after the GPU is lost" {
   for print in washed[..5] {
     expect lightness(viewer.color_at(print.at - print.heading * 0.12)) > 200
   }
+}
+
+test "after rain, a forgery and a den's move, a new GPU draws the very same picture" {
+  set_time_limit(10m)
+  forest = Forest.settled(session.first_seed)
+  (pack, rained_on) = (den_in_a_grove(forest), vec2(300, 100))
+  viewer = open_paused()
+  name = css(".names span", text: roster.name(pack.id))
+  old_site = viewer.tab.bounding_box(name)
+  viewer.tab.press("r")
+  viewer.click(rained_on)
+  viewer.tab.press("f")
+  viewer.click(pack.den.map(shading.round) + vec2(11, 0))
+  viewer.run_for(11s)
+  viewer.draw()
+  expect viewer.tab.bounding_box(name) != old_site
+
+  places = List.filled_by(64, k => rained_on + vec2(F32(k % 8), F32(k / 8)) * 5 - 18)
+    + trees.plant([])
+      .map(tree => tree.at - vec2(0, 1))
+      .filter(at => land.is_within(at, pack.den, 14))
+  before = places.map(place => viewer.color_at(place))
+  viewer.tab.set_gpu_drawing(false)
+  viewer.tab.lose_gpu(missing_for: 1s)
+  wait(3s)
+  viewer.draw()
+  expect places.map(place => viewer.color_at(place)) == before
 }
 
 test "a den has a dark mouth, and a spruce has green boughs" {

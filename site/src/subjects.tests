@@ -3,6 +3,7 @@ import shading { Vec2, direction, vec2 }
 import ./draw/trees
 import ./forest { Forest }
 import ./land
+import ./pack { Pack }
 import ./roster { PackId }
 import ./wolf { Wolf }
 
@@ -41,4 +42,19 @@ pub fn open_ground(forest: Forest, pack: PackId) -> Vec2 {
   )
   places.first_where(at => forest.tracks.holder_at(at) == pack and is_in_view(forest, at))
     else panic("no open ground")
+}
+
+// A pack whose den has trees cleared round it, and moves if a mark is forged eleven paces east.
+pub fn den_in_a_grove(forest: Forest) -> Pack {
+  uncleared = trees.plant([]).size
+  forest.packs.first_where(pack => {
+    if land.inside(pack.den, 70) != pack.den { return false }
+    if trees.plant([pack.den]).size > uncleared - 5 { return false }
+
+    var forged = copy forest
+    at = pack.den.map(shading.round) + vec2(11, 0)
+    forged.forge(forest.rival_at(at), at)
+    for _ in 0..10 * land.second { forged.step() }
+    forged.packs[pack.id].den != pack.den
+  }) else panic("no such den")
 }
