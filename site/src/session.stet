@@ -4,6 +4,7 @@ import gpu
 import graphics
 import ./draw/scene { Scene }
 import ./draw/sky
+import ./draw/trees { Tree }
 import ./forest { Forest }
 import ./hand { Hand, Tool }
 import ./land { second }
@@ -86,35 +87,39 @@ task find_gpu {
   }
 }
 
-// The forest is a local, so that it outlives a lost GPU and no view has to watch it.
+// The forest and its trees are locals, so that they outlive a lost GPU and no view has to watch
+// them.
 task play {
   run while @screen is some(canvas)
 
   // Settling takes about a second, so the page is given time to show itself first.
   await sleep(50ms)
-  var forest = Forest.settled(first_seed)
+  var forest = Forest.settled(first_seed), woods = woods_of(forest)
   loop {
-    await play_while_gpu_lasts(canvas, edit forest)
+    await play_while_gpu_lasts(canvas, edit forest, edit woods)
     await sleep(100ms)
   }
 }
+
+fn woods_of(forest: Forest) -> List<Tree> { trees.plant(forest.packs.map(pack => pack.den)) }
 
 fn ticks_in(seconds: F64) -> F64 {
   speed = if @is_paused { 0.0 } else if @is_hurrying { hurried_speed } else { 1.0 }
   min(seconds * second * speed, most_ticks_a_frame)
 }
 
-fn play_while_gpu_lasts(canvas: HTMLCanvasElement, edit forest: Forest) {
+fn play_while_gpu_lasts(canvas: HTMLCanvasElement, edit forest: Forest, edit woods: List<Tree>) {
   if @has_gpu != true { return }
 
-  var scene = Scene(forest), last_frame = await Window.next_frame(), lag = 0.0, reported = 0.0
+  var scene = Scene(forest, woods), last_frame = await Window.next_frame(), lag = 0.0, reported = 0.0
   loop {
     now = await Window.next_frame()
     if @has_gpu != true { return }
 
     if @next_seed.take() is some(seed) {
       forest = Forest(seed)
-      scene = Scene(forest)
+      woods = woods_of(forest)
+      scene = Scene(forest, woods)
     }
 
     seconds = (now - last_frame) / 1000.0

@@ -2,14 +2,15 @@
 import shading { Vec2, saturate, smoothstep }
 import ./land { Lattice, second }
 import ./roster { PackId, pack_count }
+import ./scent { rain_aging }
 
 pub const lattice = Lattice(3)
 
 // A pawprint shows for this many ticks.
 pub const print_lifetime = 80 * second
 
-// `heading` has a length of 1.0, and `tick` is when it was made.
-pub data Print { at: Vec2, heading: Vec2, pack: PackId, tick: Int }
+// `heading` has a length of 1.0, and `tick` is when it was made. `wear` is that of its patch then.
+pub data Print { at: Vec2, heading: Vec2, pack: PackId, tick: Int, wear: u32 = 0 }
 
 // `mud` grows as wolves cross the patch. It belongs to one pack, and any other has to tread it out
 // before the patch becomes theirs.
@@ -21,15 +22,22 @@ const held: F32 = 0.12
 const most_mud: F32 = 1.5
 const tread_radius: F32 = 3.5
 
-// The oldest prints come first.
-pub type Tracks { pub readonly prints: Deque<Print>, pub readonly patches: List<Patch> }
+// The oldest prints come first. Rain ages them as it does marks, but there are too many to visit.
+// So `wear` counts, for each patch, the ticks by which rain has aged whatever lay there. It wraps
+// round, and a print is older by as much as it has grown since.
+pub type Tracks {
+  pub readonly prints: Deque<Print>,
+  pub readonly patches: List<Patch>,
+  pub readonly wear: List<u32>,
+}
 
 pub fn Tracks.new() -> Tracks {
-  Tracks { prints: Deque(), patches: List.filled(lattice.cell_count(), Patch {}) }
+  count = lattice.cell_count()
+  Tracks { prints: Deque(), patches: List.filled(count, Patch {}), wear: List.filled(count, 0) }
 }
 
 pub fn Tracks.tread(edit self, print: Print) {
-  @prints.push_back(print)
+  @prints.push_back(Print { ..print, wear: @wear[lattice.cell_of(print.at)] })
   lattice.around(print.at, tread_radius, (cell, middle) => {
     nearness = saturate(1 - (middle - print.at).length() / tread_radius)
     @patches[cell].tread(print.pack, nearness * 0.2)
@@ -52,10 +60,12 @@ pub fn Tracks.snow_over(edit self, now: Int) {
   while @prints.size > 0 and now - @prints[0].tick > print_lifetime { _ = @prints.pop_front() }
 }
 
-// A tick of rain thins the mud, most of all in the middle of the shower.
+// A tick of rain thins the mud, most of all in the middle of the shower, and wears the prints.
 pub fn Tracks.rinse(edit self, at: Vec2, radius: F32) {
   lattice.around(at, radius, (cell, middle) => {
-    @patches[cell].mud *= 1 - 0.3 * smoothstep(radius, radius * 0.6, (middle - at).length())
+    distance = (middle - at).length()
+    @patches[cell].mud *= 1 - 0.3 * smoothstep(radius, radius * 0.6, distance)
+    if distance <= radius - 2 { @wear[cell] = @wear[cell] +% rain_aging }
   })
 }
 

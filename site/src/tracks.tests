@@ -30,3 +30,14 @@ test "snow covers old prints, and frees ground that's no longer walked" {
   for seconds in 81..=90 { tracks.snow_over(seconds * second) }
   expect tracks.prints.size == 0 and tracks.holder_at(place) is none
 }
+
+test "rain wears the prints that lie under it, and none that's made afterward or elsewhere" {
+  var tracks = Tracks()
+  trample(edit tracks, 4, 1)
+  tracks.tread(Print { at: place + vec2(18, 0), heading: vec2(1, 0), pack: 4, tick: 0 })
+  for _ in 0..3 { tracks.rinse(place, 17) }
+  trample(edit tracks, 4, 1)
+
+  prints = List.filled_by(3, k => tracks.prints[k])
+  expect prints.map(print => tracks.wear[lattice.cell_of(print.at)] - print.wear) == [180, 0, 0]
+}

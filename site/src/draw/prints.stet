@@ -3,10 +3,7 @@
 import gpu
 import graphics { RenderPass }
 import shading { Rgb, Vec2, black, mix, smoothstep, srgb, vec2 }
-import ../land
-import ../scent { rain_aging }
-import ../tracks { Print, print_lifetime }
-import ../weather { Shower, shower_radius }
+import ../tracks { Print, Tracks, lattice, print_lifetime }
 import ./batch { Corner }
 import ./colors
 import ./lens { Lens }
@@ -16,35 +13,26 @@ const capacity = 140_000
 const radius: F32 = 0.36
 const mud = srgb(0x6b4423)
 
-// `tick` wraps round, as `Pawprints.tick` does, and their difference is still the print's age.
-data Paw { at: Vec2, heading: Vec2, color: Rgb, tick: u32 }
+// `made` is the tick plus the patch's wear, as they were when the print was made. That wraps round,
+// and the print's age is still by how much it has grown.
+data Paw { at: Vec2, heading: Vec2, color: Rgb, patch: u32, made: u32, age: u32 = 0 }
 
 // `next` is the slot that will be filled next. Prints made up to `tick` have been sent.
 pub type Pawprints { paws: gpu.Buffer<Paw>, next: Size = 0, tick: Int = -1 }
 
 pub fn Pawprints.new() -> Pawprints {
   // A print with no heading has no size, and so isn't seen.
-  unused = Paw { at: Vec2.zero(), heading: Vec2.zero(), color: black, tick: 0 }
+  unused = Paw { at: Vec2.zero(), heading: Vec2.zero(), color: black, patch: 0, made: 0 }
   Pawprints { paws: gpu.Buffer.filled_by(capacity, _ => unused) }
 }
 
-// Rain ages the prints under it, as it does marks. Call this before `catch_up`.
-pub fn Pawprints.rinse(edit self, showers: [Shower], now: Int) {
-  if showers.is_empty() or now == @tick { return }
-
-  aging = u32.wrap((now - @tick) * rain_aging)
-  places = gpu.Buffer.of(showers.map(shower => shower.at))
-  @paws.each((_, edit paw) => {
-    for place in places.items() {
-      if land.is_within(paw.at, place, shower_radius - 2) {
-        paw.tick = paw.tick -% aging
-        return
-      }
-    }
-  })
+pub fn Pawprints.update(edit self, tracks: Tracks, now: Int) {
+  @catch_up(tracks.prints, now)
+  (wear, tick) = (gpu.Buffer.of(tracks.wear), u32.wrap(now))
+  @paws.each((_, edit paw) => { paw.age = tick +% wear.items()[paw.patch] -% paw.made })
 }
 
-pub fn Pawprints.catch_up(edit self, prints: Deque<Print>, now: Int) {
+fn Pawprints.catch_up(edit self, prints: Deque<Print>, now: Int) {
   var first = prints.size
   while first > 0 and prints[first - 1].tick > @tick and prints.size - first < capacity {
     first -= 1
@@ -65,12 +53,16 @@ pub fn Pawprints.catch_up(edit self, prints: Deque<Print>, now: Int) {
 
 fn paw_of(print: Print) -> Paw {
   color = mud.mix(colors.dark(print.pack), 0.45)
-  Paw { at: print.at, heading: print.heading, color, tick: u32.wrap(print.tick) }
+  Paw {
+    at: print.at,
+    heading: print.heading,
+    color,
+    patch: u32(lattice.cell_of(print.at)),
+    made: u32.wrap(print.tick) +% print.wear,
+  }
 }
 
 pub fn Pawprints.draw(self, edit pass: RenderPass, lens: Lens) {
-  now = u32.wrap(@tick)
-
   // From afar a print is drawn larger and fainter, so that it doesn't fall between the pixels.
   reach = max(radius, lens.pixel * 1.2)
   batch.draw(
@@ -79,12 +71,12 @@ pub fn Pawprints.draw(self, edit pass: RenderPass, lens: Lens) {
     @paws,
     :ignore,
     (paw, point) => {
-      if now -% paw.tick > print_lifetime or not lens.sees(paw.at, reach) { return none }
+      if paw.age > print_lifetime or not lens.sees(paw.at, reach) { return none }
 
       Corner { at: paw.at + point.rotate(paw.heading) * reach, point }
     },
     (paw, point) => {
-      freshness = 1 - F32(now -% paw.tick) / print_lifetime
+      freshness = 1 - F32(paw.age) / print_lifetime
       sharp = cover(outline(point), lens.pixel / reach)
       blurred = smoothstep(1, 0.3, point.length()) * min(radius / reach, 0.8)
       shape = mix(sharp, blurred, smoothstep(0.12, 0.3, lens.pixel))

@@ -31,13 +31,13 @@ pub type Scene {
   trees: gpu.Buffer<Tree>,
 }
 
-pub fn Scene.new(forest: Forest) -> Scene {
+pub fn Scene.new(forest: Forest, woods: [Tree]) -> Scene {
   var scene = Scene {
     stains: marks.stains_of([]),
     deer: deer.figures_of([]),
     prints: Pawprints(),
     wash: Wash(),
-    trees: gpu.Buffer.of(trees.plant(forest.packs.map(pack => pack.den))),
+    trees: gpu.Buffer.of(woods),
   }
 
   scene.update(forest)
@@ -48,8 +48,7 @@ pub fn Scene.new(forest: Forest) -> Scene {
 pub fn Scene.update(edit self, forest: Forest) {
   @stains = marks.stains_of(forest.scent.marks)
   @deer = deer.figures_of(forest.herd.deer)
-  @prints.rinse(forest.weather.showers, forest.ticks)
-  @prints.catch_up(forest.tracks.prints, forest.ticks)
+  @prints.update(forest.tracks, forest.ticks)
   @wash.update(forest.tracks.patches)
 }
 

@@ -20,7 +20,7 @@ const top: F32 = 3.1
 // `size` is half its width, in paces. `quirk` is a number from 0.0 to 1.0 that makes it its own.
 pub data Tree { at: Vec2, size: F32, quirk: F32 }
 
-// The dens stand in clearings.
+// The dens begin in clearings.
 pub fn plant(dens: [Vec2]) -> List<Tree> {
   var dice = Dice(7), trees = List<Tree>()
   for _ in 0..5000 {
