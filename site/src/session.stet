@@ -111,7 +111,10 @@ fn ticks_in(seconds: F64) -> F64 {
 fn play_while_gpu_lasts(canvas: HTMLCanvasElement, edit forest: Forest, edit woods: List<Tree>) {
   if @has_gpu != true { return }
 
-  var scene = Scene(forest, woods), last_frame = await Window.next_frame(), lag = 0.0, reported = 0.0
+  var scene = Scene(forest, woods)
+  var last_frame = await Window.next_frame()
+  var lag = 0.0
+  var reported = 0.0
   loop {
     now = await Window.next_frame()
     if @has_gpu != true { return }

@@ -14,7 +14,11 @@ pub view ForestView() {
   fn press(event: PointerEvent) {
     @pointers.press(event)
     @is_using_tool = session.hand.tool != :look and event.button == 0 and @pointers.count() == 1
-    if @is_using_tool { session.press(event.x, event.y, is_finger: event.touch) } else { session.withdraw() }
+    if @is_using_tool {
+      session.press(event.x, event.y, is_finger: event.touch)
+    } else {
+      session.withdraw()
+    }
   }
 
   fn move(event: PointerEvent) {
