@@ -55,13 +55,13 @@ that:
 - Each tick of the forest ages every mark by one, or by sixty within 17 paces of a shower, and removes
   just those that have reached 700.
 - The only marks that a tick adds are fresh, and each lies where a wolf of its own pack was standing.
+  Every wolf that chooses to mark, and is still in its pack when the tick ends, has left one.
 - A wolf chooses to mark just when it's on its way out, smells a stranger or too little of its own
   pack, and has judged the border fifteen times since it last marked.
 - Forging adds one fresh mark, of the chosen pack, and leaves all the others as they were. Nothing
   else that's done to a forest touches a mark.
 
-That a pack lays every mark that its wolves choose is proved, but that the forest keeps them is only
-tested. So are how long a shower lasts, and that a false border stops at the forest's edge.
+How long a shower lasts, and that a false border stops at the forest's edge, are only tested.
 
 **Meat is divided in whole portions, and the remainder is left on the snow** (meat.stet, hunt.stet).
 It's proved that:
@@ -72,6 +72,7 @@ It's proved that:
   and is left where the kill was, for the ravens alone. With no party, all of it is.
 - A wolf that gets a share makes for home, only puts it down within seven paces of its own den, and
   never leaves its pack while it has it. No two wolves have the same number, so none gets another's.
+- A pack's meal takes nothing from another pack's den.
 - Every portion that was ever caught is still on its kill, being carried, in a den, on the snow, or
   eaten by wolves or ravens. The ledger that the page is given adds up to all that has been divided.
 

@@ -60,6 +60,21 @@ spec fn are_a_tick_later(before: Forest, marks: [Mark]) -> Bool {
     }
 }
 
+// Whether every wolf that has just chosen to mark has a fresh mark of its pack where it stood.
+spec fn are_all_kept(before: Forest, packs: [Pack], marks: [Mark]) -> Bool {
+  every pack in packs { has_left_marks(before.packs[pack.id], pack, marks) }
+}
+
+spec fn has_left_marks(before: Pack, pack: Pack, marks: [Mark]) -> Bool {
+  every wolf in pack.wolves {
+    every was in before.wolves {
+      was.id != wolf.id or not wolf.has_marked() or any mark in marks {
+        mark.age == 0 and mark.pack == pack.id and identical(mark.at, was.at)
+      }
+    }
+  }
+}
+
 // Whether each wolf has judged the border from where it stood, by the marks on the snow and the
 // packmates around it. The marks have aged, but none of this tick's new ones is among them.
 spec fn have_all_judged(before: Forest, packs: [Pack]) -> Bool {
@@ -105,6 +120,7 @@ fn den_site(pack: PackId, edit dice: Dice) -> Vec2 {
 pub fn Forest.step(edit self) {
   claim @ticks == old @ticks + 1 and are_a_tick_later(old self, @scent.marks)
 
+  claim are_all_kept(old self, @packs, @scent.marks)
   claim have_all_judged(old self, @packs)
   claim may_move_dens(old self, @packs)
 
@@ -150,6 +166,7 @@ fn is_mealtime(pack: PackId, ticks: Int) -> Bool { (ticks + pack * 3) % (10 * se
 
 fn Forest.move_wolves(edit self) {
   claim @ticks == old @ticks + 1 and are_a_tick_later(old self, @scent.marks)
+  claim are_all_kept(old self, @packs, @scent.marks)
   claim have_all_judged(old self, @packs)
   claim may_move_dens(old self, @packs)
   claim every k, pack in @packs { identical(pack.hunt, (old @packs)[k].hunt) }
@@ -166,6 +183,7 @@ fn Forest.move_wolves(edit self) {
       }
     }
 
+    invariant every k in 0..done { has_left_marks((old @packs)[k], @packs[k], @scent.marks) }
     invariant every k in 0..done { may_move_den((old @packs)[k], @packs[k].den, air.marks) }
 
     pack.step(air, edit @scent, edit @dice)

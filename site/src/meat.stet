@@ -89,6 +89,7 @@ fn hand_out(edit carried: Map<WolfId, Size>, party: Set<WolfId>, share: Size) {
 pub fn Meat.deliver(edit self, wolf: WolfId, pack: PackId) {
   claim @load(wolf) == 0 and @stored[pack] == old @stored[pack] + old @load(wolf)
   claim every other: WolfId { other == wolf or @load(other) == old @load(other) }
+  claim every other: PackId { other == pack or @stored[other] == old @stored[other] }
 
   if @carried.swap_remove(wolf) is some(load) { @stored[pack] += load }
 }
@@ -98,6 +99,7 @@ pub fn Meat.deliver(edit self, wolf: WolfId, pack: PackId) {
 pub fn Meat.serve(edit self, pack: PackId, portions: Size) -> Bool {
   claim result == (old @stored[pack] >= portions)
   claim @stored[pack] == old @stored[pack] - (if result { portions } else { 0 })
+  claim every other: PackId { other == pack or @stored[other] == old @stored[other] }
 
   if @stored[pack] < portions { return false }
   @stored[pack] -= portions

@@ -173,6 +173,9 @@ pub fn Pack.provide(edit self, edit herd: Herd, edit meat: Meat, edit dice: Dice
 pub fn Pack.dine(edit self, edit meat: Meat, edit dice: Dice) {
   claim meat.killed == old meat.killed and identical(meat.carried, old meat.carried)
 
+  // A pack only eats from its own den.
+  claim every other: PackId { other == @id or meat.stored[other] == old meat.stored[other] }
+
   // Any wolf that's here now was here before, or has just been born.
   claim every wolf in @wolves {
     wolf.id >= old @births * pack_count or any was in old @wolves { identical(was, wolf) }

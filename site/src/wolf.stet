@@ -55,6 +55,7 @@ pub spec fn has_same_judgment(before: Wolf, after: Wolf) -> Bool {
   after.smell == before.smell
     and after.companions == before.companions
     and after.verdict == before.verdict
+    and after.has_marked() == before.has_marked()
 }
 
 // Whether it marked when it last judged the border.
