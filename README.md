@@ -9,6 +9,18 @@ and march on each other's marks. By night the scent glows.
     stet run     # serves it at http://127.0.0.1:8080, for a browser that has WebGPU
     stet test    # runs the tests, of which those that look at the picture need Chromium
 
+## Open questions for the owner
+1. **May a lone wolf cross foreign marks to get home?** It does, so that meat gets there and no wolf is
+   stranded for good. If it had to turn back then too, a false border could starve a pack.
+2. **Should dens move, and how far?** The brief doesn't say. A den goes to the middle of all its pack's
+   marks, even those that no wolf has smelled, and its meat goes without being carried. That's up to
+   about 30 paces by itself, but a distant false border can throw it 170, into another pack's land.
+   The move could be limited, or dens could stay put.
+3. **Should every meeting with a stranger leave a mark?** A wolf that marked in the last second and a
+   half turns back without one, which is over a fifth of the time. Marking always would thicken borders.
+4. **May a pack remember?** Its choice to march goes by truces, and by whose mark came first, which is
+   more than any wolf smells. Without that, feuds wouldn't end.
+
 ## What you can do
 - **Look.** Drag and zoom, down to single pawprints. Click a wolf, a headline or a name in the table
   of packs to follow one wolf, and see what it smells and what it makes of that.
@@ -18,6 +30,11 @@ and march on each other's marks. By night the scent glows.
   to dig another.
 - Pause, fast forward, or start over on fresh snow and watch the borders form. `?` lists the keys.
   If your device asks for reduced motion, the forest opens paused.
+
+With the focus on the forest, the arrows move the view and Enter uses the tool in its middle, which
+can't be brought to the very edge. One finger uses a tool, after a fifth of a second or when it's
+lifted, and two move the view. Rain that's called down in a paused forest waits until time runs, and
+hundreds of waiting showers slow the picture.
 
 ## The rules, and what's proved
 **A wolf judges a border only by the marks it smells and the companions it has nearby** (nerve.stet,
@@ -82,7 +99,7 @@ often the wolves and ravens eat are only tested.
 **A den moves when strangers can be smelled from it** (pack.stet). Every ten seconds, a pack that smells
 a stranger at its den digs a new one in the middle of its own marks, unless that's within seven paces.
 Its store of meat goes with it. The faintest whiff will do, so one mark that's forged eleven paces
-away moves about half of the dens. It's proved that a den never moves unless a stranger can be
+away often moves a den. It's proved that a den never moves unless a stranger can be
 smelled there, and never by seven paces or less. That it does move, and where to, are only tested.
 
 **Nothing dies out.** It's proved that there are always 40 packs, each of 3 to 12 wolves, and 30,000
