@@ -9,18 +9,6 @@ and march on each other's marks. By night the scent glows.
     stet run     # serves it at http://127.0.0.1:8080, for a browser that has WebGPU
     stet test    # runs the tests, of which those that look at the picture need Chromium
 
-## Open questions for the owner
-1. **May a lone wolf cross foreign marks to get home?** It does, so that meat gets there and no wolf is
-   stranded for good. If it had to turn back then too, a false border could starve a pack.
-2. **Should dens move, and how far?** The brief doesn't say. A den goes to the middle of all its pack's
-   marks, even those that no wolf has smelled, and its meat goes without being carried. That's up to
-   about 30 paces by itself, but a distant false border can throw it 170, into another pack's land.
-   The move could be limited, or dens could stay put.
-3. **Should every meeting with a stranger leave a mark?** A wolf that marked in the last second and a
-   half turns back without one, which is over a fifth of the time. Marking always would thicken borders.
-4. **May a pack remember?** Its choice to march goes by truces, and by whose mark came first, which is
-   more than any wolf smells. Without that, feuds wouldn't end.
-
 ## What you can do
 - **Look.** Drag and zoom, down to single pawprints. Click a wolf, a headline or a name in the table
   of packs to follow one wolf, and see what it smells and what it makes of that.
@@ -120,11 +108,13 @@ ticks, and the page hasn't been tried on a real GPU.
 - Rain doesn't break the rule that marks only fade with age. It ages them sixty times as fast.
 - A forged mark is an ordinary one, so no wolf can tell it from the real thing.
 - A large party is four or more wolves within nine paces of the one that's judging.
-- A wolf that's heading for its den doesn't stop for strangers, or it could be stranded behind their
-  marks. A wolf also marks wherever its own pack's scent has run out.
-- A pack answers a fresh mark that was laid within its own scent, but not from the rival that it last
-  marched on, for a minute after, and not in a new forest's first 45 seconds. A march only chooses
-  where the wolves go, and each still judges the border for itself.
+- A wolf may cross foreign marks to get home, or it could be stranded behind them.
+- A wolf marks once in a second and a half at most, so it may turn back from a stranger without
+  leaving a mark. It also marks wherever its own pack's scent has run out.
+- A pack's choice to march may use truces, and which mark came first. It answers a fresh mark that was
+  laid within its own scent, but not from the rival that it last marched on, for a minute after, and
+  not in a new forest's first 45 seconds. A march only chooses where the wolves go, and each still
+  judges the border for itself.
 - A fawn is born for each deer that's killed. Trees, snowfall and night are only scenery.
 
 ## The code
