@@ -207,6 +207,21 @@ test "one mark that's forged eleven paces from a den often moves it, within ten 
   expect 15 <= moved <= 30
 }
 
+test "a false border far to the east doesn't draw Hazel's den from home" {
+  set_time_limit(5m)
+  var forest = Forest.settled(1)
+  (hazel, heath) = (17, 18)
+  home = forest.packs[hazel].den
+  expect land.is_within(home, vec2(71, 150), 1)
+
+  for k in 0..71 { forest.forge(hazel, vec2(400, 10 + F32(k) * 4)) }
+  forest.forge(heath, home + vec2(3, 0))
+  for _ in 0..90 * second {
+    forest.step()
+    expect (forest.packs[hazel].den - home).length() <= 45
+  }
+}
+
 // Checks what no one module can see for itself.
 fn expect_order(forest: Forest) {
   wolves = forest.packs.flat_map(pack => pack.wolves)

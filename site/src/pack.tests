@@ -52,6 +52,37 @@ test "a den stays if the middle of its pack's marks is within seven paces" {
   expect pack.den == vec2(108, 100)
 }
 
+// Where pack 0's den is once it has thought of moving, if these are the only marks.
+fn den_among(marks: [Mark], from: Vec2 = den) -> Vec2 {
+  var dice = Dice(1), pack = Pack(0, from, edit dice)
+  pack.move_den_if_overrun(Air.of(marks), marks)
+  pack.den
+}
+
+// Fresh marks that lie due east or west of the den.
+fn marks_at(x: F32, pack: PackId, count: Size = 1) -> List<Mark> {
+  List.filled(count, Mark { number: 0, pack, at: vec2(x, 100), age: 0 })
+}
+
+test "a den moves toward its pack's marks nearby, by twenty paces at most" {
+  stranger = marks_at(95, 1)
+  expect den_among(stranger + marks_at(120, 0, count: 3) + marks_at(400, 0, count: 50))
+    == vec2(115, 100)
+  expect den_among(stranger + marks_at(140, 0, count: 3)) == vec2(120, 100)
+}
+
+test "a mark that's 45 paces from a den draws it, and one that's 46 doesn't" {
+  expect den_among(marks_at(95, 1) + marks_at(145, 0)) == vec2(120, 100)
+  expect den_among(marks_at(95, 1) + marks_at(146, 0)) == den
+}
+
+test "a den moves only to where strangers smell weaker, and stays on a tie" {
+  own = marks_at(120, 0)
+  expect den_among(own + marks_at(111, 1)) == den
+  expect den_among(own + marks_at(105, 1)) == den
+  expect den_among(own + marks_at(104, 1)) == vec2(110, 100)
+}
+
 test "a wolf's companions are the packmates within nine paces, not counting itself" {
   var dice = Dice(1), scent = Scent(), pack = Pack(0, den, edit dice), wolves = List<Wolf>()
   for birth, x in [100, 108, 116, 126] {
