@@ -65,8 +65,9 @@ pub spec fn is_smell_of(smell: Smell, marks: [Mark], at: Vec2, pack: PackId) -> 
     and smell.foreign == marks.sum(mark => if mark.pack != pack { whiff(mark, at) } else { 0 })
 }
 
-pub spec fn smells_of_strangers(marks: [Mark], at: Vec2, pack: PackId) -> Bool {
-  marks.sum(mark => if mark.pack != pack { whiff(mark, at) } else { 0 }) > 0
+// How strongly a place smells of all the packs but this one.
+pub spec fn strangers_at(marks: [Mark], at: Vec2, pack: PackId) -> Int {
+  marks.sum(mark => if mark.pack != pack { whiff(mark, at) } else { 0 })
 }
 
 pub fn Air.sniff(self, at: Vec2, pack: PackId) -> Sniff {

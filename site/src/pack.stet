@@ -1,6 +1,6 @@
 // A pack: its den and its wolves.
 import shading { Vec2 }
-import ./air { Air, is_smell_of, smells_of_strangers }
+import ./air { Air, is_smell_of, strangers_at }
 import ./dice { Dice }
 import ./dispute { Disputes }
 import ./herd { Herd }
@@ -205,10 +205,13 @@ fn Pack.lose_wolf(edit self, meat: Meat) {
   _ = @wolves.remove(leaver)
 }
 
-// A den stays where it is unless a stranger can be smelled there, and never moves only a little.
+// A den only moves to where strangers smell weaker. It goes more than seven paces, and no more than
+// twenty, give or take rounding.
 pub spec fn may_move_den(pack: Pack, to: Vec2, marks: [Mark]) -> Bool {
   identical(to, pack.den)
-    or (smells_of_strangers(marks, pack.den, pack.id) and not land.is_within(to, pack.den, 7))
+    or (0 <= strangers_at(marks, to, pack.id) < strangers_at(marks, pack.den, pack.id)
+      and not land.is_within(to, pack.den, 7)
+      and land.is_within(to, pack.den, 20.01))
 }
 
 // A pack whose den smells of strangers digs a new one in the middle of its own marks.

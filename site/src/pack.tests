@@ -83,6 +83,53 @@ test "a den moves only to where strangers smell weaker, and stays on a tie" {
   expect den_among(own + marks_at(104, 1)) == vec2(110, 100)
 }
 
+// A den anywhere, with marks of three packs and all ages, of which more lie near it than far off.
+fn scattered(edit dice: Dice) -> (Vec2, List<Mark>) {
+  home = land.inside(vec2(dice.roll(), dice.roll()) * land.size, 7)
+  var marks = List<Mark>()
+  for number in 0..dice.pick(0, 24) {
+    pack = max(dice.pick(0, 3) - 1, 0)
+    furthest: F32 = if dice.chance(0.2) { 400 } else if pack == 0 { 70 } else { 25 }
+    at = land.inside(home + dice.direction() * dice.between(0, furthest), 0)
+    marks.push(Mark { number, pack, at, age: dice.pick(0, 699) })
+  }
+
+  (home, marks)
+}
+
+// The rule for a den's move, in the owner's words and with none of the forest's own sums.
+fn modeled_den(home: Vec2, marks: [Mark]) -> Vec2 {
+  places = [home]
+    + marks.filter(mark => mark.pack == 0 and (mark.at - home).length() <= 45).map(mark => mark.at)
+  var sum = vec2(0, 0)
+  for place in places { sum += place }
+
+  mean = (sum / F32(places.size)).max(vec2(7, 7)).min(vec2(473, 293))
+  paces = (mean - home).length()
+  site = if paces > 20 { home.mix(mean, 20 / paces) } else { mean }
+  if paces > 7 and modeled_smell(site, marks) < modeled_smell(home, marks) { site } else { home }
+}
+
+fn modeled_smell(at: Vec2, marks: [Mark]) -> Int {
+  marks.filter(mark => mark.pack != 0).sum(mark => {
+    strength = 1 - F32(mark.age) / 700 - (mark.at - at).length_squared() / 169
+    (strength * 100).to_int_clamped(0, 100)
+  })
+}
+
+test "among any marks, a den goes where a plain model says, and no far mark has a say" (seed: u32) {
+  var dice = Dice(seed), moves = 0
+  for _ in 0..200 {
+    (home, marks) = scattered(edit dice)
+    to = den_among(marks, from: home)
+    expect to == den_among(marks.filter(mark => (mark.at - home).length() < 45.001), from: home)
+    expect (to - modeled_den(home, marks)).length() < 0.001
+    if to != home { moves += 1 }
+  }
+
+  expect moves > 20
+}
+
 test "a wolf's companions are the packmates within nine paces, not counting itself" {
   var dice = Dice(1), scent = Scent(), pack = Pack(0, den, edit dice), wolves = List<Wolf>()
   for birth, x in [100, 108, 116, 126] {
