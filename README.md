@@ -84,11 +84,16 @@ It's proved that:
 That wolves catch deer at all, that packmates come to a kill, that a carrier reaches its den, and how
 often the wolves and ravens eat are only tested.
 
-**A den moves when strangers can be smelled from it** (pack.stet). Every ten seconds, a pack that smells
-a stranger at its den digs a new one in the middle of its own marks, unless that's within seven paces.
-Its store of meat goes with it. The faintest whiff will do, so one mark that's forged eleven paces
-away often moves a den. It's proved that a den never moves unless a stranger can be
-smelled there, and never by seven paces or less. That it does move, and where to, are only tested.
+**A den moves away from strangers, and stays near home** (pack.stet). Every ten seconds, a pack that
+smells a stranger at its den takes the mean place of the den and its own marks within 45 paces, kept
+seven paces inside the forest. If that's within seven paces it stays, and if it's over 20 away the site
+is 20 paces toward it. It moves, with its meat, only if strangers smell weaker at the site. One mark
+that's forged eleven paces east of a den moves about one den in four. It's proved that:
+- In any tick, a den that moves goes more than seven paces and no more than 20.01, to a place in the
+  forest where strangers, all told, smell weaker.
+- When a pack considers moving, no mark that's more than 45 paces from its den has any say.
+
+That the site is the one given above, and that a pack considers it every ten seconds, are only tested.
 
 **Nothing dies out.** It's proved that there are always 40 packs, each of 3 to 12 wolves, and 30,000
 deer.

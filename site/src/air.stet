@@ -70,6 +70,21 @@ pub spec fn strangers_at(marks: [Mark], at: Vec2, pack: PackId) -> Int {
   marks.sum(mark => if mark.pack != pack { whiff(mark, at) } else { 0 })
 }
 
+pub spec fn marks_near(marks: [Mark], den: Vec2) -> [Mark] {
+  marks.filter(mark => land.is_within(mark.at, den, 45))
+}
+
+// No mark that's over 45 paces from a den can be smelled anywhere that the den might move to.
+pub proof fn far_marks_are_not_smelled(marks: [Mark], den: Vec2, at: Vec2, pack: PackId) {
+  require land.has(den), land.has(at), land.is_within(at, den, 20.01)
+  claim strangers_at(marks_near(marks, den), at, pack) == strangers_at(marks, at, pack)
+
+  prove every mark in marks { land.is_within(mark.at, den, 45) or whiff(mark, at) == 0 } by {
+    beyond_home(mark.at, den, at)
+    out_of_reach(mark, at)
+  }
+}
+
 pub fn Air.sniff(self, at: Vec2, pack: PackId) -> Sniff {
   claim is_smell_of(result.smell, @marks, at, pack)
   claim (result.stranger is none) == (result.smell.foreign == 0)

@@ -63,8 +63,7 @@ test "a territory is washed with its pack's color, and has muddy prints in it" {
 
   prints = forest.tracks.prints
   latest = List.filled_by(2000, k => prints[prints.size - 2000 + k])
-  print =
-    latest.first_where(it => it.pack == 19 and is_in_view(forest, it.at)) else panic("no print")
+  print = latest.first_where(it => is_in_view(forest, it.at)) else panic("no print")
   viewer.close_in(print.at)
   pad = viewer.color_at(print.at - print.heading * 0.12)
   expect lightness(pad) + 30
@@ -96,7 +95,9 @@ test "a kill reddens the snow, and each portion that's left of one lies there" {
     k => is_red(viewer.color_at(kill.at + direction(F32(k) * 0.8) * 0.7))
   )
 
-  left = forest.meat.scraps.last_where(it => is_in_view(forest, it.at)) else panic("no scraps")
+  // Until they land, the ravens may fly in front of a portion.
+  left = forest.meat.scraps.last_where(it => it.seconds >= 4 and is_in_view(forest, it.at))
+    else panic("no scraps")
   viewer.close_in(left.at)
   for k in 0..=i32(left.portions) {
     expect viewer.shows(kills.flesh, left.at + kills.portion_place(k)) == (k < left.portions)
@@ -380,19 +381,19 @@ test "the page counts the wolves, and writes each pack's name under its den" {
 
 test "a forged mark brings a headline, and a ring where the pack will march" {
   set_time_limit(5m)
-  at = open_ground(Forest.settled(session.first_seed), 19)
+  at = open_ground(Forest.settled(session.first_seed), 20)
   var viewer = open_paused()
   viewer.close_in(at)
-  expect not viewer.tab.is_visible("Hemlock smells Alder on its land")
+  expect not viewer.tab.is_visible("Hollow smells Alder on its land")
 
   viewer.tab.click("Forge")
   viewer.tab.type("Whose scent", "Alder's scent")
   viewer.click(at)
   viewer.run_for(4s)
   viewer.draw()
-  expect viewer.tab.is_visible("Hemlock smells Alder on its land")
+  expect viewer.tab.is_visible("Hollow smells Alder on its land")
 
-  ring = colors.bright(19).mix(colors.dark(19), 0.6)
+  ring = colors.bright(20).mix(colors.dark(20), 0.6)
   around = List.filled_by(20, k => viewer.color_at(at + direction(F32(k) * 0.314) * 5))
   expect 5 <= around.count(color => is_like(color, ring)) < 20
 }

@@ -187,7 +187,7 @@ test "a mark that's forged in a pack's land starts a dispute, where there would 
   expect tried > 25 and provoked * 10 >= tried * 8 and unprovoked * 10 <= tried
 }
 
-test "one mark that's forged eleven paces from a den often moves it, within ten seconds" {
+test "one mark that's forged eleven paces away moves about one den in four, within ten seconds" {
   set_time_limit(2m)
   start = Forest.settled(1)
   var untouched = copy start, moved = 0
@@ -204,7 +204,7 @@ test "one mark that's forged eleven paces from a den often moves it, within ten 
     if forged.packs[pack.id].den != pack.den { moved += 1 }
   }
 
-  expect 15 <= moved <= 30
+  expect 7 <= moved <= 13
 }
 
 test "a false border far to the east doesn't draw Hazel's den from home" {

@@ -13,13 +13,21 @@ pub fn inside(at: Vec2, margin: F32) -> Vec2 {
   vec2(clamp(at.x, margin, size.x - margin), clamp(at.y, margin, size.y - margin))
 }
 
+pub fn has(at: Vec2) -> Bool { 0 <= at.x <= width and 0 <= at.y <= height }
+
 pub fn is_within(a: Vec2, b: Vec2, distance: F32) -> Bool {
   (dx, dy) = (a.x - b.x, a.y - b.y)
   dx * dx + dy * dy <= distance * distance
 }
 
 // The direction from one place to another, with a length of 1.0.
-pub fn toward(from: Vec2, to: Vec2) -> Vec2 { (to - from).normalize_or_zero() }
+pub fn toward(from: Vec2, to: Vec2) -> Vec2 {
+  claim if has(from) and has(to) and not is_within(to, from, 1) {
+    0.9999 <= result.length_squared() <= 1.0001
+  }
+
+  (to - from).normalize_or_zero()
+}
 
 // A way to cut the forest into square cells, which are numbered in rows from the top.
 pub data Lattice { spacing: F32, columns: Size, rows: Size }

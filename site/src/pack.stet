@@ -1,6 +1,6 @@
 // A pack: its den and its wolves.
 import shading { Vec2 }
-import ./air { Air, is_smell_of, strangers_at }
+import ./air { Air, far_marks_are_not_smelled, is_smell_of, marks_near, strangers_at }
 import ./dice { Dice }
 import ./dispute { Disputes }
 import ./herd { Herd }
@@ -20,6 +20,11 @@ pub const company_radius = 9
 
 const den_radius = 7
 
+// Only the marks that are this near a den have a say in where it moves to.
+const home_radius = 45
+
+const longest_move = 20
+
 // Raising a pup takes this many portions.
 const pup_cost = 8
 
@@ -34,6 +39,8 @@ pub type Pack {
 }
   // No pack ever dies out, or grows without limit.
   claim fewest_wolves <= @wolves.size <= most_wolves
+  // No den is ever outside the forest.
+  claim land.has(@den)
   // Nothing sends a wolf out again after it has turned back, until it next judges the border.
   claim every wolf in @wolves { is_heedful(wolf) }
   // No two wolves in the forest have the same number, so none can get another's meat.
@@ -49,6 +56,8 @@ pub type Pack {
   claim every method except [move_den_if_overrun] { identical(@den, old @den) }
 
 pub fn Pack.new(id: PackId, den: Vec2, edit dice: Dice) -> Pack {
+  require land.has(den)
+
   var wolves = List<Wolf>()
   for birth in 0..dice.pick(5, 10) { wolves.push(newborn(id, birth, den, edit dice)) }
 
@@ -214,18 +223,57 @@ pub spec fn may_move_den(pack: Pack, to: Vec2, marks: [Mark]) -> Bool {
       and land.is_within(to, pack.den, 20.01))
 }
 
-// A pack whose den smells of strangers digs a new one in the middle of its own marks.
+// A pack whose den smells of strangers digs a new one among its own marks, if they smell weaker
+// there.
 pub fn Pack.move_den_if_overrun(edit self, air: Air, marks: [Mark]) {
   claim identical(self, Pack { ..old self, den: @den })
   claim may_move_den(old self, @den, air.marks)
 
-  if air.sniff(@den, @id).smell.foreign == 0 { return }
+  // Where it goes is settled by the marks within 45 paces alone.
+  spec smelled = marks_near(air.marks, old @den)
+  spec middle = (old self).middle_of(marks_near(marks, old @den))
+  spec offered = site_toward(old @den, middle) else old @den
+  claim if strangers_at(smelled, offered, @id) < strangers_at(smelled, old @den, @id) {
+    identical(@den, offered)
+  } else {
+    identical(@den, old @den)
+  }
+
+  proof far_marks_are_not_smelled(air.marks, @den, @den, @id)
+  proof far_marks_are_not_smelled(air.marks, @den, offered, @id)
+  strangers = air.sniff(@den, @id).smell.foreign
+  if strangers == 0 { return }
+
+  nearby = marks.filter(mark => land.is_within(mark.at, @den, home_radius))
+  prove identical(nearby, marks_near(marks, @den))
+  site = site_toward(@den, @middle_of(nearby)) else return
+  if air.sniff(site, @id).smell.foreign < strangers { @den = site }
+}
+
+// The mean place of the den and the pack's own marks, kept clear of the forest's edge.
+fn Pack.middle_of(self, marks: [Mark]) -> Vec2 {
+  proved require every mark in marks { land.is_within(mark.at, @den, 45) }
+  claim 7 <= result.x <= 473 and 7 <= result.y <= 293
 
   var sum = @den, count: F32 = 1
   for mark in marks {
+    invariant not sum.x.is_nan() and not sum.y.is_nan() and count.is_finite() and count >= 1
+
     if mark.pack == @id { (sum, count) = (sum + mark.at, count + 1) }
   }
 
-  middle = land.inside(sum / count, den_radius)
-  if not land.is_within(middle, @den, den_radius) { @den = middle }
+  land.inside(sum / count, den_radius)
+}
+
+// As far toward a place as a den can move at once. It's none if that isn't worth the digging.
+fn site_toward(den: Vec2, place: Vec2) -> Vec2? {
+  proved require land.has(den) and 7 <= place.x <= 473 and 7 <= place.y <= 293
+  claim if result is some(site) { land.has(site) }
+  claim if result is some(site) { land.is_within(site, den, 20.01) }
+  claim if result is some(site) { not land.is_within(site, den, 7) }
+
+  if land.is_within(place, den, den_radius) { return none }
+  if land.is_within(place, den, longest_move) { return place }
+
+  den + land.toward(den, place) * longest_move
 }

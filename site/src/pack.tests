@@ -37,7 +37,7 @@ test "a den only moves once strangers can be smelled from it" {
 
   scent.lay(1, vec2(95, 100))
   pack.move_den_if_overrun(Air.of(scent.marks), scent.marks)
-  expect pack.den == vec2(130, 100)
+  expect pack.den == vec2(120, 100)
 }
 
 test "a den stays if the middle of its pack's marks is within seven paces" {

@@ -86,3 +86,17 @@ proof fn too_faint(strength: F32, squared: F32) {
     ((strength - squared / 169) * 100).to_int_clamped(0, 100) == 0
   }
 }
+
+proof fn beyond_home(mark: Vec2, den: Vec2, at: Vec2) {
+  require land.has(den), land.has(at), land.is_within(at, den, 20.01)
+  claim land.is_within(mark, den, 45) or is_far(mark.x - at.x) or is_far(mark.y - at.y)
+
+  if is_far(mark.x - at.x) or is_far(mark.y - at.y) { return }
+
+  // The den's move can't be long both across and down, so the mark lies in one of two boxes.
+  (moved, gap) = (at - den, mark - den)
+  prove -20.1 <= moved.x <= 20.1 and -20.1 <= moved.y <= 20.1
+  prove -15 <= moved.x <= 15 or -15 <= moved.y <= 15
+  prove -34 <= gap.x <= 34 and -34 <= gap.y <= 34
+  prove -29 <= gap.x <= 29 or -29 <= gap.y <= 29
+}
