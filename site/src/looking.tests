@@ -103,6 +103,22 @@ pub fn Viewer.click(self, place: Vec2) {
   @tab.pointer_up()
 }
 
+// Drags the pointer through these places, and leaves it held on the last.
+pub fn Viewer.sweep(self, places: [Vec2]) {
+  @point_at(places[0])
+  @tab.pointer_down()
+  for place in places[1..] { @point_at(place) }
+}
+
+// Places in even rows over a third of the forest, from (90, 110) to (385, 209).
+pub fn rows_of_places(columns: Size, rows: Size) -> List<Vec2> {
+  spacing = vec2(295 / F32(columns - 1), 99 / F32(rows - 1))
+  List.filled_by(
+    columns * rows,
+    k => vec2(90, 110) + vec2(F32(k % columns), F32(k / columns)) * spacing,
+  )
+}
+
 pub fn Viewer.put_finger_on(self, place: Vec2, finger: Int = 1) {
   (x, y) = @pixel_of(place)
   @tab.finger_down(canvas, x, y, finger: finger)
