@@ -8,6 +8,7 @@ and march on each other's marks. By night the scent glows.
 
     stet run     # serves it at http://127.0.0.1:8080, for a browser that has WebGPU
     stet test    # runs the tests, of which those that look at the picture need Chromium
+    slow/rain_frames.py    # times frames under 600 showers, which takes minutes
 
 ## What you can do
 - **Look.** Drag and zoom, down to single pawprints. Click a wolf, a headline or a name in the table
@@ -21,8 +22,7 @@ and march on each other's marks. By night the scent glows.
 
 With the focus on the forest, the arrows move the view and Enter uses the tool in its middle, which
 can't be brought to the very edge. One finger uses a tool, after a fifth of a second or when it's
-lifted, and two move the view. Rain that's called down in a paused forest waits until time runs, and
-hundreds of waiting showers slow the picture.
+lifted, and two move the view. Rain that's called down in a paused forest waits until time runs.
 
 ## The rules, and what's proved
 **A wolf judges a border only by the marks it smells and the companions it has nearby** (nerve.stet,

@@ -8,7 +8,9 @@ import ./draw/trees
 import ./forest { Forest }
 import ./hand { Tool }
 import ./land
-import ./looking { Viewer, begin_opening, canvas, is_like, is_red, lightness, open_paused }
+import ./looking {
+  Viewer, begin_opening, canvas, is_like, is_red, lightness, open_paused, rows_of_places,
+}
 import ./report { Report }
 import ./roster
 import ./sighting
@@ -140,6 +142,29 @@ test "a click with the rain puts a dark cloud there, and nowhere else" {
   viewer.draw()
   expect viewer.mean_color_around(vec2(300, 100)).r < 140
   expect viewer.mean_color_around(vec2(335, 100)).r > 160
+}
+
+test "a paused forest shows every shower, and none is left in the picture once they're over" {
+  set_time_limit(10m)
+  viewer = open_paused()
+  places = rows_of_places(4, 2).reversed()
+  viewer.tab.press("r")
+
+  // The second half is painted over a picture that already has the first.
+  for half in places.chunks(4) {
+    viewer.sweep(half)
+    viewer.tab.pointer_up()
+    viewer.draw()
+  }
+
+  samples = places.map(place => viewer.pixel_of(place))
+  expect samples.all(((x, y)) => viewer.has_cloud_at(x, y))
+
+  viewer.run_for(2500ms)
+  viewer.click(vec2(300, 50))
+  viewer.draw()
+  expect viewer.has_cloud_at(600.0, 100.0)
+  expect not samples.any(((x, y)) => viewer.has_cloud_at(x, y))
 }
 
 test "a click that comes before the first picture lands under the pointer" {

@@ -139,6 +139,17 @@ test "a shower washes away the scent and the mud under it, and leaves the rest" 
   )
 }
 
+test "600 showers that are called down together wash away every mark within 17 paces of one" {
+  set_time_limit(5m)
+  var forest = Forest.settled(1)
+  places = List.filled_by(600, k => vec2(90 + F32(k % 60) * 5, 110 + F32(k / 60) * 11))
+  under = forest.scent.marks.filter(mark => places.any(at => (at - mark.at).length() <= 17))
+  doomed = Set.of(under.map(mark => mark.number))
+  for place in places { forest.rain_on(place) }
+  run_for(edit forest, 2)
+  expect doomed.size > 500 and not forest.scent.marks.any(mark => doomed.has(mark.number))
+}
+
 test "a shower falls for two seconds, and then a mark that's forged there lasts for seventy" {
   var forest = Forest(1)
   at = vec2(240, 150)

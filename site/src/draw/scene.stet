@@ -15,7 +15,7 @@ import ./kills
 import ./lens { Lens }
 import ./marks { Stain }
 import ./prints { Pawprints }
-import ./rain
+import ./rain { Clouds }
 import ./rings
 import ./sky
 import ./territories { Wash }
@@ -28,6 +28,7 @@ pub type Scene {
   deer: gpu.Buffer<deer.Figure>,
   prints: Pawprints,
   wash: Wash,
+  clouds: Clouds,
   trees: gpu.Buffer<Tree>,
 }
 
@@ -37,6 +38,7 @@ pub fn Scene.new(forest: Forest, woods: [Tree]) -> Scene {
     deer: deer.figures_of([]),
     prints: Pawprints(),
     wash: Wash(),
+    clouds: Clouds(),
     trees: gpu.Buffer.of(woods),
   }
 
@@ -50,6 +52,7 @@ pub fn Scene.update(edit self, forest: Forest) {
   @deer = deer.figures_of(forest.herd.deer)
   @prints.update(forest.tracks, forest.ticks)
   @wash.update(forest.tracks.patches)
+  @clouds.update(forest.weather.showers, forest.ticks)
 }
 
 // The shaders' clock starts over once an hour, before an F32 gets too coarse for it.
@@ -79,7 +82,7 @@ pub fn Scene.draw(
     pass.camera = view
     @draw_ground(edit pass, lens, forest)
     @draw_standing(edit pass, lens, forest, followed)
-    rain.draw(edit pass, lens, forest.weather.showers)
+    @clouds.draw(edit pass, lens)
     sky.shade(edit pass, lens)
 
     // What follows isn't dimmed by the night.
