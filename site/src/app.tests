@@ -495,6 +495,43 @@ test "with the keyboard alone, each tool can be aimed and used" {
   }
 }
 
+test "the arrows carry the ring to the forest's corner, and it comes back before the view moves" {
+  set_time_limit(10m)
+  is_close = each(false, true)
+  var viewer = open_paused()
+  (tab, corner, alder) = (viewer.tab, vec2(480, 0), colors.bright(0))
+  tab.press("f")
+  tab.type("Whose scent", "Alder's scent")
+  tab.focus(canvas)
+
+  // Most of the way is covered before the view is right in, where it would take 140 presses.
+  if is_close {
+    for _ in 0..5 {
+      tab.press("+")
+      for key in ["right", "up"] {
+        for _ in 0..5 { tab.press(key) }
+      }
+    }
+
+    viewer = Viewer { tab, middle: corner + vec2(-480, 300) / 28, scale: 28 }
+  }
+
+  for key in ["right", "up"] {
+    for _ in 0..6 { tab.press(key) }
+  }
+
+  tab.press("enter")
+  viewer.draw()
+  expect is_red(viewer.color_at(corner + vec2(-0.2, 0.2)))
+  expect is_like(viewer.color_at(corner + vec2(-13, 0.2)), alder)
+
+  // An arrow's step is a tenth of the window.
+  tab.press("left")
+  viewer.draw()
+  expect is_red(viewer.color_at(corner + vec2(-0.2, 0.2)))
+  expect is_like(viewer.color_at(corner + vec2(-13 - 96 / viewer.scale, 0.2)), alder)
+}
+
 test "the table has each pack's figures and the meat's ledger, and a name there follows a wolf" {
   set_time_limit(5m)
   forest = Forest.settled(session.first_seed)
