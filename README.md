@@ -20,9 +20,13 @@ and march on each other's marks. By night the scent glows.
 - Pause, fast forward, or start over on fresh snow and watch the borders form. `?` lists the keys.
   If your device asks for reduced motion, the forest opens paused.
 
-With the focus on the forest, the arrows move the view and Enter uses the tool in its middle, which
-can't be brought to the very edge. One finger uses a tool, after a fifth of a second or when it's
-lifted, and two move the view. Rain that's called down in a paused forest waits until time runs.
+With the focus on the forest, the arrows move the view, with the ring in its middle. Where the view
+stops they carry the ring on to the forest's edge, and going back it returns to the middle before the
+view moves. So it does if the view is zoomed, or moved in any other way. Enter uses the tool at the
+ring. An arrow takes the ring from a pointer that isn't held down, until the pointer next moves.
+
+One finger uses a tool, after a fifth of a second or when it's lifted, and two move the view. Rain
+that's called down in a paused forest waits until time runs.
 
 ## The rules, and what's proved
 **A wolf judges a border only by the marks it smells and the companions it has nearby** (nerve.stet,

@@ -482,6 +482,7 @@ test "with the keyboard alone, each tool can be aimed and used" {
   viewer.draw()
   match tool {
     :look => expect tab.count(css(".wolf")) == 0
+      and is_like(viewer.color_at(at + vec2(5, 0)), rings.look_color)
     :rain => expect is_like(viewer.color_at(at + vec2(17, 0)), rings.rain_color)
     :forge => expect is_like(viewer.color_at(at + vec2(13, 0)), rival)
   }
@@ -530,6 +531,17 @@ test "the arrows carry the ring to the forest's corner, and it comes back before
   viewer.draw()
   expect is_red(viewer.color_at(corner + vec2(-0.2, 0.2)))
   expect is_like(viewer.color_at(corner + vec2(-13 - 96 / viewer.scale, 0.2)), alder)
+}
+
+test "Enter acts at the ring, which an arrow takes from a pointer that's at rest" {
+  set_time_limit(5m)
+  viewer = open_paused()
+  viewer.point_at(vec2(350, 60))
+  viewer.tab.press_in(canvas, "r")
+  for key in ["enter", "left", "enter"] { viewer.tab.press(key) }
+  viewer.draw()
+  expect viewer.has_cloud_at(700.0, 120.0) and viewer.has_cloud_at(384.0, 300.0)
+  expect not viewer.has_cloud_at(480.0, 300.0)
 }
 
 test "the table has each pack's figures and the meat's ledger, and a name there follows a wolf" {

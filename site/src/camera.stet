@@ -6,11 +6,13 @@ import ./land
 
 pub const closest = 14.0
 
-// `width` and `height` are the window's, in CSS pixels.
+// `width` and `height` are the window's, in CSS pixels. `nudged_to` is where the arrows have taken
+// the keyboard's aim, unless something else has moved the view since.
 pub type Camera {
   pub readonly zoom: Zoom = Zoom(),
   pub readonly width: F64,
   pub readonly height: F64,
+  nudged_to: Vec2? = none,
 }
 
 pub fn Camera.new(width: F64, height: F64) -> Camera { Camera { width, height } }
@@ -23,6 +25,7 @@ fn Camera.extents(self) -> (Extent, Extent) {
 pub fn Camera.follow(edit self, motion: Motion) {
   (across, down) = @extents()
   @zoom.follow(motion, across, down, closest)
+  @nudged_to = none
 }
 
 // Zooms about the middle of the window. Even a factor of 1.0 brings the view back inside the
@@ -61,4 +64,21 @@ pub fn Camera.glide(edit self, to: Vec2, fraction: F64) {
   @follow(Motion { x, y, dx: (@width / 2.0 - x) * fraction, dy: (@height / 2.0 - y) * fraction })
 }
 
+pub fn Camera.middle(self) -> Vec2 { @place_at(@width / 2.0, @height / 2.0) }
+
+// The place that the keyboard is aiming at.
+pub fn Camera.aim(self) -> Vec2 { @nudged_to else @middle() }
+
+// Slides the forest this many pixels under the aim, which stops at its edge. The view keeps the aim
+// as near its middle as it can.
+pub fn Camera.nudge(edit self, dx: F64, dy: F64) {
+  (x, y) = @pixel_of(@aim())
+  place = land.inside(@place_at(x - dx, y - dy), 0)
+  @glide(place, 1.0)
+  @nudged_to = place
+}
+
 pub fn Camera.paces_per_pixel(self) -> F32 { @view().size.y / F32(max(@height, 1.0)) }
+
+// How far a click may miss a wolf by, in paces. A finger may miss by some way.
+pub fn Camera.leeway(self) -> F32 { 3 + @paces_per_pixel() * 16 }

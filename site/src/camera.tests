@@ -5,12 +5,10 @@ type Tenths = Int where 0 <= it <= 10
 // Presses an arrow, which is given as a step of one along an axis.
 fn press(edit camera: Camera, arrow: Vec2) {
   (dx, dy) = (F64(arrow.x) * camera.width / -10.0, F64(arrow.y) * camera.height / -10.0)
-  camera.follow(Motion { x: camera.width / 2.0, y: camera.height / 2.0, dx, dy })
+  camera.nudge(dx, dy)
 }
 
 fn middle_of(camera: Camera) -> Vec2 { camera.place_at(camera.width / 2.0, camera.height / 2.0) }
-
-fn ring_of(camera: Camera) -> Vec2 { middle_of(camera) }
 
 test "in any window and at any zoom, the arrows bring the ring within a step of any place" (
   width: Side,
@@ -25,19 +23,19 @@ test "in any window and at any zoom, the arrows bring the ring within a step of 
   for (east, south) in places {
     place = vec2(F32(east), F32(south)) / 10 * land.size
     for axis in [vec2(1, 0), vec2(0, 1)] {
-      presses = (place - ring_of(camera)).dot(axis) / step.dot(axis)
+      presses = (place - camera.aim()).dot(axis) / step.dot(axis)
       arrow = axis * shading.sign(presses)
       for _ in 0..presses.abs().ceil().to_int_clamped(0, 9999) {
         was = middle_of(camera)
         press(edit camera, arrow)
 
         // The ring stays in the forest and in the window, and the view never moves ahead of it.
-        offset = ring_of(camera) - middle_of(camera)
-        expect land.has(ring_of(camera)) and (offset / step).max_abs_component() < 5.01
+        offset = camera.aim() - middle_of(camera)
+        expect land.has(camera.aim()) and (offset / step).max_abs_component() < 5.01
         expect (middle_of(camera) - was).length() < 0.001 or offset.dot(arrow) > -0.001
       }
     }
 
-    expect ((place - ring_of(camera)) / step).max_abs_component() < 1.01
+    expect ((place - camera.aim()) / step).max_abs_component() < 1.01
   }
 }

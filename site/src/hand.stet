@@ -1,4 +1,4 @@
-// What the viewer's pointer does to the forest.
+// What the viewer's pointer or keyboard does to the forest.
 import shading { Vec2 }
 import ./forest { Forest }
 import ./land
@@ -24,7 +24,8 @@ pub type Hand {
   pub tool: Tool = :look,
   pub chosen_scent: PackId? = none,
   pub readonly at: Vec2? = none,
-  is_pressed: Bool = false,
+  pub readonly is_on_keys: Bool = false,
+  pub readonly is_pressed: Bool = false,
   is_hesitating: Bool = false,
   trail: List<Dab> = [],
   forgery: Forgery? = none,
@@ -35,20 +36,30 @@ pub fn Hand.new() -> Hand { Hand {} }
 // A stroke that hesitates does nothing until it's confirmed or lifted, so that all of it can still
 // be withdrawn.
 pub fn Hand.press(edit self, at: Vec2, hesitates: Bool = false) {
-  (@is_pressed, @is_hesitating, @at) = (true, hesitates, at)
+  (@is_pressed, @is_hesitating, @at, @is_on_keys) = (true, hesitates, at, false)
   @trail.push(Dab { tool: @tool, at, begins_stroke: true })
 }
 
 pub fn Hand.move(edit self, at: Vec2) {
-  @at = at
+  (@at, @is_on_keys) = (at, false)
   if @is_pressed { @trail.push(Dab { tool: @tool, at }) }
+}
+
+// The keyboard has the hand from now until the pointer is next used.
+pub fn Hand.aim(edit self, at: Vec2) { (@at, @is_on_keys) = (at, true) }
+
+// Uses the tool once, where the hand is.
+pub fn Hand.tap(edit self) {
+  if @at is some(at) { @trail.push(Dab { tool: @tool, at, begins_stroke: true }) }
 }
 
 pub fn Hand.confirm(edit self) { @is_hesitating = false }
 
 pub fn Hand.lift(edit self) { @is_pressed = false }
 
-pub fn Hand.leave(edit self) { @at = none }
+pub fn Hand.leave(edit self) {
+  if not @is_on_keys { @at = none }
+}
 
 // Drops a stroke without acting on what's left of it.
 pub fn Hand.withdraw(edit self) {

@@ -68,6 +68,15 @@ pub fn hover(x: F64, y: F64) {
   @hand.move(viewpoint.camera.place_at(x, y))
 }
 
+pub fn aim_by_keys() { @hand.aim(viewpoint.camera.aim()) }
+
+// Only Rain and Forge have a ring under the pointer. Failing that, it's the keyboard's.
+pub fn use_tool_at_ring() {
+  if @hand.tool == :look { return viewpoint.follow_at(viewpoint.camera.aim()) }
+  if @hand.at is none { aim_by_keys() }
+  @hand.tap()
+}
+
 pub fn lift() { @hand.lift() }
 
 pub fn leave() { @hand.leave() }
@@ -138,8 +147,13 @@ fn play_while_gpu_lasts(canvas: HTMLCanvasElement, edit forest: Forest, edit woo
     viewpoint.fit_to_window()
     viewpoint.keep_up(forest, F32(lag), seconds)
 
-    // The view may have moved under a pointer that's at rest.
-    if @hand.at is not none { hover(@pointer.0, @pointer.1) }
+    // The view may have moved under a hand that's at rest.
+    if @hand.is_on_keys {
+      aim_by_keys()
+    } else if @hand.at is not none {
+      hover(@pointer.0, @pointer.1)
+    }
+
     scene.draw(canvas, forest, @hand, viewpoint.followed?.wolf, viewpoint.camera, F32(lag))
   }
 }

@@ -1,5 +1,5 @@
 // Where the viewer is looking: the camera, and the wolf that it's following, if any.
-import shading { vec2 }
+import shading { Vec2, vec2 }
 import extra/gestures { Motion }
 import ./camera { Camera }
 import ./forest { Forest }
@@ -28,6 +28,11 @@ pub fn move(motion: Motion) {
   if motion.scale == 1.0 and motion.pointer_count < 2 { stop_following() }
 }
 
+pub fn nudge(motion: Motion) {
+  @camera.nudge(motion.dx, motion.dy)
+  stop_following()
+}
+
 pub fn magnify(factor: F64) {
   @camera.magnify(factor)
   @is_closing_in = false
@@ -35,11 +40,8 @@ pub fn magnify(factor: F64) {
 
 pub fn follow(wanted: Wanted) { (@wanted, @is_closing_in) = (wanted, true) }
 
-// A wolf's body is a little above its feet, and a finger may miss it by some way.
-pub fn follow_at(x: F64, y: F64) {
-  feet = @camera.place_at(x, y) + vec2(0, 1.2)
-  follow(:nearest(feet, 3 + @camera.paces_per_pixel() * 16))
-}
+// A wolf's body is a little above its feet.
+pub fn follow_at(place: Vec2) { follow(:nearest(place + vec2(0, 1.2), @camera.leeway())) }
 
 pub fn stop_following() { (@wanted, @followed) = (none, none) }
 

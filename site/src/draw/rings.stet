@@ -4,6 +4,7 @@ import gpu
 import graphics { RenderPass }
 import shading { Quad, Rgba, Vec2, fract, sin, srgb, step }
 import ../air
+import ../camera { Camera }
 import ../forest { Forest }
 import ../hand { Hand }
 import ../pack { company_radius }
@@ -52,6 +53,14 @@ pub fn of_company(wolf: Wolf, lens: Lens) -> Ring {
 }
 
 pub const rain_color = srgb(0x4a78d0)
+
+pub const look_color = srgb(0xe0207a)
+
+// With Look in hand, this shows where the keyboard is aiming. Enter follows a wolf that's inside
+// it.
+pub fn of_aim(camera: Camera) -> Ring {
+  Ring { at: camera.aim(), radius: camera.leeway(), color: look_color.opaque() }
+}
 
 // How far the tool in hand would reach.
 pub fn of_hand(hand: Hand, forest: Forest) -> List<Ring> {

@@ -88,7 +88,12 @@ pub fn Scene.draw(
     // What follows isn't dimmed by the night.
     marks.draw_glow(edit pass, lens, @stains, sky.night(time))
     rings.draw(edit pass, lens, rings.of_disputes(forest, lens) + rings.of_hand(hand, forest))
-    if followed is some(wolf) { rings.draw(edit pass, lens, [rings.of_company(wolf, lens)]) }
+    if followed is some(wolf) {
+      rings.draw(edit pass, lens, [rings.of_company(wolf, lens)])
+    } else if hand.is_on_keys and hand.tool == :look {
+      rings.draw(edit pass, lens, [rings.of_aim(camera)])
+    }
+
     sky.draw_snowfall(edit pass, lens)
   })
 }

@@ -40,19 +40,13 @@ pub fn press(event: KeyEvent) {
   }
 }
 
-// With the focus on the forest, the arrows move the view, + and - zoom it, and Enter uses the tool
-// in the middle of the window. Unless the pointer is over the forest, the tool's ring is there too.
+// With the focus on the forest, the arrows move the ring and the view, + and - zoom, and Enter uses
+// the tool at the ring. An arrow takes the ring from a pointer, unless that's being held down.
 pub fn press_on_forest(event: KeyEvent) {
-  (width, height) = (viewpoint.camera.width, viewpoint.camera.height)
-  (x, y) = (width / 2.0, height / 2.0)
-  if gestures.key(event, width, height) is some(motion) {
-    viewpoint.move(motion)
-    if session.hand.at is none { session.hover(x, y) }
-  }
+  if event.key == "Enter" { return session.use_tool_at_ring() }
 
-  if event.key != "Enter" { return }
-  if session.hand.tool == :look { return viewpoint.follow_at(x, y) }
-
-  session.press(x, y)
-  session.lift()
+  motion = gestures.key(event, viewpoint.camera.width, viewpoint.camera.height) else return
+  is_aiming = motion.scale == 1.0 and not session.hand.is_pressed
+  if is_aiming { viewpoint.nudge(motion) } else { viewpoint.move(motion) }
+  if is_aiming or session.hand.is_on_keys or session.hand.at is none { session.aim_by_keys() }
 }

@@ -28,7 +28,10 @@ pub view ForestView() {
 
   fn lift(event: PointerEvent) {
     is_tap = @pointers.lift(event)
-    if is_tap and session.hand.tool == :look { viewpoint.follow_at(event.x, event.y) }
+    if is_tap and session.hand.tool == :look {
+      viewpoint.follow_at(viewpoint.camera.place_at(event.x, event.y))
+    }
+
     session.lift()
   }
 

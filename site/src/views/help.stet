@@ -26,8 +26,8 @@ pub view Help(on.close) {
     </p>
     <shortcuts.Sheet commands={commands.all}/>
     <p class="muted">
-      "With the focus on the forest, the arrows move, + and − zoom, and Enter uses a tool in "
-      "the middle of the window."
+      "With the focus on the forest, the arrows move the view, and where it stops they carry the "
+      "ring on to the forest's edge. + and − zoom, and Enter uses the tool at the ring."
     </p>
   </dialog.Dialog>
 }
