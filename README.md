@@ -19,6 +19,7 @@ and march on each other's marks. By night the scent glows.
   to dig another.
 - Pause, fast forward, or start over on fresh snow and watch the borders form. `?` lists the keys.
   If your device asks for reduced motion, the forest opens paused.
+- Fold the news to its title, to see the packs under it. It starts open.
 
 With the focus on the forest, the arrows move the view, with the ring in its middle. Where the view
 stops they carry the ring on to the forest's edge, and going back it returns to the middle before the

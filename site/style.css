@@ -43,6 +43,9 @@ canvas.using-rain, canvas.using-forge { cursor: crosshair; }
 .names.night span { background: rgb(20 27 45 / 0.55); }
 
 .news { position: fixed; top: 0.75rem; left: 0.75rem; width: 17rem; font-size: 0.82rem; }
+.news.folded { padding-block: 0.25rem; }
+.news .title { display: flex; align-items: center; justify-content: space-between; }
+.news .title button { margin: -0.25rem -0.5rem -0.25rem 0; }
 .news h1 { margin: 0; font: italic 1.2rem/1.3 Georgia, serif; letter-spacing: 0; }
 .news .census { margin: 0.15rem 0 0; font-variant-numeric: tabular-nums; color: #b9c5de; }
 .news ul { margin: 0; padding: 0; max-height: 9.6rem; overflow-y: auto; list-style: none; }

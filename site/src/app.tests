@@ -404,6 +404,30 @@ test "the page counts the wolves, and writes each pack's name under its den" {
   expect (name.x + name.width / 2.0 - x).abs() < 2.0 and 0.0 < name.y - y < 12.0
 }
 
+test "the news folds to its title, which uncovers Drift's den, and opens on the latest headlines" {
+  set_time_limit(5m)
+  var forest = Forest.settled(session.first_seed)
+  viewer = open_paused()
+  (tab, drift) = (viewer.tab, vec2(98, 77))
+  expect land.is_within(forest.packs[9].den, drift, 1)
+
+  tab.press_in("Fold the news", "enter")
+  expect tab.texts(css(".news")) == ["Borders Written in Scent"]
+
+  viewer.run_for(4s)
+  tab.press("r")
+  viewer.click(drift)
+  viewer.draw()
+  expect viewer.has_cloud_at(196.0, 154.0)
+
+  at_first = Report.of(forest).headlines
+  for _ in 0..40 { forest.step() }
+  headlines = Report.of(forest).headlines
+  tab.press_in("Open the news", "enter")
+  expect headlines != at_first
+  expect tab.texts(css(".news li")) == headlines.map(headline => headline.text)
+}
+
 test "a forged mark brings a headline, and a ring where the pack will march" {
   set_time_limit(5m)
   at = open_ground(Forest.settled(session.first_seed), 20)
