@@ -26,6 +26,9 @@ stops they carry the ring on to the forest's edge, and going back it returns to 
 view moves. So it does if the view is zoomed, or moved in any other way. Enter uses the tool at the
 ring. An arrow takes the ring from a pointer that isn't held down, until the pointer next moves.
 
+Each tool's hint goes once that tool has been used, until the page is loaded again. Moving the view or
+following a wolf is using Look, but a drag that moves nothing or a click that finds no wolf isn't.
+
 One finger uses a tool, after a fifth of a second or when it's lifted, and two move the view. Rain
 that's called down in a paused forest waits until time runs.
 

@@ -277,6 +277,42 @@ test "once time runs, a shower leaves clean snow where there were marks and prin
   }
 }
 
+test "a tool's hint goes for good once it has been used, and the choice of scent stays" {
+  set_time_limit(5m)
+  viewer = open_paused()
+  (tab, hint) = (viewer.tab, css(".hint p"))
+  for tool in [Tool.rain, :forge] {
+    tab.click(tool.label)
+    expect tab.texts(hint) == [tool.hint]
+
+    viewer.click(vec2(300, 100))
+    wait(500ms)
+    expect tab.count(hint) == 0
+  }
+
+  expect tab.is_visible("Whose scent")
+
+  tab.click("Start over on fresh snow")
+  tab.click("Rain")
+  wait(500ms)
+  expect tab.count(css(".hint")) == 0
+
+  tab.click("Look")
+  expect tab.texts(hint) == [Tool.look.hint]
+}
+
+test "Look's hint goes once the view has moved or a wolf is followed, but not if only the ring moves" {
+  set_time_limit(5m)
+  control = each("Zoom in", css(".news li:first-child button"))
+  tab = open_paused().tab
+  tab.press_in(canvas, "right")
+  expect tab.texts(css(".hint")) == [Tool.look.hint]
+
+  tab.click(control)
+  wait(500ms)
+  expect tab.count(css(".hint")) == 0
+}
+
 test "the keys choose tools, pause and hurry" {
   set_time_limit(5m)
   tab = open_paused().tab

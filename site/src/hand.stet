@@ -20,12 +20,14 @@ data Forgery { pack: PackId, at: Vec2 }
 data Dab { tool: Tool, at: Vec2, begins_stroke: Bool = false }
 
 // `trail` has the dabs since the forest was last touched, which may be those of several strokes.
+// `used` has the tools that have ever changed a forest.
 pub type Hand {
   pub tool: Tool = :look,
   pub chosen_scent: PackId? = none,
   pub readonly at: Vec2? = none,
   pub readonly is_on_keys: Bool = false,
   pub readonly is_pressed: Bool = false,
+  pub readonly used: Set<Tool> = Set(),
   is_hesitating: Bool = false,
   trail: List<Dab> = [],
   forgery: Forgery? = none,
@@ -84,6 +86,7 @@ pub fn Hand.touch(edit self, edit forest: Forest) -> Bool {
   if @is_pressed and @at is some(held) { dabs.push(Dab { tool: @tool, at: held }) }
   for dab in dabs {
     if dab.begins_stroke or dab.tool != :forge { @forgery = none }
+    if dab.tool != :look { @used.add(dab.tool) }
     match dab.tool {
       :look => {}
       :rain => forest.rain_on(dab.at)

@@ -11,6 +11,9 @@ const following_scale = 4.5
 pub var camera = Camera(F64(Window.size().0), F64(Window.size().1))
 pub var followed: Sighting? = none
 
+// Whether the viewer has ever moved the view or followed a wolf.
+pub var has_looked = false
+
 var wanted: Wanted? = none
 var is_closing_in = false
 
@@ -21,22 +24,29 @@ pub fn fit_to_window() {
   }
 }
 
+// Changes the camera as the viewer has asked. That may move nothing, if it can go no further.
+fn steer(change: fn(edit Camera)) {
+  var steered = copy @camera
+  change(edit steered)
+  if steered.zoom.scale != @camera.zoom.scale or steered.middle() != @camera.middle() {
+    @has_looked = true
+  }
+
+  (@camera, @is_closing_in) = (steered, false)
+}
+
 // Zooming keeps hold of a wolf that's being followed, but moving the view lets it go.
 pub fn move(motion: Motion) {
-  @camera.follow(motion)
-  @is_closing_in = false
+  steer((edit steered) => steered.follow(motion))
   if motion.scale == 1.0 and motion.pointer_count < 2 { stop_following() }
 }
 
 pub fn nudge(motion: Motion) {
-  @camera.nudge(motion.dx, motion.dy)
+  steer((edit steered) => steered.nudge(motion.dx, motion.dy))
   stop_following()
 }
 
-pub fn magnify(factor: F64) {
-  @camera.magnify(factor)
-  @is_closing_in = false
-}
+pub fn magnify(factor: F64) { steer((edit steered) => steered.magnify(factor)) }
 
 pub fn follow(wanted: Wanted) { (@wanted, @is_closing_in) = (wanted, true) }
 
@@ -49,7 +59,7 @@ pub fn stop_following() { (@wanted, @followed) = (none, none) }
 pub fn keep_up(forest: Forest, lag: F32, seconds: F64) {
   if @wanted is not some(wanted) { return }
   seen = sighting.find(forest, wanted) else return stop_following()
-  (@wanted, @followed) = (:numbered(seen.wolf.id), seen)
+  (@wanted, @followed, @has_looked) = (:numbered(seen.wolf.id), seen, true)
 
   fraction = 1.0 - (-3.0 * seconds).exp()
   if @is_closing_in and @camera.zoom.scale < following_scale {

@@ -3,14 +3,12 @@ import icons { Icon }
 import ../hand { Tool }
 import ../roster { PackId, pack_count }
 import ../session
+import ../viewpoint
 import ./commands
 
 pub view Toolbar() {
   <footer class="dock">
-    <div class="panel hint row">
-      <p>{session.hand.tool.hint}</p>
-      if session.hand.tool == :forge { <ScentChoice/> }
-    </div>
+    <Hint/>
     <div class="panel row toolbar">
       <div class="segmented" role="group" aria-label="Tool">
         for tool in Tool.all {
@@ -45,6 +43,19 @@ pub view Toolbar() {
       <IconButton label="How the forest works" icon={icons.info} on.press={commands.open(:help)}/>
     </div>
   </footer>
+}
+
+// A tool's hint shows until that tool has been used. Forge's choice of scent stays.
+view Hint() {
+  tool = session.hand.tool
+  is_used = if tool == :look { viewpoint.has_looked } else { session.hand.used.has(tool) }
+
+  if not is_used or tool == :forge {
+    <div class="panel hint row">
+      if not is_used { <p>{tool.hint}</p> }
+      if tool == :forge { <ScentChoice/> }
+    </div>
+  }
 }
 
 view IconButton(label: Str, icon: icons.Drawing, is_on: Bool? = none, on.press) {
