@@ -4,7 +4,7 @@ Forty wolf packs share a snowy forest with 30,000 deer. Nobody draws the borders
 a stranger leaves a mark and turns back, so facing lines of marks grow up with a strip between them
 that neither pack will enter. Pawprints fill in each territory. The deer hurry over prints and linger
 on clean snow, and so they gather along the strips. Packs hunt, carry meat home, grow or go hungry,
-and march on each other's marks. By night the scent glows.
+and march on each other's marks. By night the scent glows, and the wolves are silver.
 
     stet run     # serves it at http://127.0.0.1:8080, for a browser that has WebGPU
     stet test    # runs the tests, of which those that look at the picture need Chromium

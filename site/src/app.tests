@@ -409,7 +409,7 @@ test "a den has a dark mouth, and a spruce has green boughs" {
   expect bough.g > bough.r + 25 and lightness(bough) < 120
 }
 
-test "night falls, and a fresh mark glows in the dark" {
+test "night falls, a fresh mark glows in the dark, and the wolves are silver" {
   set_time_limit(10m)
   viewer = open_paused()
   at = vec2(240, 150)
@@ -424,6 +424,14 @@ test "night falls, and a fresh mark glows in the dark" {
   expect ground.r < 130 and 70 < ground.b < 190
   expect viewer.color_at(at).r > 220
   expect viewer.tab.count(css(".names.night")) == 1
+
+  // Those 360 frames ran three ticks each. A tree or a packmate may hide a wolf.
+  var forest = Forest.settled(session.first_seed)
+  for _ in 0..1080 { forest.step() }
+  wolves = forest.packs.filter_map(pack => pack.wolves.first_where(wolf => wolf.errand == :roam))
+  pale =
+    wolves.count(wolf => lightness(viewer.color_at(land.inside(wolf.at - vec2(0, 2.2), 1))) > 190)
+  expect wolves.size > 20 and pale * 10 >= wolves.size * 8
 }
 
 test "the page counts the wolves, and writes each pack's name under its den" {

@@ -86,6 +86,7 @@ pub fn Scene.draw(
     sky.shade(edit pass, lens)
 
     // What follows isn't dimmed by the night.
+    wolves.draw_moonlit(edit pass, lens, forest, followed?.id, sky.night(time))
     marks.draw_glow(edit pass, lens, @stains, sky.night(time))
     rings.draw(edit pass, lens, rings.of_disputes(forest, lens) + rings.of_hand(hand, forest))
     if followed is some(wolf) {

@@ -1,7 +1,9 @@
 // How wolves look.
 import gpu
 import graphics { Depth, RenderPass }
-import shading { Rgb, Rgba, Vec2, clamp, cos, direction, gray, sin, smoothstep, vec2 }
+import shading {
+  Rgb, Rgba, Vec2, clamp, cos, direction, gray, sin, smoothstep, transparent, vec2, white,
+}
 import ../forest { Forest }
 import ../meat { WolfId }
 import ../roster { PackId }
@@ -14,6 +16,7 @@ import ./standing { Spot, Stance }
 
 // `gait` is the angle that its legs have reached in their cycle, and `swing` how far they reach.
 // `crouch` is how far its body is lowered, and `gaze` the angle by which its muzzle is raised.
+// `silver` is the color of its coat by night.
 data Figure {
   stance: Stance,
   gait: F32,
@@ -21,11 +24,36 @@ data Figure {
   crouch: F32,
   gaze: F32,
   coat: Rgb,
+  silver: Rgb,
   has_meat: Bool,
 }
 
-// No tree may hide the wolf that's being followed.
 pub fn draw(edit pass: RenderPass, lens: Lens, forest: Forest, followed: WolfId?) {
+  draw_all(edit pass, lens, forest, followed, (figure, spot) => figure.look(spot))
+}
+
+// By night the moon silvers each wolf, so that it stands out from the dark deer and trees.
+pub fn draw_moonlit(
+  edit pass: RenderPass,
+  lens: Lens,
+  forest: Forest,
+  followed: WolfId?,
+  night: F32,
+) {
+  shine = smoothstep(0.45, 0.7, night)
+  if shine <= 0 { return }
+
+  draw_all(edit pass, lens, forest, followed, (figure, spot) => figure.moonlit(spot) * shine)
+}
+
+// No tree may hide the wolf that's being followed.
+fn draw_all(
+  edit pass: RenderPass,
+  lens: Lens,
+  forest: Forest,
+  followed: WolfId?,
+  look: pure fn(Figure, Spot) -> Rgba,
+) {
   var crowd = List<Figure>(), in_front = List<Figure>()
   for pack in forest.packs {
     for wolf in pack.wolves {
@@ -35,19 +63,9 @@ pub fn draw(edit pass: RenderPass, lens: Lens, forest: Forest, followed: WolfId?
   }
 
   crowd.sort_by(figure => figure.stance.foot.y)
-  draw_figures(edit pass, lens, crowd, :test_only)
-  draw_figures(edit pass, lens, in_front, :ignore)
-}
-
-fn draw_figures(edit pass: RenderPass, lens: Lens, figures: [Figure], depth: Depth) {
-  standing.draw(
-    edit pass,
-    lens,
-    gpu.Buffer.of(figures),
-    depth,
-    figure => figure.stance,
-    (figure, spot) => figure.look(spot),
-  )
+  for (figures, depth) in [(crowd, Depth.test_only), (in_front, Depth.ignore)] {
+    standing.draw(edit pass, lens, gpu.Buffer.of(figures), depth, figure => figure.stance, look)
+  }
 }
 
 fn figure_of(wolf: Wolf, pack: PackId, has_meat: Bool, lens: Lens) -> Figure {
@@ -67,6 +85,7 @@ fn figure_of(wolf: Wolf, pack: PackId, has_meat: Bool, lens: Lens) -> Figure {
       else => 0
     },
     coat: colors.dark(pack).mix(gray(0.07), 0.45),
+    silver: colors.bright(pack).mix(white, 0.8),
     has_meat,
   }
 }
@@ -76,24 +95,49 @@ fn Figure.look(self, spot: Spot) -> Rgba {
   var color = standing.shadow(spot, 0.8)
   paint(edit color, @coat * 0.3, cover(@legs(point, @gait + 3.1), blur))
 
-  on_body = point + vec2(0, @crouch - sin(@gait * 2) * @swing * 0.08)
-  on_head = (on_body - vec2(0.46, 0.68)).rotate(direction(-@gaze))
-  outline = min(min(@body(on_body), head(on_head)), @legs(point, @gait))
+  (on_body, on_head, outline) = (@on_body(point), @on_head(point), @outline(point))
 
   // The back is darker than the belly, and the throat is pale.
   fur = (@coat * 1.3).mix(@coat * 0.35, smoothstep(0.4, 0.68, on_body.y))
   throat = smoothstep(0.16, 0.06, (on_head - vec2(0.06, -0.14)).length())
   paint(edit color, fur.mix(gray(0.55), throat * 0.7), cover(outline - blur * 0.2, blur))
-  paint(edit color, gray(0.9), cover(disc(on_head, vec2(0.15, 0.055), 0.016), blur) * 0.8)
+  paint(edit color, gray(0.9), cover(eye(on_head), blur) * 0.8)
   if @has_meat {
-    paint(
-      edit color,
-      kills.flesh,
-      cover(limb(on_head, vec2(0.29, -0.08), vec2(0.27, -0.2), 0.06, 0.1), blur),
-    )
+    paint(edit color, kills.flesh, cover(mouthful(on_head), blur))
   }
 
   color
+}
+
+// A dark rim sets the silver off from the snow, and from a packmate.
+fn Figure.moonlit(self, spot: Spot) -> Rgba {
+  (point, blur) = (spot.point, spot.blur)
+  (on_head, outline) = (@on_head(point), @outline(point))
+  var color = transparent
+  paint(edit color, gray(0.005), cover(outline - blur * 1.2, blur) * 0.8)
+  paint(
+    edit color,
+    @silver * (0.6 + smoothstep(0.2, 0.6, @on_body(point).y) * 0.4),
+    cover(outline - blur * 0.2, blur),
+  )
+  paint(edit color, gray(0.005), cover(eye(on_head), blur) * 0.8)
+  if @has_meat {
+    paint(edit color, kills.flesh, cover(mouthful(on_head), blur))
+  }
+
+  color
+}
+
+fn Figure.on_body(self, point: Vec2) -> Vec2 {
+  point + vec2(0, @crouch - sin(@gait * 2) * @swing * 0.08)
+}
+
+fn Figure.on_head(self, point: Vec2) -> Vec2 {
+  (@on_body(point) - vec2(0.46, 0.68)).rotate(direction(-@gaze))
+}
+
+fn Figure.outline(self, point: Vec2) -> F32 {
+  min(min(@body(@on_body(point)), head(@on_head(point))), @legs(point, @gait))
 }
 
 fn Figure.body(self, point: Vec2) -> F32 {
@@ -111,6 +155,10 @@ fn head(point: Vec2) -> F32 {
   muzzle = limb(point, vec2(0.07, 0.02), vec2(0.34, -0.02), 0.11, 0.035)
   min(muzzle, limb(point, vec2(0.03, 0.09), vec2(0.01, 0.26), 0.06, 0.006))
 }
+
+fn eye(point: Vec2) -> F32 { disc(point, vec2(0.15, 0.055), 0.016) }
+
+fn mouthful(point: Vec2) -> F32 { limb(point, vec2(0.29, -0.08), vec2(0.27, -0.2), 0.06, 0.1) }
 
 // A trotting wolf moves a foreleg together with the opposite hind leg.
 fn Figure.legs(self, point: Vec2, gait: F32) -> F32 {
