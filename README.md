@@ -109,7 +109,8 @@ deer.
 **Where the proofs stop.** They're about a forest and the calls that move it, as long as those return.
 An index or a sum that's out of range is checked at run time, and would panic. Each "within so many
 paces" rests on `land.is_within`, which is only tested. So is how the page turns the clock into ticks
-and the pointer into rain and forgeries, and all that it draws.
+and the pointer into rain and forgeries, that the keyboard can reach any place to within an arrow's
+step, and all that the page draws.
 
 The rest is only tested: that borders form and move, that deer find them, that a forgery starts a
 dispute, and that the packs recover from rain and forgeries everywhere. The tests in app.tests open
