@@ -32,6 +32,35 @@ following a wolf is using Look, but a drag that moves nothing or a click that fi
 One finger uses a tool, after a fifth of a second or when it's lifted, and two move the view. Rain
 that's called down in a paused forest waits until time runs.
 
+## The chronicle, and looking back
+Times are the forest's own, rounded down, from 0:00 when the page's forest opens or starts over.
+Starting over clears all that follows, and losing the GPU clears none of it.
+
+**A dispute** lasts as long as its headline. Its ground is the three-pace patches whose middles are
+within 20 paces of the disputed mark. What each of the two packs holds there is counted at the end of
+the tick in which it begins, or at 0:00, and again ten seconds after it ends, when its entry is written.
+If the marching pack's change less the rival's is ten patches or more, it got the better of the rival.
+If it's minus ten or less it came off worse, and otherwise they drew.
+
+**A forgery** is one click or drag of Forge, or one press of Enter. A dispute that answers one of its
+marks says "Your forgery", and its headline comes first. A push for more room never says it. If no pack
+has begun to answer 30 seconds after the forgery ended, it gets an entry that says so. The news shows
+the newest entry about a forgery for 20 seconds.
+
+**The chronicle** (`C`) has the newest 300 entries, newest first, and those of one tick in the order of
+their first-named packs. It can be narrowed to your forgeries, or to the entries that name one pack.
+
+**Looking back** (`B`) opens the newest of 61 maps, which are made at 0:00 and every ten seconds after.
+A map has the territories, dens and names as they were, by daylight, under thin lines for today's
+borders. Choosing an entry opens the last map from no later than when its dispute or forgery began, or
+else the oldest, and rings its ground. Meanwhile time stands still, no wolf is followed, and Rain and
+Forge can't be used. Escape or "Back to now" leaves the forest paused, running or hurrying as it was.
+
+These must always hold:
+- Keeping and reading the history changes nothing in the forest, and no wolf can tell a forged mark.
+- Every dispute gets exactly one entry, and no entry or map changes once it's made.
+- "Your forgery" is on every dispute that answers a forged mark, and on no other.
+
 ## The rules, and what's proved
 **A wolf judges a border only by the marks it smells and the companions it has nearby** (nerve.stet,
 air.stet, pack.stet). It's proved that:
