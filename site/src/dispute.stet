@@ -9,10 +9,11 @@ import ./wolf { Wolf, have_only_new_plans }
 
 pub type Stage = gathering | marching
 
-// `at` is where the rival's mark was smelled. An answer is to a trespass, and any other march is
-// for more room. `wait` is the number of ticks left in this stage.
+// `mark` is the number of the rival's mark, and `at` is where it lay. An answer is to a trespass,
+// and any other march is for more room. `wait` is the number of ticks left in this stage.
 pub data March {
   rival: PackId,
+  mark: Int,
   at: Vec2,
   is_answer: Bool,
   stage: Stage = :gathering,
@@ -53,7 +54,7 @@ pub fn Disputes.note(edit self, stranger: Mark, is_trespass: Bool, den: Vec2) {
 
   is_in_truce = @last_rival == stranger.pack and @calm < truce
   if is_trespass and not is_in_truce {
-    @march = March { rival: stranger.pack, at: stranger.at, is_answer: true }
+    @march = March { rival: stranger.pack, mark: stranger.number, at: stranger.at, is_answer: true }
   } else if @closest is not some(mark)
       or land.is_within(stranger.at, den, (mark.at - den).length()) {
     @closest = stranger
@@ -75,9 +76,12 @@ pub fn Disputes.step(edit self, edit wolves: [Wolf], den: Vec2, edit dice: Dice)
   @calm += 1
   @unsettled = max(@unsettled - 1, 0)
   if @calm >= @restless_at and wolves.size >= crowded and @closest is some(mark) {
-    @march = March { rival: mark.pack, at: mark.at, is_answer: false }
+    @march = March { rival: mark.pack, mark: mark.number, at: mark.at, is_answer: false }
   }
 }
+
+// Whether it began in the last tick. That may be the very tick in which the pack's last one ended.
+pub fn March.is_new(self) -> Bool { @stage == :gathering and @wait == ticks_to_gather }
 
 // Returns the march as it is a tick later, or none once it's over.
 fn March.advance(self, edit wolves: [Wolf], den: Vec2) -> March? {

@@ -19,7 +19,7 @@ test "a new forest has wolves, but no land, meat or disputes" {
 expect standing_of(Forest(1).packs[0], 400, Forest(1)).land == 2.5
 
 test "a headline names the rival, and says why the pack is out" {
-  march = March { rival: 12, at: vec2(0, 0), is_answer: true }
+  march = March { rival: 12, mark: 0, at: vec2(0, 0), is_answer: true }
   expect describe(march) == "smells Fen on its land"
   expect describe(March { ..march, stage: :marching }) == "marches to answer Fen"
   expect describe(March { ..march, is_answer: false }) == "gathers against Fen"

@@ -69,9 +69,20 @@ pub fn Tracks.rinse(edit self, at: Vec2, radius: F32) {
   })
 }
 
-pub fn Tracks.holder_at(self, at: Vec2) -> PackId? {
-  patch = @patches[lattice.cell_of(at)]
-  if patch.mud >= held { patch.pack } else { none }
+pub fn Patch.holder(self) -> PackId? {
+  if @mud >= held { @pack } else { none }
+}
+
+pub fn Tracks.holder_at(self, at: Vec2) -> PackId? { @patches[lattice.cell_of(at)].holder() }
+
+// The number of patches that a pack holds, of those whose middles are within `radius` of a place.
+pub fn Tracks.holding_near(self, pack: PackId, at: Vec2, radius: F32) -> Int {
+  var count = 0
+  lattice.around(at, radius, (cell, middle) => {
+    if land.is_within(middle, at, radius) and @patches[cell].holder() == pack { count += 1 }
+  })
+
+  count
 }
 
 // The number of patches that each pack holds.
