@@ -2,7 +2,9 @@
 // can know anything of it.
 import ./entry { Entry }
 import ./forest { Forest }
+import ./forgeries { Forgeries }
 import ./reckoning { Reckoning }
+import ./scent { Mark }
 
 const most_entries = 300
 
@@ -10,15 +12,20 @@ const most_entries = 300
 pub type Chronicle {
   pub readonly now: Int = 0,
   pub readonly entries: List<Entry> = [],
+  pub readonly forgeries: Forgeries = Forgeries(),
   reckoning: Reckoning,
 }
 
 pub fn Chronicle.new(forest: Forest) -> Chronicle { Chronicle { reckoning: Reckoning(forest) } }
 
+pub fn Chronicle.note_forged(edit self, mark: Mark) { @forgeries.add(mark, @now) }
+
+pub fn Chronicle.end_stroke(edit self) { @forgeries.end_stroke(@now) }
+
 // Call this at the end of each tick.
 pub fn Chronicle.record(edit self, forest: Forest) {
   @now += 1
-  fresh = @reckoning.step(forest, @now)
+  fresh = @reckoning.step(forest, @forgeries, @now) + @forgeries.step(forest, @now)
   if fresh.is_empty() { return }
 
   @entries = fresh.sorted_by(entry => entry.pack) + @entries

@@ -1,9 +1,11 @@
+import shading { Vec2, vec2 }
 import ./entry { area_text, time_text }
+import ./hand { Hand }
 import ./land { second }
-import ./roster
+import ./roster { PackId }
 
-// A forest, and the chronicle that's being kept of it.
-pub data Kept { forest: Forest, chronicle: Chronicle }
+// A forest, the chronicle that's being kept of it, and the viewer's hand.
+pub data Kept { forest: Forest, chronicle: Chronicle, hand: Hand = Hand() }
 
 pub fn opening() -> Kept {
   forest = Forest.settled(1)
@@ -11,6 +13,7 @@ pub fn opening() -> Kept {
 }
 
 pub fn Kept.tick(edit self) {
+  @touch()
   @forest.step()
   @chronicle.record(@forest)
 }
@@ -19,12 +22,22 @@ pub fn Kept.run_to(edit self, minutes: Int, seconds: Int) {
   while @chronicle.now < (minutes * 60 + seconds) * second { @tick() }
 }
 
-fn line_of(entry: Entry) -> Text {
-  figures = match entry.event {
-    :dispute(rival, change) => " {roster.name(entry.pack)} {area_text(change.pack)}, {roster.name(rival)} {area_text(change.rival)}."
-  }
+// Lets the hand do what it has been asked to, as the page does at each frame.
+pub fn Kept.touch(edit self) { _ = @hand.touch(edit @forest, edit @chronicle) }
 
-  "{time_text(entry.time)}, {entry.text()}.{figures}"
+pub fn Kept.click(edit self, scent: PackId, at: Vec2) {
+  (@hand.tool, @hand.chosen_scent) = (:forge, scent)
+  @hand.press(at)
+  @hand.lift()
+  @touch()
+}
+
+pub fn line_of(entry: Entry) -> Text {
+  heading = "{time_text(entry.time)}, {entry.text()}."
+  :dispute(rival, change, is_forged) = entry.event else return heading
+  ours = "{roster.name(entry.pack)} {area_text(change.pack)}"
+  theirs = "{roster.name(rival)} {area_text(change.rival)}"
+  "{heading} {ours}, {theirs}.{if is_forged { " Your forgery." } else { "" }}"
 }
 
 test "the disputes that are under way at 0:00 are written ten seconds after they end" {
@@ -60,6 +73,27 @@ test "a march that ends, and another that begins in the same tick, each get an e
   kept.run_to(3, 45)
   [second_march, first_march, ..] =
     kept.chronicle.entries.filter(entry => entry.pack == hemlock) else panic("there aren't two")
-  expect first_march.event is :dispute(11, _) and first_march.time == turn + 10 * second
-  expect second_march.event is :dispute(10, _) and second_march.began == turn
+  expect first_march.event is :dispute(11, _, _) and first_march.time == turn + 10 * second
+  expect second_march.event is :dispute(10, _, _) and second_march.began == turn
+}
+
+// The figures are those of the program as it was before it had a chronicle.
+test "the same seed, rain and forgeries give the same forest as they did without a chronicle" {
+  set_time_limit(2m)
+  var kept = opening()
+  kept.click(11, vec2(280, 95))
+  kept.run_to(0, 5)
+  kept.forest.rain_on(vec2(200, 150))
+  kept.hand.chosen_scent = 0
+  kept.hand.press(vec2(100, 200))
+  kept.hand.move(vec2(141, 200))
+  kept.hand.lift()
+  kept.run_to(1, 0)
+
+  forest = kept.forest
+  places = forest.packs.flat_map(pack => pack.wolves.map(wolf => wolf.at))
+    + forest.herd.deer.map(deer => deer.at)
+  expect forest.scent.marks.last()?.number == 5585 and forest.meat.killed == 2125
+  expect forest.tracks.holdings().sum() == 11_453
+  expect places.sum(at => (at.x * 7 + at.y * 13).to_int_clamped(0, 9999)) == 109_288_658
 }

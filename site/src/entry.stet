@@ -16,7 +16,8 @@ pub data Patches { pack: Int, rival: Int }
 
 pub type Outcome = better | worse | drew
 
-pub type Event = dispute(rival: PackId, change: Patches)
+// A dispute, which may have answered a forged mark, or a forgery that no pack answered.
+pub type Event = dispute(rival: PackId, change: Patches, is_forged: Bool) | unanswered
 
 // `time` is when it was written, and `began` is when its event did, both in ticks since 0:00.
 // `pack` is the first that it names. `mark` is the number of the mark that it's about, which lay
@@ -35,7 +36,8 @@ fn outcome_of(change: Patches) -> Outcome {
 pub fn Entry.text(self) -> Text {
   name = roster.name(@pack)
   match @event {
-    :dispute(rival, change) => match outcome_of(change) {
+    :unanswered => "No pack answered your forgery in {name}'s scent"
+    :dispute(rival, change, _) => match outcome_of(change) {
       :better => "{name} got the better of {roster.name(rival)}"
       :worse => "{name} came off worse against {roster.name(rival)}"
       :drew => "{name} and {roster.name(rival)} drew"

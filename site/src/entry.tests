@@ -2,7 +2,14 @@ import shading { vec2 }
 
 fn fen_marches_on_fell(fen: Int, fell: Int) -> Text {
   change = Patches { pack: fen, rival: fell }.since(Patches { pack: 40, rival: 50 })
-  Entry { time: 0, began: 0, pack: 12, mark: 0, at: vec2(0, 0), event: :dispute(11, change) }.text()
+  Entry {
+    time: 0,
+    began: 0,
+    pack: 12,
+    mark: 0,
+    at: vec2(0, 0),
+    event: :dispute(11, change, false),
+  }.text()
 }
 
 test fen_marches_on_fell {

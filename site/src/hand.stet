@@ -1,5 +1,6 @@
 // What the viewer's pointer or keyboard does to the forest.
 import shading { Vec2 }
+import ./chronicle { Chronicle }
 import ./forest { Forest }
 import ./land
 import ./roster { PackId }
@@ -79,33 +80,44 @@ pub fn Hand.scent_for(self, forest: Forest, at: Vec2) -> PackId {
 }
 
 // Does all that the pointer has asked for since the last call. Returns whether there was anything.
-pub fn Hand.touch(edit self, edit forest: Forest) -> Bool {
+pub fn Hand.touch(edit self, edit forest: Forest, edit chronicle: Chronicle) -> Bool {
   if @is_pressed and @is_hesitating { return false }
 
   var dabs = replace(edit @trail, [])
   if @is_pressed and @at is some(held) { dabs.push(Dab { tool: @tool, at: held }) }
   for dab in dabs {
-    if dab.begins_stroke or dab.tool != :forge { @forgery = none }
+    if dab.begins_stroke or dab.tool != :forge {
+      @forgery = none
+      chronicle.end_stroke()
+    }
+
     if dab.tool != :look { @used.add(dab.tool) }
     match dab.tool {
       :look => {}
       :rain => forest.rain_on(dab.at)
-      :forge => @forge_toward(land.inside(dab.at, 0), edit forest)
+      :forge => @forge_toward(land.inside(dab.at, 0), edit forest, edit chronicle)
     }
   }
 
+  if not @is_pressed { chronicle.end_stroke() }
   dabs.any(dab => dab.tool != :look)
 }
 
-fn Hand.forge_toward(edit self, place: Vec2, edit forest: Forest) {
+fn Hand.forge_toward(edit self, place: Vec2, edit forest: Forest, edit chronicle: Chronicle) {
   if @forgery is none {
     pack = @scent_for(forest, place)
-    forest.forge(pack, place)
+    forge(pack, place, edit forest, edit chronicle)
     @forgery = Forgery { pack, at: place }
   }
 
   while edit @forgery is some(forgery) and not land.is_within(forgery.at, place, forgery_spacing) {
     forgery.at += land.toward(forgery.at, place) * forgery_spacing
-    forest.forge(forgery.pack, forgery.at)
+    forge(forgery.pack, forgery.at, edit forest, edit chronicle)
   }
+}
+
+// Only the chronicle is told that the mark is a false one.
+pub fn forge(pack: PackId, at: Vec2, edit forest: Forest, edit chronicle: Chronicle) {
+  forest.forge(pack, at)
+  chronicle.note_forged(forest.scent.marks.last() else panic("no mark was laid"))
 }

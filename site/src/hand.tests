@@ -2,40 +2,42 @@ import shading { vec2 }
 import ./draw/shapes
 
 test "a click forges one mark, even if it's over before the next frame" {
-  var forest = Forest(1), hand = Hand { tool: :forge }
+  var forest = Forest(1), chronicle = Chronicle(forest), hand = Hand { tool: :forge }
   den = forest.packs[19].den
   hand.press(den)
   hand.lift()
-  expect hand.touch(edit forest)
-  expect not hand.touch(edit forest)
+  expect hand.touch(edit forest, edit chronicle)
+  expect not hand.touch(edit forest, edit chronicle)
   expect forest.scent.marks.map(mark => (mark.pack, mark.at)) == [(forest.rival_at(den), den)]
 }
 
 test "a drag forges an even line in one pack's scent, and holding still adds nothing" {
-  var forest = Forest(1), hand = Hand { tool: :forge }
+  var forest = Forest(1), chronicle = Chronicle(forest), hand = Hand { tool: :forge }
   hand.press(vec2(100, 100))
   hand.move(vec2(202, 100))
-  for _ in 0..5 { _ = hand.touch(edit forest) }
+  for _ in 0..5 { _ = hand.touch(edit forest, edit chronicle) }
   expect forest.scent.marks.map(mark => mark.at.x.round())
     == List.filled_by(26, k => 100 + F32(k) * 4)
   expect forest.scent.marks.all(mark => mark.pack == forest.rival_at(vec2(100, 100)))
 }
 
 test "a chosen scent is forged in place of the nearest rival's" {
-  var forest = Forest(1), hand = Hand { tool: :forge, chosen_scent: 39 }
+  var forest = Forest(1)
+  var chronicle = Chronicle(forest)
+  var hand = Hand { tool: :forge, chosen_scent: 39 }
   hand.press(vec2(30, 30))
-  _ = hand.touch(edit forest)
+  _ = hand.touch(edit forest, edit chronicle)
   expect forest.scent.marks.map(mark => mark.pack) == [39]
 }
 
 test "it rains for as long as the pointer is held, and not while it only hovers" {
-  var forest = Forest(1), hand = Hand { tool: :rain }
+  var forest = Forest(1), chronicle = Chronicle(forest), hand = Hand { tool: :rain }
   hand.move(vec2(50, 50))
-  expect not hand.touch(edit forest)
+  expect not hand.touch(edit forest, edit chronicle)
 
   hand.press(vec2(90, 50))
   for _ in 0..30 {
-    _ = hand.touch(edit forest)
+    _ = hand.touch(edit forest, edit chronicle)
     forest.step()
   }
 
@@ -43,13 +45,13 @@ test "it rains for as long as the pointer is held, and not while it only hovers"
 }
 
 test "two clicks before the next frame forge two marks, and no border between them" {
-  var forest = Forest(1), hand = Hand { tool: :forge }
+  var forest = Forest(1), chronicle = Chronicle(forest), hand = Hand { tool: :forge }
   for place in [vec2(100, 100), vec2(300, 100)] {
     hand.press(place)
     hand.lift()
   }
 
-  _ = hand.touch(edit forest)
+  _ = hand.touch(edit forest, edit chronicle)
   expect forest.scent.marks.size == 2
 }
 
@@ -65,7 +67,7 @@ fn Sweep.passes(self, place: Vec2, paces: F32) -> Bool {
 // Returns all the sweeps that these moves make, and those that began a stroke which was finished.
 fn play(moves: [Move], edit forest: Forest) -> (List<Sweep>, List<Sweep>) {
   var hand = Hand { tool: :forge }, sweeps = List<Sweep>(), finished = List<Sweep>()
-  var held: Vec2? = none, begun: Sweep? = none
+  var held: Vec2? = none, begun: Sweep? = none, chronicle = Chronicle(forest)
   for move in moves + [:lift, :frame] {
     was = held
     match move {
@@ -89,7 +91,7 @@ fn play(moves: [Move], edit forest: Forest) -> (List<Sweep>, List<Sweep>) {
         (held, begun) = (none, none)
       }
       :take_up(tool) => hand.tool = tool
-      :frame => _ = hand.touch(edit forest)
+      :frame => _ = hand.touch(edit forest, edit chronicle)
     }
 
     to = held else continue
@@ -124,9 +126,9 @@ test "whenever the frames come, a tool acts where it was pressed, and nowhere el
 }
 
 test "a drag that goes far beyond the edge forges as far as the edge, and heaps no marks there" {
-  var forest = Forest(1), hand = Hand { tool: :forge }
+  var forest = Forest(1), chronicle = Chronicle(forest), hand = Hand { tool: :forge }
   hand.press(vec2(470, 100))
   hand.move(vec2(9000, 100))
-  _ = hand.touch(edit forest)
+  _ = hand.touch(edit forest, edit chronicle)
   expect forest.scent.marks.map(mark => mark.at.x) == [470, 474, 478]
 }

@@ -2,6 +2,7 @@
 import ./dispute { March }
 import ./entry { Entry, Patches, ground_radius }
 import ./forest { Forest }
+import ./forgeries { Forgeries }
 import ./land { second }
 import ./roster { PackId, pack_count }
 import ./tracks { Tracks }
@@ -10,7 +11,7 @@ import ./tracks { Tracks }
 const ticks_to_wait = 10 * second
 
 // `march` and `held` are as they were when it began.
-data Dispute { pack: PackId, march: March, began: Int, held: Patches }
+data Dispute { pack: PackId, march: March, is_forged: Bool, began: Int, held: Patches }
 
 data Ended { dispute: Dispute, due: Int }
 
@@ -20,19 +21,19 @@ pub type Reckoning { under_way: List<Dispute?>, ended: List<Ended> = [] }
 // A dispute that's already under way is counted at 0:00.
 pub fn Reckoning.new(forest: Forest) -> Reckoning {
   var reckoning = Reckoning { under_way: List.filled(pack_count, none) }
-  reckoning.watch(forest, 0)
+  reckoning.watch(forest, Forgeries(), 0)
   reckoning
 }
 
 // Call this at the end of each tick. Returns the entries that are due.
-pub fn Reckoning.step(edit self, forest: Forest, now: Int) -> List<Entry> {
+pub fn Reckoning.step(edit self, forest: Forest, forgeries: Forgeries, now: Int) -> List<Entry> {
   due = @ended.filter(ended => ended.due <= now)
   @ended.retain(ended => ended.due > now)
-  @watch(forest, now)
+  @watch(forest, forgeries, now)
   due.map(ended => ended.dispute.entry(forest.tracks, now))
 }
 
-fn Reckoning.watch(edit self, forest: Forest, now: Int) {
+fn Reckoning.watch(edit self, forest: Forest, forgeries: Forgeries, now: Int) {
   for pack in forest.packs {
     goes_on = pack.disputes.march is some(march) and not march.is_new()
     if not goes_on and @under_way[pack.id].take() is some(dispute) {
@@ -41,7 +42,8 @@ fn Reckoning.watch(edit self, forest: Forest, now: Int) {
 
     if pack.disputes.march is some(march) and @under_way[pack.id] is none {
       held = count_ground(pack.id, march, forest.tracks)
-      @under_way[pack.id] = Dispute { pack: pack.id, march, began: now, held }
+      is_forged = forgeries.have_caused(march)
+      @under_way[pack.id] = Dispute { pack: pack.id, march, is_forged, began: now, held }
     }
   }
 }
@@ -61,6 +63,6 @@ fn Dispute.entry(self, tracks: Tracks, now: Int) -> Entry {
     pack: @pack,
     mark: @march.mark,
     at: @march.at,
-    event: :dispute(@march.rival, change),
+    event: :dispute(@march.rival, change, @is_forged),
   }
 }

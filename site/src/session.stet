@@ -2,6 +2,7 @@
 import browser
 import gpu
 import graphics
+import ./chronicle { Chronicle }
 import ./draw/scene { Scene }
 import ./draw/sky
 import ./draw/trees { Tree }
@@ -96,16 +97,16 @@ task find_gpu {
   }
 }
 
-// The forest and its trees are locals, so that they outlive a lost GPU and no view has to watch
-// them.
+// The forest, its trees and its chronicle are locals, so that they outlive a lost GPU and no view
+// has to watch them.
 task play {
   run while @screen is some(canvas)
 
   // Settling takes about a second, so the page is given time to show itself first.
   await sleep(50ms)
-  var forest = Forest.settled(first_seed), woods = woods_of(forest)
+  var forest = Forest.settled(first_seed), woods = woods_of(forest), chronicle = Chronicle(forest)
   loop {
-    await play_while_gpu_lasts(canvas, edit forest, edit woods)
+    await play_while_gpu_lasts(canvas, edit forest, edit woods, edit chronicle)
     await sleep(100ms)
   }
 }
@@ -117,7 +118,12 @@ fn ticks_in(seconds: F64) -> F64 {
   min(seconds * second * speed, most_ticks_a_frame)
 }
 
-fn play_while_gpu_lasts(canvas: HTMLCanvasElement, edit forest: Forest, edit woods: List<Tree>) {
+fn play_while_gpu_lasts(
+  canvas: HTMLCanvasElement,
+  edit forest: Forest,
+  edit woods: List<Tree>,
+  edit chronicle: Chronicle,
+) {
   if @has_gpu != true { return }
 
   var scene = Scene(forest, woods)
@@ -131,13 +137,14 @@ fn play_while_gpu_lasts(canvas: HTMLCanvasElement, edit forest: Forest, edit woo
     if @next_seed.take() is some(seed) {
       forest = Forest(seed)
       woods = woods_of(forest)
+      chronicle = Chronicle(forest)
       scene = Scene(forest, woods)
     }
 
     seconds = (now - last_frame) / 1000.0
     lag -= ticks_in(seconds)
     last_frame = now
-    if advance(edit forest, edit lag) { scene.update(forest) }
+    if advance(edit forest, edit chronicle, edit lag) { scene.update(forest) }
     if now - reported >= milliseconds_between_reports {
       (@report, reported) = (Report.of(forest), now)
       @is_night = sky.night(F32(forest.ticks) / second) > 0.5
@@ -159,10 +166,11 @@ fn play_while_gpu_lasts(canvas: HTMLCanvasElement, edit forest: Forest, edit woo
 }
 
 // Applies the viewer's touch, and runs the ticks that are due. Returns whether the forest changed.
-fn advance(edit forest: Forest, edit lag: F64) -> Bool {
-  var has_changed = @hand.touch(edit forest)
+fn advance(edit forest: Forest, edit chronicle: Chronicle, edit lag: F64) -> Bool {
+  var has_changed = @hand.touch(edit forest, edit chronicle)
   while lag < 0.0 {
     forest.step()
+    chronicle.record(forest)
     (lag, has_changed) = (lag + 1.0, true)
   }
 

@@ -1,0 +1,63 @@
+// Which marks the viewer has forged, and which forgeries no pack has answered yet.
+import ./dispute { March }
+import ./entry { Entry }
+import ./forest { Forest }
+import ./land { second }
+import ./scent { Mark }
+
+// The packs have this long after a stroke has ended in which to answer it.
+const ticks_to_answer = 30 * second
+
+// One click or drag. `marks` has the numbers of all that it laid, and `due` is none until it ends.
+data Stroke {
+  first: Mark,
+  marks: List<Int>,
+  began: Int,
+  due: Int? = none,
+  is_answered: Bool = false,
+}
+
+// `marks` has the number of every mark that has been forged. Only the last stroke can be unended.
+pub type Forgeries { pub readonly marks: Set<Int> = Set(), strokes: List<Stroke> = [] }
+
+pub fn Forgeries.new() -> Forgeries { Forgeries {} }
+
+// The mark is part of the stroke that's being drawn, or else it begins one.
+pub fn Forgeries.add(edit self, mark: Mark, now: Int) {
+  @marks.add(mark.number)
+  if edit @strokes.last() is some(stroke) and stroke.due is none {
+    stroke.marks.push(mark.number)
+  } else {
+    @strokes.push(Stroke { first: mark, marks: [mark.number], began: now })
+  }
+}
+
+pub fn Forgeries.end_stroke(edit self, now: Int) {
+  if edit @strokes.last() is some(stroke) and stroke.due is none {
+    stroke.due = now + ticks_to_answer
+  }
+}
+
+// A push for more room may make for a forged mark too, but it doesn't answer one.
+pub fn Forgeries.have_caused(self, march: March) -> Bool {
+  march.is_answer and @marks.has(march.mark)
+}
+
+// Call this at the end of each tick. Returns an entry for each stroke whose time has run out.
+pub fn Forgeries.step(edit self, forest: Forest, now: Int) -> List<Entry> {
+  answers = forest.packs.filter_map(pack => pack.disputes.march).filter(march => march.is_answer)
+  for edit stroke in @strokes {
+    if answers.any(march => stroke.marks.has(march.mark)) { stroke.is_answered = true }
+  }
+
+  ignored = @strokes.filter(stroke => stroke.due == now and not stroke.is_answered)
+  @strokes.retain(stroke => stroke.due != now)
+  ignored.map(stroke => Entry {
+    time: now,
+    began: stroke.began,
+    pack: stroke.first.pack,
+    mark: stroke.first.number,
+    at: stroke.first.at,
+    event: :unanswered,
+  })
+}

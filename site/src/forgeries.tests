@@ -1,0 +1,80 @@
+import shading { vec2 }
+import ./chronicle { Kept, line_of, opening }
+
+const fell = 11
+const fen = 12
+
+// This is well inside Fen's land, so no pack minds a mark of Fen's there.
+const fen_home = vec2(269, 90)
+
+fn lines_on_forgeries(kept: Kept) -> List<Text> {
+  kept.chronicle.entries.filter(entry => entry.event is not :dispute(_, _, false)).map(line_of)
+}
+
+test "the dispute that answers a forgery says so, and the forgery gets no other entry" {
+  set_time_limit(2m)
+  var kept = opening()
+  kept.click(fell, vec2(280, 95))
+  kept.run_to(0, 45)
+  expect lines_on_forgeries(kept)
+    == ["0:19, Fen got the better of Fell. Fen +126, Fell 0. Your forgery."]
+}
+
+test "each click that no pack answers gets one entry, thirty seconds later" {
+  set_time_limit(2m)
+  var kept = opening()
+  clicks = each(1, 2)
+  for _ in 0..clicks { kept.click(fen, fen_home) }
+  for _ in 0..299 { kept.tick() }
+  expect lines_on_forgeries(kept).is_empty()
+
+  kept.tick()
+  lines = List<Text>.filled(clicks, "0:30, No pack answered your forgery in Fen's scent.")
+  expect lines_on_forgeries(kept) == lines
+
+  kept.run_to(1, 5)
+  expect lines_on_forgeries(kept) == lines
+}
+
+test "a drag is one forgery, whose thirty seconds run from its end, however it ends" {
+  set_time_limit(2m)
+  var kept = opening()
+  (kept.hand.tool, kept.hand.chosen_scent) = (:forge, fen)
+  kept.run_to(0, 2)
+  kept.hand.press(fen_home)
+  kept.run_to(0, 3)
+  kept.hand.move(fen_home + vec2(0, 9))
+  kept.run_to(0, 35)
+  match each("lifted", "withdrawn", "another tool") {
+    "lifted" => kept.hand.lift()
+    "withdrawn" => kept.hand.withdraw()
+    else => kept.hand.tool = :look
+  }
+
+  kept.run_to(1, 10)
+  expect kept.chronicle.forgeries.marks.size == 3
+  expect kept.chronicle.entries
+      .filter(entry => entry.event == :unanswered)
+      .map(entry => (entry.began, entry.time, entry.at))
+    == [(2 * second, 65 * second, fen_home)]
+}
+
+test "a drag that's answered while it's held stays answered, long after that dispute" {
+  set_time_limit(2m)
+  var kept = opening()
+  (kept.hand.tool, kept.hand.chosen_scent) = (:forge, fell)
+  kept.hand.press(vec2(280, 95))
+  kept.run_to(0, 25)
+  kept.hand.lift()
+  kept.run_to(1, 0)
+  expect lines_on_forgeries(kept).map(line => line[..4]) == ["0:19"]
+}
+
+test "only an answer to the very mark that was forged is the forger's doing" {
+  var forgeries = Forgeries()
+  forgeries.add(Mark { number: 7, pack: fell, at: fen_home, age: 0 }, 0)
+  answer = March { rival: fell, mark: 7, at: fen_home, is_answer: true }
+  expect forgeries.have_caused(answer)
+  expect not forgeries.have_caused(March { ..answer, is_answer: false })
+  expect not forgeries.have_caused(March { ..answer, mark: 8 })
+}
