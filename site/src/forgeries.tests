@@ -1,5 +1,5 @@
 import shading { vec2 }
-import ./chronicle { Kept, line_of, opening }
+import ./chronicle { Chronicle, Kept, line_of, opening }
 
 const fell = 11
 const fen = 12
@@ -77,4 +77,20 @@ test "only an answer to the very mark that was forged is the forger's doing" {
   expect forgeries.have_caused(answer)
   expect not forgeries.have_caused(March { ..answer, is_answer: false })
   expect not forgeries.have_caused(March { ..answer, mark: 8 })
+}
+
+// A new forest takes no offense for 45 seconds, and by then these marks are too old to give any.
+test "a push for more room never says that it's a forgery's doing, even if it makes for one" {
+  set_time_limit(5m)
+  forest = Forest(1)
+  var kept = Kept { chronicle: Chronicle(forest), forest }
+  kept.run_to(0, 18)
+  for pack in forest.packs { kept.click(forest.rival_at(pack.den), pack.den + vec2(6, 0)) }
+  kept.run_to(2, 40)
+
+  forged = kept.chronicle.forgeries.marks
+  pushes =
+    kept.chronicle.entries.filter(entry => entry.event != :unanswered and forged.has(entry.mark))
+  expect pushes.size > 0 and pushes.all(entry => entry.event is :dispute(_, _, false))
+  expect kept.chronicle.entries.count(entry => entry.event == :unanswered) == 40
 }
