@@ -53,6 +53,12 @@ canvas.using-rain, canvas.using-forge { cursor: crosshair; }
 .swatch { display: inline-block; flex: none; width: 0.7em; height: 0.7em; margin-right: 0.5em; border-radius: 50%; }
 .news li button { display: block; width: 100%; padding: 0.15rem 0; text-align: start; }
 .news li button:hover { text-decoration: underline; }
+.latest .entry { margin: 0.4rem -0.35rem 0; padding: 0.3rem 0.35rem; border-radius: 0.4rem; background: rgb(255 224 138 / 0.1); }
+
+.forged { padding: 0 0.5em; border-radius: 1em; font-size: 0.72rem; font-weight: 600; white-space: nowrap; color: #141b2d; background: #ffe08a; }
+.entry { display: grid; grid-template-columns: auto 1fr; gap: 0.05rem 0.6rem; text-align: start; font-variant-numeric: tabular-nums; }
+.entry .time, .entry .changes { color: #b9c5de; }
+.entry .changes { grid-column: 2; display: flex; flex-wrap: wrap; align-items: center; gap: 0.1rem 0.8rem; font-size: 0.92em; }
 
 .wolf { position: fixed; top: 0.75rem; right: 0.75rem; width: 17rem; font-size: 0.82rem; }
 .wolf header { display: flex; align-items: center; justify-content: space-between; }

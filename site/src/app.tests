@@ -1,5 +1,6 @@
 import shading { direction, vec2 }
 import test_tabs { css, in_row, open_tab, role, wait }
+import ./chronicle { Chronicle }
 import ./draw/colors
 import ./draw/dens
 import ./draw/kills
@@ -464,9 +465,9 @@ test "the news folds to its title, which uncovers Drift's den, and opens on the 
   viewer.draw()
   expect viewer.has_cloud_at(196.0, 154.0)
 
-  at_first = Report.of(forest).headlines
+  at_first = Report.of(forest, Chronicle(forest)).headlines
   for _ in 0..40 { forest.step() }
-  headlines = Report.of(forest).headlines
+  headlines = Report.of(forest, Chronicle(forest)).headlines
   tab.press_in("Open the news", "enter")
   expect headlines != at_first
   expect tab.texts(css(".news li")) == headlines.map(headline => headline.text)
@@ -703,10 +704,10 @@ test "fast forward brings a dispute sooner, and a click on its headline follows 
   viewer.tab.click("Pause")
   wait(1s)
   for _ in 0..80 { forest.step() }
-  headlines = Report.of(forest).headlines
+  headlines = Report.of(forest, Chronicle(forest)).headlines
   expect viewer.tab.texts(css(".news li")) == headlines.map(headline => headline.text)
   expect viewer.tab.texts(css(".census"))
-    .all(text => text.starts_with("{Report.of(forest).wolves} wolves"))
+    .all(text => text.starts_with("{Report.of(forest, Chronicle(forest)).wolves} wolves"))
 
   last = headlines.last() else panic("no disputes")
   viewer.tab.click(last.text)

@@ -3,10 +3,13 @@
 import ./entry { Entry }
 import ./forest { Forest }
 import ./forgeries { Forgeries }
+import ./land { second }
 import ./reckoning { Reckoning }
 import ./scent { Mark }
 
 const most_entries = 300
+
+const ticks_in_the_news = 20 * second
 
 // `now` counts the ticks since the forest opened. The newest entries come first.
 pub type Chronicle {
@@ -30,4 +33,10 @@ pub fn Chronicle.record(edit self, forest: Forest) {
 
   @entries = fresh.sorted_by(entry => entry.pack) + @entries
   @entries.truncate(most_entries)
+}
+
+// The newest entry about a forgery, for as long as that's news.
+pub fn Chronicle.news(self) -> Entry? {
+  newest = try @entries.first_where(entry => entry.is_about_forgery())
+  if @now - newest.time < ticks_in_the_news { newest } else { none }
 }

@@ -1,7 +1,6 @@
 import shading { Vec2, vec2 }
 import ./entry { area_text, time_text }
 import ./hand { Hand }
-import ./land { second }
 import ./roster { PackId }
 
 // A forest, the chronicle that's being kept of it, and the viewer's hand.

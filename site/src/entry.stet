@@ -33,6 +33,8 @@ fn outcome_of(change: Patches) -> Outcome {
   if lead >= clear_lead { :better } else if lead <= -clear_lead { :worse } else { :drew }
 }
 
+pub fn Entry.is_about_forgery(self) -> Bool { @event is :unanswered | :dispute(_, _, true) }
+
 pub fn Entry.text(self) -> Text {
   name = roster.name(@pack)
   match @event {

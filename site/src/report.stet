@@ -1,8 +1,11 @@
 // What the page says about the forest. The views show this, and work nothing out for themselves.
 import fields
 import shading { Vec2 }
+import ./chronicle { Chronicle }
 import ./dispute { March }
+import ./entry
 import ./forest { Forest }
+import ./forgeries { Forgeries }
 import ./meat { Meat }
 import ./pack { Pack }
 import ./roster { PackId }
@@ -13,7 +16,7 @@ pub Standing is fields.Fields
 
 pub data Home { key pack: PackId, den: Vec2 }
 
-pub data Headline { key pack: PackId, text: Text }
+pub data Headline { key pack: PackId, text: Text, is_forged: Bool }
 
 pub data Entry { key label: Text, portions: Int }
 
@@ -22,12 +25,13 @@ pub data Report {
   standings: List<Standing> = [],
   homes: List<Home> = [],
   headlines: List<Headline> = [],
+  news: entry.Entry? = none,
   ledger: List<Entry> = [],
   wolves: Int = 0,
   deer_between: Int = 0,
 }
 
-pub fn Report.of(forest: Forest) -> Report {
+pub fn Report.of(forest: Forest, chronicle: Chronicle) -> Report {
   // The ledger's last line is all the meat that has been caught and no longer lies whole, and it's
   // the total of the five above it.
   spec divided = forest.packs.sum(pack => pack.hunt.divided())
@@ -40,7 +44,8 @@ pub fn Report.of(forest: Forest) -> Report {
   Report {
     standings: forest.packs.map(pack => standing_of(pack, holdings[pack.id], forest)),
     homes: forest.packs.map(pack => Home { pack: pack.id, den: pack.den }),
-    headlines: forest.packs.filter_map(headline_of),
+    headlines: headlines_of(forest.packs, chronicle.forgeries),
+    news: chronicle.news(),
     ledger: ledger_of(forest.meat),
     wolves: forest.packs.sum(pack => pack.wolves.size),
     deer_between: between * 100 / forest.herd.deer.size,
@@ -72,9 +77,16 @@ fn ledger_of(meat: Meat) -> List<Entry> {
   ]
 }
 
-fn headline_of(pack: Pack) -> Headline? {
+// Those that answer a forgery come first.
+fn headlines_of(packs: [Pack], forgeries: Forgeries) -> List<Headline> {
+  all = packs.filter_map(pack => headline_of(pack, forgeries))
+  all.filter(headline => headline.is_forged) + all.filter(headline => not headline.is_forged)
+}
+
+fn headline_of(pack: Pack, forgeries: Forgeries) -> Headline? {
   march = try pack.disputes.march
-  Headline { pack: pack.id, text: "{roster.name(pack.id)} {describe(march)}" }
+  text = "{roster.name(pack.id)} {describe(march)}"
+  Headline { pack: pack.id, text, is_forged: forgeries.have_caused(march) }
 }
 
 fn describe(march: March) -> Text {

@@ -1,8 +1,9 @@
 import shading { vec2 }
+import ./chronicle { opening }
 
 test "a new forest has wolves, but no land, meat or disputes" {
   forest = Forest(1)
-  report = Report.of(forest)
+  report = Report.of(forest, Chronicle(forest))
   expect report.standings[3] == Standing {
     pack: 3,
     name: "Birch",
@@ -24,4 +25,27 @@ test "a headline names the rival, and says why the pack is out" {
   expect describe(March { ..march, stage: :marching }) == "marches to answer Fen"
   expect describe(March { ..march, is_answer: false }) == "gathers against Fen"
   expect describe(March { ..march, is_answer: false, stage: :marching }) == "pushes at Fen's border"
+}
+
+test "a forgery's headline comes first, and its entry is news for twenty seconds" {
+  set_time_limit(2m)
+  var kept = opening()
+  kept.click(11, vec2(280, 95))
+  kept.tick()
+  headlines = Report.of(kept.forest, kept.chronicle).headlines
+  expect headlines[0] == Headline { pack: 12, text: "Fen smells Fell on its land", is_forged: true }
+
+  others = headlines[1..].map(headline => headline.pack)
+  expect others[0] < 12 and others == others.sorted()
+  expect not headlines[1..].any(headline => headline.is_forged)
+
+  var shown = List<Int>()
+  while kept.chronicle.now < 450 {
+    kept.tick()
+    news = kept.chronicle.news() else continue
+    expect news.text() == "Fen got the better of Fell"
+    shown.push(kept.chronicle.now - news.time)
+  }
+
+  expect shown == List.filled_by(200, k => k)
 }

@@ -146,7 +146,7 @@ fn play_while_gpu_lasts(
     last_frame = now
     if advance(edit forest, edit chronicle, edit lag) { scene.update(forest) }
     if now - reported >= milliseconds_between_reports {
-      (@report, reported) = (Report.of(forest), now)
+      (@report, reported) = (Report.of(forest, chronicle), now)
       @is_night = sky.night(F32(forest.ticks) / second) > 0.5
     }
 

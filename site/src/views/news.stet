@@ -4,6 +4,7 @@ import ../herd { deer_count }
 import ../roster { PackId, pack_count }
 import ../session
 import ../viewpoint
+import ./entry_text { EntryText, YourForgery }
 
 pub view News() {
   var is_open = true
@@ -33,11 +34,15 @@ view Bulletin() {
       "{session.report.deer_between}% of {deer_count.with_commas()} deer keep between them."
     }
   </p>
+  <div class="latest" role="status">
+    if session.report.news is some(entry) { <EntryText entry={entry}/> }
+  </div>
   <ul aria-label="Disputes">
     for headline in session.report.headlines {
       <li>
         <button class="plain" on.click={viewpoint.follow(:one_of(headline.pack))}>
-          <Swatch pack={headline.pack}/>{headline.text}
+          <Swatch pack={headline.pack}/><span>{headline.text}</span>
+          if headline.is_forged { <YourForgery/> }
         </button>
       </li>
     }
