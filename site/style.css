@@ -21,8 +21,10 @@ canvas.using-rain, canvas.using-forge { cursor: crosshair; }
 
 /* The dock is as wide as the window, so only its panels take the pointer. */
 .dock { position: fixed; inset: auto 0.5rem 0.75rem; display: grid; justify-items: center; gap: 0.4rem; pointer-events: none; }
-.dock .toolbar, .dock select { pointer-events: auto; }
-.toolbar { padding: 0.4rem; justify-content: center; --gap: 0.5rem; }
+.bars .panel, .dock select { pointer-events: auto; }
+.bars { display: flex; gap: 0.4rem; }
+.clock { min-width: 3.2rem; text-align: center; font: italic 1.05rem/1 Georgia, serif; font-variant-numeric: lining-nums tabular-nums; }
+.toolbar, .history { padding: 0.4rem; justify-content: center; --gap: 0.5rem; }
 .hint { padding: 0.25rem 0.8rem; justify-content: center; font-size: 0.85rem; text-align: center; }
 .hint p { margin: 0; }
 .hint select { width: auto; }
@@ -85,12 +87,23 @@ dialog.standings > * { margin: 0; min-width: 0; }
 .ledger dt, .ledger dd { margin: 0; font-size: inherit; }
 .ledger dd { text-align: end; }
 .ledger :is(dt, dd):last-of-type { color: inherit; font-weight: 600; }
+dialog.chronicle { display: grid; grid-template-rows: auto auto minmax(0, 1fr); gap: 0.6rem; width: min(26rem, 100vw); }
+dialog.chronicle > * { margin: 0; min-width: 0; }
+.chronicle ol { padding: 0; overflow-y: auto; list-style: none; font-size: 0.9rem; }
+.chronicle li { margin: 0; border-top: 1px solid rgb(255 255 255 / 0.08); }
+.chronicle .entry { padding: 0.5rem 0.4rem; }
+.chronicle .empty { align-self: start; }
+
+/* The clock goes above the tools, where beside them it would reach the buttons that zoom. */
+@media (max-width: 58rem) {
+  .bars { flex-direction: column-reverse; align-items: center; }
+}
 
 /* On a phone, the panels span the window and say less. */
 @media (max-width: 40rem) {
   .news, .wolf { inset: 0.5rem 0.5rem auto; width: auto; }
   .news ul { max-height: 3.6rem; }
-  .toolbar { padding: 0.3rem; --gap: 0; }
+  .toolbar, .history { padding: 0.3rem; --gap: 0; }
   .toolbar .segmented svg { display: none; }
   .toolbar .segmented button { padding-inline: 0.55rem; }
   main:has(.wolf) .news { display: none; }

@@ -4,6 +4,7 @@ import widgets/tooltips
 import ./camera
 import ./session
 import ./viewpoint
+import ./views/chronicle_sheet { ChronicleSheet }
 import ./views/commands
 import ./views/forest_view { ForestView }
 import ./views/help { Help }
@@ -30,6 +31,7 @@ view Page() {
         />
       </div>
       if commands.sheet == :standings { <Standings on.close={commands.close()}/> }
+      if commands.sheet == :chronicle { <ChronicleSheet on.close={commands.close()}/> }
       if commands.sheet == :help { <Help on.close={commands.close()}/> }
       <tooltips.Tooltips/>
     }

@@ -37,6 +37,6 @@ pub fn Chronicle.record(edit self, forest: Forest) {
 
 // The newest entry about a forgery, for as long as that's news.
 pub fn Chronicle.news(self) -> Entry? {
-  newest = try @entries.first_where(entry => entry.is_about_forgery())
+  newest = try @entries.first_where(entry => entry.is_about(:forgeries))
   if @now - newest.time < ticks_in_the_news { newest } else { none }
 }

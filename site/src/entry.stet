@@ -24,6 +24,9 @@ pub type Event = dispute(rival: PackId, change: Patches, is_forged: Bool) | unan
 // `at` that place.
 pub data Entry { time: Int, began: Int, pack: PackId, mark: Int, at: Vec2, event: Event }
 
+// The entries that the viewer wants to see.
+pub type Topic = everything | forgeries | pack(PackId)
+
 pub fn Patches.since(self, before: Patches) -> Patches {
   Patches { pack: @pack - before.pack, rival: @rival - before.rival }
 }
@@ -33,7 +36,13 @@ fn outcome_of(change: Patches) -> Outcome {
   if lead >= clear_lead { :better } else if lead <= -clear_lead { :worse } else { :drew }
 }
 
-pub fn Entry.is_about_forgery(self) -> Bool { @event is :unanswered | :dispute(_, _, true) }
+pub fn Entry.is_about(self, topic: Topic) -> Bool {
+  match topic {
+    :everything => true
+    :forgeries => @event is :unanswered | :dispute(_, _, true)
+    :pack(pack) => @pack == pack or (@event is :dispute(rival, _, _) and rival == pack)
+  }
+}
 
 pub fn Entry.text(self) -> Text {
   name = roster.name(@pack)

@@ -26,6 +26,8 @@ pub data Report {
   homes: List<Home> = [],
   headlines: List<Headline> = [],
   news: entry.Entry? = none,
+  chronicle: List<entry.Entry> = [],
+  now: Int = 0,
   ledger: List<Entry> = [],
   wolves: Int = 0,
   deer_between: Int = 0,
@@ -46,6 +48,8 @@ pub fn Report.of(forest: Forest, chronicle: Chronicle) -> Report {
     homes: forest.packs.map(pack => Home { pack: pack.id, den: pack.den }),
     headlines: headlines_of(forest.packs, chronicle.forgeries),
     news: chronicle.news(),
+    chronicle: chronicle.entries,
+    now: chronicle.now,
     ledger: ledger_of(forest.meat),
     wolves: forest.packs.sum(pack => pack.wolves.size),
     deer_between: between * 100 / forest.herd.deer.size,

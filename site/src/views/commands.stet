@@ -4,7 +4,7 @@ import widgets/shortcuts { Command }
 import ../session
 import ../viewpoint
 
-pub type Action = look | rain | forge | pause | hurry | stop_following | packs | help
+pub type Action = look | rain | forge | pause | hurry | stop_following | packs | chronicle | help
 
 pub const all: List<Command<Action>> = [
   Command { id: :look, label: "Look", keys: "l" },
@@ -14,10 +14,11 @@ pub const all: List<Command<Action>> = [
   Command { id: :hurry, label: "Fast forward", keys: "s" },
   Command { id: :stop_following, label: "Stop following a wolf", keys: "escape" },
   Command { id: :packs, label: "The packs", keys: "t" },
+  Command { id: :chronicle, label: "The chronicle", keys: "c" },
   Command { id: :help, label: "How the forest works", keys: "?" },
 ]
 
-pub type Sheet = standings | help
+pub type Sheet = standings | chronicle | help
 
 pub var sheet: Sheet? = none
 var listener = shortcuts.Listener()
@@ -36,6 +37,7 @@ pub fn press(event: KeyEvent) {
     :hurry => session.toggle_hurry()
     :stop_following => viewpoint.stop_following()
     :packs => open(:standings)
+    :chronicle => open(:chronicle)
     :help => open(:help)
   }
 }

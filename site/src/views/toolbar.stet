@@ -1,5 +1,6 @@
 // The bar along the bottom, with the viewer's tools and the controls for time.
 import icons { Icon }
+import ../entry { time_text }
 import ../hand { Tool }
 import ../roster { PackId, pack_count }
 import ../session
@@ -9,40 +10,56 @@ import ./commands
 pub view Toolbar() {
   <footer class="dock">
     <Hint/>
-    <div class="panel row toolbar">
-      <div class="segmented" role="group" aria-label="Tool">
-        for tool in Tool.all {
-          <button aria-pressed={tool == session.hand.tool} on.click={session.take_up(tool)}>
-            match tool {
-              :look => <Icon name={icons.eye}/>
-              :rain => <Icon name={icons.cloud_rain}/>
-              :forge => <Icon name={icons.paw_print}/>
-            }
-            {tool.label}
-          </button>
-        }
+    <div class="bars">
+      <Tools/>
+      <div class="panel row history">
+        <span class="clock" role="timer" aria-label="The forest's time">
+          {time_text(session.report.now)}
+        </span>
+        <ChronicleButton/>
       </div>
-      <IconButton
-        label="Pause"
-        icon={icons.pause}
-        is_on={session.is_paused}
-        on.press={session.toggle_pause()}
-      />
-      <IconButton
-        label="Fast forward"
-        icon={icons.fast_forward}
-        is_on={session.is_hurrying}
-        on.press={session.toggle_hurry()}
-      />
-      <IconButton
-        label="Start over on fresh snow"
-        icon={icons.snowflake}
-        on.press={session.start_over()}
-      />
-      <IconButton label="The packs" icon={icons.list} on.press={commands.open(:standings)}/>
-      <IconButton label="How the forest works" icon={icons.info} on.press={commands.open(:help)}/>
     </div>
   </footer>
+}
+
+view Tools() {
+  <div class="panel row toolbar">
+    <div class="segmented" role="group" aria-label="Tool">
+      for tool in Tool.all {
+        <button aria-pressed={tool == session.hand.tool} on.click={session.take_up(tool)}>
+          match tool {
+            :look => <Icon name={icons.eye}/>
+            :rain => <Icon name={icons.cloud_rain}/>
+            :forge => <Icon name={icons.paw_print}/>
+          }
+          {tool.label}
+        </button>
+      }
+    </div>
+    <IconButton
+      label="Pause"
+      icon={icons.pause}
+      is_on={session.is_paused}
+      on.press={session.toggle_pause()}
+    />
+    <IconButton
+      label="Fast forward"
+      icon={icons.fast_forward}
+      is_on={session.is_hurrying}
+      on.press={session.toggle_hurry()}
+    />
+    <IconButton
+      label="Start over on fresh snow"
+      icon={icons.snowflake}
+      on.press={session.start_over()}
+    />
+    <IconButton label="The packs" icon={icons.list} on.press={commands.open(:standings)}/>
+    <IconButton label="How the forest works" icon={icons.info} on.press={commands.open(:help)}/>
+  </div>
+}
+
+pub view ChronicleButton() {
+  <IconButton label="The chronicle" icon={icons.scroll_text} on.press={commands.open(:chronicle)}/>
 }
 
 // A tool's hint shows until that tool has been used. Forge's choice of scent stays.
