@@ -1,5 +1,6 @@
 // The clock, and the record of what has happened. It's kept apart from the forest, so that no wolf
 // can know anything of it.
+import ./atlas { Atlas }
 import ./entry { Entry }
 import ./forest { Forest }
 import ./forgeries { Forgeries }
@@ -16,10 +17,11 @@ pub type Chronicle {
   pub readonly now: Int = 0,
   pub readonly entries: List<Entry> = [],
   pub readonly forgeries: Forgeries = Forgeries(),
+  pub readonly atlas: Atlas,
   reckoning: Reckoning,
 }
 
-pub fn Chronicle.new(forest: Forest) -> Chronicle { Chronicle { reckoning: Reckoning(forest) } }
+pub fn Chronicle.new(forest: Forest) -> Chronicle { Chronicle { atlas: Atlas(forest), reckoning: Reckoning(forest) } }
 
 pub fn Chronicle.note_forged(edit self, mark: Mark) { @forgeries.add(mark, @now) }
 
@@ -28,6 +30,7 @@ pub fn Chronicle.end_stroke(edit self) { @forgeries.end_stroke(@now) }
 // Call this at the end of each tick.
 pub fn Chronicle.record(edit self, forest: Forest) {
   @now += 1
+  @atlas.step(forest, @now)
   fresh = @reckoning.step(forest, @forgeries, @now) + @forgeries.step(forest, @now)
   if fresh.is_empty() { return }
 
