@@ -30,6 +30,13 @@ canvas.using-rain, canvas.using-forge { cursor: crosshair; }
 .hint select { width: auto; }
 .toolbar .icon[aria-pressed="true"] { color: #141b2d; background: #dfe8fb; }
 
+.timeline { position: fixed; inset: auto 0.5rem 0.75rem; max-width: min(30rem, 100vw - 16rem); margin-inline: auto; font-size: 0.82rem; font-variant-numeric: tabular-nums; }
+.timeline header { display: flex; align-items: center; gap: 0.25rem; }
+.timeline h2 { flex: 1; margin: 0; font: italic 1.2rem/1.3 Georgia, serif; font-variant-numeric: lining-nums tabular-nums; }
+.timeline .span { display: flex; align-items: center; gap: 0.6rem; color: #b9c5de; }
+.timeline input { flex: 1; min-width: 0; height: 2rem; }
+.timeline .legend { margin: 0; color: #b9c5de; }
+
 .zoom { position: fixed; right: 0.25rem; bottom: 0.25rem; width: 12rem; height: 0; }
 
 .names { position: fixed; inset: 0; overflow: hidden; pointer-events: none; }
@@ -103,6 +110,7 @@ dialog.chronicle > * { margin: 0; min-width: 0; }
 @media (max-width: 40rem) {
   .news, .wolf { inset: 0.5rem 0.5rem auto; width: auto; }
   .news ul { max-height: 3.6rem; }
+  .timeline { max-width: none; }
   .toolbar, .history { padding: 0.3rem; --gap: 0; }
   .toolbar .segmented svg { display: none; }
   .toolbar .segmented button { padding-inline: 0.55rem; }

@@ -2,6 +2,7 @@
 import extra/zoomable/buttons
 import widgets/tooltips
 import ./camera
+import ./lookback
 import ./session
 import ./viewpoint
 import ./views/chronicle_sheet { ChronicleSheet }
@@ -10,6 +11,7 @@ import ./views/forest_view { ForestView }
 import ./views/help { Help }
 import ./views/news { Names, News }
 import ./views/standings { Standings }
+import ./views/timeline { Timeline }
 import ./views/toolbar { Toolbar }
 import ./views/wolf_card { WolfCard }
 
@@ -22,7 +24,11 @@ view Page() {
       <Names/>
       <News/>
       if viewpoint.followed is some(seen) { <WolfCard seen={seen}/> }
-      <Toolbar/>
+      if lookback.atlas is some(atlas) and lookback.map is some(map) {
+        <Timeline atlas={atlas} time={map.time}/>
+      } else {
+        <Toolbar/>
+      }
       <div class="zoom wide-only">
         <buttons.Buttons
           can_zoom_in={viewpoint.camera.zoom.scale < camera.closest}

@@ -21,7 +21,9 @@ pub type Chronicle {
   reckoning: Reckoning,
 }
 
-pub fn Chronicle.new(forest: Forest) -> Chronicle { Chronicle { atlas: Atlas(forest), reckoning: Reckoning(forest) } }
+pub fn Chronicle.new(forest: Forest) -> Chronicle {
+  Chronicle { atlas: Atlas(forest), reckoning: Reckoning(forest) }
+}
 
 pub fn Chronicle.note_forged(edit self, mark: Mark) { @forgeries.add(mark, @now) }
 

@@ -1,12 +1,32 @@
 // The chronicle and the old maps, as the page shows them.
 import shading { Vec2, vec2 }
 import test_tabs { css, role, wait }
-import ./looking { Viewer, open_paused }
+import ./chronicle { opening }
+import ./draw/dens
+import ./draw/old_map
+import ./draw/trees
+import ./forest { Forest }
+import ./land
+import ./looking { Viewer, canvas, is_like, lightness, open_paused }
+import ./roster
+import ./subjects { den_in_a_grove }
 
 with test_tabs
 
 const clock = role(:timer)
 const entries = css(".chronicle .entry")
+const slider = "Time of the map"
+const map_title = css(".timeline h2")
+
+// The chronicle at 0:20, if nothing is touched.
+const first_entries: List<Text> = [
+  "0:18 Spruce and Tarn drew Spruce 0 Tarn −36",
+  "0:16 Reed got the better of Tarn Reed +126 Tarn −45",
+  "0:15 Heath got the better of Drift Heath +441 Drift −90",
+  "0:13 Hemlock got the better of Reed Hemlock +306 Reed −207",
+  "0:11 Thorn got the better of Rowan Thorn +189 Rowan −72",
+  "0:10 Crag and Alder drew Crag +9 Alder 0",
+]
 
 fn forge(viewer: Viewer, name: Str, at: Vec2) {
   viewer.tab.click("Forge")
@@ -45,18 +65,10 @@ test "the chronicle lists its entries from the newest, can be narrowed, and says
   tab.click("Close")
   viewer.run_for(10s)
   tab.press("c")
-  all: List<Text> = [
-    "0:18 Spruce and Tarn drew Spruce 0 Tarn −36",
-    "0:16 Reed got the better of Tarn Reed +126 Tarn −45",
-    "0:15 Heath got the better of Drift Heath +441 Drift −90",
-    "0:13 Hemlock got the better of Reed Hemlock +306 Reed −207",
-    "0:11 Thorn got the better of Rowan Thorn +189 Rowan −72",
-    "0:10 Crag and Alder drew Crag +9 Alder 0",
-  ]
-  expect tab.texts(entries) == all and tab.count(empty) == 0
+  expect tab.texts(entries) == first_entries and tab.count(empty) == 0
 
   tab.type("Show", "Reed")
-  expect tab.texts(entries) == [all[1], all[3]]
+  expect tab.texts(entries) == [first_entries[1], first_entries[3]]
 
   tab.type("Show", "Yew")
   expect tab.texts(empty) == ["No entry names Yew."]
@@ -76,6 +88,11 @@ test "a forgery that no pack answers is written up, though the GPU is lost, but 
   wait(4s)
   expect tab.texts(clock) == [if starts_over { "0:00" } else { "0:20" }]
 
+  tab.press("b")
+  expect tab.texts(css(".timeline .span span"))
+    == ["0:00", if starts_over { "0:00" } else { "0:20" }]
+
+  tab.press("escape")
   tab.press("c")
   expect tab.count(entries) == (if starts_over { 0 } else { 6 })
 
@@ -92,4 +109,158 @@ test "a forgery that no pack answers is written up, though the GPU is lost, but 
     expect tab.texts(entries).filter(text => text.contains("forgery"))
       == ["0:30 No pack answered your forgery in Fen's scent"]
   }
+}
+
+test "looking back opens the newest map, and the slider goes through who held a place before" {
+  set_time_limit(10m)
+  var viewer = open_paused()
+  (tab, place) = (viewer.tab, vec2(262.5, 193.5))
+  viewer.run_for(65s)
+  tab.click("Look back")
+  expect tab.texts(map_title) == ["The forest at 1:00"] and tab.is_focused(slider)
+
+  // Rime is pink, and Hollow is a greenish blue.
+  viewer.close_in(place)
+  rime = viewer.color_at(place)
+  expect rime.r > rime.g + 15 and rime.b > rime.g + 10
+
+  tab.set_gpu_drawing(false)
+  for time in ["0:50", "0:40", "0:30", "0:20", "0:10", "0:00", "0:00"] {
+    tab.press_in(slider, "left")
+    expect tab.texts(map_title) == ["The forest at {time}"]
+  }
+
+  viewer.draw()
+  hollow = viewer.color_at(place)
+  expect hollow.g > hollow.r + 15 and hollow.b > hollow.r + 15
+
+  // Going west from there, one thin line is crossed where Rime's land ends today.
+  var kept = opening(), edge = copy place
+  kept.run_to(1, 5)
+  while kept.forest.tracks.holder_at(edge) == 28 { edge.x -= 3 }
+  inked = List
+    .filled_by(28 * 3, k => viewer.color_at(edge + vec2(F32(k) / 28, 0)))
+    .count(color => is_like(color, old_map.ink(28)))
+  expect 2 <= inked <= 12
+
+  tab.set_gpu_drawing(false)
+  tab.click("Back to now")
+  wait(1s)
+  expect tab.count(map_title) == 0 and tab.is_focused(canvas) and tab.texts(clock) == ["1:05"]
+  expect tab.attribute("Pause", "aria-pressed") == "true"
+}
+
+fn is_far_from_borders(forest: Forest, at: Vec2) -> Bool {
+  around = List.filled_by(9, k => at + vec2(F32(k % 3), F32(k / 3)) * 3 - 3)
+  land.inside(at, 1) == at
+    and around.all(near => forest.tracks.holder_at(near) == forest.tracks.holder_at(at))
+}
+
+test "an old map has a den and its name where they were, by daylight, and no animals, marks or rain" {
+  set_time_limit(10m)
+  forest = opening().forest
+  (pack, old_dens) = (den_in_a_grove(forest), forest.packs.map(it => it.den))
+  forged = pack.den.map(shading.round) + vec2(11, 0)
+  var viewer = open_paused()
+  (tab, name) = (viewer.tab, css(".names span", text: roster.name(pack.id)))
+  old_site = tab.bounding_box(name)
+  forge(viewer, "Alder", forged)
+  tab.press_in(canvas, "s")
+  wait(90s)
+  tab.press("p")
+  tab.press("r")
+  viewer.click(vec2(300, 100))
+  wait(500ms)
+  expect tab.bounding_box(name) != old_site and tab.count(css(".names.night")) == 1
+
+  tab.press("b")
+  tab.press("home")
+  viewer.draw()
+  expect tab.bounding_box(name) == old_site and tab.count(css(".names.night")) == 0
+
+  // Those 360 frames ran three ticks each.
+  var kept = opening()
+  kept.click(0, forged)
+  kept.run_to(1, 48)
+  today = kept.forest
+  scenery = trees.plant(old_dens).map(tree => tree.at) + old_dens
+  subjects: List<List<Vec2>> = [
+    today.herd.deer[..400].map(deer => deer.at - vec2(0, 0.69)),
+    today.packs.map(it => it.wolves[0].at - vec2(0, 1.22)),
+    today.scent.marks[..400].map(mark => mark.at),
+    List.filled_by(25, k => vec2(290, 90) + vec2(F32(k % 5), F32(k / 5)) * 5),
+  ]
+  for places in subjects {
+    bare = places.filter(
+      at => is_far_from_borders(today, at) and not scenery.any(it => land.is_within(it, at, 8))
+    )
+    expect bare.size >= 3 and bare.all(at => lightness(viewer.color_at(at)) > 175)
+  }
+
+  viewer.close_in(pack.den)
+  expect is_like(viewer.color_at(pack.den - vec2(0.2, 0.5)), dens.darkness)
+}
+
+test "while the viewer looks back nothing can touch the forest, and then it goes on as it was" {
+  set_time_limit(10m)
+  tool = each("Rain", "Forge")
+  viewer = open_paused()
+  (tab, at) = (viewer.tab, vec2(280, 95))
+  tab.click(tool)
+  tab.click("Pause")
+  wait(5s)
+  tab.press("b")
+  viewer.click(at)
+  viewer.sweep([at, at + vec2(20, 0)])
+  tab.pointer_up()
+  for key in ["enter", "r", "enter", "f", "enter", "l", "enter", "p", "s", "t"] {
+    tab.press_in(canvas, key)
+    wait(250ms)
+  }
+
+  wait(1m)
+  expect tab.texts(css(".legend")) == ["The thin lines are today's borders, at 0:05."]
+  expect tab.count(css(".wolf")) == 0 and not tab.is_visible("Fold the news")
+
+  tab.press("escape")
+  expect tab.texts(css("[aria-pressed=true]")) == [tool] and tab.is_visible("Fold the news")
+
+  // Its hint would have gone if the tool had ever been used.
+  wait(15s)
+  expect tab.texts(clock) == ["0:20"] and tab.count(css(".hint p")) == 1
+
+  tab.press("c")
+  expect tab.texts(entries) == first_entries
+}
+
+test "looking back lets go of a wolf and of a stroke, and a hurrying forest hurries again after" {
+  set_time_limit(5m)
+  viewer = open_paused()
+  tab = viewer.tab
+  tab.press_in(css(".news li:first-child button"), "enter")
+  wait(500ms)
+  expect tab.count(css(".wolf")) == 1
+
+  tab.click("Look back")
+  wait(500ms)
+  expect tab.count(css(".wolf")) == 0
+
+  tab.press("escape")
+  tab.press("f")
+  tab.point_at(canvas, 400.0, 300.0)
+  tab.pointer_down()
+  tab.press("s")
+  wait(250ms)
+  tab.press("b")
+  tab.point_at(canvas, 900.0, 300.0)
+  wait(1s)
+  tab.press("escape")
+  expect tab.attribute("Fast forward", "aria-pressed") == "true"
+
+  // Three ticks a frame come to 36 seconds. The pointer is still down, so a stroke that had gone on
+  // would have a row of marks to be answered, and no end.
+  wait(30s)
+  tab.press("c")
+  tab.type("Show", "My forgeries")
+  expect tab.texts(clock) == ["0:36"] and tab.count(entries) == 1
 }

@@ -14,8 +14,6 @@ import ./roster { PackId }
 pub data Standing { key pack: PackId, name: Text, wolves: Int, land: F64, kills: Int, stored: Int }
 pub Standing is fields.Fields
 
-pub data Home { key pack: PackId, den: Vec2 }
-
 pub data Headline { key pack: PackId, text: Text, is_forged: Bool }
 
 pub data Entry { key label: Text, portions: Int }
@@ -23,7 +21,7 @@ pub data Entry { key label: Text, portions: Int }
 // `deer_between` is the percentage of the deer that are on ground which no pack holds.
 pub data Report {
   standings: List<Standing> = [],
-  homes: List<Home> = [],
+  dens: List<Vec2> = [],
   headlines: List<Headline> = [],
   news: entry.Entry? = none,
   chronicle: List<entry.Entry> = [],
@@ -45,7 +43,7 @@ pub fn Report.of(forest: Forest, chronicle: Chronicle) -> Report {
   between = forest.herd.deer.count(deer => forest.tracks.holder_at(deer.at) is none)
   Report {
     standings: forest.packs.map(pack => standing_of(pack, holdings[pack.id], forest)),
-    homes: forest.packs.map(pack => Home { pack: pack.id, den: pack.den }),
+    dens: forest.packs.map(pack => pack.den),
     headlines: headlines_of(forest.packs, chronicle.forgeries),
     news: chronicle.news(),
     chronicle: chronicle.entries,

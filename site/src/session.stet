@@ -2,6 +2,7 @@
 import browser
 import gpu
 import graphics
+import shading { Vec2 }
 import ./chronicle { Chronicle }
 import ./draw/scene { Scene }
 import ./draw/sky
@@ -9,6 +10,7 @@ import ./draw/trees { Tree }
 import ./forest { Forest }
 import ./hand { Hand, Tool }
 import ./land { second }
+import ./lookback
 import ./report { Report }
 import ./roster { PackId }
 import ./viewpoint
@@ -28,6 +30,9 @@ pub var hand = Hand()
 pub var is_paused = Window.matches_media("(prefers-reduced-motion: reduce)")
 pub var is_hurrying = false
 
+// While the viewer looks back, the pointer only moves the view, whichever tool is in hand.
+pub live tool = if lookback.is_open { Tool.look } else { @hand.tool }
+
 var next_seed: u32? = none
 var screen: HTMLCanvasElement? = none
 
@@ -44,6 +49,18 @@ pub fn toggle_hurry() { (@is_hurrying, @is_paused) = (not @is_hurrying, false) }
 pub fn start_over() {
   @next_seed = u32(Random.below(1_000_000))
   viewpoint.stop_following()
+}
+
+// Opens the last map from no later than this, or else the oldest. A stroke can't go on into it.
+pub fn look_back_to(time: Int) {
+  @hand.lift()
+  viewpoint.stop_following()
+  lookback.turn_to(time)
+}
+
+// An old map has no wolves to follow.
+pub fn follow_at(place: Vec2) {
+  if not lookback.is_open { viewpoint.follow_at(place) }
 }
 
 pub fn take_up(tool: Tool) { @hand.tool = tool }
@@ -73,7 +90,7 @@ pub fn aim_by_keys() { @hand.aim(viewpoint.camera.aim()) }
 
 // Only Rain and Forge have a ring under the pointer. Failing that, it's the keyboard's.
 pub fn use_tool_at_ring() {
-  if @hand.tool == :look { return viewpoint.follow_at(viewpoint.camera.aim()) }
+  if @tool == :look { return follow_at(viewpoint.camera.aim()) }
   if @hand.at is none { aim_by_keys() }
   @hand.tap()
 }
@@ -114,7 +131,14 @@ task play {
 fn woods_of(forest: Forest) -> List<Tree> { trees.plant(forest.packs.map(pack => pack.den)) }
 
 fn ticks_in(seconds: F64) -> F64 {
-  speed = if @is_paused { 0.0 } else if @is_hurrying { hurried_speed } else { 1.0 }
+  speed = if @is_paused or lookback.is_open {
+    0.0
+  } else if @is_hurrying {
+    hurried_speed
+  } else {
+    1.0
+  }
+
   min(seconds * second * speed, most_ticks_a_frame)
 }
 
@@ -138,6 +162,7 @@ fn play_while_gpu_lasts(
       forest = Forest(seed)
       woods = woods_of(forest)
       chronicle = Chronicle(forest)
+      lookback.forget()
       scene = Scene(forest, woods)
     }
 
@@ -145,6 +170,7 @@ fn play_while_gpu_lasts(
     lag -= ticks_in(seconds)
     last_frame = now
     if advance(edit forest, edit chronicle, edit lag) { scene.update(forest) }
+    lookback.keep(chronicle.atlas)
     if now - reported >= milliseconds_between_reports {
       (@report, reported) = (Report.of(forest, chronicle), now)
       @is_night = sky.night(F32(forest.ticks) / second) > 0.5
@@ -161,7 +187,11 @@ fn play_while_gpu_lasts(
       hover(@pointer.0, @pointer.1)
     }
 
-    scene.draw(canvas, forest, @hand, viewpoint.followed?.wolf, viewpoint.camera, F32(lag))
+    if lookback.map is some(map) {
+      scene.draw_past(canvas, map, forest, viewpoint.camera)
+    } else {
+      scene.draw(canvas, forest, @hand, viewpoint.followed?.wolf, viewpoint.camera, F32(lag))
+    }
   }
 }
 

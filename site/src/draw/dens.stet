@@ -2,7 +2,6 @@
 import gpu
 import graphics { RenderPass }
 import shading { Rgb, Rgba, Vec2, noise, smoothstep, srgb, transparent, vec2 }
-import ../pack { Pack }
 import ./colors
 import ./lens { Lens }
 import ./shapes { cover, disc, paint }
@@ -13,11 +12,15 @@ const stone = srgb(0x7b7f90)
 
 data Den { at: Vec2, color: Rgb }
 
-pub fn draw(edit pass: RenderPass, lens: Lens, packs: [Pack]) {
+// There's a place for each pack's den.
+pub fn draw(edit pass: RenderPass, lens: Lens, places: [Vec2]) {
   standing.draw(
     edit pass,
     lens,
-    gpu.Buffer.of(packs.map(pack => Den { at: pack.den, color: colors.bright(pack.id) })),
+    gpu.Buffer.of(List.filled_by(places.size, pack => Den {
+      at: places[pack],
+      color: colors.bright(pack),
+    })),
     :test_and_write,
     den => Stance { foot: den.at, size: 3.6, height: 1.1 },
     (den, spot) => den.look(spot),

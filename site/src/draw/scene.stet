@@ -2,6 +2,7 @@
 import browser
 import gpu
 import graphics { Frame, RenderPass }
+import ../atlas { Survey }
 import ../camera { Camera }
 import ../forest { Forest }
 import ../hand { Hand }
@@ -14,6 +15,7 @@ import ./ground
 import ./kills
 import ./lens { Lens }
 import ./marks { Stain }
+import ./old_map
 import ./prints { Pawprints }
 import ./rain { Clouds }
 import ./rings
@@ -69,17 +71,9 @@ pub fn Scene.draw(
 ) {
   frame = Frame(canvas)
   time = (F32(forest.ticks % ticks_on_clock) - lag) / second
-  view = camera.view()
-  lens = Lens {
-    view,
-    pixel: view.size.y / F32(frame.height),
-    farness: camera.paces_per_pixel(),
-    time,
-    lag,
-  }
-
+  lens = lens_of(frame, camera, time, lag)
   frame.render_to_screen(colors.snow, (edit pass) => {
-    pass.camera = view
+    pass.camera = lens.view
     @draw_ground(edit pass, lens, forest)
     @draw_standing(edit pass, lens, forest, followed)
     @clouds.draw(edit pass, lens)
@@ -99,6 +93,37 @@ pub fn Scene.draw(
   })
 }
 
+// Draws an old map, by daylight, under the forest's borders as they are today.
+pub fn Scene.draw_past(
+  self,
+  canvas: HTMLCanvasElement,
+  survey: Survey,
+  forest: Forest,
+  camera: Camera,
+) {
+  frame = Frame(canvas)
+  lens = lens_of(frame, camera, 0, 0)
+  frame.render_to_screen(colors.snow, (edit pass) => {
+    pass.camera = lens.view
+    old_map.draw_land(edit pass, lens, survey)
+    trees.draw_shadows(edit pass, @trees)
+    dens.draw(edit pass, lens, survey.dens)
+    trees.draw(edit pass, lens, @trees)
+    old_map.draw_borders(edit pass, lens, forest.tracks.patches)
+  })
+}
+
+fn lens_of(frame: Frame, camera: Camera, time: F32, lag: F32) -> Lens {
+  view = camera.view()
+  Lens {
+    view,
+    pixel: view.size.y / F32(frame.height),
+    farness: camera.paces_per_pixel(),
+    time,
+    lag,
+  }
+}
+
 fn Scene.draw_ground(self, edit pass: RenderPass, lens: Lens, forest: Forest) {
   pass.fill(pixel => {
     at = pixel.position_2d()
@@ -112,7 +137,7 @@ fn Scene.draw_ground(self, edit pass: RenderPass, lens: Lens, forest: Forest) {
 }
 
 fn Scene.draw_standing(self, edit pass: RenderPass, lens: Lens, forest: Forest, followed: Wolf?) {
-  dens.draw(edit pass, lens, forest.packs)
+  dens.draw(edit pass, lens, forest.packs.map(pack => pack.den))
   trees.draw(edit pass, lens, @trees)
   deer.draw(edit pass, lens, @deer)
   wolves.draw(edit pass, lens, forest, followed?.id)

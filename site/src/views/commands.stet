@@ -1,12 +1,24 @@
 // All that the keyboard can do, and which sheet is open. The list of commands fills the help too.
 import extra/gestures
 import widgets/shortcuts { Command }
+import ../lookback
 import ../session
 import ../viewpoint
 
-pub type Action = look | rain | forge | pause | hurry | stop_following | packs | chronicle | help
+pub type Action =
+  | look
+  | rain
+  | forge
+  | pause
+  | hurry
+  | stop_following
+  | packs
+  | chronicle
+  | look_back
+  | back_to_now
+  | help
 
-pub const all: List<Command<Action>> = [
+const all: List<Command<Action>> = [
   Command { id: :look, label: "Look", keys: "l" },
   Command { id: :rain, label: "Rain", keys: "r" },
   Command { id: :forge, label: "Forge", keys: "f" },
@@ -15,10 +27,14 @@ pub const all: List<Command<Action>> = [
   Command { id: :stop_following, label: "Stop following a wolf", keys: "escape" },
   Command { id: :packs, label: "The packs", keys: "t" },
   Command { id: :chronicle, label: "The chronicle", keys: "c" },
+  Command { id: :look_back, label: "Look back", keys: "b" },
+  Command { id: :back_to_now, label: "Back to now", keys: "escape" },
   Command { id: :help, label: "How the forest works", keys: "?" },
 ]
 
 pub type Sheet = standings | chronicle | help
+
+pub live available = all.filter(command => works_now(command.id))
 
 pub var sheet: Sheet? = none
 var listener = shortcuts.Listener()
@@ -27,8 +43,29 @@ pub fn open(sheet: Sheet) { @sheet = sheet }
 
 pub fn close() { @sheet = none }
 
+// There are no maps until the forest has opened.
+pub fn look_back() {
+  atlas = lookback.atlas else return
+  session.look_back_to(atlas.newest_time())
+  Window.focus("timeline")
+}
+
+pub fn back_to_now() {
+  lookback.close()
+  Window.focus("forest")
+}
+
+// Nothing that would touch the forest or its pace works while the viewer looks back.
+fn works_now(action: Action) -> Bool {
+  match action {
+    :chronicle | :look_back | :help => true
+    :back_to_now => lookback.is_open
+    else => not lookback.is_open
+  }
+}
+
 pub fn press(event: KeyEvent) {
-  action = @listener.press(event, all) else return
+  action = @listener.press(event, @available) else return
   match action {
     :look => session.take_up(:look)
     :rain => session.take_up(:rain)
@@ -38,6 +75,8 @@ pub fn press(event: KeyEvent) {
     :stop_following => viewpoint.stop_following()
     :packs => open(:standings)
     :chronicle => open(:chronicle)
+    :look_back => look_back()
+    :back_to_now => back_to_now()
     :help => open(:help)
   }
 }
@@ -48,6 +87,8 @@ pub fn press_on_forest(event: KeyEvent) {
   if event.key == "Enter" { return session.use_tool_at_ring() }
 
   motion = gestures.key(event, viewpoint.camera.width, viewpoint.camera.height) else return
+  if lookback.is_open { return viewpoint.move(motion) }
+
   is_aiming = motion.scale == 1.0 and not session.hand.is_pressed
   if is_aiming { viewpoint.nudge(motion) } else { viewpoint.move(motion) }
   if is_aiming or session.hand.is_on_keys or session.hand.at is none { session.aim_by_keys() }

@@ -13,7 +13,7 @@ pub view ForestView() {
 
   fn press(event: PointerEvent) {
     @pointers.press(event)
-    @is_using_tool = session.hand.tool != :look and event.button == 0 and @pointers.count() == 1
+    @is_using_tool = session.tool != :look and event.button == 0 and @pointers.count() == 1
     if @is_using_tool {
       session.press(event.x, event.y, is_finger: event.touch)
     } else {
@@ -28,15 +28,16 @@ pub view ForestView() {
 
   fn lift(event: PointerEvent) {
     is_tap = @pointers.lift(event)
-    if is_tap and session.hand.tool == :look {
-      viewpoint.follow_at(viewpoint.camera.place_at(event.x, event.y))
+    if is_tap and session.tool == :look {
+      session.follow_at(viewpoint.camera.place_at(event.x, event.y))
     }
 
     session.lift()
   }
 
   <canvas
-    class="using-{session.hand.tool.name}"
+    id="forest"
+    class="using-{session.tool.name}"
     role="img"
     aria-label="A snowy forest, where wolf packs mark their borders and deer gather between them."
     tabindex="0"

@@ -24,7 +24,7 @@ pub view Help(on.close) {
       "Wolves at a kill take equal whole portions home, and the ravens get the remainder. A well-fed "
       "pack grows, and a hungry one shrinks."
     </p>
-    <shortcuts.Sheet commands={commands.all}/>
+    <shortcuts.Sheet commands={commands.available}/>
     <p class="muted">
       "With the focus on the forest, the arrows move the view, and where it stops they carry the "
       "ring on to the forest's edge. + and − zoom, and Enter uses the tool at the ring."

@@ -1,6 +1,7 @@
 // The title, the census and the disputes of the moment, and the names on the map.
 import icons { Icon }
 import ../herd { deer_count }
+import ../lookback
 import ../roster { PackId, pack_count }
 import ../session
 import ../viewpoint
@@ -9,7 +10,7 @@ import ./entry_text { EntryText, YourForgery }
 pub view News() {
   var is_open = true
 
-  <header class="panel news" class.folded={not @is_open}>
+  <header class="panel news" class.folded={not @is_open} hidden={lookback.is_open}>
     <div class="title">
       <h1>"Borders Written in Scent"</h1>
       <button
@@ -53,18 +54,17 @@ pub view Swatch(pack: PackId) {
   <span class="swatch" style.background-color="oklch(0.68 0.17 {roster.hue(pack)})"></span>
 }
 
-// Each pack's name is written under its den.
+// Each pack's name is written under its den. An old map has them where they were, by daylight.
 pub view Names() {
-  lightness = if session.is_night { 0.88 } else { 0.36 }
+  dens = lookback.map?.dens else session.report.dens
+  is_night = session.is_night and not lookback.is_open
+  lightness = if is_night { 0.88 } else { 0.36 }
 
-  <div class="names" class.night={session.is_night} aria-hidden="true">
-    for home in session.report.homes {
-      (x, y) = viewpoint.camera.pixel_of(home.den)
-      <span
-        style.translate="{x}px {y}px"
-        style.color="oklch({lightness} 0.1 {roster.hue(home.pack)})"
-      >
-        {roster.name(home.pack)}
+  <div class="names" class.night={is_night} aria-hidden="true">
+    for pack, den in dens key pack {
+      (x, y) = viewpoint.camera.pixel_of(den)
+      <span style.translate="{x}px {y}px" style.color="oklch({lightness} 0.1 {roster.hue(pack)})">
+        {roster.name(pack)}
       </span>
     }
   </div>

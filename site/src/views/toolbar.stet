@@ -17,6 +17,7 @@ pub view Toolbar() {
           {time_text(session.report.now)}
         </span>
         <ChronicleButton/>
+        <IconButton label="Look back" icon={icons.history} on.press={commands.look_back()}/>
       </div>
     </div>
   </footer>
@@ -54,8 +55,12 @@ view Tools() {
       on.press={session.start_over()}
     />
     <IconButton label="The packs" icon={icons.list} on.press={commands.open(:standings)}/>
-    <IconButton label="How the forest works" icon={icons.info} on.press={commands.open(:help)}/>
+    <HelpButton/>
   </div>
+}
+
+pub view HelpButton() {
+  <IconButton label="How the forest works" icon={icons.info} on.press={commands.open(:help)}/>
 }
 
 pub view ChronicleButton() {
