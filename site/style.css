@@ -31,6 +31,8 @@ canvas.using-rain, canvas.using-forge { cursor: crosshair; }
 .toolbar .icon[aria-pressed="true"] { color: #141b2d; background: #dfe8fb; }
 
 .timeline { position: fixed; inset: auto 0.5rem 0.75rem; max-width: min(30rem, 100vw - 16rem); margin-inline: auto; font-size: 0.82rem; font-variant-numeric: tabular-nums; }
+.timeline.on-top { inset: 0.75rem 0.5rem auto; }
+.timeline .entry { margin-top: 0.4rem; padding-top: 0.4rem; border-top: 1px solid rgb(255 255 255 / 0.12); }
 .timeline header { display: flex; align-items: center; gap: 0.25rem; }
 .timeline h2 { flex: 1; margin: 0; font: italic 1.2rem/1.3 Georgia, serif; font-variant-numeric: lining-nums tabular-nums; }
 .timeline .span { display: flex; align-items: center; gap: 0.6rem; color: #b9c5de; }
@@ -62,9 +64,12 @@ canvas.using-rain, canvas.using-forge { cursor: crosshair; }
 .swatch { display: inline-block; flex: none; width: 0.7em; height: 0.7em; margin-right: 0.5em; border-radius: 50%; }
 .news li button { display: block; width: 100%; padding: 0.15rem 0; text-align: start; }
 .news li button:hover { text-decoration: underline; }
-.latest .entry { margin: 0.4rem -0.35rem 0; padding: 0.3rem 0.35rem; border-radius: 0.4rem; background: rgb(255 224 138 / 0.1); }
+.latest { margin-inline: -0.35rem; }
+.latest .choice { margin-top: 0.4rem; padding: 0.3rem 0.35rem; border-radius: 0.4rem; background: rgb(255 224 138 / 0.1); }
 
 .forged { padding: 0 0.5em; border-radius: 1em; font-size: 0.72rem; font-weight: 600; white-space: nowrap; color: #141b2d; background: #ffe08a; }
+.choice { display: block; width: 100%; outline-offset: -2px; }
+.choice:hover { background: rgb(255 255 255 / 0.08); }
 .entry { display: grid; grid-template-columns: auto 1fr; gap: 0.05rem 0.6rem; text-align: start; font-variant-numeric: tabular-nums; }
 .entry .time, .entry .changes { color: #b9c5de; }
 .entry .changes { grid-column: 2; display: flex; flex-wrap: wrap; align-items: center; gap: 0.1rem 0.8rem; font-size: 0.92em; }
@@ -98,7 +103,7 @@ dialog.chronicle { display: grid; grid-template-rows: auto auto minmax(0, 1fr); 
 dialog.chronicle > * { margin: 0; min-width: 0; }
 .chronicle ol { padding: 0; overflow-y: auto; list-style: none; font-size: 0.9rem; }
 .chronicle li { margin: 0; border-top: 1px solid rgb(255 255 255 / 0.08); }
-.chronicle .entry { padding: 0.5rem 0.4rem; }
+.chronicle .choice { padding: 0.5rem 0.4rem; }
 .chronicle .empty { align-self: start; }
 
 /* The clock goes above the tools, where beside them it would reach the buttons that zoom. */

@@ -64,6 +64,15 @@ pub fn Camera.glide(edit self, to: Vec2, fraction: F64) {
   @follow(Motion { x, y, dx: (@width / 2.0 - x) * fraction, dy: (@height / 2.0 - y) * fraction })
 }
 
+// Zooms and moves to show a circle, with room round it, between a strip along the window's top and
+// one along its bottom. Near the forest's edge, the view stops short.
+pub fn Camera.frame(edit self, place: Vec2, radius: F32, top: F64, bottom: F64) {
+  between = max(@height - top - bottom, @height / 3.0)
+  @magnify(min(@width, between) * 0.3 * F64(@paces_per_pixel() / radius))
+  (x, y) = @pixel_of(place)
+  @follow(Motion { x, y, dx: @width / 2.0 - x, dy: (@height + top - bottom) / 2.0 - y })
+}
+
 pub fn Camera.middle(self) -> Vec2 { @place_at(@width / 2.0, @height / 2.0) }
 
 // The place that the keyboard is aiming at.

@@ -39,3 +39,21 @@ test "in any window and at any zoom, the arrows bring the ring within a step of 
     expect ((place - camera.aim()) / step).max_abs_component() < 1.01
   }
 }
+
+test "from any zoom, a ring that's framed is in the window and clear of the panel" (
+  scale: Scale,
+  east: Tenths,
+  south: Tenths,
+) {
+  set_time_limit(5m)
+  (width, height) = each((960.0, 600.0), (390.0, 800.0), (800.0, 390.0), (2560.0, 1440.0))
+  var camera = Camera(width, height)
+  camera.magnify(F64(scale))
+  place = vec2(F32(east), F32(south)) / 10 * land.size
+  (top, bottom) = if south > 6 { (170.0, 0.0) } else { (0.0, 170.0) }
+  camera.frame(place, 20, top, bottom)
+  for k in 0..8 {
+    (x, y) = camera.pixel_of(land.inside(place + shading.direction(F32(k) * 0.7854) * 20, 0))
+    expect -0.1 < x < width + 0.1 and top - 0.1 < y < height - bottom + 0.1
+  }
+}

@@ -1,9 +1,10 @@
 // The chronicle and the old maps, as the page shows them.
-import shading { Vec2, vec2 }
+import shading { Vec2, direction, vec2 }
 import test_tabs { css, role, wait }
 import ./chronicle { opening }
 import ./draw/dens
 import ./draw/old_map
+import ./draw/rings
 import ./draw/trees
 import ./forest { Forest }
 import ./land
@@ -263,4 +264,93 @@ test "looking back lets go of a wolf and of a stroke, and a hurrying forest hurr
   tab.press("c")
   tab.type("Show", "My forgeries")
   expect tab.texts(clock) == ["0:36"] and tab.count(entries) == 1
+}
+
+// The view as it is now, worked out from where two dens of the shown map have their names.
+fn view_of(viewer: Viewer, dens_then: [Vec2]) -> Viewer {
+  [west, east] = [0, 7].map(
+    pack => viewer.tab.bounding_box(css(".names span", text: roster.name(pack)))
+  ) else panic("no names")
+  (west_x, east_x) = (F32(west.x + west.width / 2.0), F32(east.x + east.width / 2.0))
+  scale = (east_x - west_x) / (dens_then[7].x - dens_then[0].x)
+  Viewer {
+    ..viewer,
+    scale,
+    middle: dens_then[0] + (vec2(480, 300) - vec2(west_x, F32(west.y) - 6.6)) / scale,
+  }
+}
+
+test "choosing an entry by the keyboard opens the map from before it began, with its ground ringed" {
+  set_time_limit(10m)
+  var kept = opening()
+  kept.run_to(1, 5)
+  words = "Spruce got the better of Raven"
+  entry = kept.chronicle.entries.first_where(it => it.text() == words) else panic("no entry")
+  viewer = open_paused()
+  tab = viewer.tab
+  viewer.run_for(65s)
+  for _ in 0..5 { tab.press_in(canvas, "+") }
+  tab.press("c")
+  tab.type("Show", "Spruce")
+  tab.focus("Show")
+  for other in kept.chronicle.entries.filter(it => it.is_about(:pack(34))) {
+    tab.press("tab")
+    if other == entry { break }
+  }
+
+  tab.press("enter")
+  viewer.draw()
+  expect tab.count(role(:dialog)) == 0 and tab.is_focused(slider)
+  expect tab.texts(map_title) == ["The forest at 0:10"]
+  expect tab.texts(css(".timeline .entry")).all(text => text.starts_with("0:36 {words}"))
+
+  seen = view_of(viewer, kept.chronicle.atlas.maps[1].dens)
+  panel = tab.bounding_box(css(".timeline"))
+  ring = List.filled_by(12, k => entry.at + direction(F32(k) * 0.5236) * 20)
+  expect ring.all(at => is_like(seen.color_at(at), rings.ground_color))
+  expect ring.all(at => seen.pixel_of(at).1 > panel.y + panel.height)
+
+  // The key for looking back opens the newest map, which has no ring.
+  tab.press("b")
+  viewer.draw()
+  expect tab.texts(map_title) == ["The forest at 1:00"]
+  expect not ring.any(at => is_like(seen.color_at(at), rings.ground_color))
+}
+
+test "on a phone, a finger reads the chronicle, looks back at a forgery and moves the map" {
+  set_time_limit(10m)
+  viewer = open_paused()
+  (tab, name) = (viewer.tab, css(".names span", text: "Fen"))
+  viewer.run_for(12s)
+  forge(viewer, "Fen", vec2(269, 90))
+  viewer.run_for(31s)
+  tab.resize(390, 800)
+  wait(500ms)
+  expect not tab.bounding_box(css(".history")).overlaps(tab.bounding_box(css(".toolbar")))
+
+  tab.tap("The chronicle")
+  tab.type("Show", "My forgeries")
+  tab.tap(css(".chronicle .choice"))
+  wait(500ms)
+  panel = tab.bounding_box(css(".timeline"))
+  expect tab.texts(map_title) == ["The forest at 0:10"]
+  expect panel.x >= 0.0 and panel.x + panel.width <= 390.0 and panel.y >= 800.0 - 170.0
+
+  // Forge is still in hand, but one finger moves the map.
+  before = tab.bounding_box(name)
+  tab.finger_down(canvas, 200.0, 300.0)
+  tab.finger_move(canvas, 150.0, 300.0)
+  tab.finger_up()
+  expect (tab.bounding_box(name).x - before.x + 50.0).abs() < 1.0
+
+  tab.tap("Back to now")
+  tab.tap(css(".latest .choice"))
+  expect tab.texts(css(".timeline .entry")) == ["0:42 No pack answered your forgery in Fen's scent"]
+
+  // Escape closes the help before it leaves the map.
+  tab.tap("How the forest works")
+  expect tab.has_text(css(".help"), "The chronicle says how each dispute came out")
+
+  tab.press("escape")
+  expect tab.count(role(:dialog)) == 0 and tab.count(map_title) == 1
 }

@@ -7,6 +7,7 @@ import ./chronicle { Chronicle }
 import ./draw/scene { Scene }
 import ./draw/sky
 import ./draw/trees { Tree }
+import ./entry { Entry }
 import ./forest { Forest }
 import ./hand { Hand, Tool }
 import ./land { second }
@@ -51,11 +52,11 @@ pub fn start_over() {
   viewpoint.stop_following()
 }
 
-// Opens the last map from no later than this, or else the oldest. A stroke can't go on into it.
-pub fn look_back_to(time: Int) {
+// Neither a stroke nor the following of a wolf goes on into the past.
+pub fn look_back(entry: Entry?) {
   @hand.lift()
   viewpoint.stop_following()
-  lookback.turn_to(time)
+  lookback.open(entry)
 }
 
 // An old map has no wolves to follow.
@@ -188,7 +189,7 @@ fn play_while_gpu_lasts(
     }
 
     if lookback.map is some(map) {
-      scene.draw_past(canvas, map, forest, viewpoint.camera)
+      scene.draw_past(canvas, map, lookback.entry, forest, viewpoint.camera)
     } else {
       scene.draw(canvas, forest, @hand, viewpoint.followed?.wolf, viewpoint.camera, F32(lag))
     }

@@ -48,6 +48,10 @@ pub fn nudge(motion: Motion) {
 
 pub fn magnify(factor: F64) { steer((edit steered) => steered.magnify(factor)) }
 
+pub fn frame(place: Vec2, radius: F32, top: F64, bottom: F64) {
+  steer((edit steered) => steered.frame(place, radius, top, bottom))
+}
+
 pub fn follow(wanted: Wanted) { (@wanted, @is_closing_in) = (wanted, true) }
 
 // A wolf's body is a little above its feet.

@@ -1,10 +1,11 @@
-// Rings on the ground: howls, the marks that packs mean to answer, a wolf's company and a tool's
-// reach.
+// Rings on the ground: howls, the marks that packs mean to answer, a wolf's company, a tool's
+// reach and an entry's ground.
 import gpu
 import graphics { RenderPass }
-import shading { Quad, Rgba, Vec2, fract, sin, srgb, step }
+import shading { Quad, Rgba, Vec2, fract, sin, srgb, step, white }
 import ../air
 import ../camera { Camera }
+import ../entry { Entry, ground_radius }
 import ../forest { Forest }
 import ../hand { Hand }
 import ../pack { company_radius }
@@ -62,6 +63,16 @@ pub fn of_aim(camera: Camera) -> Ring {
   Ring { at: camera.aim(), radius: camera.leeway(), color: look_color.opaque() }
 }
 
+pub const ground_color = srgb(0x141b2d)
+
+// The ground of an entry in the chronicle. The white on each side parts it from the borders.
+pub fn of_ground(entry: Entry, lens: Lens) -> List<Ring> {
+  ring = Ring { at: entry.at, radius: ground_radius, color: ground_color.opaque() }
+  gap = half_width_in(lens) * 1.6
+  halo = [-gap, gap].map(by => Ring { ..ring, radius: ring.radius + by, color: white.opaque() })
+  halo + [ring]
+}
+
 // How far the tool in hand would reach.
 pub fn of_hand(hand: Hand, forest: Forest) -> List<Ring> {
   at = hand.at else return []
@@ -74,8 +85,10 @@ pub fn of_hand(hand: Hand, forest: Forest) -> List<Ring> {
   }
 }
 
+fn half_width_in(lens: Lens) -> F32 { max(lens.farness * 1.1, 0.08) }
+
 pub fn draw(edit pass: RenderPass, lens: Lens, rings: [Ring]) {
-  half_width = max(lens.farness * 1.1, 0.08)
+  half_width = half_width_in(lens)
   pass.draw_quads(
     gpu.Buffer.of(rings),
     :alpha,

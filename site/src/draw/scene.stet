@@ -4,6 +4,7 @@ import gpu
 import graphics { Frame, RenderPass }
 import ../atlas { Survey }
 import ../camera { Camera }
+import ../entry { Entry }
 import ../forest { Forest }
 import ../hand { Hand }
 import ../land { second }
@@ -98,6 +99,7 @@ pub fn Scene.draw_past(
   self,
   canvas: HTMLCanvasElement,
   survey: Survey,
+  ringed: Entry?,
   forest: Forest,
   camera: Camera,
 ) {
@@ -110,6 +112,7 @@ pub fn Scene.draw_past(
     dens.draw(edit pass, lens, survey.dens)
     trees.draw(edit pass, lens, @trees)
     old_map.draw_borders(edit pass, lens, forest.tracks.patches)
+    if ringed is some(entry) { rings.draw(edit pass, lens, rings.of_ground(entry, lens)) }
   })
 }
 

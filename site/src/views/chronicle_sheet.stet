@@ -3,7 +3,7 @@ import widgets/dialog
 import ../entry { Topic }
 import ../roster { PackId, pack_count }
 import ../session
-import ./entry_text { EntryText }
+import ./entry_text { EntryButton }
 import ./standings { Heading }
 
 const topics: List<Topic> =
@@ -26,7 +26,7 @@ pub view ChronicleSheet(on.close) {
     } else {
       <ol tabindex="-1">
         for entry in @entries key (entry.pack, entry.began, entry.mark) {
-          <li><EntryText entry={entry}/></li>
+          <li><EntryButton entry={entry}/></li>
         }
       </ol>
     }

@@ -1,6 +1,7 @@
 // All that the keyboard can do, and which sheet is open. The list of commands fills the help too.
 import extra/gestures
 import widgets/shortcuts { Command }
+import ../entry { Entry, ground_radius }
 import ../lookback
 import ../session
 import ../viewpoint
@@ -43,10 +44,19 @@ pub fn open(sheet: Sheet) { @sheet = sheet }
 
 pub fn close() { @sheet = none }
 
-// There are no maps until the forest has opened.
 pub fn look_back() {
-  atlas = lookback.atlas else return
-  session.look_back_to(atlas.newest_time())
+  session.look_back(none)
+  Window.focus("timeline")
+}
+
+// This many pixels of the window are kept clear for the timeline's panel.
+const panel_room = 170.0
+
+pub fn choose(entry: Entry) {
+  close()
+  session.look_back(entry)
+  (top, bottom) = if lookback.is_panel_on_top { (panel_room, 0.0) } else { (0.0, panel_room) }
+  viewpoint.frame(entry.at, ground_radius, top, bottom)
   Window.focus("timeline")
 }
 

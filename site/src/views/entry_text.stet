@@ -1,7 +1,13 @@
 // What an entry of the chronicle says, wherever it's shown.
 import ../entry { Entry, area_text, time_text }
 import ../roster { PackId }
+import ./commands
 import ./news { Swatch }
+
+// Choosing an entry looks back at its ground.
+pub view EntryButton(entry: Entry) {
+  <button class="plain choice" on.click={commands.choose(entry)}><EntryText entry={entry}/></button>
+}
 
 pub view EntryText(entry: Entry) {
   <span class="entry">

@@ -24,6 +24,17 @@ pub view Help(on.close) {
       "Wolves at a kill take equal whole portions home, and the ravens get the remainder. A well-fed "
       "pack grows, and a hungry one shrinks."
     </p>
+    <p>
+      "The chronicle says how each dispute came out: the square paces that each pack had gained or "
+      "lost within twenty paces of the mark, ten seconds after the march. “Your forgery” shows the "
+      "disputes that you caused, and it tells you if no pack has answered one in thirty seconds."
+    </p>
+    <p>
+      "Look back, or choose an entry, to see a map from the last ten minutes. The colors are the land "
+      "that each pack held then, the thin lines are its borders today, and a ring shows an entry's "
+      "ground. The slider goes through the maps. Time stands still, and you can only move and zoom, "
+      "until you press Escape or “Back to now”."
+    </p>
     <shortcuts.Sheet commands={commands.available}/>
     <p class="muted">
       "With the focus on the forest, the arrows move the view, and where it stops they carry the "

@@ -5,7 +5,7 @@ import ../lookback
 import ../roster { PackId, pack_count }
 import ../session
 import ../viewpoint
-import ./entry_text { EntryText, YourForgery }
+import ./entry_text { EntryButton, YourForgery }
 
 pub view News() {
   var is_open = true
@@ -36,7 +36,7 @@ view Bulletin() {
     }
   </p>
   <div class="latest" role="status">
-    if session.report.news is some(entry) { <EntryText entry={entry}/> }
+    if session.report.news is some(entry) { <EntryButton entry={entry}/> }
   </div>
   <ul aria-label="Disputes">
     for headline in session.report.headlines {

@@ -4,10 +4,11 @@ import ../entry { time_text }
 import ../lookback
 import ../session
 import ./commands
+import ./entry_text { EntryText }
 import ./toolbar { ChronicleButton, HelpButton }
 
 pub view Timeline(atlas: Atlas, time: Int) {
-  <section class="panel timeline" aria-label="Looking back">
+  <section class="panel timeline" class.on-top={lookback.is_panel_on_top} aria-label="Looking back">
     <header>
       <h2>"The forest at {time_text(time)}"</h2>
       <ChronicleButton/>
@@ -30,5 +31,6 @@ pub view Timeline(atlas: Atlas, time: Int) {
       <span>{time_text(atlas.newest_time())}</span>
     </div>
     <p class="legend">"The thin lines are today's borders, at {time_text(session.report.now)}."</p>
+    if lookback.entry is some(entry) { <EntryText entry={entry}/> }
   </section>
 }
