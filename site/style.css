@@ -107,7 +107,7 @@ dialog.chronicle > * { margin: 0; min-width: 0; }
 .chronicle .empty { align-self: start; }
 
 /* The clock goes above the tools, where beside them it would reach the buttons that zoom. */
-@media (max-width: 58rem) {
+@media (max-width: 52rem) {
   .bars { flex-direction: column-reverse; align-items: center; }
 }
 
