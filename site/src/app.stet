@@ -2,6 +2,9 @@
 import extra/zoomable/buttons
 import widgets/tooltips
 import ./camera
+import ./chronicle { Chronicle }
+import ./forest { Forest }
+import ./hand
 import ./lookback
 import ./session
 import ./viewpoint
@@ -14,6 +17,10 @@ import ./views/standings { Standings }
 import ./views/timeline { Timeline }
 import ./views/toolbar { Toolbar }
 import ./views/wolf_card { WolfCard }
+
+// Whatever the page does, the chronicle hears of every mark that's forged, and of no other.
+claim never uses Forest.forge except [hand.forge]
+claim never uses Chronicle.note_forged except [hand.forge]
 
 view Page() {
   <main class="dark" on.keydown={commands.press(event)}>

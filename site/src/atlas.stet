@@ -13,6 +13,16 @@ pub data Survey { time: Int, holders: List<PackId?>, dens: List<Vec2> }
 
 // The oldest map comes first.
 pub type Atlas { pub readonly maps: List<Frozen<Survey>> }
+  claim 1 <= @maps.size <= 61
+  claim every k in 1..@maps.size { @maps[k].time == @maps[k - 1].time + 100 }
+  // No map changes once it's made, and none goes but the oldest of 62.
+  claim every method {
+    identical(@maps, old @maps)
+      or identical(
+        @maps[..@maps.size - 1],
+        (old @maps)[if (old @maps).size == 61 { 1 } else { 0 }..],
+      )
+  }
 
 fn Survey.of(forest: Forest, now: Int) -> Survey {
   Survey {
@@ -38,5 +48,9 @@ pub fn Atlas.step(edit self, forest: Forest, now: Int) {
 
 // The last map from no later than this, or else the oldest.
 pub fn Atlas.map_for(self, time: Int) -> Frozen<Survey> {
+  claim any map in @maps { identical(map, result) }
+  claim result.time <= time or result.time == @maps[0].time
+  claim every map in @maps { map.time <= result.time or map.time > time }
+
   @maps.last_where(map => map.time <= time) else @maps[0]
 }

@@ -43,6 +43,21 @@ pub type Disputes {
   unsettled: Int = ticks_to_settle,
   restless_at: Int,
 }
+  claim if @march is some(march) { march.stage == :marching or march.wait <= ticks_to_gather }
+
+// What a tick does to a pack's march. One that isn't new is the one that was there before, and one
+// only ends, or gives way to a new one, once it has marched.
+pub spec fn may_follow(before: March?, after: March?) -> Bool {
+  if after is some(march) and not march.is_new() {
+    before is some(was) and is_same_dispute(was, march)
+  } else {
+    before is not some(was) or was.stage == :marching
+  }
+}
+
+pub spec fn is_same_dispute(a: March, b: March) -> Bool {
+  a.rival == b.rival and a.mark == b.mark and identical(a.at, b.at) and a.is_answer == b.is_answer
+}
 
 pub fn Disputes.new(edit dice: Dice) -> Disputes {
   Disputes { restless_at: dice.pick(55 * second, 300 * second) }
@@ -50,6 +65,14 @@ pub fn Disputes.new(edit dice: Dice) -> Disputes {
 
 // Takes note of a stranger's mark that one of the pack has smelled.
 pub fn Disputes.note(edit self, stranger: Mark, is_trespass: Bool, den: Vec2) {
+  // A march that begins here is an answer to this very mark.
+  claim identical(@march, old @march)
+    or (old @march is none
+      and @march is some(march)
+      and march.is_new()
+      and march.is_answer
+      and march.mark == stranger.number)
+
   if @march is not none or @unsettled > 0 { return }
 
   is_in_truce = @last_rival == stranger.pack and @calm < truce
@@ -63,6 +86,8 @@ pub fn Disputes.note(edit self, stranger: Mark, is_trespass: Bool, den: Vec2) {
 
 pub fn Disputes.step(edit self, edit wolves: [Wolf], den: Vec2, edit dice: Dice) {
   claim have_only_new_plans(old wolves, wolves)
+  claim may_follow(old @march, @march)
+  claim if old @march is none and @march is some(push) { not push.is_answer }
 
   if @march is some(march) {
     @march = march.advance(edit wolves, den)

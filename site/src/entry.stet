@@ -32,6 +32,9 @@ pub fn Patches.since(self, before: Patches) -> Patches {
 }
 
 fn outcome_of(change: Patches) -> Outcome {
+  claim (result == :better) == (change.pack >= change.rival + 10)
+  claim (result == :worse) == (change.rival >= change.pack + 10)
+
   lead = change.pack - change.rival
   if lead >= clear_lead { :better } else if lead <= -clear_lead { :worse } else { :drew }
 }

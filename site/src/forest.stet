@@ -2,6 +2,7 @@
 import shading { Vec2, vec2 }
 import ./air { Air }
 import ./dice { Dice }
+import ./dispute { may_follow }
 import ./herd { Herd }
 import ./hunt { Hunt }
 import ./land { second }
@@ -93,6 +94,12 @@ spec fn may_move_dens(before: Forest, packs: [Pack]) -> Bool {
   every pack in packs { may_move_den(before.packs[pack.id], pack.den, marks) }
 }
 
+pub spec fn do_marches_follow(before: [Pack], packs: [Pack]) -> Bool {
+  every pack in packs {
+    may_follow(before[pack.id].disputes.march, pack.disputes.march)
+  }
+}
+
 pub fn Forest.new(seed: u32) -> Forest {
   var dice = Dice(seed), packs = List<Pack>()
   for id in 0..pack_count { packs.push(Pack(id, den_site(id, edit dice), edit dice)) }
@@ -123,6 +130,7 @@ pub fn Forest.step(edit self) {
   claim are_all_kept(old self, @packs, @scent.marks)
   claim have_all_judged(old self, @packs)
   claim may_move_dens(old self, @packs)
+  claim do_marches_follow(old @packs, @packs)
 
   // No kill is kept waiting, or taken early.
   claim every k, pack in @packs { hunt.is_a_tick_later((old @packs)[k].hunt, pack.hunt) }
@@ -146,6 +154,7 @@ pub fn Forest.step(edit self) {
 fn Forest.feed_packs(edit self) {
   claim every pack in @packs { pack.is_carrying_home(@meat) }
   claim every k, pack in @packs { identical(pack.den, (old @packs)[k].den) }
+  claim every k, pack in @packs { identical(pack.disputes, (old @packs)[k].disputes) }
   claim every k, pack in @packs { keeps_judgments((old @packs)[k].wolves, pack.wolves) }
   claim every k, pack in @packs { hunt.is_a_tick_later((old @packs)[k].hunt, pack.hunt) }
 
@@ -169,6 +178,7 @@ fn Forest.move_wolves(edit self) {
   claim are_all_kept(old self, @packs, @scent.marks)
   claim have_all_judged(old self, @packs)
   claim may_move_dens(old self, @packs)
+  claim do_marches_follow(old @packs, @packs)
   claim every k, pack in @packs { identical(pack.hunt, (old @packs)[k].hunt) }
 
   @ticks += 1

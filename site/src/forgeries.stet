@@ -19,11 +19,16 @@ data Stroke {
 
 // `marks` has the number of every mark that has been forged. Only the last stroke can be unended.
 pub type Forgeries { pub readonly marks: Set<Int> = Set(), strokes: List<Stroke> = [] }
+  claim every method except [add] { identical(@marks, old @marks) }
 
 pub fn Forgeries.new() -> Forgeries { Forgeries {} }
 
 // The mark is part of the stroke that's being drawn, or else it begins one.
 pub fn Forgeries.add(edit self, mark: Mark, now: Int) {
+  claim every number: Int {
+    @marks.has(number) == (number == mark.number or (old @marks).has(number))
+  }
+
   @marks.add(mark.number)
   if edit @strokes.last() is some(stroke) and stroke.due is none {
     stroke.marks.push(mark.number)
@@ -43,10 +48,27 @@ pub fn Forgeries.have_caused(self, march: March) -> Bool {
   march.is_answer and @marks.has(march.mark)
 }
 
+// Whether a pack has answered one of a stroke's marks, or is answering one now.
+spec fn is_met(stroke: Stroke, forest: Forest) -> Bool {
+  stroke.is_answered or any pack in forest.packs {
+    pack.disputes.march is some(march) and march.is_answer and stroke.marks.has(march.mark)
+  }
+}
+
 // Call this at the end of each tick. Returns an entry for each stroke whose time has run out.
 pub fn Forgeries.step(edit self, forest: Forest, now: Int) -> List<Entry> {
+  claim every entry in result { entry.time == now and entry.event == :unanswered }
+  claim result.size
+    == (old @strokes).count(stroke => stroke.due == now and not is_met(stroke, forest))
+
+  // A stroke is dropped once its time has run out, so it can't be written up twice.
+  claim @strokes.size == (old @strokes).count(stroke => stroke.due != now)
+  claim every stroke in @strokes { stroke.due != now }
+
   answers = forest.packs.filter_map(pack => pack.disputes.march).filter(march => march.is_answer)
-  for edit stroke in @strokes {
+  for done, edit stroke in @strokes {
+    invariant every k in 0..done { @strokes[k].is_answered == is_met((old @strokes)[k], forest) }
+
     if answers.any(march => stroke.marks.has(march.mark)) { stroke.is_answered = true }
   }
 

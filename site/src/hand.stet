@@ -118,6 +118,11 @@ fn Hand.forge_toward(edit self, place: Vec2, edit forest: Forest, edit chronicle
 
 // Only the chronicle is told that the mark is a false one.
 pub fn forge(pack: PackId, at: Vec2, edit forest: Forest, edit chronicle: Chronicle) {
+  spec earlier = old chronicle.forgeries.marks
+  claim forest.scent.marks.last() is some(mark) and every number: Int {
+    chronicle.forgeries.marks.has(number) == (number == mark.number or earlier.has(number))
+  }
+
   forest.forge(pack, at)
   chronicle.note_forged(forest.scent.marks.last() else panic("no mark was laid"))
 }

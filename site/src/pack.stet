@@ -2,7 +2,7 @@
 import shading { Vec2 }
 import ./air { Air, far_marks_are_not_smelled, is_smell_of, marks_near, strangers_at }
 import ./dice { Dice }
-import ./dispute { Disputes }
+import ./dispute { Disputes, may_follow }
 import ./herd { Herd }
 import ./hunt { Hunt, have_own_numbers }
 import ./land
@@ -54,6 +54,7 @@ pub type Pack {
   claim every method except [dine, lose_wolf] { are_the_same_wolves(old @wolves, @wolves) }
   claim every method except [step] { keeps_judgments(old @wolves, @wolves) }
   claim every method except [move_den_if_overrun] { identical(@den, old @den) }
+  claim every method except [step] { identical(@disputes, old @disputes) }
 
 pub fn Pack.new(id: PackId, den: Vec2, edit dice: Dice) -> Pack {
   require land.has(den)
@@ -81,6 +82,7 @@ pub fn Pack.step(edit self, air: Air, edit scent: Scent, edit dice: Dice) {
   // in its nose, wasn't roaming, chasing, feeding or marching.
   claim every wolf in @wolves { is_heedful(wolf) }
   claim every k, wolf in @wolves { has_judged(wolf, (old @wolves)[k].at, old self, air.marks) }
+  claim may_follow(old @disputes.march, @disputes.march)
 
   // The marks that were there are untouched. Each new one is fresh, has this pack's scent, and lies
   // where one of its wolves stood and marked. None of those is left out.

@@ -81,6 +81,16 @@ fn ledger_of(meat: Meat) -> List<Entry> {
 
 // Those that answer a forgery come first.
 fn headlines_of(packs: [Pack], forgeries: Forgeries) -> List<Headline> {
+  claim result.size == packs.count(pack => pack.disputes.march is not none)
+  claim every k in 1..result.size { result[k - 1].is_forged or not result[k].is_forged }
+  claim every headline in result {
+    any pack in packs {
+      pack.id == headline.pack
+        and pack.disputes.march is some(march)
+        and headline.is_forged == (march.is_answer and forgeries.marks.has(march.mark))
+    }
+  }
+
   all = packs.filter_map(pack => headline_of(pack, forgeries))
   all.filter(headline => headline.is_forged) + all.filter(headline => not headline.is_forged)
 }

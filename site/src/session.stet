@@ -198,6 +198,8 @@ fn play_while_gpu_lasts(
 
 // Applies the viewer's touch, and runs the ticks that are due. Returns whether the forest changed.
 fn advance(edit forest: Forest, edit chronicle: Chronicle, edit lag: F64) -> Bool {
+  claim Chronicle.record.calls.size == Forest.step.calls.size
+
   var has_changed = @hand.touch(edit forest, edit chronicle)
   while lag < 0.0 {
     forest.step()

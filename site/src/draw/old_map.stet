@@ -68,7 +68,7 @@ fn region_at(holders: [i32], at: Vec2) -> Region {
   var voters = [nobody; 9], votes = [Vec3.zero(); 9]
   for k in 0..9 {
     step = vec2(F32(k % 3), F32(k / 3)) - 1
-    voters[k] = holders[lattice.cell_of((cell + step + 0.5) * lattice.spacing)]
+    voters[k] = holder_of(holders, cell + step)
     (across, down) = (say(offset.x - step.x), say(offset.y - step.y))
     votes[k] = vec3(across.x * down.x, across.y * down.x, across.x * down.y)
   }
@@ -91,6 +91,13 @@ fn region_at(holders: [i32], at: Vec2) -> Region {
   lead = most - next_most
   slope = max(vec2(lead.y, lead.z).length(), 0.001)
   Region { holder: winner, depth: min(lead.x / slope * lattice.spacing, deepest) }
+}
+
+// This does without `Lattice.cell_of`, since no claim about floats is promised of a function that a
+// shader calls, and the wolves' noses rely on that one.
+fn holder_of(holders: [i32], cell: Vec2) -> i32 {
+  column = cell.x.to_int_clamped(0, lattice.columns - 1)
+  holders[cell.y.to_int_clamped(0, lattice.rows - 1) * lattice.columns + column]
 }
 
 // The say of a patch whose middle is this many patches away along one axis, and the slope of that.
