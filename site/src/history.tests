@@ -354,3 +354,29 @@ test "on a phone, a finger reads the chronicle, looks back at a forgery and move
   tab.press("escape")
   expect tab.count(role(:dialog)) == 0 and tab.count(map_title) == 1
 }
+
+test "the keys move and zoom an old map, and starting over takes an entry from the news at once" {
+  set_time_limit(5m)
+  viewer = open_paused()
+  (tab, name) = (viewer.tab, css(".names span", text: "Hollow"))
+  forge(viewer, "Fell", vec2(280, 95))
+  viewer.run_for(20s)
+  tab.press("b")
+  for _ in 0..10 {
+    if not tab.is_focused(canvas) { tab.press("shift+tab") }
+  }
+
+  tab.press("+")
+  before = tab.bounding_box(name)
+  tab.press("right")
+  expect (before.x - tab.bounding_box(name).x - 96.0).abs() < 1.0
+
+  tab.press("escape")
+  tab.set_frame_rate(50)
+  wait(260ms)
+  expect tab.count(css(".latest .choice")) == 1
+
+  tab.click("Start over on fresh snow")
+  wait(25ms)
+  expect tab.count(css(".latest .choice")) == 0 and tab.texts(clock) == ["0:00"]
+}

@@ -163,8 +163,11 @@ fn play_while_gpu_lasts(
       forest = Forest(seed)
       woods = woods_of(forest)
       chronicle = Chronicle(forest)
-      lookback.forget()
       scene = Scene(forest, woods)
+      lookback.forget()
+
+      // The old forest's entries mustn't stay on show, to be chosen, until the next report.
+      @report = Report.of(forest, chronicle)
     }
 
     seconds = (now - last_frame) / 1000.0
