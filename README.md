@@ -20,6 +20,7 @@ and march on each other's marks. By night the scent glows, and the wolves are si
 - Pause, fast forward, or start over on fresh snow and watch the borders form. `?` lists the keys.
   If your device asks for reduced motion, the forest opens paused.
 - Fold the news to its title, to see the packs under it. It starts open.
+- Read how each dispute came out in the chronicle, and look back at where the borders used to be.
 
 With the focus on the forest, the arrows move the view, with the ring in its middle. Where the view
 stops they carry the ring on to the forest's edge, and going back it returns to the middle before the
@@ -56,10 +57,17 @@ borders. Choosing an entry opens the last map from no later than when its disput
 else the oldest, and rings its ground. Meanwhile time stands still, no wolf is followed, and Rain and
 Forge can't be used. Escape or "Back to now" leaves the forest paused, running or hurrying as it was.
 
-These must always hold:
-- Keeping and reading the history changes nothing in the forest, and no wolf can tell a forged mark.
-- Every dispute gets exactly one entry, and no entry or map changes once it's made.
-- "Your forgery" is on every dispute that answers a forged mark, and on no other.
+Where the ticket was silent:
+- Entries tie only if they're written in the same tick, so two that both show 0:36 may not.
+- A forgery also ends when another tool is taken up, a second finger lands or the viewer looks back.
+  One that's unanswered names the pack whose scent it had.
+- The entry for a dispute that answers a forgery opens the map from before the dispute, and rings the
+  mark that was answered. The entry in the news can be chosen too.
+- Narrowing picks from the 300 entries, and is kept until it's changed. Time runs while you read.
+- Choosing an entry zooms to its ring, which stays while the slider moves. Back at now the view stays
+  where it is, and a wolf that was being followed isn't taken up again.
+- While you look back, one panel takes the place of the news and the tools. It leads to the chronicle
+  and the help. Dragging moves the view whichever tool is in hand. Today's trees are on every map.
 
 ## The rules, and what's proved
 **A wolf judges a border only by the marks it smells and the companions it has nearby** (nerve.stet,
@@ -132,6 +140,38 @@ that's forged eleven paces east of a den moves about one den in four. It's prove
 
 That the site is the one given above, and that a pack considers it every ten seconds, are only tested.
 
+**The history changes nothing in the forest, and no wolf can tell a forged mark** (chronicle.stet).
+The chronicle is kept apart from the forest, and is only ever lent it to read, which the compiler
+checks. It's tested that a minute with rain and forgeries gives the forest that it did before there was
+a chronicle, and that the page goes on after looking back as if you hadn't.
+
+**Every dispute gets exactly one entry, and no entry or map changes** (reckoning.stet, chronicle.stet,
+atlas.stet). It's proved that:
+- In each tick, a pack's dispute goes on over the same mark, or ends once it has marched. The chronicle
+  follows just those that are under way, even if one ends and the next begins in the same tick.
+- A dispute that has ended waits ten seconds, and is then written once. It's only left out if over 300
+  entries come in one tick. The page records as many ticks as it runs.
+- New entries go on top, in the order of their first-named packs. The others stay as they were, and
+  only the oldest go, to keep to 300.
+- A pack got the better of another just if its change is ten patches more, and came off worse just if
+  it's ten less.
+- The maps are ten seconds apart, and the newest is less than ten seconds old. None changes, and only
+  the oldest goes, to keep to 61. The map for a time is the last from no later, or else the oldest.
+
+Counting the ground, an entry's words, narrowing, the news and what's on a map are only tested. A slow
+model checks the entries at every tick of two and a half minutes, under a busy forger.
+
+**"Your forgery" is on every dispute that answers a forged mark, and on no other** (forgeries.stet).
+It's proved that:
+- The chronicle is told the number of each mark that the page forges, and of no other, and forgets none.
+- A headline is marked just if its march is an answer, to a mark with one of those numbers, and those
+  come first. An entry is marked just if that was so when its dispute began.
+- When a forgery's time runs out, it gets one entry if none of its marks has been answered, and
+  otherwise none.
+
+Which marks make up one forgery, that its time runs out 30 seconds after it ends, and that the page
+shows the words where they're marked are only tested.
+
 **Nothing dies out.** It's proved that there are always 40 packs, each of 3 to 12 wolves, and 30,000
 deer.
 
@@ -142,10 +182,10 @@ and the pointer into rain and forgeries, that the keyboard can reach any place t
 step, and all that the page draws.
 
 The rest is only tested: that borders form and move, that deer find them, that a forgery starts a
-dispute, and that the packs recover from rain and forgeries everywhere. The tests in app.tests open
-the page on a software GPU, and look for each kind of thing where the same forest, built by the test,
-says that it should be. No test looks at the falling snow, the animals' gaits or the smoothing between
-ticks, and the page hasn't been tried on a real GPU.
+dispute, and that the packs recover from rain and forgeries everywhere. The tests in app.tests and
+history.tests open the page on a software GPU, and look for each kind of thing where the same forest,
+built by the test, says that it should be. No test looks at the falling snow, the animals' gaits or the
+smoothing between ticks, and the page hasn't been tried on a real GPU.
 
 ## Where the brief was silent
 - Rain doesn't break the rule that marks only fade with age. It ages them sixty times as fast.
@@ -164,10 +204,13 @@ ticks, and the page hasn't been tried on a real GPU.
 It's all in site/src. Start with forest.stet, which moves everything ten times a second on the CPU,
 and draws nothing. The same seed always gives the same forest. draw/ has the shaders, beginning with
 scene.stet, and they cut every shape from a formula. session.stet runs the loop, and views/ has the
-controls. proofs/air.stet shows that a sniff misses no mark, though it only tries those nearby.
+controls. chronicle.stet keeps the history, and lookback.stet has the map that's open. proofs/air.stet
+shows that a sniff misses no mark, though it only tries those nearby.
 
 The page uses Stet's look, icons, dialog, tooltips, shortcuts, data_table and gestures, and
 zoomable's rules and buttons. It leaves these:
 - zoomable's frame, which would stretch the canvas where the forest has to be drawn again.
 - toasts, since a headline lasts as long as its dispute does, and not for a set time.
 - combobox, since a plain select is enough for forty fixed names.
+- data_table for the chronicle, which is a list of sentences in one fixed order, each of them a button.
+- range_slider, which has two thumbs where the maps need one.
