@@ -150,7 +150,7 @@ atlas.stet). It's proved that:
 - In each tick, a pack's dispute goes on over the same mark, or ends once it has marched. The chronicle
   follows just those that are under way, even if one ends and the next begins in the same tick.
 - A dispute that has ended waits ten seconds, and is then written once. It's only left out if over 300
-  entries come in one tick. The page records as many ticks as it runs.
+  entries come in one tick. The page's loop records as many ticks as it runs.
 - New entries go on top, in the order of their first-named packs. The others stay as they were, and
   only the oldest go, to keep to 300.
 - A pack got the better of another just if its change is ten patches more, and came off worse just if
