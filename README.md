@@ -10,6 +10,13 @@ and march on each other's marks. By night the scent glows, and the wolves are si
     stet test    # runs the tests, of which those that look at the picture need Chromium
     slow/rain_frames.py    # times frames under 600 showers, which takes minutes
 
+## An open question
+**Should a forgery be taken back after time has run on it?** Today it can't be, so "Take back" is only
+of use if you pause before you forge. The ticket asks for it in a running forest too, but the brief says
+that marks only fade with age, and the ticket doesn't lift that rule. A mark that has begun to age, and
+that wolves may have smelled, would vanish. If you want that exception, say also what becomes of a
+dispute that the mark has begun, and of a "No pack answered" entry that's already written.
+
 ## What you can do
 - **Look.** Drag and zoom, down to single pawprints. Click a wolf, a headline or a name in the table
   of packs to follow one wolf, and see what it smells and what it makes of that.
@@ -17,6 +24,7 @@ and march on each other's marks. By night the scent glows, and the wolves are si
 - **Forge.** Click to leave a mark in a rival's scent, or drag out a whole false border. The pack
   whose land it's on will usually howl, gather and march on it. One near a den may drive the pack
   to dig another.
+- **Take back** (`U`) a forgery that you've made in this pause.
 - Pause, fast forward, or start over on fresh snow and watch the borders form. `?` lists the keys.
   If your device asks for reduced motion, the forest opens paused.
 - Fold the news to its title, to see the packs under it. It starts open.
@@ -32,6 +40,21 @@ following a wolf is using Look, but a drag that moves nothing or a click that fi
 
 One finger uses a tool, after a fifth of a second or when it's lifted, and two move the view. Rain
 that's called down in a paused forest waits until time runs.
+
+## Taking back a forgery
+"Take back" is beside Forge's choice of scent, and `U` does the same with any tool in hand. It takes all
+of the newest forgery off the snow, and then the one before, with no redo. That forgery gets no entry.
+Rain, the tool, the scent, the view and the forest's pace stay as they are.
+
+A forgery can be taken back until the next tick after its first mark, which in a running forest is a
+tenth of a second at most. From then on its marks only fade, like any others. The button is greyed and
+the key does nothing if there's none to take back, or while a drag of Forge is held, and neither works
+while you look back. Starting over leaves none, and losing the GPU loses none.
+
+Where the ticket was silent:
+- A drag that time ran on for any part of its length stays whole.
+- Taking up another tool ends a drag, so `U` then works even if the pointer is still down.
+- Forge's hint doesn't come back.
 
 ## The chronicle, and looking back
 Times are the forest's own, rounded down, from 0:00 when the page's forest opens or starts over.
