@@ -6,6 +6,7 @@ import ./chronicle { Chronicle }
 import ./forest { Forest }
 import ./hand
 import ./lookback
+import ./scent { Scent }
 import ./session
 import ./viewpoint
 import ./views/chronicle_sheet { ChronicleSheet }
@@ -21,6 +22,11 @@ import ./views/wolf_card { WolfCard }
 // Whatever the page does, the chronicle hears of every mark that's forged, and of no other.
 claim never uses Forest.forge except [hand.forge]
 claim never uses Chronicle.note_forged except [hand.forge]
+
+// A mark only leaves the snow early by being taken back, and the chronicle then forgets it too.
+claim never uses Scent.take_back except [Forest.take_back]
+claim never uses Forest.take_back except [hand.take_back]
+claim never uses Chronicle.take_back except [hand.take_back]
 
 view Page() {
   <main class="dark" on.keydown={commands.press(event)}>

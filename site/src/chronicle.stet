@@ -32,7 +32,7 @@ pub type Chronicle {
         and every entry in @entries[..fresh] { entry.time > old @now }
     }
   }
-  claim every method except [note_forged] { identical(@forgeries.marks, old @forgeries.marks) }
+  claim every method except [note_forged, take_back] { identical(@forgeries.marks, old @forgeries.marks) }
 
 spec fn is_in_order(upper: Entry, lower: Entry) -> Bool {
   upper.time > lower.time or (upper.time == lower.time and upper.pack <= lower.pack)
@@ -45,6 +45,10 @@ pub fn Chronicle.new(forest: Forest) -> Chronicle {
 pub fn Chronicle.note_forged(edit self, mark: Mark) { @forgeries.add(mark, @now) }
 
 pub fn Chronicle.end_stroke(edit self) { @forgeries.end_stroke(@now) }
+
+pub fn Chronicle.can_take_back(self) -> Bool { @forgeries.newest_unsmelled(@now) is not none }
+
+pub fn Chronicle.take_back(edit self) -> Int? { @forgeries.take_back(@now) }
 
 // Call this at the end of each tick.
 pub fn Chronicle.record(edit self, forest: Forest) {

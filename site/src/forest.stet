@@ -13,6 +13,7 @@ import ./scent { Mark, Scent }
 import ./tracks { Print, Tracks }
 import ./weather { Shower, Weather, shower_radius }
 
+// The marks that are numbered from `first_unsmelled` on have been forged since the last tick.
 pub type Forest {
   pub readonly ticks: Int = 0,
   pub readonly packs: List<Pack>,
@@ -21,6 +22,7 @@ pub type Forest {
   pub readonly meat: Meat = Meat(),
   pub readonly weather: Weather = Weather(),
   pub readonly herd: Herd,
+  pub readonly first_unsmelled: Int = 0,
   dice: Dice,
 }
   // No pack comes, goes or takes another's place.
@@ -32,11 +34,21 @@ pub type Forest {
     @meat.load(id) == 0 or any pack in @packs { pack.has_wolf(id) }
   }
   // Only time and a forger change the marks.
-  claim every pub method except [step, forge] { identical(@scent, old @scent) }
+  claim every pub method except [step, forge, take_back] { identical(@scent, old @scent) }
+  // Only time changes or removes a mark that was there when the last tick ended.
+  claim @first_unsmelled <= @scent.laid
+  claim every pub method except [step] {
+    @first_unsmelled == old @first_unsmelled and identical(@lasting_marks(), old @lasting_marks())
+  }
   // Only time changes the packs, their meat and the deer.
   claim every pub method except [step] {
     identical(@packs, old @packs) and identical(@meat, old @meat) and identical(@herd, old @herd)
   }
+
+// The marks that can no longer be taken back.
+spec fn Forest.lasting_marks(self) -> [Mark] {
+  @scent.marks.filter(mark => mark.number < @first_unsmelled)
+}
 
 // The marks as they are a tick later. Each is a tick older, or sixty if it's within 17 paces of a
 // shower, and those that have reached 700 are gone.
@@ -132,6 +144,9 @@ pub fn Forest.step(edit self) {
   claim may_move_dens(old self, @packs)
   claim do_marches_follow(old @packs, @packs)
 
+  // From now on, every mark that's on the snow can only fade.
+  claim identical(@lasting_marks(), @scent.marks)
+
   // No kill is kept waiting, or taken early.
   claim every k, pack in @packs { hunt.is_a_tick_later((old @packs)[k].hunt, pack.hunt) }
 
@@ -200,6 +215,7 @@ fn Forest.move_wolves(edit self) {
     if is_mealtime(pack.id, @ticks) { pack.move_den_if_overrun(air, @scent.marks) }
   }
 
+  @first_unsmelled = @scent.laid
   @leave_tracks()
 }
 
@@ -241,6 +257,16 @@ pub fn Forest.forge(edit self, pack: PackId, at: Vec2) {
     and identical(mark.at, land.inside(at, 0))
 
   @scent.lay(pack, land.inside(at, 0))
+}
+
+// Takes back the forged mark with this number, and those after it. Marks only fade with age, so no
+// tick may have run since it was forged.
+pub fn Forest.take_back(edit self, first: Int) {
+  require @first_unsmelled <= first <= @scent.laid
+  claim identical(@scent.marks, (old @scent.marks).filter(mark => mark.number < first))
+  claim identical(self, Forest { ..old self, scent: @scent }) and @scent.laid == first
+
+  @scent.take_back(first)
 }
 
 // The pack that holds a place, or else the one whose den is nearest.

@@ -17,9 +17,10 @@ data Stroke {
   is_answered: Bool = false,
 }
 
-// `marks` has the number of every mark that has been forged. Only the last stroke can be unended.
+// `marks` has the number of every mark that has been forged and not taken back. Only the last
+// stroke can be unended.
 pub type Forgeries { pub readonly marks: Set<Int> = Set(), strokes: List<Stroke> = [] }
-  claim every method except [add] { identical(@marks, old @marks) }
+  claim every method except [add, take_back] { identical(@marks, old @marks) }
 
 pub fn Forgeries.new() -> Forgeries { Forgeries {} }
 
@@ -41,6 +42,29 @@ pub fn Forgeries.end_stroke(edit self, now: Int) {
   if edit @strokes.last() is some(stroke) and stroke.due is none {
     stroke.due = now + ticks_to_answer
   }
+}
+
+// The number of the newest stroke's first mark, if no tick has run since that was laid.
+pub fn Forgeries.newest_unsmelled(self, now: Int) -> Int? {
+  stroke = try @strokes.last()
+  if stroke.began == now { stroke.first.number } else { none }
+}
+
+// Forgets the newest stroke, if there's time to, and returns the number of its first mark. The next
+// marks to be laid will have its numbers, and mustn't pass for forged ones.
+pub fn Forgeries.take_back(edit self, now: Int) -> Int? {
+  claim result == old @newest_unsmelled(now)
+  claim if result is some(first) {
+    identical(@strokes, (old @strokes)[..(old @strokes).size - 1])
+      and every number: Int { @marks.has(number) == (number < first and (old @marks).has(number)) }
+  } else {
+    identical(self, old self)
+  }
+
+  first = try @newest_unsmelled(now)
+  _ = @strokes.pop()
+  @marks.retain(number => number < first)
+  first
 }
 
 // A push for more room may make for a forged mark too, but it doesn't answer one.

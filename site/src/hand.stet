@@ -126,3 +126,9 @@ pub fn forge(pack: PackId, at: Vec2, edit forest: Forest, edit chronicle: Chroni
   forest.forge(pack, at)
   chronicle.note_forged(forest.scent.marks.last() else panic("no mark was laid"))
 }
+
+// Takes the newest forgery off the snow and out of the chronicle, unless time has run on it.
+pub fn take_back(edit forest: Forest, edit chronicle: Chronicle) {
+  first = chronicle.take_back() else return
+  forest.take_back(first)
+}

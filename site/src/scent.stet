@@ -12,14 +12,16 @@ pub const rain_aging = 60
 // Marks are numbered in the order that they were laid. Nothing in one tells whether it was forged.
 pub data Mark { number: Int, pack: PackId, at: Vec2, age: Size }
 
-pub type Scent { pub readonly marks: List<Mark> = [], laid: Int = 0 }
+// `laid` is the number that the next mark will have.
+pub type Scent { pub readonly marks: List<Mark> = [], pub readonly laid: Int = 0 }
   claim every mark in @marks { mark.age < lifetime and mark.number < @laid }
   // Whatever a method does, each mark is either newly laid, or an earlier one that's no fresher.
   claim every method {
-    @laid >= old @laid and every mark in @marks {
+    every mark in @marks {
       mark.number >= old @laid or any earlier in old @marks { has_only_aged(earlier, mark) }
     }
   }
+  claim every method except [take_back] { @laid >= old @laid }
 
 spec fn has_only_aged(earlier: Mark, later: Mark) -> Bool {
   later.number == earlier.number
@@ -36,6 +38,14 @@ pub fn Scent.lay(edit self, pack: PackId, at: Vec2) {
 
   @marks.push(Mark { number: @laid, pack, at, age: 0 })
   @laid += 1
+}
+
+// Leaves the snow as it was before the mark with this number was laid.
+pub fn Scent.take_back(edit self, first: Int) {
+  claim identical(@marks, (old @marks).filter(mark => mark.number < first)) and @laid == first
+
+  @marks.retain(mark => mark.number < first)
+  @laid = first
 }
 
 // Lets one tick pass. `is_wet` has a place's weather.
