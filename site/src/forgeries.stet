@@ -55,8 +55,9 @@ pub fn Forgeries.newest_unsmelled(self, now: Int) -> Int? {
 pub fn Forgeries.take_back(edit self, now: Int) -> Int? {
   claim result == old @newest_unsmelled(now)
   claim if result is some(first) {
-    identical(@strokes, (old @strokes)[..(old @strokes).size - 1])
-      and every number: Int { @marks.has(number) == (number < first and (old @marks).has(number)) }
+    identical(@strokes, (old @strokes)[..(old @strokes).size - 1]) and every number: Int {
+      @marks.has(number) == (number < first and (old @marks).has(number))
+    }
   } else {
     identical(self, old self)
   }

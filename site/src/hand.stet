@@ -20,7 +20,9 @@ data Forgery { pack: PackId, at: Vec2 }
 // A place that the pointer has pressed, and the tool that was then in hand.
 data Dab { tool: Tool, at: Vec2, begins_stroke: Bool = false }
 
-// `trail` has the dabs since the forest was last touched, which may be those of several strokes.
+type Deed = dab(Dab) | take_back
+
+// `trail` has the deeds since the forest was last touched, which may be those of several strokes.
 // `used` has the tools that have ever changed a forest.
 pub type Hand {
   pub tool: Tool = :look,
@@ -30,7 +32,7 @@ pub type Hand {
   pub readonly is_pressed: Bool = false,
   pub readonly used: Set<Tool> = Set(),
   is_hesitating: Bool = false,
-  trail: List<Dab> = [],
+  trail: List<Deed> = [],
   forgery: Forgery? = none,
 }
 
@@ -40,12 +42,12 @@ pub fn Hand.new() -> Hand { Hand {} }
 // be withdrawn.
 pub fn Hand.press(edit self, at: Vec2, hesitates: Bool = false) {
   (@is_pressed, @is_hesitating, @at, @is_on_keys) = (true, hesitates, at, false)
-  @trail.push(Dab { tool: @tool, at, begins_stroke: true })
+  @trail.push(:dab(Dab { tool: @tool, at, begins_stroke: true }))
 }
 
 pub fn Hand.move(edit self, at: Vec2) {
   (@at, @is_on_keys) = (at, false)
-  if @is_pressed { @trail.push(Dab { tool: @tool, at }) }
+  if @is_pressed { @trail.push(:dab(Dab { tool: @tool, at })) }
 }
 
 // The keyboard has the hand from now until the pointer is next used.
@@ -53,7 +55,16 @@ pub fn Hand.aim(edit self, at: Vec2) { (@at, @is_on_keys) = (at, true) }
 
 // Uses the tool once, where the hand is.
 pub fn Hand.tap(edit self) {
-  if @at is some(at) { @trail.push(Dab { tool: @tool, at, begins_stroke: true }) }
+  if @at is some(at) {
+    @trail.push(:dab(Dab { tool: @tool, at, begins_stroke: true }))
+  }
+}
+
+pub fn Hand.is_forging(self) -> Bool { @is_pressed and @tool == :forge }
+
+// Asks for the newest forgery to be taken back, which may be one that's still in the trail.
+pub fn Hand.take_back(edit self) {
+  if not @is_forging() { @trail.push(:take_back) }
 }
 
 pub fn Hand.confirm(edit self) { @is_hesitating = false }
@@ -67,7 +78,8 @@ pub fn Hand.leave(edit self) {
 // Drops a stroke without acting on what's left of it.
 pub fn Hand.withdraw(edit self) {
   if @is_pressed {
-    @trail.truncate(@trail.find_last_where(dab => dab.begins_stroke) else 0)
+    start = @trail.find_last_where(deed => deed is :dab(dab) and dab.begins_stroke) else 0
+    @trail = @trail[..start] + @trail[start..].filter(deed => deed == :take_back)
   }
 
   (@is_pressed, @at) = (false, none)
@@ -83,12 +95,17 @@ pub fn Hand.scent_for(self, forest: Forest, at: Vec2) -> PackId {
 pub fn Hand.touch(edit self, edit forest: Forest, edit chronicle: Chronicle) -> Bool {
   if @is_pressed and @is_hesitating { return false }
 
-  var dabs = replace(edit @trail, [])
-  if @is_pressed and @at is some(held) { dabs.push(Dab { tool: @tool, at: held }) }
-  for dab in dabs {
-    if dab.begins_stroke or dab.tool != :forge {
+  var deeds = replace(edit @trail, [])
+  if @is_pressed and @at is some(held) { deeds.push(:dab(Dab { tool: @tool, at: held })) }
+  for deed in deeds {
+    if deed is not :dab(dab) or dab.begins_stroke or dab.tool != :forge {
       @forgery = none
       chronicle.end_stroke()
+    }
+
+    :dab(dab) = deed else {
+      take_back(edit forest, edit chronicle)
+      continue
     }
 
     if dab.tool != :look { @used.add(dab.tool) }
@@ -100,7 +117,7 @@ pub fn Hand.touch(edit self, edit forest: Forest, edit chronicle: Chronicle) -> 
   }
 
   if not @is_pressed { chronicle.end_stroke() }
-  dabs.any(dab => dab.tool != :look)
+  deeds.any(deed => deed is not :dab(dab) or dab.tool != :look)
 }
 
 fn Hand.forge_toward(edit self, place: Vec2, edit forest: Forest, edit chronicle: Chronicle) {
@@ -128,7 +145,7 @@ pub fn forge(pack: PackId, at: Vec2, edit forest: Forest, edit chronicle: Chroni
 }
 
 // Takes the newest forgery off the snow and out of the chronicle, unless time has run on it.
-pub fn take_back(edit forest: Forest, edit chronicle: Chronicle) {
+fn take_back(edit forest: Forest, edit chronicle: Chronicle) {
   first = chronicle.take_back() else return
   forest.take_back(first)
 }

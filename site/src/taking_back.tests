@@ -1,7 +1,8 @@
 // Taking back a forgery, without the page.
 import shading { Vec2, vec2 }
-import ./chronicle { Kept, line_of, opening }
-import ./hand
+import ./chronicle { Chronicle, Kept, line_of, opening }
+import ./forest { Forest }
+import ./hand { Tool }
 
 const fell = 11
 const fen = 12
@@ -12,7 +13,10 @@ const trespass = vec2(280, 95)
 // No pack minds a mark of Fen's here.
 const fen_home = vec2(269, 90)
 
-fn take_back(edit kept: Kept) { hand.take_back(edit kept.forest, edit kept.chronicle) }
+fn take_back(edit kept: Kept) {
+  kept.hand.take_back()
+  kept.touch()
+}
 
 fn are_alike(a: Kept, b: Kept) -> Bool { a.forest == b.forest and a.chronicle == b.chronicle }
 
@@ -67,4 +71,122 @@ test "a drag that a tick has run on stays whole, even the part that was drawn af
   before = copy kept
   take_back(edit kept)
   expect kept.chronicle.forgeries.marks.size == 3 and are_alike(kept, before)
+}
+
+test "only the newest forgery goes, and the one before it is answered as usual" {
+  set_time_limit(2m)
+  var kept = opening()
+  kept.click(fell, trespass)
+  kept.click(fen, fen_home)
+  kept.hand.tool = :look
+  take_back(edit kept)
+  kept.run_to(0, 45)
+  expect lines_on_forgeries(kept)
+    == ["0:19, Fen got the better of Fell. Fen +126, Fell 0. Your forgery."]
+}
+
+test "a drag isn't taken back while it's held, and then all of it is" {
+  set_time_limit(2m)
+  var kept = opening()
+  kept.click(fen, fen_home)
+  before = copy kept
+  kept.hand.chosen_scent = fell
+  kept.hand.press(vec2(260, 100))
+  kept.hand.move(vec2(286, 100))
+  take_back(edit kept)
+  kept.hand.lift()
+  kept.touch()
+  expect kept.forest.scent.marks.size == before.forest.scent.marks.size + 7
+
+  take_back(edit kept)
+  expect are_alike(kept, before)
+
+  kept.run_to(0, 45)
+  expect lines_on_forgeries(kept) == ["0:30, No pack answered your forgery in Fen's scent."]
+}
+
+test "three forgeries go newest first, and the shower between them stays" {
+  set_time_limit(5m)
+  var kept = opening(), rained_on = copy kept
+  (true_marks, places) = (kept.forest.scent.marks.size, [trespass, vec2(100, 200), vec2(240, 150)])
+  kept.click(fell, trespass)
+  for (tool, at) in [(Tool.rain, places[1]), (Tool.forge, places[1]), (Tool.forge, places[2])] {
+    kept.hand.tool = tool
+    kept.hand.aim(at)
+    kept.hand.tap()
+  }
+
+  for left in [2, 1, 0, 0] {
+    take_back(edit kept)
+    expect kept.forest.scent.marks[true_marks..].map(mark => mark.at) == places[..left]
+  }
+
+  rained_on.forest.rain_on(places[1])
+  kept.run_to(1, 0)
+  rained_on.run_to(1, 0)
+  expect are_alike(kept, rained_on)
+}
+
+test "a second finger drops the stroke that the first began, but not a taking back" {
+  set_time_limit(2m)
+  var kept = opening()
+  untouched = copy kept
+  kept.click(fell, trespass)
+  kept.hand.tool = :rain
+  kept.hand.press(fen_home, hesitates: true)
+  take_back(edit kept)
+  kept.hand.withdraw()
+  kept.touch()
+  expect are_alike(kept, untouched)
+}
+
+// A drag runs east for some paces, and U may be pressed before it's let go.
+type Move = drag(x: u8, y: u8, paces: u8, presses_u: Bool) | rain(u8, u8) | press_u | frame | tick
+
+fn make(move: Move, edit kept: Kept) {
+  match move {
+    :drag(x, y, paces, presses_u) => {
+      kept.hand.tool = :forge
+      kept.hand.press(vec2(F32(x), F32(y)))
+      kept.hand.move(vec2(F32(x) + F32(paces), F32(y)))
+      if presses_u { kept.hand.take_back() }
+      kept.hand.lift()
+    }
+    :rain(x, y) => {
+      kept.hand.tool = :rain
+      kept.hand.press(vec2(F32(x), F32(y)))
+      kept.hand.lift()
+    }
+    :press_u => kept.hand.take_back()
+    :frame => kept.touch()
+    :tick => kept.tick()
+  }
+}
+
+// The moves of a viewer who never forged what this one takes back, and never pressed U.
+fn without_regrets(moves: [Move]) -> List<Move> {
+  var plain = List<Move>()
+  for move in moves {
+    match move {
+      :drag(x, y, paces, _) => plain.push(:drag(x, y, paces, false))
+      :press_u => {
+        last = plain.find_last_where(it => it is :drag(_, _, _, _) | :tick) else continue
+        if plain[last] != :tick { _ = plain.remove(last) }
+      }
+      else => plain.push(move)
+    }
+  }
+
+  plain
+}
+
+test "whenever the frames and ticks come, what's taken back might never have been forged" (
+  moves: List<Move>,
+) {
+  set_time_limit(10m)
+  forest = Forest(1)
+  var kept = Kept { chronicle: Chronicle(forest), forest }, plain = copy kept
+  for move in moves + [:frame] { make(move, edit kept) }
+  for move in without_regrets(moves) + [:frame] { make(move, edit plain) }
+  expect are_alike(kept, plain)
 }
