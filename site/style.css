@@ -21,13 +21,14 @@ canvas.using-rain, canvas.using-forge { cursor: crosshair; }
 
 /* The dock is as wide as the window, so only its panels take the pointer. */
 .dock { position: fixed; inset: auto 0.5rem 0.75rem; display: grid; justify-items: center; gap: 0.4rem; pointer-events: none; }
-.bars .panel, .dock select { pointer-events: auto; }
+.bars .panel, .forging > * { pointer-events: auto; }
 .bars { display: flex; gap: 0.4rem; }
 .clock { min-width: 3.2rem; text-align: center; font: italic 1.05rem/1 Georgia, serif; font-variant-numeric: lining-nums tabular-nums; }
 .toolbar, .history { padding: 0.4rem; justify-content: center; --gap: 0.5rem; }
 .hint { padding: 0.25rem 0.8rem; justify-content: center; font-size: 0.85rem; text-align: center; }
 .hint p { margin: 0; }
 .hint select { width: auto; }
+.forging { display: flex; align-items: center; gap: 0.5rem; }
 .toolbar .icon[aria-pressed="true"] { color: #141b2d; background: #dfe8fb; }
 
 .timeline { position: fixed; inset: auto 0.5rem 0.75rem; max-width: min(30rem, 100vw - 16rem); margin-inline: auto; font-size: 0.82rem; font-variant-numeric: tabular-nums; }
@@ -109,6 +110,11 @@ dialog.chronicle > * { margin: 0; min-width: 0; }
 /* The clock goes above the tools, where beside them it would reach the buttons that zoom. */
 @media (max-width: 52rem) {
   .bars { flex-direction: column-reverse; align-items: center; }
+}
+
+/* On a phone that's held sideways, Forge's controls are as high up as the news, and keep clear of it. */
+@media (min-width: 40rem) and (max-height: 30rem) {
+  .hint:has(.forging) { margin-left: 17.5rem; }
 }
 
 /* On a phone, the panels span the window and say less. */

@@ -32,7 +32,9 @@ pub type Chronicle {
         and every entry in @entries[..fresh] { entry.time > old @now }
     }
   }
-  claim every method except [note_forged, take_back] { identical(@forgeries.marks, old @forgeries.marks) }
+  claim every method except [note_forged, take_back] {
+    identical(@forgeries.marks, old @forgeries.marks)
+  }
 
 spec fn is_in_order(upper: Entry, lower: Entry) -> Bool {
   upper.time > lower.time or (upper.time == lower.time and upper.pack <= lower.pack)

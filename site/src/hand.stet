@@ -85,6 +85,11 @@ pub fn Hand.withdraw(edit self) {
   (@is_pressed, @at) = (false, none)
 }
 
+// Drops the forgeries that are over but haven't reached the forest, as while there's no GPU.
+pub fn Hand.drop_forgeries(edit self) {
+  if not @is_forging() { @trail.retain(deed => deed is not :dab(dab) or dab.tool != :forge) }
+}
+
 // The pack whose mark would be forged at a place. A stroke keeps the one that it began with.
 pub fn Hand.scent_for(self, forest: Forest, at: Vec2) -> PackId {
   if @is_pressed and not @is_hesitating and @forgery is some(forgery) { return forgery.pack }

@@ -20,7 +20,7 @@ const slider = "Time of the map"
 const map_title = css(".timeline h2")
 
 // The chronicle at 0:20, if nothing is touched.
-const first_entries: List<Text> = [
+pub const first_entries: List<Text> = [
   "0:18 Spruce and Tarn drew Spruce 0 Tarn −36",
   "0:16 Reed got the better of Tarn Reed +126 Tarn −45",
   "0:15 Heath got the better of Drift Heath +441 Drift −90",
@@ -29,7 +29,7 @@ const first_entries: List<Text> = [
   "0:10 Crag and Alder drew Crag +9 Alder 0",
 ]
 
-fn forge(viewer: Viewer, name: Str, at: Vec2) {
+pub fn forge(viewer: Viewer, name: Str, at: Vec2) {
   viewer.tab.click("Forge")
   viewer.tab.type("Whose scent", "{name}'s scent")
   viewer.click(at)

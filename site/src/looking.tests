@@ -18,8 +18,9 @@ pub fn open_paused() -> Viewer {
 }
 
 // The controls are there, but the forest hasn't been drawn yet.
-pub fn begin_opening() -> Viewer {
+pub fn begin_opening(has_touch_screen: Bool = false) -> Viewer {
   tab = open_blank_tab()
+  if has_touch_screen { tab.add_touch_screen() }
   tab.add_gpu()
   tab.resize(960, 600)
   tab.set_reduced_motion(true)

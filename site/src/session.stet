@@ -34,6 +34,9 @@ pub var is_hurrying = false
 // While the viewer looks back, the pointer only moves the view, whichever tool is in hand.
 pub live tool = if lookback.is_open { Tool.look } else { @hand.tool }
 
+pub live can_take_back = @has_fresh_forgery and not @hand.is_forging()
+
+var has_fresh_forgery = false
 var next_seed: u32? = none
 var screen: HTMLCanvasElement? = none
 
@@ -49,6 +52,7 @@ pub fn toggle_hurry() { (@is_hurrying, @is_paused) = (not @is_hurrying, false) }
 // The new forest isn't settled first, so the viewer can watch its borders being drawn.
 pub fn start_over() {
   @next_seed = u32(Random.below(1_000_000))
+  @hand.drop_forgeries()
   viewpoint.stop_following()
 }
 
@@ -95,6 +99,8 @@ pub fn use_tool_at_ring() {
   if @hand.at is none { aim_by_keys() }
   @hand.tap()
 }
+
+pub fn take_back() { @hand.take_back() }
 
 pub fn lift() { @hand.lift() }
 
@@ -174,6 +180,7 @@ fn play_while_gpu_lasts(
     lag -= ticks_in(seconds)
     last_frame = now
     if advance(edit forest, edit chronicle, edit lag) { scene.update(forest) }
+    @has_fresh_forgery = chronicle.can_take_back()
     lookback.keep(chronicle.atlas)
     if now - reported >= milliseconds_between_reports {
       (@report, reported) = (Report.of(forest, chronicle), now)

@@ -10,6 +10,7 @@ pub type Action =
   | look
   | rain
   | forge
+  | take_back
   | pause
   | hurry
   | stop_following
@@ -23,6 +24,7 @@ const all: List<Command<Action>> = [
   Command { id: :look, label: "Look", keys: "l" },
   Command { id: :rain, label: "Rain", keys: "r" },
   Command { id: :forge, label: "Forge", keys: "f" },
+  Command { id: :take_back, label: "Take back a forgery", keys: "u" },
   Command { id: :pause, label: "Pause", keys: "p" },
   Command { id: :hurry, label: "Fast forward", keys: "s" },
   Command { id: :stop_following, label: "Stop following a wolf", keys: "escape" },
@@ -80,6 +82,7 @@ pub fn press(event: KeyEvent) {
     :look => session.take_up(:look)
     :rain => session.take_up(:rain)
     :forge => session.take_up(:forge)
+    :take_back => session.take_back()
     :pause => session.toggle_pause()
     :hurry => session.toggle_hurry()
     :stop_following => viewpoint.stop_following()

@@ -21,6 +21,10 @@ pub view Help(on.close) {
       "ring. It can't tell a forgery from the real thing."
     </p>
     <p>
+      "“Take back” lifts your newest forgery off the snow, and then the one before it, as if you had "
+      "never made them. Pause before you forge: once time has run on a mark, it can only fade."
+    </p>
+    <p>
       "Wolves at a kill take equal whole portions home, and the ravens get the remainder. A well-fed "
       "pack grows, and a hungry one shrinks."
     </p>

@@ -67,7 +67,7 @@ pub view ChronicleButton() {
   <IconButton label="The chronicle" icon={icons.scroll_text} on.press={commands.open(:chronicle)}/>
 }
 
-// A tool's hint shows until that tool has been used. Forge's choice of scent stays.
+// A tool's hint shows until that tool has been used. Forge's own controls stay.
 view Hint() {
   tool = session.hand.tool
   is_used = if tool == :look { viewpoint.has_looked } else { session.hand.used.has(tool) }
@@ -75,7 +75,12 @@ view Hint() {
   if not is_used or tool == :forge {
     <div class="panel hint row">
       if not is_used { <p>{tool.hint}</p> }
-      if tool == :forge { <ScentChoice/> }
+      if tool == :forge {
+        <div class="forging">
+          <ScentChoice/>
+          <TakeBackButton/>
+        </div>
+      }
     </div>
   }
 }
@@ -103,4 +108,15 @@ view ScentChoice() {
       <option value="{pack}">"{roster.name(pack)}'s scent"</option>
     }
   </select>
+}
+
+view TakeBackButton() {
+  <button
+    data-tip="Takes back a forgery that you've made in this pause"
+    disabled={not session.can_take_back}
+    on.click={session.take_back()}
+  >
+    <Icon name={icons.undo_2}/>
+    "Take back"
+  </button>
 }
