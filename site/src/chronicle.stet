@@ -98,3 +98,7 @@ pub fn Chronicle.news(self) -> Entry? {
   newest = try @entries.first_where(entry => entry.is_about(:forgeries))
   if @now - newest.time < ticks_in_the_news { newest } else { none }
 }
+
+pub spec fn Chronicle.differs_only_in_forgeries(self, other: Chronicle) -> Bool {
+  identical(self, Chronicle { ..other, forgeries: @forgeries })
+}

@@ -50,6 +50,16 @@ spec fn Forest.lasting_marks(self) -> [Mark] {
   @scent.marks.filter(mark => mark.number < @first_unsmelled)
 }
 
+proof fn filter_twice(marks: [Mark], first: Int, lower: Int) {
+  require lower <= first
+  claim identical(
+    marks.filter(mark => mark.number < first).filter(mark => mark.number < lower),
+    marks.filter(mark => mark.number < lower),
+  )
+
+  if marks.size > 0 { filter_twice(marks[1..], first, lower) }
+}
+
 // The marks as they are a tick later. Each is a tick older, or sixty if it's within 17 paces of a
 // shower, and those that have reached 700 are gone.
 spec fn aged(marks: [Mark], showers: [Shower]) -> [Mark] {
@@ -145,7 +155,7 @@ pub fn Forest.step(edit self) {
   claim do_marches_follow(old @packs, @packs)
 
   // From now on, every mark that's on the snow can only fade.
-  claim identical(@lasting_marks(), @scent.marks)
+  claim @first_unsmelled == @scent.laid
 
   // No kill is kept waiting, or taken early.
   claim every k, pack in @packs { hunt.is_a_tick_later((old @packs)[k].hunt, pack.hunt) }
@@ -195,6 +205,7 @@ fn Forest.move_wolves(edit self) {
   claim may_move_dens(old self, @packs)
   claim do_marches_follow(old @packs, @packs)
   claim every k, pack in @packs { identical(pack.hunt, (old @packs)[k].hunt) }
+  claim @first_unsmelled == @scent.laid
 
   @ticks += 1
   @weather_the_ground()
@@ -267,6 +278,14 @@ pub fn Forest.take_back(edit self, first: Int) {
   claim identical(self, Forest { ..old self, scent: @scent }) and @scent.laid == first
 
   @scent.take_back(first)
+  proof filter_twice(old @scent.marks, first, @first_unsmelled)
+}
+
+// Whether nothing has happened to a forest but that marks have been forged.
+pub spec fn Forest.is_only_forged_since(self, before: Forest) -> Bool {
+  identical(self, Forest { ..before, scent: @scent })
+    and @scent.laid >= before.scent.laid
+    and identical(@scent.marks.filter(mark => mark.number < before.scent.laid), before.scent.marks)
 }
 
 // The pack that holds a place, or else the one whose den is nearest.

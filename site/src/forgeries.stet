@@ -108,3 +108,24 @@ pub fn Forgeries.step(edit self, forest: Forest, now: Int) -> List<Entry> {
     event: :unanswered,
   })
 }
+
+// ## For the proof that taking back leaves no trace
+
+// Whether a stroke has begun and not ended.
+pub spec fn Forgeries.is_drawing(self) -> Bool {
+  @strokes.last() is some(stroke) and stroke.due is none
+}
+
+// Whether nothing has happened but that one stroke has been begun, at this time and with this mark.
+pub spec fn Forgeries.has_begun_since(self, before: Forgeries, first: Int, now: Int) -> Bool {
+  @newest_unsmelled(now) == first
+    and identical(@strokes[..@strokes.size - 1], before.strokes)
+    and every number: Int {
+      before.marks.has(number) == (number < first and @marks.has(number))
+    }
+}
+
+pub spec fn Forgeries.is_same_as(self, before: Forgeries) -> Bool {
+  identical(@strokes, before.strokes)
+    and every number: Int { before.marks.has(number) == @marks.has(number) }
+}

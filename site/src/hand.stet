@@ -5,6 +5,8 @@ import ./forest { Forest }
 import ./land
 import ./roster { PackId }
 
+part proofs/taking_back
+
 pub table Tool | label: Str | hint: Str {
   look         | "Look"     | "Drag to move, scroll or pinch to zoom, and click a wolf to follow it."
   rain         | "Rain"     | "Hold to wash the scent away, and see who takes the ground."
@@ -87,7 +89,9 @@ pub fn Hand.withdraw(edit self) {
 
 // Drops the forgeries that are over but haven't reached the forest, as while there's no GPU.
 pub fn Hand.drop_forgeries(edit self) {
-  if not @is_forging() { @trail.retain(deed => deed is not :dab(dab) or dab.tool != :forge) }
+  if not @is_forging() {
+    @trail.retain(deed => deed is not :dab(dab) or dab.tool != :forge)
+  }
 }
 
 // The pack whose mark would be forged at a place. A stroke keeps the one that it began with.
@@ -151,6 +155,21 @@ pub fn forge(pack: PackId, at: Vec2, edit forest: Forest, edit chronicle: Chroni
 
 // Takes the newest forgery off the snow and out of the chronicle, unless time has run on it.
 fn take_back(edit forest: Forest, edit chronicle: Chronicle) {
+  spec newest = (old chronicle).forgeries.newest_unsmelled(old chronicle.now)
+  claim if newest is some(first) {
+    identical(forest.scent.marks, (old forest.scent.marks).filter(mark => mark.number < first))
+  } else {
+    identical(forest, old forest) and identical(chronicle, old chronicle)
+  }
+
+  // Each mark that stays is as forged or as true as it was, and none that's laid later is forged.
+  claim if newest is not none {
+    every number: Int {
+      chronicle.forgeries.marks.has(number)
+        == (number < forest.scent.laid and (old chronicle.forgeries.marks).has(number))
+    }
+  }
+
   first = chronicle.take_back() else return
   forest.take_back(first)
 }
