@@ -25,6 +25,8 @@ pub fn forge_and_take_back(
       old forest.scent.laid,
       chronicle.now,
     )
+
+    // So the next mark joins this stroke, and doesn't begin another.
     invariant chronicle.forgeries.is_drawing()
 
     forge(pack, at, edit forest, edit chronicle)
