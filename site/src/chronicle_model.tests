@@ -19,7 +19,7 @@ data Quarrel {
 
 data Drag { scent: PackId, places: List<Vec2>, first: Int, began: Int, ended: Int? = none }
 
-// Nothing is ever dropped from a model.
+// Nothing is ever dropped from a model, but a drag that's taken back.
 data Model { quarrels: List<Quarrel> = [], drags: List<Drag> = [], entries: List<Entry> = [] }
 
 fn held_round(at: Vec2, pack: PackId, forest: Forest) -> Int {
@@ -108,12 +108,28 @@ fn meddle(edit kept: Kept, edit model: Model, edit dice: Dice) {
   if not kept.hand.is_pressed { drag.ended = now }
 }
 
+// Presses U, which takes back the newest drag if it has been let go, and time hasn't run on it.
+fn regret(edit kept: Kept, edit model: Model) {
+  (now, marks) = (kept.chronicle.now, copy kept.forest.scent.marks)
+  var taken = 0
+  if model.drags.last() is some(drag) and drag.began == now and drag.ended == now {
+    taken = drag.places.size
+    _ = model.drags.pop()
+  }
+
+  kept.hand.take_back()
+  kept.touch()
+  expect kept.forest.scent.marks == marks[..marks.size - taken]
+}
+
 test "under a busy forger, the chronicle has the newest 300 of a slow model's entries" {
   set_time_limit(10m)
+  has_regrets = each(false, true)
   var kept = opening(), model = Model {}, dice = Dice(3)
   model.look_at(kept.forest, 0)
   for now in 1..=1500 {
-    if now < 900 { meddle(edit kept, edit model, edit dice) }
+    if now < (if has_regrets { 1050 } else { 900 }) { meddle(edit kept, edit model, edit dice) }
+    if has_regrets and dice.chance(0.2) { regret(edit kept, edit model) }
     kept.tick()
     model.look_at(kept.forest, now)
     wanted = model.entries.sorted_by(entry => (-entry.time, entry.pack))
