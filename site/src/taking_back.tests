@@ -190,3 +190,21 @@ test "whenever the frames and ticks come, what's taken back might never have bee
   for move in without_regrets(moves) + [:frame] { make(move, edit plain) }
   expect are_alike(kept, plain)
 }
+
+test "a thousand false borders across the whole forest can all be taken back" {
+  set_time_limit(5m)
+  var kept = opening()
+  untouched = copy kept
+  kept.hand.tool = :forge
+  for k in 0..1000 {
+    kept.hand.press(vec2(0, F32(k) * 0.3))
+    kept.hand.move(vec2(480, F32(k) * 0.3))
+    kept.hand.lift()
+  }
+
+  kept.touch()
+  expect kept.chronicle.forgeries.marks.size >= 120_000
+
+  for _ in 0..1000 { take_back(edit kept) }
+  expect are_alike(kept, untouched)
+}
