@@ -131,10 +131,23 @@ that:
   Every wolf that chooses to mark, and is still in its pack when the tick ends, has left one.
 - A wolf chooses to mark just when it's on its way out, smells a stranger or too little of its own
   pack, and has judged the border fifteen times since it last marked.
-- Forging adds one fresh mark, of the chosen pack, and leaves all the others as they were. Nothing
-  else that's done to a forest touches a mark.
+- Forging adds one fresh mark, of the chosen pack, and leaves all the others as they were. Taking back
+  only removes marks that have been forged since the last tick. Nothing else that's done to a forest
+  touches a mark.
 
 How long a shower lasts, and that a false border stops at the forest's edge, are only tested.
+
+**Taking back touches no other mark, and leaves no trace** (hand.stet, proofs/taking_back.stet). It's
+proved that:
+- It removes the marks from the newest forgery's first one on, and leaves every earlier mark as it was,
+  and as forged or true as it was. With none to take back, the forest and the chronicle don't change.
+- If a forgery of any length is made and then taken back, with nothing in between, the forest is exactly
+  as it was, and the chronicle has all the same contents. That's given that the forgery before had
+  ended, and that the chronicle knew of no mark that was yet to be laid.
+
+That the chronicle never asks for a mark which a tick has seen is checked on every call. Several
+forgeries in a row, rain between them, a held drag, the button and the key are only tested. Generated
+runs of drags, rain, frames and ticks are compared with those of a viewer who never made the forgeries.
 
 **Meat is divided in whole portions, and the remainder is left on the snow** (meat.stet, hunt.stet).
 It's proved that:
@@ -165,8 +178,9 @@ That the site is the one given above, and that a pack considers it every ten sec
 
 **The history changes nothing in the forest, and no wolf can tell a forged mark** (chronicle.stet).
 The chronicle is kept apart from the forest, and is only ever lent it to read, which the compiler
-checks. It's tested that a minute with rain and forgeries gives the forest that it did before there was
-a chronicle, and that the page goes on after looking back as if you hadn't.
+checks. It only has a say when you take a forgery back, to tell which mark that began with. It's tested
+that a minute with rain and forgeries gives the forest that it did before there was a chronicle, and that
+the page goes on after looking back as if you hadn't.
 
 **Every dispute gets exactly one entry, and no entry or map changes** (reckoning.stet, chronicle.stet,
 atlas.stet). It's proved that:
@@ -186,7 +200,8 @@ model checks the entries at every tick of two and a half minutes, under a busy f
 
 **"Your forgery" is on every dispute that answers a forged mark, and on no other** (forgeries.stet).
 It's proved that:
-- The chronicle is told the number of each mark that the page forges, and of no other, and forgets none.
+- The chronicle is told the number of each mark that the page forges, and of no other. It forgets just
+  those that are taken back.
 - A headline is marked just if its march is an answer, to a mark with one of those numbers, and those
   come first. An entry is marked just if that was so when its dispute began.
 - When a forgery's time runs out, it gets one entry if none of its marks has been answered, and
@@ -205,10 +220,10 @@ and the pointer into rain and forgeries, that the keyboard can reach any place t
 step, and all that the page draws.
 
 The rest is only tested: that borders form and move, that deer find them, that a forgery starts a
-dispute, and that the packs recover from rain and forgeries everywhere. The tests in app.tests and
-history.tests open the page on a software GPU, and look for each kind of thing where the same forest,
-built by the test, says that it should be. No test looks at the falling snow, the animals' gaits or the
-smoothing between ticks, and the page hasn't been tried on a real GPU.
+dispute, and that the packs recover from rain and forgeries everywhere. The tests in app.tests,
+history.tests and taking_back_page.tests open the page on a software GPU, and look for each kind of thing
+where the same forest, built by the test, says that it should be. No test looks at the falling snow, the
+animals' gaits or the smoothing between ticks, and the page hasn't been tried on a real GPU.
 
 ## Where the brief was silent
 - Rain doesn't break the rule that marks only fade with age. It ages them sixty times as fast.
