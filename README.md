@@ -54,6 +54,8 @@ while you look back. Starting over leaves none, and losing the GPU loses none.
 Where the ticket was silent:
 - A drag that time ran on for any part of its length stays whole.
 - Taking up another tool ends a drag, so `U` then works even if the pointer is still down.
+- Holding `U` down takes back only one. With the focus in the choice of scent, it's a letter of a pack's
+  name, as the other keys are.
 - Forge's hint doesn't come back.
 
 ## The chronicle, and looking back

@@ -107,6 +107,19 @@ test "U does nothing while a drag is held, and takes all seven of its marks once
   expect entries_on_forgeries(viewer) == ["0:30 No pack answered your forgery in Fen's scent"]
 }
 
+test "holding U down takes back only one forgery" {
+  set_time_limit(5m)
+  viewer = open_paused()
+  for _ in 0..2 { forge(viewer, "Fell", trespass) }
+  viewer.tab.key_down("u")
+  viewer.tab.key_repeat("u")
+  viewer.tab.key_up("u")
+  expect not is_greyed(viewer)
+
+  viewer.tab.press("u")
+  expect is_greyed(viewer)
+}
+
 test "each press of Enter is a forgery to take back, and a shower isn't" {
   set_time_limit(20m)
   viewer = open_paused()

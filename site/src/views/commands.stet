@@ -82,7 +82,8 @@ pub fn press(event: KeyEvent) {
     :look => session.take_up(:look)
     :rain => session.take_up(:rain)
     :forge => session.take_up(:forge)
-    :take_back => session.take_back()
+    // There's no redo, so a key that's held down only takes back one.
+    :take_back => if not event.repeat { session.take_back() }
     :pause => session.toggle_pause()
     :hurry => session.toggle_hurry()
     :stop_following => viewpoint.stop_following()
