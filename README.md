@@ -97,21 +97,21 @@ Where the ticket was silent:
 ## The rules, and what's proved
 **A wolf judges a border only by the marks it smells and the companions it has nearby** (nerve.stet,
 air.stet, pack.stet). It's proved that:
-- In each tick of the forest, each wolf judges from where it stands, and from two things alone. One
-  is the smell there, which is the total of every mark on the snow, its own pack's apart from all the
-  others. The other is the number of its packmates within nine paces. Marks that are laid in that
-  tick aren't smelled until the next.
+- In each tick, which is a tenth of a second, each wolf judges whether to turn back from two things
+  alone. One is how strongly its own pack's marks, and all the others, smell where it stands. The other
+  is the number of its companions, which are its packmates within nine paces. Marks that are laid in
+  that tick aren't smelled until the next.
 - No mark can be smelled from 13 paces. A fresh one can be from 12, and one with half of its life
   left from 9.
 - A wolf is at ease exactly when it smells no stranger.
-- With fewer than three companions it always turns back from one. With three or more it always dares
-  as much as one fresh mark, and no party of up to twelve dares as much as six.
+- With fewer than three companions, it judges any stranger's scent too much. With three or more it
+  always dares as much as one fresh mark, and no party of up to twelve dares as much as six.
 - More company, more of its own scent or less of a stranger's never makes it turn back.
-- Whatever its pack wanted, a wolf that has just smelled a stranger, with fewer than three
-  companions, is no longer roaming, chasing, feeding or marching. It drops any of those to retreat.
+- A wolf that's on its way out, which means roaming, chasing, feeding or marching, drops that to retreat
+  if it smells a stranger with fewer than three companions. That's so whatever its pack wanted.
 
-Just how strong one mark smells, and which stranger's is the strongest, are only tested. So is where a
-wolf then walks:
+It isn't proved that a lone wolf never crosses a border, and some do. Just how strong one mark smells, and
+which stranger's is the strongest, are only tested. So is where a wolf walks:
 - A wolf that's on its way out backs about seven paces away from the strongest stranger's mark, and is
   further from it at every step. It bears toward its den as far as that allows. Within nine paces of
   the forest's edge it may have to sidle, and come up to three paces nearer.
@@ -133,23 +133,25 @@ that:
   Every wolf that chooses to mark, and is still in its pack when the tick ends, has left one.
 - A wolf chooses to mark just when it's on its way out, smells a stranger or too little of its own
   pack, and has judged the border fifteen times since it last marked.
-- Forging adds one fresh mark, of the chosen pack, and leaves all the others as they were. Taking back
-  only removes marks that have been forged since the last tick. Nothing else that's done to a forest
-  touches a mark.
+- Each forged mark is fresh, and leaves all the others as they were. Taking back only removes marks that
+  have been forged since the last tick. Nothing else that's done to a forest touches a mark.
 
-How long a shower lasts, and that a false border stops at the forest's edge, are only tested.
+Where a shower falls and how long it lasts, that a forgery has the scent that you chose, and that a false
+border stops at the forest's edge, are only tested.
 
 **Taking back touches no other mark, and leaves no trace** (hand.stet, proofs/taking_back.stet). It's
 proved that:
-- It removes the marks from the newest forgery's first one on, and leaves every earlier mark as it was,
-  and as forged or true as it was. With none to take back, the forest and the chronicle don't change.
-- If a forgery of any length is made and then taken back, with nothing in between, the forest is exactly
-  as it was, and the chronicle has all the same contents. That's given that the forgery before had
-  ended, and that the chronicle knew of no mark that was yet to be laid.
+- It removes the newest forgery's first mark and all that came after. Every earlier mark stays as it was,
+  whether forged or true. With none to take back, the forest and the chronicle don't change.
+- If one forgery of any length is made and taken back, with nothing in between, the forest and the
+  chronicle are as they were. That assumes that the forgery before had ended, and that the chronicle's
+  list of forged marks was right.
 
-That the chronicle never asks for a mark which a tick has seen is checked on every call. Several
-forgeries in a row, rain between them, a held drag, the button and the key are only tested. Generated
-runs of drags, rain, frames and ticks are compared with those of a viewer who never made the forgeries.
+That no mark is taken back once time has run on it is checked on every call. Which marks make up one
+forgery is only tested, so it isn't proved that one press takes back just your last click, drag or Enter.
+Several forgeries in a row, rain between them, a held drag, the button and the key are only tested too.
+Generated runs of drags, rain, frames and ticks are compared with those of a viewer who never made the
+forgeries.
 
 **Meat is divided in whole portions, and the remainder is left on the snow** (meat.stet, hunt.stet).
 It's proved that:
@@ -177,6 +179,7 @@ that's forged eleven paces east of a den moves about one den in four. It's prove
 - When a pack considers moving, no mark that's more than 45 paces from its den has any say.
 
 That the site is the one given above, and that a pack considers it every ten seconds, are only tested.
+Nothing limits how far a den can go in many moves.
 
 **The history changes nothing in the forest, and no wolf can tell a forged mark** (chronicle.stet).
 The chronicle is kept apart from the forest, and is only ever lent it to read, which the compiler
@@ -186,31 +189,33 @@ the page goes on after looking back as if you hadn't.
 
 **Every dispute gets exactly one entry, and no entry or map changes** (reckoning.stet, chronicle.stet,
 atlas.stet). It's proved that:
-- In each tick, a pack's dispute goes on over the same mark, or ends once it has marched. The chronicle
+- A dispute stays about the same mark, and can't end before its pack has marched. The chronicle
   follows just those that are under way, even if one ends and the next begins in the same tick.
 - A dispute that has ended waits ten seconds, and is then written once. It's only left out if over 300
   entries come in one tick. The page's loop records as many ticks as it runs.
 - New entries go on top, in the order of their first-named packs. The others stay as they were, and
   only the oldest go, to keep to 300.
-- A pack got the better of another just if its change is ten patches more, and came off worse just if
-  it's ten less.
+- A pack got the better of another just if its change is at least ten patches more, and came off worse
+  just if it's at least ten less.
 - The maps are ten seconds apart, and the newest is less than ten seconds old. None changes, and only
   the oldest goes, to keep to 61. The map for a time is the last from no later, or else the oldest.
 
-Counting the ground, an entry's words, narrowing, the news and what's on a map are only tested. A slow
-model checks the entries at every tick of two and a half minutes, under a busy forger.
+That a dispute ever ends is only tested. So are counting the ground, an entry's words, narrowing, the
+news, what's on a map and which map an entry opens. A slow model checks the entries at every tick of two
+and a half minutes, under a busy forger.
 
 **"Your forgery" is on every dispute that answers a forged mark, and on no other** (forgeries.stet).
 It's proved that:
-- The chronicle is told the number of each mark that the page forges, and of no other. It forgets just
-  those that are taken back.
-- A headline is marked just if its march is an answer, to a mark with one of those numbers, and those
-  come first. An entry is marked just if that was so when its dispute began.
-- When a forgery's time runs out, it gets one entry if none of its marks has been answered, and
-  otherwise none.
+- The chronicle lists each mark that the page forges, and no other. It forgets just those that are taken
+  back.
+- A headline is flagged as your forgery just if its pack is answering a mark on that list, and such
+  headlines come first. An entry is flagged just if that was so when its dispute began.
+- When a forgery's time runs out, it gets one "No pack answered" entry, unless a pack is answering it then
+  or the chronicle has noted an earlier answer.
 
-Which marks make up one forgery, that its time runs out 30 seconds after it ends, and that the page
-shows the words where they're marked are only tested.
+That an earlier answer is always noted and remembered is only tested. So are which mark a pack answers,
+that a forgery's time runs out 30 seconds after it ends, and that the page shows the words where they're
+flagged.
 
 **Nothing dies out.** It's proved that there are always 40 packs, each of 3 to 12 wolves, and 30,000
 deer.
@@ -219,7 +224,8 @@ deer.
 An index or a sum that's out of range is checked at run time, and would panic. Each "within so many
 paces" rests on `land.is_within`, which is only tested. So is how the page turns the clock into ticks
 and the pointer into rain and forgeries, that the keyboard can reach any place to within an arrow's
-step, and all that the page draws.
+step, that the forest and its history outlive a lost GPU, and all that the page draws. REVIEWS.md has
+bugs that were found in those parts.
 
 The rest is only tested: that borders form and move, that deer find them, that a forgery starts a
 dispute, and that the packs recover from rain and forgeries everywhere. The tests in app.tests,
