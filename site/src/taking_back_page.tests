@@ -11,11 +11,11 @@ const button = "Take back"
 const pressed = css("[aria-pressed=true]")
 const entries = css(".chronicle .entry")
 
-const trespass = vec2(280, 95)
+pub const trespass = vec2(280, 95)
 const fen_home = vec2(269, 90)
 
 // The colors at these places, once the tool's ring is out of the way.
-fn colors_at(viewer: Viewer, places: [Vec2]) -> List<TestColor> {
+pub fn colors_at(viewer: Viewer, places: [Vec2]) -> List<TestColor> {
   viewer.point_at(vec2(400, 200))
   viewer.draw()
   colors = places.map(place => viewer.color_at(place))
@@ -29,7 +29,7 @@ fn changes(viewer: Viewer, places: [Vec2], before: [TestColor]) -> List<Bool> {
   List.filled_by(places.size, k => colors[k] != before[k])
 }
 
-fn is_greyed(viewer: Viewer) -> Bool {
+pub fn is_greyed(viewer: Viewer) -> Bool {
   wait(260ms)
   viewer.tab.is_disabled(button)
 }

@@ -1,0 +1,71 @@
+// Losing the GPU, whether the tab is showing or not.
+import shading { vec2 }
+import test_tabs { css, role, wait }
+import ./history { first_entries, forge }
+import ./looking { Viewer, open_paused }
+import ./taking_back_page { colors_at, is_greyed, trespass }
+
+with test_tabs
+
+const clock = role(:timer)
+const entries = css(".chronicle .entry")
+
+const fens_answer = "0:19 Fen got the better of Fell Fen +126 Fell 0 Your forgery"
+
+fn lose_gpu_while_hidden(viewer: Viewer) {
+  viewer.tab.hide()
+  viewer.tab.lose_gpu()
+  wait(10s)
+  viewer.tab.show()
+  wait(1s)
+}
+
+fn entries_on_forgeries(viewer: Viewer) -> List<Text> {
+  viewer.tab.click("The chronicle")
+  viewer.tab.texts(entries).filter(text => text.contains("forgery"))
+}
+
+test "a paused forest and its forgery outlive a GPU that's lost while the tab is hidden" {
+  set_time_limit(10m)
+  viewer = open_paused()
+  (tab, bare) = (viewer.tab, colors_at(viewer, [trespass]))
+  forge(viewer, "Fell", trespass)
+  marked = colors_at(viewer, [trespass])
+  lose_gpu_while_hidden(viewer)
+  expect marked != bare and colors_at(viewer, [trespass]) == marked
+  expect tab.attribute("Pause", "aria-pressed") == "true" and tab.texts(clock) == ["0:00"]
+  expect not is_greyed(viewer)
+
+  viewer.run_for(45s)
+  expect entries_on_forgeries(viewer) == [fens_answer]
+}
+
+test "an old map and a running forest outlive a GPU that's lost while the tab is hidden" {
+  set_time_limit(10m)
+  viewer = open_paused()
+  (tab, places) = (viewer.tab, [vec2(100, 200), vec2(262, 193), trespass])
+  viewer.run_for(20s)
+  tab.click("Look back")
+  tab.press("left")
+  map = colors_at(viewer, places)
+  lose_gpu_while_hidden(viewer)
+  expect tab.texts(css(".timeline h2")) == ["The forest at 0:10"]
+  expect colors_at(viewer, places) == map
+
+  tab.click("The chronicle")
+  expect tab.texts(entries) == first_entries
+
+  tab.click("Close")
+  tab.click("Back to now")
+  tab.click("Pause")
+  lose_gpu_while_hidden(viewer)
+  expect tab.texts(clock) == ["0:21"]
+
+  wait(2s)
+  viewer.draw()
+  expect tab.texts(clock) == ["0:23"]
+
+  // Pack 3's land is a greenish blue.
+  land = viewer.mean_color_around(vec2(200, 30))
+  expect land.g > land.r + 10
+}
