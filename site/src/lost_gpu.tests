@@ -1,6 +1,7 @@
 // Losing the GPU, whether the tab is showing or not.
 import shading { vec2 }
 import test_tabs { css, role, wait }
+import ./dice { Dice }
 import ./history { first_entries, forge }
 import ./looking { Viewer, open_paused }
 import ./taking_back_page { colors_at, is_greyed, trespass }
@@ -68,4 +69,43 @@ test "an old map and a running forest outlive a GPU that's lost while the tab is
   // Pack 3's land is a greenish blue.
   land = viewer.mean_color_around(vec2(200, 30))
   expect land.g > land.r + 10
+}
+
+// Hides and shows the tab and loses its GPU, at random, and then leaves it showing with a GPU.
+fn have_mishaps(viewer: Viewer, edit dice: Dice) {
+  var is_hidden = false
+  for _ in 0..6 {
+    if dice.chance(0.6) {
+      if is_hidden { viewer.tab.show() } else { viewer.tab.hide() }
+      is_hidden = not is_hidden
+    }
+
+    if dice.chance(0.5) { viewer.tab.lose_gpu(missing_for: 1s * dice.pick(0, 5)) }
+    wait([0ms, 100ms, 1900ms, 2100ms, 7s][dice.pick(0, 4)])
+  }
+
+  if is_hidden { viewer.tab.show() }
+  wait(7s)
+}
+
+test "whenever the tab is hidden and the GPU is lost, the page comes back just as it was" {
+  set_time_limit(20m)
+  viewer = open_paused()
+  (tab, places) = (viewer.tab, [vec2(100, 200), vec2(262, 193), trespass])
+  viewer.run_for(11s)
+  forge(viewer, "Fell", trespass)
+  tab.click("Rain")
+  viewer.click(places[0])
+  tab.click("Fold the news")
+  var dice = Dice(1)
+  for control in ["Forge", "Look back"] {
+    tab.click(control)
+    (colors, screen) = (colors_at(viewer, places), tab.screen())
+    for _ in 0..4 {
+      have_mishaps(viewer, edit dice)
+      expect tab.screen() == screen
+    }
+
+    expect colors_at(viewer, places) == colors
+  }
 }
