@@ -41,6 +41,10 @@ following a wolf is using Look, but a drag that moves nothing or a click that fi
 One finger uses a tool, after a fifth of a second or when it's lifted, and two move the view. Rain
 that's called down in a paused forest waits until time runs.
 
+If the browser loses its GPU, whether the tab is showing or not, the picture comes back when it has one
+again, and nothing is lost. Time stands still until then. The controls stay, and if it takes over two
+seconds the page also says that it needs WebGPU.
+
 ## Taking back a forgery
 "Take back" is beside Forge's choice of scent, and `U` does the same with any tool in hand. It takes all
 of the newest forgery off the snow, and then the one before, with no redo. That forgery gets no entry.

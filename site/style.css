@@ -13,7 +13,7 @@ canvas { position: fixed; inset: 0; width: 100%; height: 100%; touch-action: non
   box-shadow: 0 2px 14px rgb(10 16 34 / 0.3);
 }
 
-.notice { position: fixed; top: 50%; left: 50%; translate: -50% -50%; }
+.notice { position: fixed; top: 50%; left: 50%; translate: -50% -50%; pointer-events: none; }
 
 canvas.using-look { cursor: grab; }
 canvas.using-look:active { cursor: grabbing; }

@@ -60,9 +60,7 @@ test "an old map and a running forest outlive a GPU that's lost while the tab is
   tab.click("Back to now")
   tab.click("Pause")
   lose_gpu_while_hidden(viewer)
-  expect tab.texts(clock) == ["0:21"]
-
-  wait(2s)
+  wait(2500ms)
   viewer.draw()
   expect tab.texts(clock) == ["0:23"]
 

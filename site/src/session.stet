@@ -36,6 +36,12 @@ pub live tool = if lookback.is_open { Tool.look } else { @hand.tool }
 
 pub live can_take_back = @has_fresh_forgery and not @hand.is_forging()
 
+// A browser that has never had a GPU gets no controls, but one that has lost it keeps them.
+pub live has_controls = @has_gpu != false or @gpus_found > 0
+
+// A hidden tab has no frames, so a GPU may go and another come between one frame and the next.
+var gpus_found = 0
+
 var has_fresh_forgery = false
 var next_seed: u32? = none
 var screen: HTMLCanvasElement? = none
@@ -113,6 +119,7 @@ task find_gpu {
   loop {
     @has_gpu = await gpu.start()
     if @has_gpu == true {
+      @gpus_found += 1
       await gpu.lost()
       @has_gpu = none
     }
@@ -157,13 +164,14 @@ fn play_while_gpu_lasts(
 ) {
   if @has_gpu != true { return }
 
+  scenes_gpu = @gpus_found
   var scene = Scene(forest, woods)
   var last_frame = await Window.next_frame()
   var lag = 0.0
   var reported = 0.0
   loop {
     now = await Window.next_frame()
-    if @has_gpu != true { return }
+    if @has_gpu != true or @gpus_found != scenes_gpu { return }
 
     if @next_seed.take() is some(seed) {
       forest = Forest(seed)
