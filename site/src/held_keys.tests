@@ -4,6 +4,7 @@ import test_tabs { BrowserTab, css, role, wait }
 import ./history { first_entries }
 import ./looking { Viewer, canvas, open_paused }
 import ./taking_back_page { colors_at, is_greyed, trespass }
+import ./views/commands
 
 with test_tabs
 
@@ -92,4 +93,90 @@ test "the arrows, + and − repeat, and Enter that's held down keeps it raining"
 
   viewer.draw()
   expect viewer.has_cloud_at(600.0, 200.0)
+}
+
+// Closes whatever is open, and leaves the forest paused with Forge in hand and the news unfolded.
+fn tidy(tab: BrowserTab) {
+  while tab.count(css("dialog, .timeline")) > 0 { tab.press("escape") }
+  tab.press_in(canvas, "f")
+  if tab.attribute("Pause", "aria-pressed") == "false" { tab.press("p") }
+  if tab.is_visible("Open the news") { tab.press_in("Open the news", "enter") }
+}
+
+// Forges twice, presses `opener`, moves the focus on by some stops and holds a key there. No repeat
+// may change what the page shows. Returns how many forgeries there then are, and takes them back.
+fn forgeries_after(viewer: Viewer, opener: Str, stops: Int, key: Str, repeats: Int) -> Int {
+  tab = viewer.tab
+  tab.focus(canvas)
+  for step in ["enter", "enter", opener] { tab.press(step) }
+  wait(260ms)
+  for _ in 0..stops { tab.press("tab") }
+
+  // Enter would open a select's list, which is the browser's and not the page's.
+  if key != "enter" or tab.count(css("select:focus")) == 0 {
+    tab.key_down(key)
+    once = tab.screen()
+    for _ in 0..repeats {
+      tab.key_repeat(key)
+      expect (opener, stops, key, tab.screen()) == (opener, stops, key, once)
+    }
+
+    tab.key_up(key)
+  }
+
+  tidy(tab)
+  var forgeries = 0
+  while not is_greyed(viewer) {
+    tab.press("u")
+    forgeries += 1
+  }
+
+  forgeries
+}
+
+fn expect_acts_once(viewer: Viewer, opener: Str, stops: Int, key: Str) {
+  held = forgeries_after(viewer, opener, stops, key, 2)
+  pressed = forgeries_after(viewer, opener, stops, key, 0)
+  expect (opener, stops, key, held) == (opener, stops, key, pressed)
+}
+
+test "every shortcut that's held down does just what one press does" {
+  set_time_limit(20m)
+  viewer = open_paused()
+  tidy(viewer.tab)
+  for command in commands.all { expect_acts_once(viewer, "f", 0, command.keys) }
+}
+
+// The sheets have many buttons, but those after the first few are all alike.
+test "Enter that's held down does just what one press does, wherever the focus is" {
+  set_time_limit(30m)
+  (opener, stops) = each(("f", 23), ("b", 4), ("t", 8), ("c", 2), ("?", 1))
+  viewer = open_paused()
+  tidy(viewer.tab)
+  for stop in 0..stops { expect_acts_once(viewer, opener, stop, "enter") }
+}
+
+test "a letter that's held down in a list of packs picks the first that begins with it" {
+  set_time_limit(10m)
+  tab = open_paused().tab
+  for (opener, list, fell) in [("f", "Whose scent", "11"), ("c", "Show", "13")] {
+    tab.press_in(canvas, opener)
+    tab.focus(list)
+    hold(tab, "f", 2)
+    expect tab.value(list) == fell
+  }
+}
+
+test "Enter that's held down on a button brings no rain when the focus moves to the forest" {
+  set_time_limit(10m)
+  tab = open_paused().tab
+  for (opener, button) in [("b", "Back to now"), ("t", "Close")] {
+    for key in ["r", opener] { tab.press_in(canvas, key) }
+    tab.focus(button)
+    hold(tab, "enter", 2)
+    wait(500ms)
+
+    // The hint would have gone if it had rained.
+    expect tab.is_focused(canvas) and tab.count(css(".hint p")) == 1
+  }
 }

@@ -20,7 +20,7 @@ pub type Action =
   | back_to_now
   | help
 
-const all: List<Command<Action>> = [
+pub const all: List<Command<Action>> = [
   Command { id: :look, label: "Look", keys: "l" },
   Command { id: :rain, label: "Rain", keys: "r" },
   Command { id: :forge, label: "Forge", keys: "f" },
