@@ -35,6 +35,9 @@ stops they carry the ring on to the forest's edge, and going back it returns to 
 view moves. So it does if the view is zoomed, or moved in any other way. Enter uses the tool at the
 ring. An arrow takes the ring from a pointer that isn't held down, until the pointer next moves.
 
+A key that's held down acts once. Only those that move or zoom repeat, such as the arrows, `+`, `−` and
+Tab. With Rain in hand, Enter that went down on the forest keeps it raining for as long as it's held.
+
 Each tool's hint goes once that tool has been used, until the page is loaded again. Moving the view or
 following a wolf is using Look, but a drag that moves nothing or a click that finds no wolf isn't.
 
@@ -58,8 +61,7 @@ while you look back. Starting over leaves none, and losing the GPU loses none.
 Where the ticket was silent:
 - A drag that time ran on for any part of its length stays whole.
 - Taking up another tool ends a drag, so `U` then works even if the pointer is still down.
-- Holding `U` down takes back only one. With the focus in the choice of scent, it's a letter of a pack's
-  name, as the other keys are.
+- With the focus in the choice of scent, `U` is a letter of a pack's name, as the other keys are.
 - Forge's hint doesn't come back.
 
 ## The chronicle, and looking back

@@ -52,6 +52,8 @@ view Page() {
       if commands.sheet == :help { <Help on.close={commands.close()}/> }
       <tooltips.Tooltips/>
     }
-    if session.has_gpu == false { <p class="panel notice" role="alert">"This page needs WebGPU."</p> }
+    if session.has_gpu == false {
+      <p class="panel notice" role="alert">"This page needs WebGPU."</p>
+    }
   </main>
 }

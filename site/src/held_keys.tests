@@ -150,8 +150,11 @@ test "every shortcut that's held down does just what one press does" {
 // The sheets have many buttons, but those after the first few are all alike.
 test "Enter that's held down does just what one press does, wherever the focus is" {
   set_time_limit(30m)
-  (opener, stops) = each(("f", 23), ("b", 4), ("t", 8), ("c", 2), ("?", 1))
+  (opener, stops) = each(("f", 17), ("b", 4), ("t", 8), ("c", 2), ("?", 1))
   viewer = open_paused()
+
+  // Fresh snow has no headlines, so the stops stay the same when one of them starts over.
+  viewer.tab.click("Start over on fresh snow")
   tidy(viewer.tab)
   for stop in 0..stops { expect_acts_once(viewer, opener, stop, "enter") }
 }

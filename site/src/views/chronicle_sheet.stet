@@ -3,6 +3,7 @@ import widgets/dialog
 import ../entry { Topic }
 import ../roster { PackId, pack_count }
 import ../session
+import ./commands
 import ./entry_text { EntryButton }
 import ./standings { Heading }
 
@@ -18,7 +19,7 @@ pub view ChronicleSheet(on.close) {
 
   <dialog.Sheet side={:right} class="chronicle" aria-label="The chronicle" on.close={on.close()}>
     <Heading title="The chronicle" on.close={on.close()}/>
-    <select aria-label="Show" value={edit @chosen}>
+    <select aria-label="Show" value={edit @chosen} on.keydown={commands.press_on_select(event)}>
       for k, choice in topics key k { <option value="{k}">{label_of(choice)}</option> }
     </select>
     if @entries.is_empty() {

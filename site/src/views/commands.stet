@@ -42,6 +42,10 @@ pub live available = all.filter(command => works_now(command.id))
 pub var sheet: Sheet? = none
 var listener = shortcuts.Listener()
 
+// Whether Enter has gone down on the forest since that took the focus. If not, any repeats are of a
+// press that was meant for a button.
+var is_enter_on_forest = false
+
 pub fn open(sheet: Sheet) { @sheet = sheet }
 
 pub fn close() { @sheet = none }
@@ -78,12 +82,13 @@ fn works_now(action: Action) -> Bool {
 
 pub fn press(event: KeyEvent) {
   action = @listener.press(event, @available) else return
+  if event.repeat { return }
+
   match action {
     :look => session.take_up(:look)
     :rain => session.take_up(:rain)
     :forge => session.take_up(:forge)
-    // There's no redo, so a key that's held down only takes back one.
-    :take_back => if not event.repeat { session.take_back() }
+    :take_back => session.take_back()
     :pause => session.toggle_pause()
     :hurry => session.toggle_hurry()
     :stop_following => viewpoint.stop_following()
@@ -98,7 +103,7 @@ pub fn press(event: KeyEvent) {
 // With the focus on the forest, the arrows move the ring and the view, + and - zoom, and Enter uses
 // the tool at the ring. An arrow takes the ring from a pointer, unless that's being held down.
 pub fn press_on_forest(event: KeyEvent) {
-  if event.key == "Enter" { return session.use_tool_at_ring() }
+  if event.key == "Enter" { return press_enter(event.repeat) }
 
   motion = gestures.key(event, viewpoint.camera.width, viewpoint.camera.height) else return
   if lookback.is_open { return viewpoint.move(motion) }
@@ -106,4 +111,17 @@ pub fn press_on_forest(event: KeyEvent) {
   is_aiming = motion.scale == 1.0 and not session.hand.is_pressed
   if is_aiming { viewpoint.nudge(motion) } else { viewpoint.move(motion) }
   if is_aiming or session.hand.is_on_keys or session.hand.at is none { session.aim_by_keys() }
+}
+
+// Only rain goes on for as long as Enter is held.
+fn press_enter(is_repeat: Bool) {
+  if not is_repeat { @is_enter_on_forest = true }
+  if not is_repeat or (@is_enter_on_forest and session.tool == :rain) { session.use_tool_at_ring() }
+}
+
+pub fn leave_forest() { @is_enter_on_forest = false }
+
+// At each repeat of a letter, a select would go on to the next name that begins with it.
+pub fn press_on_select(event: KeyEvent) {
+  if event.repeat and event.key.char_count() == 1 { event.prevent_default() }
 }

@@ -43,6 +43,7 @@ pub view ForestView() {
     tabindex="0"
     on.mount={session.show_on(element)}
     on.keydown={commands.press_on_forest(event)}
+    on.blur={commands.leave_forest()}
     on.pointerdown={press(event)}
     on.pointermove={move(event)}
     on.pointerup={lift(event)}

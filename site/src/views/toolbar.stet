@@ -102,6 +102,7 @@ view ScentChoice() {
     aria-label="Whose scent"
     value={session.hand.chosen_scent else -1}
     on.change={session.choose_scent(PackId.of(value))}
+    on.keydown={commands.press_on_select(event)}
   >
     <option value="-1">"Nearest rival's scent"</option>
     for pack in 0..pack_count {
