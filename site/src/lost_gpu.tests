@@ -107,3 +107,32 @@ test "whenever the tab is hidden and the GPU is lost, the page comes back just a
     expect colors_at(viewer, places) == colors
   }
 }
+
+test "a forgery that's made while the GPU is lost has the scent that was chosen for it" {
+  set_time_limit(10m)
+  viewer = open_paused()
+  viewer.tab.click("Forge")
+  viewer.tab.type("Whose scent", "Fell's scent")
+  viewer.tab.lose_gpu()
+  wait(500ms)
+  viewer.click(trespass)
+  was_greyed = is_greyed(viewer)
+  viewer.tab.type("Whose scent", "Fen's scent")
+  wait(7s)
+  viewer.run_for(45s)
+  expect (was_greyed, entries_on_forgeries(viewer)) == (false, [fens_answer])
+}
+
+test "rain that's called down while the GPU is lost doesn't fall on a forest that's begun after it" {
+  set_time_limit(10m)
+  viewer = open_paused()
+  viewer.tab.click("Rain")
+  viewer.tab.lose_gpu()
+  wait(500ms)
+  viewer.click(vec2(300, 150))
+  viewer.tab.click("Start over on fresh snow")
+  viewer.click(vec2(100, 200))
+  wait(7s)
+  viewer.draw()
+  expect viewer.has_cloud_at(200.0, 400.0) and not viewer.has_cloud_at(600.0, 300.0)
+}
