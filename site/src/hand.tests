@@ -1,4 +1,5 @@
 import shading { vec2 }
+import ./chronicle { Kept }
 import ./draw/shapes
 
 test "a click forges one mark, even if it's over before the next frame" {
@@ -131,4 +132,56 @@ test "a drag that goes far beyond the edge forges as far as the edge, and heaps 
   hand.move(vec2(9000, 100))
   _ = hand.touch(edit forest, edit chronicle)
   expect forest.scent.marks.map(mark => mark.at.x) == [470, 474, 478]
+}
+
+// A drag runs east for some paces.
+type Act =
+  | drag(Tool, x: u8, y: u8, paces: u8)
+  | press_enter(Tool, x: u8, y: u8)
+  | choose_scent(PackId?)
+  | take_back
+  | start_over
+
+// As on the page, a new forest waits for the next frame.
+fn after_acts(acts: [Act], has_frames_between: Bool, fresh: Kept) -> Kept {
+  var kept = copy fresh, is_starting_over = false
+  for k, act in acts {
+    match act {
+      :drag(tool, x, y, paces) => {
+        kept.hand.tool = tool
+        kept.hand.press(vec2(F32(x), F32(y)))
+        kept.hand.move(vec2(F32(x) + F32(paces), F32(y)))
+        kept.hand.lift()
+      }
+      :press_enter(tool, x, y) => {
+        kept.hand.tool = tool
+        kept.hand.aim(vec2(F32(x), F32(y)))
+        kept.hand.tap()
+      }
+      :choose_scent(pack) => kept.hand.chosen_scent = pack
+      :take_back => kept.hand.take_back()
+      :start_over => {
+        kept.hand.drop_forgeries()
+        is_starting_over = true
+      }
+    }
+
+    if has_frames_between or k == acts.size - 1 {
+      if replace(edit is_starting_over, false) { kept = Kept { ..fresh, hand: kept.hand } }
+      kept.touch()
+    }
+  }
+
+  kept
+}
+
+test "however long the next frame is in coming, the same acts give the same forest" (
+  acts: List<Act>,
+) {
+  set_time_limit(10m)
+  forest = Forest(1)
+  fresh = Kept { chronicle: Chronicle(forest), forest }
+  (late, prompt) = (after_acts(acts, false, fresh), after_acts(acts, true, fresh))
+  expect late.forest.scent == prompt.forest.scent and late.forest.weather == prompt.forest.weather
+  expect late.chronicle == prompt.chronicle
 }

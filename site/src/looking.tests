@@ -18,8 +18,8 @@ pub fn open_paused() -> Viewer {
 }
 
 // The controls are there, but the forest hasn't been drawn yet.
-pub fn begin_opening(has_touch_screen: Bool = false) -> Viewer {
-  tab = open_blank_tab()
+pub fn begin_opening(has_touch_screen: Bool = false, browser: Str = "tab") -> Viewer {
+  tab = open_blank_tab(browser: browser)
   if has_touch_screen { tab.add_touch_screen() }
   tab.add_gpu()
   tab.resize(960, 600)

@@ -1,9 +1,10 @@
 // Losing the GPU, whether the tab is showing or not.
-import shading { vec2 }
+import shading { Vec2, vec2 }
 import test_tabs { css, role, wait }
 import ./dice { Dice }
 import ./history { first_entries, forge }
-import ./looking { Viewer, open_paused }
+import ./looking { Viewer, begin_opening, canvas, open_paused }
+import ./roster
 import ./taking_back_page { colors_at, is_greyed, trespass }
 
 with test_tabs
@@ -135,4 +136,61 @@ test "rain that's called down while the GPU is lost doesn't fall on a forest tha
   wait(7s)
   viewer.draw()
   expect viewer.has_cloud_at(200.0, 400.0) and not viewer.has_cloud_at(600.0, 300.0)
+}
+
+type Act = forge | rain | drag | choose_scent | take_back | zoom | follow | look_back | start_over
+
+fn perform(act: Act, at: Vec2, viewer: Viewer) {
+  tab = viewer.tab
+  tab.press_in(canvas, if act == :rain { "r" } else { "f" })
+  match act {
+    :forge | :rain => viewer.click(at)
+    :drag => {
+      viewer.sweep([at, at + vec2(20, 5)])
+      tab.pointer_up()
+    }
+    :choose_scent =>
+      tab.type("Whose scent", "{roster.name(at.x.to_int_clamped(0, 999) % 40)}'s scent")
+    :take_back => tab.press("u")
+    :zoom => tab.press(if at.x < 270 { "+" } else { "-" })
+    :follow => {
+      tab.press("l")
+      viewer.click(at)
+    }
+    :look_back => {
+      tab.press("b")
+      viewer.click(at)
+      tab.press("escape")
+    }
+    :start_over => tab.press_in("Start over on fresh snow", "enter")
+  }
+}
+
+test "the same clicks and keys do the same in a browser that has lost its GPU as in one that hasn't" {
+  set_time_limit(20m)
+  (lucky, unlucky) = (begin_opening(), begin_opening(browser: "unlucky"))
+  wait(1s)
+  unlucky.tab.lose_gpu(missing_for: 15s)
+  var dice = Dice(1), places = List<Vec2>()
+  for round in 0..4 {
+    // Each round has every act, except that only the first two start over.
+    acts = Act.all.filter(act => act != :start_over or round < 2)
+    for act in acts.map(act => (dice.roll(), act)).sorted_by(it => it.0).map(it => it.1) {
+      at = vec2(F32(dice.pick(160, 320)), F32(dice.pick(60, 200)))
+      places.push(at)
+      for viewer in [lucky, unlucky] { perform(act, at, viewer) }
+      if dice.chance(0.5) { continue }
+
+      wait(500ms)
+      expect unlucky.tab.screen().replace("\nThis page needs WebGPU.", "") == lucky.tab.screen()
+    }
+  }
+
+  wait(15s)
+  expect colors_at(unlucky, places) == colors_at(lucky, places)
+
+  for viewer in [lucky, unlucky] { viewer.tab.press_in(canvas, "s") }
+  wait(26s)
+  forgeries = entries_on_forgeries(lucky)
+  expect not forgeries.is_empty() and entries_on_forgeries(unlucky) == forgeries
 }
