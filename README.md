@@ -46,7 +46,9 @@ that's called down in a paused forest waits until time runs.
 
 If the browser loses its GPU, whether the tab is showing or not, the picture comes back when it has one
 again, and nothing is lost. Time stands still until then. The controls stay, and if it takes over two
-seconds the page also says that it needs WebGPU.
+seconds the page also says that it needs WebGPU. Meanwhile clicks and keys act at once, as they would in a
+paused forest. A forgery has the scent that was chosen when it began, and nothing that's done before
+starting over reaches the new forest, except that a drag which is still held goes on there.
 
 ## Taking back a forgery
 "Take back" is beside Forge's choice of scent, and `U` does the same with any tool in hand. It takes all

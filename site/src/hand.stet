@@ -19,8 +19,8 @@ const forgery_spacing = 4
 // `at` is where a stroke last forged a mark, and `pack` whose scent it began with.
 data Forgery { pack: PackId, at: Vec2 }
 
-// A place that the pointer has pressed, and the tool that was then in hand.
-data Dab { tool: Tool, at: Vec2, begins_stroke: Bool = false }
+// A place that the pointer has pressed, and the tool and the scent that were then chosen.
+data Dab { tool: Tool, scent: PackId?, at: Vec2, begins_stroke: Bool }
 
 type Deed = dab(Dab) | take_back
 
@@ -40,16 +40,20 @@ pub type Hand {
 
 pub fn Hand.new() -> Hand { Hand {} }
 
+fn Hand.dab(self, at: Vec2, begins_stroke: Bool = false) -> Deed {
+  :dab(Dab { tool: @tool, scent: @chosen_scent, at, begins_stroke })
+}
+
 // A stroke that hesitates does nothing until it's confirmed or lifted, so that all of it can still
 // be withdrawn.
 pub fn Hand.press(edit self, at: Vec2, hesitates: Bool = false) {
   (@is_pressed, @is_hesitating, @at, @is_on_keys) = (true, hesitates, at, false)
-  @trail.push(:dab(Dab { tool: @tool, at, begins_stroke: true }))
+  @trail.push(@dab(at, begins_stroke: true))
 }
 
 pub fn Hand.move(edit self, at: Vec2) {
   (@at, @is_on_keys) = (at, false)
-  if @is_pressed { @trail.push(:dab(Dab { tool: @tool, at })) }
+  if @is_pressed { @trail.push(@dab(at)) }
 }
 
 // The keyboard has the hand from now until the pointer is next used.
@@ -57,9 +61,7 @@ pub fn Hand.aim(edit self, at: Vec2) { (@at, @is_on_keys) = (at, true) }
 
 // Uses the tool once, where the hand is.
 pub fn Hand.tap(edit self) {
-  if @at is some(at) {
-    @trail.push(:dab(Dab { tool: @tool, at, begins_stroke: true }))
-  }
+  if @at is some(at) { @trail.push(@dab(at, begins_stroke: true)) }
 }
 
 pub fn Hand.is_forging(self) -> Bool { @is_pressed and @tool == :forge }
@@ -87,11 +89,11 @@ pub fn Hand.withdraw(edit self) {
   (@is_pressed, @at) = (false, none)
 }
 
-// Drops the forgeries that are over but haven't reached the forest, as while there's no GPU.
-pub fn Hand.drop_forgeries(edit self) {
-  if not @is_forging() {
-    @trail.retain(deed => deed is not :dab(dab) or dab.tool != :forge)
-  }
+// Drops all that was meant for the old forest and hasn't reached it. A stroke that's still held
+// goes on in the new one, but mustn't be joined to the stroke before it.
+pub fn Hand.start_over(edit self) {
+  if @trail.any(deed => deed is :dab(dab) and dab.begins_stroke) { @forgery = none }
+  @trail.clear()
 }
 
 // The pack whose mark would be forged at a place. A stroke keeps the one that it began with.
@@ -105,7 +107,7 @@ pub fn Hand.touch(edit self, edit forest: Forest, edit chronicle: Chronicle) -> 
   if @is_pressed and @is_hesitating { return false }
 
   var deeds = replace(edit @trail, [])
-  if @is_pressed and @at is some(held) { deeds.push(:dab(Dab { tool: @tool, at: held })) }
+  if @is_pressed and @at is some(held) { deeds.push(@dab(held)) }
   for deed in deeds {
     if deed is not :dab(dab) or dab.begins_stroke or dab.tool != :forge {
       @forgery = none
@@ -121,7 +123,7 @@ pub fn Hand.touch(edit self, edit forest: Forest, edit chronicle: Chronicle) -> 
     match dab.tool {
       :look => {}
       :rain => forest.rain_on(dab.at)
-      :forge => @forge_toward(land.inside(dab.at, 0), edit forest, edit chronicle)
+      :forge => @forge_toward(dab, edit forest, edit chronicle)
     }
   }
 
@@ -129,9 +131,10 @@ pub fn Hand.touch(edit self, edit forest: Forest, edit chronicle: Chronicle) -> 
   deeds.any(deed => deed is not :dab(dab) or dab.tool != :look)
 }
 
-fn Hand.forge_toward(edit self, place: Vec2, edit forest: Forest, edit chronicle: Chronicle) {
+fn Hand.forge_toward(edit self, dab: Dab, edit forest: Forest, edit chronicle: Chronicle) {
+  place = land.inside(dab.at, 0)
   if @forgery is none {
-    pack = @scent_for(forest, place)
+    pack = dab.scent else forest.rival_at(place)
     forge(pack, place, edit forest, edit chronicle)
     @forgery = Forgery { pack, at: place }
   }

@@ -161,7 +161,7 @@ fn after_acts(acts: [Act], has_frames_between: Bool, fresh: Kept) -> Kept {
       :choose_scent(pack) => kept.hand.chosen_scent = pack
       :take_back => kept.hand.take_back()
       :start_over => {
-        kept.hand.drop_forgeries()
+        kept.hand.start_over()
         is_starting_over = true
       }
     }
@@ -184,4 +184,18 @@ test "however long the next frame is in coming, the same acts give the same fore
   (late, prompt) = (after_acts(acts, false, fresh), after_acts(acts, true, fresh))
   expect late.forest.scent == prompt.forest.scent and late.forest.weather == prompt.forest.weather
   expect late.chronicle == prompt.chronicle
+}
+
+test "a drag that's held through starting over goes on from the pointer, and joins no other" {
+  var forest = Forest(1), chronicle = Chronicle(forest), hand = Hand { tool: :forge }
+  hand.press(vec2(100, 100))
+  hand.lift()
+  _ = hand.touch(edit forest, edit chronicle)
+  hand.press(vec2(200, 100))
+  hand.move(vec2(300, 100))
+  hand.start_over()
+  forest = Forest(2)
+  chronicle = Chronicle(forest)
+  _ = hand.touch(edit forest, edit chronicle)
+  expect forest.scent.marks.map(mark => mark.at) == [vec2(300, 100)]
 }

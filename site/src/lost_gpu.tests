@@ -61,7 +61,7 @@ test "an old map and a running forest outlive a GPU that's lost while the tab is
   tab.click("Back to now")
   tab.click("Pause")
   lose_gpu_while_hidden(viewer)
-  wait(2500ms)
+  wait(2s)
   viewer.draw()
   expect tab.texts(clock) == ["0:23"]
 
@@ -109,6 +109,19 @@ test "whenever the tab is hidden and the GPU is lost, the page comes back just a
   }
 }
 
+test "time stands still while there's no GPU, and the page says what it needs and keeps its controls" {
+  set_time_limit(10m)
+  tab = open_paused().tab
+  tab.lose_gpu(missing_for: 5s)
+  tab.click("Pause")
+  wait(5s)
+  expect tab.texts(role(:alert)) == ["This page needs WebGPU."] and tab.texts(clock) == ["0:00"]
+
+  // The page looks for a GPU every two seconds.
+  wait(3500ms)
+  expect tab.count(role(:alert)) == 0 and tab.texts(clock) == ["0:02"]
+}
+
 test "a forgery that's made while the GPU is lost has the scent that was chosen for it" {
   set_time_limit(10m)
   viewer = open_paused()
@@ -138,7 +151,8 @@ test "rain that's called down while the GPU is lost doesn't fall on a forest tha
   expect viewer.has_cloud_at(200.0, 400.0) and not viewer.has_cloud_at(600.0, 300.0)
 }
 
-type Act = forge | rain | drag | choose_scent | take_back | zoom | follow | look_back | start_over
+// Starting over would give each browser a forest of its own, so hand.tests has that.
+type Act = forge | rain | drag | choose_scent | take_back | zoom | follow | look_back
 
 fn perform(act: Act, at: Vec2, viewer: Viewer) {
   tab = viewer.tab
@@ -162,7 +176,6 @@ fn perform(act: Act, at: Vec2, viewer: Viewer) {
       viewer.click(at)
       tab.press("escape")
     }
-    :start_over => tab.press_in("Start over on fresh snow", "enter")
   }
 }
 
@@ -172,10 +185,8 @@ test "the same clicks and keys do the same in a browser that has lost its GPU as
   wait(1s)
   unlucky.tab.lose_gpu(missing_for: 15s)
   var dice = Dice(1), places = List<Vec2>()
-  for round in 0..4 {
-    // Each round has every act, except that only the first two start over.
-    acts = Act.all.filter(act => act != :start_over or round < 2)
-    for act in acts.map(act => (dice.roll(), act)).sorted_by(it => it.0).map(it => it.1) {
+  for _ in 0..4 {
+    for (_, act) in Act.all.map(act => (dice.roll(), act)).sorted_by(it => it.0) {
       at = vec2(F32(dice.pick(160, 320)), F32(dice.pick(60, 200)))
       places.push(at)
       for viewer in [lucky, unlucky] { perform(act, at, viewer) }

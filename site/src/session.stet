@@ -58,7 +58,7 @@ pub fn toggle_hurry() { (@is_hurrying, @is_paused) = (not @is_hurrying, false) }
 // The new forest isn't settled first, so the viewer can watch its borders being drawn.
 pub fn start_over() {
   @next_seed = u32(Random.below(1_000_000))
-  @hand.drop_forgeries()
+  @hand.start_over()
   viewpoint.stop_following()
 }
 
@@ -136,16 +136,14 @@ task play {
   // Settling takes about a second, so the page is given time to show itself first.
   await sleep(50ms)
   var forest = Forest.settled(first_seed), woods = woods_of(forest), chronicle = Chronicle(forest)
-  loop {
-    await play_while_gpu_lasts(canvas, edit forest, edit woods, edit chronicle)
-    await sleep(100ms)
-  }
+  while @has_gpu != true { await sleep(100ms) }
+  await run_frames(canvas, edit forest, edit woods, edit chronicle)
 }
 
 fn woods_of(forest: Forest) -> List<Tree> { trees.plant(forest.packs.map(pack => pack.den)) }
 
 fn ticks_in(seconds: F64) -> F64 {
-  speed = if @is_paused or lookback.is_open {
+  speed = if @is_paused or lookback.is_open or @has_gpu != true {
     0.0
   } else if @is_hurrying {
     hurried_speed
@@ -156,28 +154,25 @@ fn ticks_in(seconds: F64) -> F64 {
   min(seconds * second * speed, most_ticks_a_frame)
 }
 
-fn play_while_gpu_lasts(
+// The frames go on without a GPU, so that the viewer's clicks and keys do what they always do.
+fn run_frames(
   canvas: HTMLCanvasElement,
   edit forest: Forest,
   edit woods: List<Tree>,
   edit chronicle: Chronicle,
 ) {
-  if @has_gpu != true { return }
-
-  scenes_gpu = @gpus_found
-  var scene = Scene(forest, woods)
+  // `scenes_gpu` counts which GPU the scene was made on, and is none if it's of an old forest.
+  var scene = Scene(forest, woods), scenes_gpu: Int? = @gpus_found
   var last_frame = await Window.next_frame()
   var lag = 0.0
   var reported = 0.0
   loop {
     now = await Window.next_frame()
-    if @has_gpu != true or @gpus_found != scenes_gpu { return }
-
     if @next_seed.take() is some(seed) {
       forest = Forest(seed)
       woods = woods_of(forest)
       chronicle = Chronicle(forest)
-      scene = Scene(forest, woods)
+      scenes_gpu = none
       lookback.forget()
 
       // The old forest's entries mustn't stay on show, to be chosen, until the next report.
@@ -187,7 +182,7 @@ fn play_while_gpu_lasts(
     seconds = (now - last_frame) / 1000.0
     lag -= ticks_in(seconds)
     last_frame = now
-    if advance(edit forest, edit chronicle, edit lag) { scene.update(forest) }
+    has_changed = advance(edit forest, edit chronicle, edit lag)
     @has_fresh_forgery = chronicle.can_take_back()
     lookback.keep(chronicle.atlas)
     if now - reported >= milliseconds_between_reports {
@@ -195,7 +190,6 @@ fn play_while_gpu_lasts(
       @is_night = sky.night(F32(forest.ticks) / second) > 0.5
     }
 
-    graphics.resize_to_display(canvas)
     viewpoint.fit_to_window()
     viewpoint.keep_up(forest, F32(lag), seconds)
 
@@ -206,6 +200,15 @@ fn play_while_gpu_lasts(
       hover(@pointer.0, @pointer.1)
     }
 
+    if @has_gpu != true { continue }
+
+    if scenes_gpu != @gpus_found {
+      (scene, scenes_gpu) = (Scene(forest, woods), @gpus_found)
+    } else if has_changed {
+      scene.update(forest)
+    }
+
+    graphics.resize_to_display(canvas)
     if lookback.map is some(map) {
       scene.draw_past(canvas, map, lookback.entry, forest, viewpoint.camera)
     } else {
