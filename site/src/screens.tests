@@ -56,3 +56,40 @@ test "on phones and tablets the buttons fit, and a tap on “Look back” opens 
     tab.tap("Back to now")
   }
 }
+
+// Each side of each multiple of 16 pixels is tried, since that's where a style sheet's rules
+// change.
+fn screens_from_360_by_640() -> List<(Int, Int)> {
+  var screens = [(360, 640), (1920, 1080)].list()
+  for width in 368..=1024 by 16 {
+    for side in [width - 1, width, width + 1] {
+      screens.push((side, 640))
+      if side >= 640 { screens.push((side, 360)) }
+    }
+  }
+
+  screens
+}
+
+test "on any screen from 360 by 640, either way up, the buttons fit and each bar is one row" {
+  set_time_limit(20m)
+  tab = open_on(each(true, false))
+  for key in ["f", "b"] {
+    tab.press(key)
+    expect screens_from_360_by_640().filter_map(((width, height)) => misfit(tab, width, height))
+      == []
+  }
+}
+
+test "every touch screen has all ten buttons of the bars, at a finger's size" {
+  set_time_limit(10m)
+  tab = open_on(true)
+  for (width, height) in [(360, 640), (640, 360), (667, 375), (844, 390), (834, 1194)] {
+    tab.resize(width, height)
+    (tools, icons) =
+      (tab.bounding_boxes(css(".segmented button")), tab.bounding_boxes(css(".bars .icon")))
+    expect tools.size == 3 and tools.all(box => box.width >= 50.0 and box.height >= 38.0)
+    expect icons.size == 7 and icons.all(box => box.width >= 44.0 and box.height >= 44.0)
+    expect tab.is_visible("Zoom in") == (width > 800)
+  }
+}
