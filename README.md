@@ -41,6 +41,9 @@ Tab. With Rain in hand, Enter that went down on the forest keeps it raining for 
 Each tool's hint goes once that tool has been used, until the page is loaded again. Moving the view or
 following a wolf is using Look, but a drag that moves nothing or a click that finds no wolf isn't.
 
+**The smallest screen is 360 by 640 pixels, either way up.** From there on, the tools' bar and the clock's
+are each one row, and no buttons of theirs or for zooming overlap.
+
 One finger uses a tool, after a fifth of a second or when it's lifted, and two move the view. Rain
 that's called down in a paused forest waits until time runs.
 

@@ -22,7 +22,8 @@ canvas.using-rain, canvas.using-forge { cursor: crosshair; }
 /* The dock is as wide as the window, so only its panels take the pointer. */
 .dock { position: fixed; inset: auto 0.5rem 0.75rem; display: grid; justify-items: center; gap: 0.4rem; pointer-events: none; }
 .bars .panel, .forging > * { pointer-events: auto; }
-.bars { display: flex; gap: 0.4rem; }
+/* The clock goes above the tools where there's no room for it beside them. */
+.bars { display: flex; flex-wrap: wrap-reverse; justify-content: center; gap: 0.4rem; }
 .clock { min-width: 3.2rem; text-align: center; font: italic 1.05rem/1 Georgia, serif; font-variant-numeric: lining-nums tabular-nums; }
 .toolbar, .history { padding: 0.4rem; justify-content: center; --gap: 0.5rem; }
 .hint { padding: 0.25rem 0.8rem; justify-content: center; font-size: 0.85rem; text-align: center; }
@@ -107,9 +108,15 @@ dialog.chronicle > * { margin: 0; min-width: 0; }
 .chronicle .choice { padding: 0.5rem 0.4rem; }
 .chronicle .empty { align-self: start; }
 
-/* The clock goes above the tools, where beside them it would reach the buttons that zoom. */
-@media (max-width: 52rem) {
-  .bars { flex-direction: column-reverse; align-items: center; }
+/* A wide window has the buttons that zoom in its corner, and the bars keep out of that. */
+@media (width > 48rem) {
+  .bars { margin-inline: 7.25rem; }
+}
+
+/* A low one has no height to spare, so the bars close up to stay side by side. */
+@media (max-height: 30rem) {
+  .bars { margin-inline-start: 0; }
+  .toolbar, .history { padding: 0.3rem; --gap: 0; }
 }
 
 /* On a phone that's held sideways, Forge's controls are as high up as the news, and keep clear of it. */

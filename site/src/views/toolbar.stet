@@ -1,4 +1,5 @@
-// The bar along the bottom, with the viewer's tools and the controls for time.
+// The bars along the bottom. One has the tools and the forest's pace, and the other has the clock
+// and all that can be opened.
 import icons { Icon }
 import ../entry { time_text }
 import ../hand { Tool }
@@ -18,6 +19,8 @@ pub view Toolbar() {
         </span>
         <ChronicleButton/>
         <IconButton label="Look back" icon={icons.history} on.press={commands.look_back()}/>
+        <IconButton label="The packs" icon={icons.list} on.press={commands.open(:standings)}/>
+        <HelpButton/>
       </div>
     </div>
   </footer>
@@ -54,8 +57,6 @@ view Tools() {
       icon={icons.snowflake}
       on.press={session.start_over()}
     />
-    <IconButton label="The packs" icon={icons.list} on.press={commands.open(:standings)}/>
-    <HelpButton/>
   </div>
 }
 
