@@ -1,5 +1,5 @@
 // Whether the controls fit, on screens of each size.
-import test_tabs { BoundingBox, BrowserTab, css, wait }
+import test_tabs { BoundingBox, BrowserTab, css, in_row, wait }
 import ./looking { begin_opening }
 
 with test_tabs
@@ -92,4 +92,46 @@ test "every touch screen has all ten buttons of the bars, at a finger's size" {
     expect icons.size == 7 and icons.all(box => box.width >= 44.0 and box.height >= 44.0)
     expect tab.is_visible("Zoom in") == (width > 800)
   }
+}
+
+// A test's browser has no scroll bars. The sheet is at its widest from 518 pixels on, so a window
+// that's this much narrower than that, or than a phone, takes as much room from the table.
+const scroll_bar = 15
+
+// Which part of the table of packs is cut off or has to be scrolled to, if any.
+fn hidden_part(tab: BrowserTab, width: Int, height: Int) -> Text? {
+  tab.resize(width, height)
+  if not is_within(tab.bounding_box(css(".standings")), width, height) {
+    return "the sheet at {width} by {height}"
+  }
+
+  parts = [".standings", ".standings [role=region]", ".standings td", ".standings th span"]
+  part = try parts.first_where(part => tab.overflows_horizontally(css(part)))
+  "{part} at {width} by {height}"
+}
+
+fn open_packs(has_touch_screen: Bool) -> BrowserTab {
+  tab = open_on(has_touch_screen)
+  tab.click("The packs")
+  wait(1s)
+  tab
+}
+
+test "the table of packs shows all five columns whole, and can be sorted and chosen from" {
+  set_time_limit(10m)
+  (has_touch_screen, width, height) = each((true, 360, 640), (true, 390, 760), (false, 1366, 768))
+  tab = open_packs(has_touch_screen)
+  if not has_touch_screen { expect hidden_part(tab, 518 - scroll_bar, height) is none }
+  expect hidden_part(tab, width, height) is none
+  expect tab.texts(css("th")) == ["Pack", "Wolves", "Land", "Kills", "Meat"]
+  expect tab.texts(in_row("Alder", css("td"))) == ["Alder", "10", "1.6%", "1", "4"]
+  expect tab.texts(in_row("Aspen", css("td"))) == ["Aspen", "7", "1.8%", "1", "13"]
+
+  for _ in 0..2 { tab.click(css("th button", text: "Meat")) }
+  expect tab.texts(css("td"))[..5] == ["Heath", "7", "1.7%", "1", "22"]
+  expect hidden_part(tab, width, height) is none
+
+  tab.click("Heath")
+  wait(1s)
+  expect tab.texts(css(".wolf h2")) == ["A wolf of the Heath pack"]
 }
