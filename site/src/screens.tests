@@ -135,3 +135,17 @@ test "the table of packs shows all five columns whole, and can be sorted and cho
   wait(1s)
   expect tab.texts(css(".wolf h2")) == ["A wolf of the Heath pack"]
 }
+
+test "on any screen from 360 by 640, with a scroll bar or without, nothing in the table is cut off" {
+  set_time_limit(20m)
+  tab = open_packs(each(true, false))
+  var screens = [(640, 360), (641, 360), (844, 390), (1366, 768), (2560, 1440)].list()
+  for width in (360 - scroll_bar)..=518 by 8 { screens.push((width, 640)) }
+  expect screens.filter_map(((width, height)) => hidden_part(tab, width, height)) == []
+
+  // A heading has an arrow when it's sorted by, and other rows come into view.
+  for heading in tab.texts(css("th")) {
+    tab.click(css("th button", text: heading))
+    expect hidden_part(tab, 360 - scroll_bar, 640) is none
+  }
+}
