@@ -42,7 +42,8 @@ Each tool's hint goes once that tool has been used, until the page is loaded aga
 following a wolf is using Look, but a drag that moves nothing or a click that finds no wolf isn't.
 
 **The smallest screen is 360 by 640 pixels, either way up.** From there on, the tools' bar and the clock's
-are each one row, and no buttons of theirs or for zooming overlap.
+are each one row, and no buttons of theirs or for zooming overlap. The table of packs shows all five
+columns whole, with or without a scroll bar that takes up room.
 
 One finger uses a tool, after a fifth of a second or when it's lifted, and two move the view. Rain
 that's called down in a paused forest waits until time runs.

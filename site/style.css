@@ -97,6 +97,9 @@ dialog.standings { display: grid; grid-template-rows: auto minmax(8rem, 1fr) aut
 dialog.standings > * { margin: 0; min-width: 0; }
 .standings h3 { font-size: 0.95rem; }
 .standings .link { color: inherit; }
+/* The columns share the sheet's width by what's in them, so that none has to be scrolled to. */
+.standings table { table-layout: auto; width: 100%; min-width: 0; }
+.standings :is(th, td) { width: auto; max-width: none; padding-inline: 0.4rem; }
 .ledger { display: grid; grid-template-columns: 1fr auto; gap: 0.1rem 1rem; font-size: 0.85rem; }
 .ledger dt, .ledger dd { margin: 0; font-size: inherit; }
 .ledger dd { text-align: end; }
@@ -133,4 +136,13 @@ dialog.chronicle > * { margin: 0; min-width: 0; }
   .toolbar .segmented svg { display: none; }
   .toolbar .segmented button { padding-inline: 0.55rem; }
   main:has(.wolf) .news { display: none; }
+}
+
+/* On an upright phone, five columns only fit with the arrows for sorting under their headings. */
+@media (max-width: 30rem) {
+  dialog.standings { padding-inline: 0.75rem; }
+  .standings .heading { padding-inline-end: 0.4rem; }
+  .standings .data-table { padding-inline: 0; }
+  .standings :is(th, td) { padding-inline: 0.3rem; font-size: 0.875rem; }
+  .standings th button { flex-direction: column; gap: 0; height: auto; margin: 0 -0.3rem; padding: 0.25rem 0.3rem; }
 }

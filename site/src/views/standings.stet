@@ -9,11 +9,11 @@ import ./news { Swatch }
 
 pub view Standings(on.close) {
   live columns = [
-    data_table.column("name", "Pack", width: 108),
-    data_table.column("wolves", "Wolves", width: 96),
-    data_table.column("land", "Land", width: 72),
-    data_table.column("kills", "Kills", width: 68),
-    data_table.column("stored", "Meat", width: 72),
+    data_table.column("name", "Pack"),
+    data_table.column("wolves", "Wolves"),
+    data_table.column("land", "Land"),
+    data_table.column("kills", "Kills"),
+    data_table.column("stored", "Meat"),
   ]
   live table = data_table.table(
     session.report.standings,
