@@ -10,13 +10,6 @@ and march on each other's marks. By night the scent glows, and the wolves are si
     stet test    # runs the tests, of which those that look at the picture need Chromium
     slow/rain_frames.py    # times frames under 600 showers, which takes minutes
 
-## An open question
-**Should a forgery be taken back after time has run on it?** Today it can't be, so "Take back" is only
-of use if you pause before you forge. The ticket asks for it in a running forest too, but the brief says
-that marks only fade with age, and the ticket doesn't lift that rule. A mark that has begun to age, and
-that wolves may have smelled, would vanish. If you want that exception, say also what becomes of a
-dispute that the mark has begun, and of a "No pack answered" entry that's already written.
-
 ## What you can do
 - **Look.** Drag and zoom, down to single pawprints. Click a wolf, a headline or a name in the table
   of packs to follow one wolf, and see what it smells and what it makes of that.
@@ -236,14 +229,15 @@ deer.
 An index or a sum that's out of range is checked at run time, and would panic. Each "within so many
 paces" rests on `land.is_within`, which is only tested. So is how the page turns the clock into ticks
 and the pointer into rain and forgeries, that the keyboard can reach any place to within an arrow's
-step, that the forest and its history outlive a lost GPU, and all that the page draws. REVIEWS.md has
-bugs that were found in those parts.
+step, that a held key acts once, that a lost GPU loses nothing and changes no click or key, that the
+controls fit a screen, and all that the page draws. The tests' browser has no scroll bars, so a window
+that's 15 pixels narrower stands in for one.
 
 The rest is only tested: that borders form and move, that deer find them, that a forgery starts a
-dispute, and that the packs recover from rain and forgeries everywhere. The tests in app.tests,
-history.tests and taking_back_page.tests open the page on a software GPU, and look for each kind of thing
-where the same forest, built by the test, says that it should be. No test looks at the falling snow, the
-animals' gaits or the smoothing between ticks, and the page hasn't been tried on a real GPU.
+dispute, and that the packs recover from rain and forgeries everywhere. The page's tests open it on a
+software GPU, and look for each kind of thing where the same forest, built by the test, says that it
+should be. No test looks at the falling snow, the animals' gaits or the smoothing between ticks, and the
+page hasn't been tried on a real GPU or a real phone.
 
 ## Where the brief was silent
 - Rain doesn't break the rule that marks only fade with age. It ages them sixty times as fast.

@@ -1,4 +1,6 @@
 # Reviews
+The six bugs in the two reviews below have been fixed, and so has the held `P`. The owner has settled that
+a forgery which time has run on stays.
 
 ## 2027-01-09, of 92d53ae
 I read the rules, the page and their claims, and tried the page in test tabs on a software GPU. I tried
