@@ -13,13 +13,15 @@ and march on each other's marks. By night the scent glows, and the wolves are si
 ## What you can do
 - **Look.** Drag and zoom, down to single pawprints. Click a wolf, a headline or a name in the table
   of packs to follow one wolf, and see what it smells and what it makes of that.
-- **Rain.** Hold the pointer down to wash away scent and prints, and see who takes the ground.
+- **Rain.** Hold the pointer down to wash away scent and prints, and see who takes the ground. A click
+  within four paces of a shower only renews that shower.
 - **Forge.** Click to leave a mark in a rival's scent, or drag out a whole false border. The pack
-  whose land it's on will usually howl, gather and march on it. One near a den may drive the pack
-  to dig another.
+  whose land it's on answers about three single marks in five: it howls, gathers and marches on the
+  mark. One near a den may drive the pack to dig another.
 - **Take back** (`U`) a forgery that you've made in this pause.
 - Pause, fast forward, or start over on fresh snow and watch the borders form. `?` lists the keys.
-  If your device asks for reduced motion, the forest opens paused.
+  If your device asks for reduced motion, the forest opens paused. Starting over asks nothing, and
+  can't be undone. The letter keys need a Latin layout.
 - Fold the news to its title, to see the packs under it. It starts open.
 - Read how each dispute came out in the chronicle, and look back at where the borders used to be.
 
