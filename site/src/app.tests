@@ -9,13 +9,13 @@ import ./draw/trees
 import ./forest { Forest }
 import ./hand { Tool }
 import ./land
-import ./looking {
+import ./helpers/looking {
   Viewer, begin_opening, canvas, is_like, is_red, lightness, open_paused, rows_of_places,
 }
 import ./report { Report }
 import ./roster
 import ./sighting
-import ./subjects { den_in_a_grove, is_in_front, is_in_the_open, is_in_view, open_ground }
+import ./helpers/subjects { den_in_a_grove, is_in_front, is_in_the_open, is_in_view, open_ground }
 
 with test_tabs
 

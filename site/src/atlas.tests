@@ -1,5 +1,5 @@
 import shading { vec2 }
-import ./chronicle { opening }
+import ./helpers/kept { opening }
 import ./tracks { lattice }
 
 test "by 1:05 there are seven maps, each of the land and the dens as they were at its time" {

@@ -1,43 +1,7 @@
-import shading { Vec2, vec2 }
-import ./entry { area_text, time_text }
-import ./hand { Hand }
-import ./roster { PackId }
-
-// A forest, the chronicle that's being kept of it, and the viewer's hand.
-pub data Kept { forest: Forest, chronicle: Chronicle, hand: Hand = Hand() }
-
-pub fn opening() -> Kept {
-  forest = Forest.settled(1)
-  Kept { chronicle: Chronicle(forest), forest }
-}
-
-pub fn Kept.tick(edit self) {
-  @touch()
-  @forest.step()
-  @chronicle.record(@forest)
-}
-
-pub fn Kept.run_to(edit self, minutes: Int, seconds: Int) {
-  while @chronicle.now < (minutes * 60 + seconds) * second { @tick() }
-}
-
-// Lets the hand do what it has been asked to, as the page does at each frame.
-pub fn Kept.touch(edit self) { _ = @hand.touch(edit @forest, edit @chronicle) }
-
-pub fn Kept.click(edit self, scent: PackId, at: Vec2) {
-  (@hand.tool, @hand.chosen_scent) = (:forge, scent)
-  @hand.press(at)
-  @hand.lift()
-  @touch()
-}
-
-pub fn line_of(entry: Entry) -> Text {
-  heading = "{time_text(entry.time)}, {entry.text()}."
-  :dispute(rival, change, is_forged) = entry.event else return heading
-  ours = "{roster.name(entry.pack)} {area_text(change.pack)}"
-  theirs = "{roster.name(rival)} {area_text(change.rival)}"
-  "{heading} {ours}, {theirs}.{if is_forged { " Your forgery." } else { "" }}"
-}
+import shading { vec2 }
+import ./entry { time_text }
+import ./helpers/kept { line_of, opening }
+import ./helpers/landmarks { fell, trespass }
 
 test "the disputes that are under way at 0:00 are written ten seconds after they end" {
   set_time_limit(2m)
@@ -63,7 +27,7 @@ test "the disputes that are under way at 0:00 are written ten seconds after they
 test "a march that ends, and another that begins in the same tick, each get an entry" {
   set_time_limit(5m)
   var kept = opening()
-  (ember, fell, hemlock) = (10, 11, 19)
+  (ember, hemlock) = (10, 19)
   kept.run_to(3, 15)
   while kept.forest.packs[hemlock].disputes.march?.rival == fell { kept.tick() }
   turn = kept.chronicle.now
@@ -80,7 +44,7 @@ test "a march that ends, and another that begins in the same tick, each get an e
 test "the same seed, rain and forgeries give the same forest as they did without a chronicle" {
   set_time_limit(2m)
   var kept = opening()
-  kept.click(11, vec2(280, 95))
+  kept.click(fell, trespass)
   kept.run_to(0, 5)
   kept.forest.rain_on(vec2(200, 150))
   kept.hand.chosen_scent = 0

@@ -1,7 +1,7 @@
 // A slow model of the chronicle, written from the rules. It knows a dispute by its headline, and a
 // forged mark by its scent and place.
 import shading { Vec2, vec2 }
-import ./chronicle { Kept, opening }
+import ./helpers/kept { Kept, opening }
 import ./dice { Dice }
 import ./dispute { March }
 import ./entry { Entry, Patches }

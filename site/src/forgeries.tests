@@ -1,22 +1,13 @@
 import shading { vec2 }
-import ./chronicle { Chronicle, Kept, line_of, opening }
-
-const fell = 11
-const fen = 12
-
-// This is well inside Fen's land, so no pack minds a mark of Fen's there.
-const fen_home = vec2(269, 90)
-
-fn lines_on_forgeries(kept: Kept) -> List<Text> {
-  kept.chronicle.entries.filter(entry => entry.event is not :dispute(_, _, false)).map(line_of)
-}
+import ./helpers/kept { Kept, opening }
+import ./helpers/landmarks { fell, fen, fen_home, trespass }
 
 test "the dispute that answers a forgery says so, and the forgery gets no other entry" {
   set_time_limit(2m)
   var kept = opening()
-  kept.click(fell, vec2(280, 95))
+  kept.click(fell, trespass)
   kept.run_to(0, 45)
-  expect lines_on_forgeries(kept)
+  expect kept.lines_on_forgeries()
     == ["0:19, Fen got the better of Fell. Fen +126, Fell 0. Your forgery."]
 }
 
@@ -26,14 +17,14 @@ test "each click that no pack answers gets one entry, thirty seconds later" {
   clicks = each(1, 2)
   for _ in 0..clicks { kept.click(fen, fen_home) }
   for _ in 0..299 { kept.tick() }
-  expect lines_on_forgeries(kept).is_empty()
+  expect kept.lines_on_forgeries().is_empty()
 
   kept.tick()
   lines = List<Text>.filled(clicks, "0:30, No pack answered your forgery in Fen's scent.")
-  expect lines_on_forgeries(kept) == lines
+  expect kept.lines_on_forgeries() == lines
 
   kept.run_to(1, 5)
-  expect lines_on_forgeries(kept) == lines
+  expect kept.lines_on_forgeries() == lines
 }
 
 test "a drag is one forgery, whose thirty seconds run from its end, however it ends" {
@@ -63,11 +54,11 @@ test "a drag that's answered while it's held stays answered, long after that dis
   set_time_limit(2m)
   var kept = opening()
   (kept.hand.tool, kept.hand.chosen_scent) = (:forge, fell)
-  kept.hand.press(vec2(280, 95))
+  kept.hand.press(trespass)
   kept.run_to(0, 25)
   kept.hand.lift()
   kept.run_to(1, 0)
-  expect lines_on_forgeries(kept).map(line => line[..4]) == ["0:19"]
+  expect kept.lines_on_forgeries().map(line => line[..4]) == ["0:19"]
 }
 
 test "only an answer to the very mark that was forged is the forger's doing" {
@@ -83,7 +74,7 @@ test "only an answer to the very mark that was forged is the forger's doing" {
 test "a push for more room never says that it's a forgery's doing, even if it makes for one" {
   set_time_limit(5m)
   forest = Forest(1)
-  var kept = Kept { chronicle: Chronicle(forest), forest }
+  var kept = Kept.of(forest)
   kept.run_to(0, 18)
   for pack in forest.packs { kept.click(forest.rival_at(pack.den), pack.den + vec2(6, 0)) }
   kept.run_to(2, 40)

@@ -1,6 +1,6 @@
 import shading { vec2 }
-import ./chronicle { Kept }
 import ./draw/shapes
+import ./helpers/kept { Kept }
 
 test "a click forges one mark, even if it's over before the next frame" {
   var forest = Forest(1), chronicle = Chronicle(forest), hand = Hand { tool: :forge }
@@ -148,16 +148,10 @@ fn after_acts(acts: [Act], has_frames_between: Bool, fresh: Kept) -> Kept {
   for k, act in acts {
     match act {
       :drag(tool, x, y, paces) => {
-        kept.hand.tool = tool
-        kept.hand.press(vec2(F32(x), F32(y)))
-        kept.hand.move(vec2(F32(x) + F32(paces), F32(y)))
+        kept.drag_east(tool, x, y, paces)
         kept.hand.lift()
       }
-      :press_enter(tool, x, y) => {
-        kept.hand.tool = tool
-        kept.hand.aim(vec2(F32(x), F32(y)))
-        kept.hand.tap()
-      }
+      :press_enter(tool, x, y) => kept.press_enter(tool, vec2(F32(x), F32(y)))
       :choose_scent(pack) => kept.hand.chosen_scent = pack
       :take_back => kept.hand.take_back()
       :start_over => {
@@ -179,8 +173,7 @@ test "however long the next frame is in coming, the same acts give the same fore
   acts: List<Act>,
 ) {
   set_time_limit(10m)
-  forest = Forest(1)
-  fresh = Kept { chronicle: Chronicle(forest), forest }
+  fresh = Kept.of(Forest(1))
   (late, prompt) = (after_acts(acts, false, fresh), after_acts(acts, true, fresh))
   expect late.forest.scent == prompt.forest.scent and late.forest.weather == prompt.forest.weather
   expect late.chronicle == prompt.chronicle

@@ -2,7 +2,7 @@
 import shading { vec2 }
 import test_tabs { BrowserTab, css, role, wait }
 import ./history { first_entries }
-import ./looking { Viewer, canvas, open_paused }
+import ./helpers/looking { Viewer, canvas, open_paused }
 import ./taking_back_page { colors_at, is_greyed, trespass }
 import ./views/commands
 

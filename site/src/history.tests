@@ -1,16 +1,16 @@
 // The chronicle and the old maps, as the page shows them.
 import shading { Vec2, direction, vec2 }
 import test_tabs { css, role, wait }
-import ./chronicle { opening }
+import ./helpers/kept { opening }
 import ./draw/dens
 import ./draw/old_map
 import ./draw/rings
 import ./draw/trees
 import ./forest { Forest }
 import ./land
-import ./looking { Viewer, canvas, is_like, lightness, open_paused }
+import ./helpers/looking { Viewer, canvas, is_like, lightness, open_paused }
 import ./roster
-import ./subjects { den_in_a_grove }
+import ./helpers/subjects { den_in_a_grove }
 
 with test_tabs
 

@@ -3,7 +3,7 @@ import shading { Vec2, vec2 }
 import test_tabs { css, role, wait }
 import ./dice { Dice }
 import ./history { first_entries, forge }
-import ./looking { Viewer, begin_opening, canvas, open_paused }
+import ./helpers/looking { Viewer, begin_opening, canvas, open_paused }
 import ./roster
 import ./taking_back_page { colors_at, is_greyed, trespass }
 

@@ -1,5 +1,6 @@
 import shading { vec2 }
-import ./chronicle { opening }
+import ./helpers/kept { opening }
+import ./helpers/landmarks { fell, trespass }
 
 test "a new forest has wolves, but no land, meat or disputes" {
   forest = Forest(1)
@@ -30,7 +31,7 @@ test "a headline names the rival, and says why the pack is out" {
 test "a forgery's headline comes first, and its entry is news for twenty seconds" {
   set_time_limit(2m)
   var kept = opening()
-  kept.click(11, vec2(280, 95))
+  kept.click(fell, trespass)
   kept.tick()
   headlines = Report.of(kept.forest, kept.chronicle).headlines
   expect headlines[0] == Headline { pack: 12, text: "Fen smells Fell on its land", is_forged: true }

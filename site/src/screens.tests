@@ -1,6 +1,6 @@
 // Whether the controls fit, on screens of each size.
 import test_tabs { BoundingBox, BrowserTab, css, in_row, wait }
-import ./looking { begin_opening }
+import ./helpers/looking { begin_opening }
 
 with test_tabs
 

@@ -1,28 +1,11 @@
 // Taking back a forgery, without the page.
-import shading { Vec2, vec2 }
-import ./chronicle { Chronicle, Kept, line_of, opening }
+import shading { vec2 }
 import ./forest { Forest }
 import ./hand { Tool }
-
-const fell = 11
-const fen = 12
-
-// Fen answers a mark of Fell's here at once.
-const trespass = vec2(280, 95)
-
-// No pack minds a mark of Fen's here.
-const fen_home = vec2(269, 90)
-
-fn take_back(edit kept: Kept) {
-  kept.hand.take_back()
-  kept.touch()
-}
+import ./helpers/kept { Kept, opening }
+import ./helpers/landmarks { fell, fen, fen_home, trespass }
 
 fn are_alike(a: Kept, b: Kept) -> Bool { a.forest == b.forest and a.chronicle == b.chronicle }
-
-fn lines_on_forgeries(kept: Kept) -> List<Text> {
-  kept.chronicle.entries.filter(entry => entry.is_about(:forgeries)).map(line_of)
-}
 
 test "a forgery that's taken back leaves the forest and its chronicle as if they were untouched" {
   set_time_limit(5m)
@@ -34,13 +17,13 @@ test "a forgery that's taken back leaves the forest and its chronicle as if they
 
   // The second time there's nothing to take, though the wolves' last marks are just as fresh.
   for _ in 0..2 {
-    take_back(edit kept)
+    kept.take_back()
     expect not kept.chronicle.can_take_back() and are_alike(kept, untouched)
   }
 
   kept.run_to(0, 45)
   untouched.run_to(0, 45)
-  expect are_alike(kept, untouched) and lines_on_forgeries(kept).is_empty()
+  expect are_alike(kept, untouched) and kept.lines_on_forgeries().is_empty()
 }
 
 test "once a tick has run on a forgery it stays, and only those made since can be taken back" {
@@ -52,11 +35,11 @@ test "once a tick has run on a forgery it stays, and only those made since can b
   expect not kept.chronicle.can_take_back()
 
   kept.click(fell, trespass)
-  for _ in 0..2 { take_back(edit kept) }
+  for _ in 0..2 { kept.take_back() }
   expect are_alike(kept, before)
 
   kept.run_to(0, 45)
-  expect lines_on_forgeries(kept) == ["0:30, No pack answered your forgery in Fen's scent."]
+  expect kept.lines_on_forgeries() == ["0:30, No pack answered your forgery in Fen's scent."]
 }
 
 test "a drag that a tick has run on stays whole, even the part that was drawn after it" {
@@ -69,7 +52,7 @@ test "a drag that a tick has run on stays whole, even the part that was drawn af
   kept.hand.lift()
   kept.touch()
   before = copy kept
-  take_back(edit kept)
+  kept.take_back()
   expect kept.chronicle.forgeries.marks.size == 3 and are_alike(kept, before)
 }
 
@@ -79,9 +62,9 @@ test "only the newest forgery goes, and the one before it is answered as usual" 
   kept.click(fell, trespass)
   kept.click(fen, fen_home)
   kept.hand.tool = :look
-  take_back(edit kept)
+  kept.take_back()
   kept.run_to(0, 45)
-  expect lines_on_forgeries(kept)
+  expect kept.lines_on_forgeries()
     == ["0:19, Fen got the better of Fell. Fen +126, Fell 0. Your forgery."]
 }
 
@@ -93,16 +76,16 @@ test "a drag isn't taken back while it's held, and then all of it is" {
   kept.hand.chosen_scent = fell
   kept.hand.press(vec2(260, 100))
   kept.hand.move(vec2(286, 100))
-  take_back(edit kept)
+  kept.take_back()
   kept.hand.lift()
   kept.touch()
   expect kept.forest.scent.marks.size == before.forest.scent.marks.size + 7
 
-  take_back(edit kept)
+  kept.take_back()
   expect are_alike(kept, before)
 
   kept.run_to(0, 45)
-  expect lines_on_forgeries(kept) == ["0:30, No pack answered your forgery in Fen's scent."]
+  expect kept.lines_on_forgeries() == ["0:30, No pack answered your forgery in Fen's scent."]
 }
 
 test "three forgeries go newest first, and the shower between them stays" {
@@ -111,13 +94,11 @@ test "three forgeries go newest first, and the shower between them stays" {
   (true_marks, places) = (kept.forest.scent.marks.size, [trespass, vec2(100, 200), vec2(240, 150)])
   kept.click(fell, trespass)
   for (tool, at) in [(Tool.rain, places[1]), (Tool.forge, places[1]), (Tool.forge, places[2])] {
-    kept.hand.tool = tool
-    kept.hand.aim(at)
-    kept.hand.tap()
+    kept.press_enter(tool, at)
   }
 
   for left in [2, 1, 0, 0] {
-    take_back(edit kept)
+    kept.take_back()
     expect kept.forest.scent.marks[true_marks..].map(mark => mark.at) == places[..left]
   }
 
@@ -134,7 +115,7 @@ test "a second finger drops the stroke that the first began, but not a taking ba
   kept.click(fell, trespass)
   kept.hand.tool = :rain
   kept.hand.press(fen_home, hesitates: true)
-  take_back(edit kept)
+  kept.take_back()
   kept.hand.withdraw()
   kept.touch()
   expect are_alike(kept, untouched)
@@ -146,9 +127,7 @@ type Move = drag(x: u8, y: u8, paces: u8, presses_u: Bool) | rain(u8, u8) | pres
 fn make(move: Move, edit kept: Kept) {
   match move {
     :drag(x, y, paces, presses_u) => {
-      kept.hand.tool = :forge
-      kept.hand.press(vec2(F32(x), F32(y)))
-      kept.hand.move(vec2(F32(x) + F32(paces), F32(y)))
+      kept.drag_east(:forge, x, y, paces)
       if presses_u { kept.hand.take_back() }
       kept.hand.lift()
     }
@@ -184,8 +163,7 @@ test "whenever the frames and ticks come, what's taken back might never have bee
   moves: List<Move>,
 ) {
   set_time_limit(10m)
-  forest = Forest(1)
-  var kept = Kept { chronicle: Chronicle(forest), forest }, plain = copy kept
+  var kept = Kept.of(Forest(1)), plain = copy kept
   for move in moves + [:frame] { make(move, edit kept) }
   for move in without_regrets(moves) + [:frame] { make(move, edit plain) }
   expect are_alike(kept, plain)
@@ -205,6 +183,6 @@ test "a thousand false borders across the whole forest can all be taken back" {
   kept.touch()
   expect kept.chronicle.forgeries.marks.size >= 120_000
 
-  for _ in 0..1000 { take_back(edit kept) }
+  for _ in 0..1000 { kept.take_back() }
   expect are_alike(kept, untouched)
 }

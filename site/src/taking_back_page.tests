@@ -1,9 +1,9 @@
 // Taking back a forgery, by the page's button and its key.
 import shading { Vec2, vec2 }
 import test_tabs { TestColor, css, role, wait }
-import ./chronicle { opening }
+import ./helpers/kept { opening }
 import ./history { first_entries, forge }
-import ./looking { Viewer, begin_opening, canvas, open_paused }
+import ./helpers/looking { Viewer, begin_opening, canvas, open_paused }
 
 with test_tabs
 

@@ -1,11 +1,11 @@
 // Helpers that choose something for a test to look at, which nothing else stands in front of.
 import shading { Vec2, direction, vec2 }
-import ./draw/trees
-import ./forest { Forest }
-import ./land
-import ./pack { Pack }
-import ./roster { PackId }
-import ./wolf { Wolf }
+import ../draw/trees
+import ../forest { Forest }
+import ../land
+import ../pack { Pack }
+import ../roster { PackId }
+import ../wolf { Wolf }
 
 // Whether a place can be brought to the middle of the window, and is clear of trees and dens.
 pub fn is_in_the_open(forest: Forest, at: Vec2) -> Bool {

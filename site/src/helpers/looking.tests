@@ -2,7 +2,7 @@
 // same forest for itself, and knows where everything should be.
 import shading { Vec2, vec2 }
 import test_tabs { BrowserTab, TestColor, css, open_blank_tab, wait }
-import ./draw/sky
+import ../draw/sky
 
 pub const canvas = css("canvas")
 
