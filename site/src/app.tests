@@ -9,13 +9,16 @@ import ./draw/trees
 import ./forest { Forest }
 import ./hand { Tool }
 import ./land
+import ./helpers/controls { first_headline, forge, pressed, take_forge }
 import ./helpers/looking {
   Viewer, begin_opening, canvas, is_like, is_red, lightness, open_paused, rows_of_places,
 }
 import ./report { Report }
 import ./roster
 import ./sighting
-import ./helpers/subjects { den_in_a_grove, is_in_front, is_in_the_open, is_in_view, open_ground }
+import ./helpers/subjects {
+  den_in_a_grove, is_in_front, is_in_the_open, is_in_view, open_ground, prints_near,
+}
 
 with test_tabs
 
@@ -125,9 +128,7 @@ test "a click forges a mark in the chosen scent, and a ring shows how far it wil
   viewer.close_in(at)
   expect not viewer.shows(colors.bright(0), at)
 
-  viewer.tab.click("Forge")
-  viewer.tab.type("Whose scent", "Alder's scent")
-  viewer.click(at)
+  forge(viewer, "Alder", at)
   viewer.draw()
   expect viewer.shows(colors.bright(0), at)
   expect is_like(viewer.color_at(at + vec2(13, 0)), colors.bright(0))
@@ -195,7 +196,7 @@ test "however the view moves, rain that's held falls under the pointer" {
       "resize" => tab.resize(800, 400)
       "zoom" => for _ in 0..2 { tab.press("+") }
       "arrows" => for _ in 0..8 { tab.press("down") }
-      "follow" => tab.press_in(css(".news li:first-child button"), "enter")
+      "follow" => tab.press_in(first_headline, "enter")
       else => {}
     }
 
@@ -221,8 +222,7 @@ test "one finger uses a tool, whether it taps, drags or is held, and two fingers
   set_time_limit(10m)
   viewer = open_paused()
   tab = viewer.tab
-  tab.click("Forge")
-  tab.type("Whose scent", "Alder's scent")
+  take_forge(viewer, "Alder")
   for column, tool in ["Forge", "Rain"] {
     places = List.filled_by(6, k => vec2(200 + F32(column) * 100, 20 + F32(k) * 40))
     viewer.draw()
@@ -269,11 +269,7 @@ test "once time runs, a shower leaves clean snow where there were marks and prin
   around = viewer.mean_color_around(at)
   expect around.b > 215 and around.b >= around.g
 
-  prints = forest.tracks.prints
-  washed = List
-    .filled_by(prints.size, k => prints[prints.size - 1 - k])
-    .filter(print => land.is_within(print.at, at, 3))
-  for print in washed[..5] {
+  for print in prints_near(forest, at) {
     expect lightness(viewer.color_at(print.at - print.heading * 0.12)) > 200
   }
 }
@@ -304,7 +300,7 @@ test "a tool's hint goes for good once it has been used, and the choice of scent
 
 test "Look's hint goes once the view has moved or a wolf is followed, but not if only the ring moves" {
   set_time_limit(5m)
-  control = each("Zoom in", css(".news li:first-child button"))
+  control = each("Zoom in", first_headline)
   tab = open_paused().tab
   tab.press_in(canvas, "right")
   expect tab.texts(css(".hint")) == [Tool.look.hint]
@@ -317,7 +313,6 @@ test "Look's hint goes once the view has moved or a wolf is followed, but not if
 test "the keys choose tools, pause and hurry" {
   set_time_limit(5m)
   tab = open_paused().tab
-  pressed = css("[aria-pressed=true]")
   expect tab.attribute("Pause", "aria-pressed") == "true"
 
   tab.press("r")
@@ -356,11 +351,7 @@ test "prints that were washed away don't come back after the GPU is lost" {
   viewer.tab.lose_gpu(missing_for: 1s)
   wait(3s)
   viewer.draw()
-  prints = forest.tracks.prints
-  washed = List
-    .filled_by(prints.size, k => prints[prints.size - 1 - k])
-    .filter(print => land.is_within(print.at, at, 3))
-  for print in washed[..5] {
+  for print in prints_near(forest, at) {
     expect lightness(viewer.color_at(print.at - print.heading * 0.12)) > 200
   }
 }
@@ -480,9 +471,7 @@ test "a forged mark brings a headline, and a ring where the pack will march" {
   viewer.close_in(at)
   expect not viewer.tab.is_visible("Hollow smells Alder on its land")
 
-  viewer.tab.click("Forge")
-  viewer.tab.type("Whose scent", "Alder's scent")
-  viewer.click(at)
+  forge(viewer, "Alder", at)
   viewer.run_for(4s)
   viewer.draw()
   expect viewer.tab.is_visible("Hollow smells Alder on its land")

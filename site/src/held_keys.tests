@@ -1,14 +1,12 @@
 // Keys that are held down, and so repeat.
 import shading { vec2 }
 import test_tabs { BrowserTab, css, role, wait }
-import ./history { first_entries }
+import ./helpers/controls { clock, entries, is_greyed, take_forge }
+import ./helpers/landmarks { first_entries, trespass }
 import ./helpers/looking { Viewer, canvas, open_paused }
-import ./taking_back_page { colors_at, is_greyed, trespass }
 import ./views/commands
 
 with test_tabs
-
-const entries = css(".chronicle .entry")
 
 fn hold(tab: BrowserTab, key: Str, repeats: Int) {
   tab.key_down(key)
@@ -17,8 +15,7 @@ fn hold(tab: BrowserTab, key: Str, repeats: Int) {
 }
 
 fn hold_enter_to_forge(viewer: Viewer, repeats: Int) {
-  viewer.tab.click("Forge")
-  viewer.tab.type("Whose scent", "Fell's scent")
+  take_forge(viewer, "Fell")
   viewer.point_at(trespass)
   viewer.tab.focus(canvas)
   hold(viewer.tab, "enter", repeats)
@@ -27,12 +24,12 @@ fn hold_enter_to_forge(viewer: Viewer, repeats: Int) {
 test "Enter that's held down makes one forgery, which one U takes back" {
   set_time_limit(10m)
   viewer = open_paused()
-  (tab, bare) = (viewer.tab, colors_at(viewer, [trespass]))
+  (tab, bare) = (viewer.tab, viewer.colors_at([trespass]))
   hold_enter_to_forge(viewer, 5)
   expect not is_greyed(viewer)
 
   tab.press("u")
-  expect is_greyed(viewer) and colors_at(viewer, [trespass]) == bare
+  expect is_greyed(viewer) and viewer.colors_at([trespass]) == bare
 
   viewer.run_for(45s)
   tab.press("c")
@@ -48,7 +45,7 @@ test "300 repeats of Enter get one entry, and P and S switch once however long t
   hold_enter_to_forge(viewer, 300)
   hold(tab, "p", 5)
   wait(31s)
-  expect tab.texts(role(:timer)) == ["0:51"]
+  expect tab.texts(clock) == ["0:51"]
 
   tab.press("c")
   expect tab.texts(entries).has(first_entries[5])

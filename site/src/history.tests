@@ -8,45 +8,28 @@ import ./draw/rings
 import ./draw/trees
 import ./forest { Forest }
 import ./land
+import ./helpers/controls { clock, entries, first_headline, forge, map_title, pressed }
+import ./helpers/landmarks { fen_home, fens_answer, first_entries, no_answer, trespass }
 import ./helpers/looking { Viewer, canvas, is_like, lightness, open_paused }
 import ./roster
 import ./helpers/subjects { den_in_a_grove }
 
 with test_tabs
 
-const clock = role(:timer)
-const entries = css(".chronicle .entry")
 const slider = "Time of the map"
-const map_title = css(".timeline h2")
-
-// The chronicle at 0:20, if nothing is touched.
-pub const first_entries: List<Text> = [
-  "0:18 Spruce and Tarn drew Spruce 0 Tarn −36",
-  "0:16 Reed got the better of Tarn Reed +126 Tarn −45",
-  "0:15 Heath got the better of Drift Heath +441 Drift −90",
-  "0:13 Hemlock got the better of Reed Hemlock +306 Reed −207",
-  "0:11 Thorn got the better of Rowan Thorn +189 Rowan −72",
-  "0:10 Crag and Alder drew Crag +9 Alder 0",
-]
-
-pub fn forge(viewer: Viewer, name: Str, at: Vec2) {
-  viewer.tab.click("Forge")
-  viewer.tab.type("Whose scent", "{name}'s scent")
-  viewer.click(at)
-}
 
 test "a forgery's headline comes first and says so, and how it came out is news for a while" {
   set_time_limit(5m)
   viewer = open_paused()
   (tab, latest) = (viewer.tab, css(".latest .entry"))
-  forge(viewer, "Fell", vec2(280, 95))
+  forge(viewer, "Fell", trespass)
   viewer.run_for(500ms)
   wait(500ms)
   expect tab.texts(css(".news li:first-child")) == ["Fen smells Fell on its land Your forgery"]
   expect tab.count(css(".forged")) == 1 and tab.count(latest) == 0
 
   viewer.run_for(37500ms)
-  expect tab.texts(latest) == ["0:19 Fen got the better of Fell Fen +126 Fell 0 Your forgery"]
+  expect tab.texts(latest) == [fens_answer]
 
   viewer.run_for(2s)
   expect tab.count(latest) == 0
@@ -83,7 +66,7 @@ test "a forgery that no pack answers is written up, though the GPU is lost, but 
   starts_over = each(false, true)
   viewer = open_paused()
   tab = viewer.tab
-  forge(viewer, "Fen", vec2(269, 90))
+  forge(viewer, "Fen", fen_home)
   viewer.run_for(20s)
   if starts_over { tab.click("Start over on fresh snow") } else { tab.lose_gpu(missing_for: 1s) }
   wait(4s)
@@ -107,8 +90,7 @@ test "a forgery that no pack answers is written up, though the GPU is lost, but 
 
   for topic in ["My forgeries", "Fen"] {
     tab.type("Show", topic)
-    expect tab.texts(entries).filter(text => text.contains("forgery"))
-      == ["0:30 No pack answered your forgery in Fen's scent"]
+    expect tab.texts(entries).filter(text => text.contains("forgery")) == [no_answer]
   }
 }
 
@@ -206,7 +188,7 @@ test "while the viewer looks back nothing can touch the forest, and then it goes
   set_time_limit(10m)
   tool = each("Rain", "Forge")
   viewer = open_paused()
-  (tab, at) = (viewer.tab, vec2(280, 95))
+  (tab, at) = (viewer.tab, trespass)
   tab.click(tool)
   tab.click("Pause")
   wait(5s)
@@ -224,7 +206,7 @@ test "while the viewer looks back nothing can touch the forest, and then it goes
   expect tab.count(css(".wolf")) == 0 and not tab.is_visible("Fold the news")
 
   tab.press("escape")
-  expect tab.texts(css("[aria-pressed=true]")) == [tool] and tab.is_visible("Fold the news")
+  expect tab.texts(pressed) == [tool] and tab.is_visible("Fold the news")
 
   // Its hint would have gone if the tool had ever been used.
   wait(15s)
@@ -238,7 +220,7 @@ test "looking back lets go of a wolf and of a stroke, and a hurrying forest hurr
   set_time_limit(5m)
   viewer = open_paused()
   tab = viewer.tab
-  tab.press_in(css(".news li:first-child button"), "enter")
+  tab.press_in(first_headline, "enter")
   wait(500ms)
   expect tab.count(css(".wolf")) == 1
 
@@ -322,7 +304,7 @@ test "on a phone, a finger reads the chronicle, looks back at a forgery and move
   viewer = open_paused()
   (tab, name) = (viewer.tab, css(".names span", text: "Fen"))
   viewer.run_for(12s)
-  forge(viewer, "Fen", vec2(269, 90))
+  forge(viewer, "Fen", fen_home)
   viewer.run_for(31s)
   tab.resize(390, 800)
   wait(500ms)
@@ -359,7 +341,7 @@ test "the keys move and zoom an old map, and starting over takes an entry from t
   set_time_limit(5m)
   viewer = open_paused()
   (tab, name) = (viewer.tab, css(".names span", text: "Hollow"))
-  forge(viewer, "Fell", vec2(280, 95))
+  forge(viewer, "Fell", trespass)
   viewer.run_for(20s)
   tab.press("b")
   for _ in 0..10 {

@@ -2,17 +2,14 @@
 import shading { Vec2, vec2 }
 import test_tabs { css, role, wait }
 import ./dice { Dice }
-import ./history { first_entries, forge }
+import ./helpers/controls {
+  clock, entries, entries_on_forgeries, forge, is_greyed, map_title, take_forge,
+}
+import ./helpers/landmarks { fens_answer, first_entries, trespass }
 import ./helpers/looking { Viewer, begin_opening, canvas, open_paused }
 import ./roster
-import ./taking_back_page { colors_at, is_greyed, trespass }
 
 with test_tabs
-
-const clock = role(:timer)
-const entries = css(".chronicle .entry")
-
-const fens_answer = "0:19 Fen got the better of Fell Fen +126 Fell 0 Your forgery"
 
 fn lose_gpu_while_hidden(viewer: Viewer) {
   viewer.tab.hide()
@@ -22,19 +19,14 @@ fn lose_gpu_while_hidden(viewer: Viewer) {
   wait(1s)
 }
 
-fn entries_on_forgeries(viewer: Viewer) -> List<Text> {
-  viewer.tab.click("The chronicle")
-  viewer.tab.texts(entries).filter(text => text.contains("forgery"))
-}
-
 test "a paused forest and its forgery outlive a GPU that's lost while the tab is hidden" {
   set_time_limit(10m)
   viewer = open_paused()
-  (tab, bare) = (viewer.tab, colors_at(viewer, [trespass]))
+  (tab, bare) = (viewer.tab, viewer.colors_at([trespass]))
   forge(viewer, "Fell", trespass)
-  marked = colors_at(viewer, [trespass])
+  marked = viewer.colors_at([trespass])
   lose_gpu_while_hidden(viewer)
-  expect marked != bare and colors_at(viewer, [trespass]) == marked
+  expect marked != bare and viewer.colors_at([trespass]) == marked
   expect tab.attribute("Pause", "aria-pressed") == "true" and tab.texts(clock) == ["0:00"]
   expect not is_greyed(viewer)
 
@@ -49,10 +41,10 @@ test "an old map and a running forest outlive a GPU that's lost while the tab is
   viewer.run_for(20s)
   tab.click("Look back")
   tab.press("left")
-  map = colors_at(viewer, places)
+  map = viewer.colors_at(places)
   lose_gpu_while_hidden(viewer)
-  expect tab.texts(css(".timeline h2")) == ["The forest at 0:10"]
-  expect colors_at(viewer, places) == map
+  expect tab.texts(map_title) == ["The forest at 0:10"]
+  expect viewer.colors_at(places) == map
 
   tab.click("The chronicle")
   expect tab.texts(entries) == first_entries
@@ -99,13 +91,13 @@ test "whenever the tab is hidden and the GPU is lost, the page comes back just a
   var dice = Dice(1)
   for control in ["Forge", "Look back"] {
     tab.click(control)
-    (colors, screen) = (colors_at(viewer, places), tab.screen())
+    (colors, screen) = (viewer.colors_at(places), tab.screen())
     for _ in 0..4 {
       have_mishaps(viewer, edit dice)
       expect tab.screen() == screen
     }
 
-    expect colors_at(viewer, places) == colors
+    expect viewer.colors_at(places) == colors
   }
 }
 
@@ -125,8 +117,7 @@ test "time stands still while there's no GPU, and the page says what it needs an
 test "a forgery that's made while the GPU is lost has the scent that was chosen for it" {
   set_time_limit(10m)
   viewer = open_paused()
-  viewer.tab.click("Forge")
-  viewer.tab.type("Whose scent", "Fell's scent")
+  take_forge(viewer, "Fell")
   viewer.tab.lose_gpu()
   wait(500ms)
   viewer.click(trespass)
@@ -198,7 +189,7 @@ test "the same clicks and keys do the same in a browser that has lost its GPU as
   }
 
   wait(15s)
-  expect colors_at(unlucky, places) == colors_at(lucky, places)
+  expect unlucky.colors_at(places) == lucky.colors_at(places)
 
   for viewer in [lucky, unlucky] { viewer.tab.press_in(canvas, "s") }
   wait(26s)

@@ -1,16 +1,11 @@
 // Whether the controls fit, on screens of each size.
 import test_tabs { BoundingBox, BrowserTab, css, in_row, wait }
-import ./helpers/looking { begin_opening }
+import ./helpers/controls { map_title }
+import ./helpers/looking { open_paused }
 
 with test_tabs
 
 const buttons = css(".dock button, .dock select, .timeline button, .zoom button")
-
-fn open_on(has_touch_screen: Bool) -> BrowserTab {
-  tab = begin_opening(has_touch_screen: has_touch_screen).tab
-  wait(1s)
-  tab
-}
 
 fn is_within(box: BoundingBox, width: Int, height: Int) -> Bool {
   box.x >= 0.0
@@ -39,7 +34,7 @@ fn misfit(tab: BrowserTab, width: Int, height: Int) -> Text? {
 
 test "on phones and tablets the buttons fit, and a tap on “Look back” opens a map and doesn't zoom" {
   set_time_limit(10m)
-  tab = open_on(true)
+  tab = open_paused(has_touch_screen: true).tab
   tab.tap("Forge")
   screens = [(844, 390), (360, 640), (390, 760), (640, 360), (915, 412), (834, 1194)]
   expect screens.filter_map(((width, height)) => misfit(tab, width, height)) == []
@@ -50,7 +45,7 @@ test "on phones and tablets the buttons fit, and a tap on “Look back” opens 
     names = tab.bounding_boxes(css(".names span"))
     tab.tap("Look back")
     wait(600ms)
-    expect tab.texts(css(".timeline h2")) == ["The forest at 0:00"]
+    expect tab.texts(map_title) == ["The forest at 0:00"]
     expect tab.bounding_boxes(css(".names span")) == names
 
     tab.tap("Back to now")
@@ -73,7 +68,7 @@ fn screens_from_360_by_640() -> List<(Int, Int)> {
 
 test "on any screen from 360 by 640, either way up, the buttons fit and each bar is one row" {
   set_time_limit(20m)
-  tab = open_on(each(true, false))
+  tab = open_paused(has_touch_screen: each(true, false)).tab
   for key in ["f", "b"] {
     tab.press(key)
     expect screens_from_360_by_640().filter_map(((width, height)) => misfit(tab, width, height))
@@ -83,7 +78,7 @@ test "on any screen from 360 by 640, either way up, the buttons fit and each bar
 
 test "every touch screen has all ten buttons of the bars, at a finger's size" {
   set_time_limit(10m)
-  tab = open_on(true)
+  tab = open_paused(has_touch_screen: true).tab
   for (width, height) in [(360, 640), (640, 360), (667, 375), (844, 390), (834, 1194)] {
     tab.resize(width, height)
     (tools, icons) =
@@ -111,7 +106,7 @@ fn hidden_part(tab: BrowserTab, width: Int, height: Int) -> Text? {
 }
 
 fn open_packs(has_touch_screen: Bool) -> BrowserTab {
-  tab = open_on(has_touch_screen)
+  tab = open_paused(has_touch_screen: has_touch_screen).tab
   tab.click("The packs")
   wait(1s)
   tab

@@ -2,48 +2,24 @@
 import shading { Vec2, vec2 }
 import test_tabs { TestColor, css, role, wait }
 import ./helpers/kept { opening }
-import ./history { first_entries, forge }
+import ./helpers/controls { clock, entries, entries_on_forgeries, forge, is_greyed, pressed }
+import ./helpers/landmarks { fen_home, fens_answer, first_entries, no_answer, trespass }
 import ./helpers/looking { Viewer, begin_opening, canvas, open_paused }
 
 with test_tabs
 
 const button = "Take back"
-const pressed = css("[aria-pressed=true]")
-const entries = css(".chronicle .entry")
-
-pub const trespass = vec2(280, 95)
-const fen_home = vec2(269, 90)
-
-// The colors at these places, once the tool's ring is out of the way.
-pub fn colors_at(viewer: Viewer, places: [Vec2]) -> List<TestColor> {
-  viewer.point_at(vec2(400, 200))
-  viewer.draw()
-  colors = places.map(place => viewer.color_at(place))
-  viewer.tab.set_gpu_drawing(false)
-  colors
-}
 
 // Which of these places no longer have the colors that they had.
 fn changes(viewer: Viewer, places: [Vec2], before: [TestColor]) -> List<Bool> {
-  colors = colors_at(viewer, places)
+  colors = viewer.colors_at(places)
   List.filled_by(places.size, k => colors[k] != before[k])
-}
-
-pub fn is_greyed(viewer: Viewer) -> Bool {
-  wait(260ms)
-  viewer.tab.is_disabled(button)
-}
-
-fn entries_on_forgeries(viewer: Viewer) -> List<Text> {
-  viewer.tab.press("c")
-  viewer.tab.type("Show", "My forgeries")
-  viewer.tab.texts(entries)
 }
 
 test "the button is greyed until there's a forgery, and takes it off the snow and out of history" {
   set_time_limit(20m)
   viewer = open_paused()
-  (tab, bare) = (viewer.tab, colors_at(viewer, [trespass]))
+  (tab, bare) = (viewer.tab, viewer.colors_at([trespass]))
   tab.click("Forge")
   tab.press("u")
   expect is_greyed(viewer) and changes(viewer, [trespass], bare) == [false]
@@ -64,14 +40,14 @@ test "the button is greyed until there's a forgery, and takes it off the snow an
 
   tab.press("p")
   tab.press("c")
-  expect tab.texts(role(:timer)) == ["0:45"] and tab.texts(entries).has(first_entries[0])
+  expect tab.texts(clock) == ["0:45"] and tab.texts(entries).has(first_entries[0])
   expect not tab.texts(entries).any(text => text.contains("forgery"))
 }
 
 test "U takes back only the newest forgery, and leaves Look in hand and the forest paused" {
   set_time_limit(20m)
   viewer = open_paused()
-  (tab, bare) = (viewer.tab, colors_at(viewer, [trespass, fen_home]))
+  (tab, bare) = (viewer.tab, viewer.colors_at([trespass, fen_home]))
   forge(viewer, "Fell", trespass)
   forge(viewer, "Fen", fen_home)
   expect changes(viewer, [trespass, fen_home], bare) == [true, true]
@@ -82,8 +58,7 @@ test "U takes back only the newest forgery, and leaves Look in hand and the fore
   expect tab.texts(pressed) == ["Look", ""] and tab.attribute("Pause", "aria-pressed") == "true"
 
   viewer.run_for(45s)
-  expect entries_on_forgeries(viewer)
-    == ["0:19 Fen got the better of Fell Fen +126 Fell 0 Your forgery"]
+  expect entries_on_forgeries(viewer) == [fens_answer]
 }
 
 test "U does nothing while a drag is held, and takes all seven of its marks once it's let go" {
@@ -91,7 +66,7 @@ test "U does nothing while a drag is held, and takes all seven of its marks once
   viewer = open_paused()
   (tab, line) = (viewer.tab, List.filled_by(7, k => vec2(260 + F32(k) * 4, 100)))
   forge(viewer, "Fen", fen_home)
-  bare = colors_at(viewer, line)
+  bare = viewer.colors_at(line)
   tab.type("Whose scent", "Fell's scent")
   viewer.sweep([line[0], vec2(286, 100)])
   expect is_greyed(viewer)
@@ -104,7 +79,7 @@ test "U does nothing while a drag is held, and takes all seven of its marks once
   expect changes(viewer, line, bare) == List.filled(7, false) and not is_greyed(viewer)
 
   viewer.run_for(45s)
-  expect entries_on_forgeries(viewer) == ["0:30 No pack answered your forgery in Fen's scent"]
+  expect entries_on_forgeries(viewer) == [no_answer]
 }
 
 test "holding U down takes back only one forgery" {
@@ -124,7 +99,7 @@ test "each press of Enter is a forgery to take back, and a shower isn't" {
   set_time_limit(20m)
   viewer = open_paused()
   places = [trespass, vec2(288, 150), vec2(336, 150)]
-  (tab, bare) = (viewer.tab, colors_at(viewer, places))
+  (tab, bare) = (viewer.tab, viewer.colors_at(places))
   forge(viewer, "Fell", trespass)
   tab.press("r")
   viewer.click(vec2(100, 200))
@@ -150,7 +125,7 @@ test "each press of Enter is a forgery to take back, and a shower isn't" {
 test "a forgery can't be taken back while the viewer looks back, but can after the GPU is lost" {
   set_time_limit(5m)
   viewer = open_paused()
-  (tab, bare) = (viewer.tab, colors_at(viewer, [trespass]))
+  (tab, bare) = (viewer.tab, viewer.colors_at([trespass]))
   forge(viewer, "Fell", trespass)
   tab.click("Look back")
   tab.press("u")
@@ -181,7 +156,7 @@ test "starting over leaves nothing to take back, even of a forgery made while th
   wait(4s)
   expect is_greyed(viewer)
 
-  fresh = colors_at(viewer, [trespass])
+  fresh = viewer.colors_at([trespass])
   viewer.tab.press("u")
   expect changes(viewer, [trespass], fresh) == [false]
 }
@@ -198,7 +173,7 @@ test "in a hurrying forest a forgery can be taken back before the next tick, and
   for _ in 0..2 { tab.press("u") }
   wait(30s)
   expect tab.attribute("Fast forward", "aria-pressed") == "true"
-  expect entries_on_forgeries(viewer) == ["0:30 No pack answered your forgery in Fen's scent"]
+  expect entries_on_forgeries(viewer) == [no_answer]
 }
 
 test "on a phone, a finger takes a forgery back, and a tap on the greyed button forges nothing" {
@@ -232,8 +207,7 @@ test "on a phone, a finger takes a forgery back, and a tap on the greyed button 
 
 test "the button is a finger's size, beside the scent and clear of the rest, and the help has it" {
   set_time_limit(5m)
-  tab = begin_opening(has_touch_screen: true).tab
-  wait(1s)
+  tab = open_paused(has_touch_screen: true).tab
   tab.press("f")
   for (width, height) in [(390, 760), (320, 600), (760, 390)] {
     tab.resize(width, height)

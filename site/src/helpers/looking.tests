@@ -11,8 +11,8 @@ const window = vec2(960, 600)
 // `middle` is the place in the middle of the window, and `scale` the number of pixels in a pace.
 pub data Viewer { tab: BrowserTab, middle: Vec2 = vec2(240, 150), scale: F32 = 2 }
 
-pub fn open_paused() -> Viewer {
-  viewer = begin_opening()
+pub fn open_paused(has_touch_screen: Bool = false) -> Viewer {
+  viewer = begin_opening(has_touch_screen: has_touch_screen)
   wait(1s)
   viewer
 }
@@ -65,6 +65,15 @@ pub fn Viewer.draw(self) {
 pub fn Viewer.color_at(self, place: Vec2) -> TestColor {
   (x, y) = @pixel_of(place)
   @tab.color_at(canvas, x, y)
+}
+
+// Draws the forest with the tool's ring out of the way, and returns the colors at these places.
+pub fn Viewer.colors_at(self, places: [Vec2]) -> List<TestColor> {
+  @point_at(vec2(400, 200))
+  @draw()
+  colors = places.map(place => @color_at(place))
+  @tab.set_gpu_drawing(false)
+  colors
 }
 
 // From 0 to 255.

@@ -5,6 +5,7 @@ import ../forest { Forest }
 import ../land
 import ../pack { Pack }
 import ../roster { PackId }
+import ../tracks { Print }
 import ../wolf { Wolf }
 
 // Whether a place can be brought to the middle of the window, and is clear of trees and dens.
@@ -42,6 +43,13 @@ pub fn open_ground(forest: Forest, pack: PackId) -> Vec2 {
   )
   places.first_where(at => forest.tracks.holder_at(at) == pack and is_in_view(forest, at))
     else panic("no open ground")
+}
+
+// The five newest pawprints within three paces of a place.
+pub fn prints_near(forest: Forest, at: Vec2) -> List<Print> {
+  prints = forest.tracks.prints
+  newest_first = List.filled_by(prints.size, k => prints[prints.size - 1 - k])
+  newest_first.filter(print => land.is_within(print.at, at, 3))[..5]
 }
 
 // A pack whose den has trees cleared round it, and moves if a mark is forged eleven paces east.
