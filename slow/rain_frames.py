@@ -28,7 +28,7 @@ rows_of_places(14, 5).all(at => viewer.color_at(at).b > viewer.color_at(at).r)
 
 def seconds_a_frame(columns, rows):
     steps = "; ".join(STEPS.strip().splitlines()).format(columns=columns, rows=rows, time=FRAMES * 250)
-    command = ["stet", "eval", "site/src/app.stet", "--for", "30m", steps]
+    command = ["stet", "eval", "site/src/tools.tests", "--for", "30m", steps]
     printed = subprocess.run(command, capture_output=True, text=True)
     if "=> true" not in printed.stdout:
         sys.exit(printed.stdout + printed.stderr)

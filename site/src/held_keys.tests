@@ -1,7 +1,7 @@
 // Keys that are held down, and so repeat.
 import shading { vec2 }
 import test_tabs { BrowserTab, css, role, wait }
-import ./helpers/controls { clock, entries, is_greyed, take_forge }
+import ./helpers/controls { clock, entries, forge, is_greyed, take_forge }
 import ./helpers/landmarks { first_entries, trespass }
 import ./helpers/looking { Viewer, canvas, open_paused }
 import ./views/commands
@@ -35,6 +35,19 @@ test "Enter that's held down makes one forgery, which one U takes back" {
   tab.press("c")
   expect tab.texts(entries).has(first_entries[0])
   expect not tab.texts(entries).any(text => text.contains("forgery"))
+}
+
+test "holding U down takes back only one forgery" {
+  set_time_limit(5m)
+  viewer = open_paused()
+  for _ in 0..2 { forge(viewer, "Fell", trespass) }
+  viewer.tab.key_down("u")
+  viewer.tab.key_repeat("u")
+  viewer.tab.key_up("u")
+  expect not is_greyed(viewer)
+
+  viewer.tab.press("u")
+  expect is_greyed(viewer)
 }
 
 test "300 repeats of Enter get one entry, and P and S switch once however long they're held" {

@@ -1,15 +1,86 @@
-// Losing the GPU, whether the tab is showing or not.
+// Having no GPU, and losing it, whether the tab is showing or not.
 import shading { Vec2, vec2 }
-import test_tabs { css, role, wait }
+import test_tabs { css, open_tab, role, wait }
 import ./dice { Dice }
+import ./draw/trees
+import ./forest { Forest }
 import ./helpers/controls {
   clock, entries, entries_on_forgeries, forge, is_greyed, map_title, take_forge,
 }
 import ./helpers/landmarks { fens_answer, first_entries, trespass }
-import ./helpers/looking { Viewer, begin_opening, canvas, open_paused }
+import ./helpers/looking { Viewer, begin_opening, canvas, lightness, open_paused }
+import ./helpers/subjects { den_in_a_grove, open_ground, prints_near }
+import ./land
 import ./roster
+import ./session
 
 with test_tabs
+
+test "a browser without WebGPU is told so" {
+  tab = open_tab("/")
+  wait(1s)
+  expect tab.texts(role(:alert)) == ["This page needs WebGPU."]
+}
+
+test "starting over brings fresh snow, and the picture comes back if the GPU is lost" {
+  set_time_limit(5m)
+  den = Forest.settled(session.first_seed).packs[0].den
+  viewer = open_paused()
+  viewer.tab.lose_gpu(missing_for: 1s)
+  wait(3s)
+  viewer.draw()
+  trodden = viewer.mean_color_around(den + vec2(0, 12))
+  expect trodden.r > trodden.b + 10
+
+  viewer.tab.click("Start over on fresh snow")
+  viewer.draw()
+  fresh = viewer.mean_color_around(den + vec2(0, 12))
+  expect fresh.r < fresh.b + 10 and fresh.b > 190
+}
+
+test "prints that were washed away don't come back after the GPU is lost" {
+  set_time_limit(5m)
+  forest = Forest.settled(session.first_seed)
+  at = open_ground(forest, 19)
+  var viewer = open_paused()
+  viewer.close_in(at)
+  viewer.tab.press("r")
+  viewer.click(at)
+  viewer.run_for(2500ms)
+  viewer.tab.lose_gpu(missing_for: 1s)
+  wait(3s)
+  viewer.draw()
+  for print in prints_near(forest, at) {
+    expect lightness(viewer.color_at(print.at - print.heading * 0.12)) > 200
+  }
+}
+
+test "after rain, a forgery and a den's move, a new GPU draws the very same picture" {
+  set_time_limit(10m)
+  forest = Forest.settled(session.first_seed)
+  (pack, rained_on) = (den_in_a_grove(forest), vec2(300, 100))
+  viewer = open_paused()
+  name = css(".names span", text: roster.name(pack.id))
+  old_site = viewer.tab.bounding_box(name)
+  viewer.tab.press("r")
+  viewer.click(rained_on)
+  viewer.tab.press("f")
+  viewer.click(pack.den.map(shading.round) + vec2(11, 0))
+  viewer.run_for(11s)
+  viewer.draw()
+  expect viewer.tab.bounding_box(name) != old_site
+
+  places = List.filled_by(64, k => rained_on + vec2(F32(k % 8), F32(k / 8)) * 5 - 18)
+    + trees.plant([])
+      .map(tree => tree.at - vec2(0, 1))
+      .filter(at => land.is_within(at, pack.den, 14))
+  before = places.map(place => viewer.color_at(place))
+  viewer.tab.set_gpu_drawing(false)
+  viewer.tab.lose_gpu(missing_for: 1s)
+  wait(3s)
+  viewer.draw()
+  expect places.map(place => viewer.color_at(place)) == before
+}
 
 fn lose_gpu_while_hidden(viewer: Viewer) {
   viewer.tab.hide()

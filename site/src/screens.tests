@@ -89,6 +89,26 @@ test "every touch screen has all ten buttons of the bars, at a finger's size" {
   }
 }
 
+test "“Take back” is a finger's size, beside the scent and clear of the rest, and the help has it" {
+  set_time_limit(5m)
+  tab = open_paused(has_touch_screen: true).tab
+  tab.press("f")
+  for (width, height) in [(390, 760), (320, 600), (760, 390)] {
+    tab.resize(width, height)
+    wait(500ms)
+    (box, scent) = (tab.bounding_box("Take back"), tab.bounding_box("Whose scent"))
+    expect box.height >= 44.0 and box.y == scent.y
+    expect scent.x + scent.width < box.x and box.x + box.width < F64(width)
+    for other in [css(".news"), css(".bars")] {
+      expect not tab.bounding_box(css(".hint")).overlaps(tab.bounding_box(other))
+    }
+  }
+
+  tab.press("?")
+  expect tab.has_text(css(".help"), "“Take back” lifts your newest forgery")
+  expect tab.texts(css(".help dl"))[0].contains("Take back a forgery U")
+}
+
 // A test's browser has no scroll bars. The sheet is at its widest from 518 pixels on, so a window
 // that's this much narrower than that, or than a phone, takes as much room from the table.
 const scroll_bar = 15

@@ -1,8 +1,8 @@
 // Taking back a forgery, by the page's button and its key.
 import shading { Vec2, vec2 }
-import test_tabs { TestColor, css, role, wait }
-import ./helpers/kept { opening }
+import test_tabs { TestColor, css, wait }
 import ./helpers/controls { clock, entries, entries_on_forgeries, forge, is_greyed, pressed }
+import ./helpers/kept { opening }
 import ./helpers/landmarks { fen_home, fens_answer, first_entries, no_answer, trespass }
 import ./helpers/looking { Viewer, begin_opening, canvas, open_paused }
 
@@ -80,19 +80,6 @@ test "U does nothing while a drag is held, and takes all seven of its marks once
 
   viewer.run_for(45s)
   expect entries_on_forgeries(viewer) == [no_answer]
-}
-
-test "holding U down takes back only one forgery" {
-  set_time_limit(5m)
-  viewer = open_paused()
-  for _ in 0..2 { forge(viewer, "Fell", trespass) }
-  viewer.tab.key_down("u")
-  viewer.tab.key_repeat("u")
-  viewer.tab.key_up("u")
-  expect not is_greyed(viewer)
-
-  viewer.tab.press("u")
-  expect is_greyed(viewer)
 }
 
 test "each press of Enter is a forgery to take back, and a shower isn't" {
@@ -203,24 +190,4 @@ test "on a phone, a finger takes a forgery back, and a tap on the greyed button 
   viewer.run_for(10s)
   tab.tap("The chronicle")
   expect tab.texts(entries) == first_entries
-}
-
-test "the button is a finger's size, beside the scent and clear of the rest, and the help has it" {
-  set_time_limit(5m)
-  tab = open_paused(has_touch_screen: true).tab
-  tab.press("f")
-  for (width, height) in [(390, 760), (320, 600), (760, 390)] {
-    tab.resize(width, height)
-    wait(500ms)
-    (box, scent) = (tab.bounding_box(button), tab.bounding_box("Whose scent"))
-    expect box.height >= 44.0 and box.y == scent.y
-    expect scent.x + scent.width < box.x and box.x + box.width < F64(width)
-    for other in [css(".news"), css(".bars")] {
-      expect not tab.bounding_box(css(".hint")).overlaps(tab.bounding_box(other))
-    }
-  }
-
-  tab.press("?")
-  expect tab.has_text(css(".help"), "“Take back” lifts your newest forgery")
-  expect tab.texts(css(".help dl"))[0].contains("Take back a forgery U")
 }
