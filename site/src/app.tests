@@ -125,3 +125,18 @@ test "the table has each pack's figures and the meat's ledger, and a name there 
   expect tab.count(role(:dialog)) == 0
   expect tab.texts(css(".wolf h2")) == ["A wolf of the Birch pack"]
 }
+
+test "the opening forest's ledger has each of its six lines" {
+  set_time_limit(5m)
+  tab = open_paused().tab
+  tab.click("The packs")
+  expect tab.texts(css(".ledger dd")) == ["110", "198", "64", "46", "0", "418"]
+  expect tab.texts(css(".ledger dt")) == [
+    "In wolves' jaws",
+    "In the dens",
+    "Left on the snow",
+    "Eaten by wolves",
+    "Eaten by ravens",
+    "All that has been divided",
+  ]
+}

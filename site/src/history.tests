@@ -8,7 +8,7 @@ import ./draw/rings
 import ./draw/trees
 import ./forest { Forest }
 import ./land
-import ./helpers/controls { clock, entries, first_headline, forge, map_title, pressed }
+import ./helpers/controls { clock, entries, first_headline, forge, map_title, pressed, take_forge }
 import ./helpers/landmarks { fen_home, fens_answer, first_entries, no_answer, trespass }
 import ./helpers/looking { Viewer, canvas, is_like, lightness, open_paused }
 import ./roster
@@ -361,4 +361,39 @@ test "the keys move and zoom an old map, and starting over takes an entry from t
   tab.click("Start over on fresh snow")
   wait(25ms)
   expect tab.count(css(".latest .choice")) == 0 and tab.texts(clock) == ["0:00"]
+}
+
+// This is README.md's example.
+test "a forgery in the nearest rival's scent makes the news, which leads to the map from before it" {
+  set_time_limit(5m)
+  viewer = open_paused()
+  tab = viewer.tab
+  tab.click("Forge")
+  viewer.click(trespass)
+  viewer.run_for(20s)
+  expect tab.texts(css(".latest .entry"))
+    == ["0:19 Fen got the better of Bracken Fen +126 Bracken 0 Your forgery"]
+
+  tab.click(css(".latest .choice"))
+  expect tab.texts(map_title) == ["The forest at 0:00"]
+}
+
+test "starting over empties the chronicle, but keeps its narrowing, the pause, the tool and the scent" {
+  set_time_limit(5m)
+  viewer = open_paused()
+  tab = viewer.tab
+  take_forge(viewer, "Fell")
+  viewer.run_for(20s)
+  tab.click("The chronicle")
+  tab.type("Show", "Reed")
+  expect tab.count(entries) == 2
+
+  tab.click("Close")
+  tab.click("Start over on fresh snow")
+  wait(2s)
+  expect tab.texts(clock) == ["0:00"] and tab.attribute("Pause", "aria-pressed") == "true"
+  expect tab.attribute("Forge", "aria-pressed") == "true" and tab.value("Whose scent") == "11"
+
+  tab.click("The chronicle")
+  expect tab.texts(css(".chronicle .empty")) == ["No entry names Reed."]
 }

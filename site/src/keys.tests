@@ -25,6 +25,18 @@ test "the keys choose tools, pause and hurry" {
   expect tab.attribute("Fast forward", "aria-pressed") == "true"
 }
 
+test "S ends a pause whichever way it switches, and P leaves the hurry as it is" {
+  set_time_limit(5m)
+  tab = open_paused().tab
+  for (key, is_paused, is_hurrying) in [
+    ("s", false, true), ("p", true, true), ("s", false, false),
+  ] {
+    tab.press(key)
+    expect tab.attribute("Pause", "aria-pressed") == "{is_paused}"
+    expect tab.attribute("Fast forward", "aria-pressed") == "{is_hurrying}"
+  }
+}
+
 test "Enter follows the wolf that's in the middle of the window" {
   set_time_limit(5m)
   forest = Forest.settled(session.first_seed)

@@ -1,6 +1,6 @@
 // Having no GPU, and losing it, whether the tab is showing or not.
 import shading { Vec2, vec2 }
-import test_tabs { css, open_tab, role, wait }
+import test_tabs { becomes_true, css, open_tab, role, wait }
 import ./dice { Dice }
 import ./draw/trees
 import ./forest { Forest }
@@ -183,6 +183,24 @@ test "time stands still while there's no GPU, and the page says what it needs an
   // The page looks for a GPU every two seconds.
   wait(3500ms)
   expect tab.count(role(:alert)) == 0 and tab.texts(clock) == ["0:02"]
+}
+
+test "without a GPU a forgery can be taken back, even in a running forest" {
+  set_time_limit(10m)
+  viewer = open_paused()
+  tab = viewer.tab
+  take_forge(viewer, "Fell")
+  tab.lose_gpu(missing_for: 5s)
+  tab.click("Pause")
+  viewer.click(trespass)
+  wait(2s)
+  expect tab.texts(clock) == ["0:00"] and not is_greyed(viewer)
+
+  tab.click("Take back")
+  expect becomes_true(30s, () => tab.texts(clock) == ["0:20"])
+
+  tab.click("The chronicle")
+  expect tab.count(role(:alert)) == 0 and tab.texts(entries) == first_entries
 }
 
 test "a forgery that's made while the GPU is lost has the scent that was chosen for it" {

@@ -1,7 +1,9 @@
 // Taking back a forgery, by the page's button and its key.
 import shading { Vec2, vec2 }
 import test_tabs { TestColor, css, wait }
-import ./helpers/controls { clock, entries, entries_on_forgeries, forge, is_greyed, pressed }
+import ./helpers/controls {
+  clock, entries, entries_on_forgeries, forge, is_greyed, pressed, take_forge,
+}
 import ./helpers/kept { opening }
 import ./helpers/landmarks { fen_home, fens_answer, first_entries, no_answer, trespass }
 import ./helpers/looking { Viewer, begin_opening, canvas, open_paused }
@@ -80,6 +82,23 @@ test "U does nothing while a drag is held, and takes all seven of its marks once
 
   viewer.run_for(45s)
   expect entries_on_forgeries(viewer) == [no_answer]
+}
+
+test "once another tool is taken up, U takes back a drag whose pointer is still down" {
+  set_time_limit(5m)
+  viewer = open_paused()
+  tab = viewer.tab
+  take_forge(viewer, "Fell")
+  viewer.sweep([vec2(260, 100), vec2(286, 100)])
+  wait(500ms)
+  for key in ["l", "u"] { tab.press(key) }
+  tab.pointer_up()
+  tab.click("Forge")
+  expect is_greyed(viewer)
+
+  viewer.run_for(20s)
+  tab.click("The chronicle")
+  expect tab.texts(entries) == first_entries
 }
 
 test "each press of Enter is a forgery to take back, and a shower isn't" {

@@ -5,7 +5,8 @@ import ./draw/colors
 import ./draw/rings
 import ./forest { Forest }
 import ./hand { Tool }
-import ./helpers/controls { first_headline, forge, take_forge }
+import ./helpers/controls { entries_on_forgeries, first_headline, forge, take_forge }
+import ./helpers/landmarks { fen_home, no_answer }
 import ./helpers/looking {
   Viewer, begin_opening, canvas, is_like, lightness, open_paused, rows_of_places,
 }
@@ -221,4 +222,36 @@ test "Look's hint goes once the view has moved or a wolf is followed, but not if
   tab.click(control)
   wait(500ms)
   expect tab.count(css(".hint")) == 0
+}
+
+test "a drag keeps the scent that it began with, though another is chosen while it's held" {
+  set_time_limit(5m)
+  viewer = open_paused()
+  tab = viewer.tab
+  take_forge(viewer, "Fell")
+  viewer.sweep([vec2(260, 100), vec2(270, 100)])
+  wait(500ms)
+  tab.type("Whose scent", "Fen's scent")
+  expect tab.value("Whose scent") == "12"
+
+  viewer.point_at(vec2(286, 100))
+  tab.pointer_up()
+  viewer.run_for(45s)
+  expect entries_on_forgeries(viewer) == ["0:19 Fen and Fell drew Fen +72 Fell 0 Your forgery"]
+}
+
+test "a pointer that's held while Forge is put down and taken up again makes two forgeries" {
+  set_time_limit(5m)
+  viewer = open_paused()
+  take_forge(viewer, "Fen")
+  viewer.sweep([fen_home])
+  for key in ["l", "f"] {
+    wait(500ms)
+    viewer.tab.press(key)
+  }
+
+  wait(500ms)
+  viewer.tab.pointer_up()
+  viewer.run_for(45s)
+  expect entries_on_forgeries(viewer) == [no_answer, no_answer]
 }
