@@ -46,7 +46,7 @@ pub fn Chronicle.new(forest: Forest) -> Chronicle {
 
 pub fn Chronicle.note_forged(edit self, mark: Mark) { @forgeries.add(mark, @now) }
 
-pub fn Chronicle.end_stroke(edit self) { @forgeries.end_stroke(@now) }
+pub fn Chronicle.end_forgery(edit self) { @forgeries.end_newest(@now) }
 
 pub fn Chronicle.can_take_back(self) -> Bool { @forgeries.newest_unsmelled(@now) is not none }
 

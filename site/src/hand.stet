@@ -1,4 +1,5 @@
-// What the viewer's pointer or keyboard does to the forest.
+// What the viewer's pointer or keyboard does to the forest. A stroke is one click, drag or press of
+// Enter, with any tool. A forgery is what a stroke lays while Forge is in hand.
 import shading { Vec2 }
 import ./chronicle { Chronicle }
 import ./forest { Forest }
@@ -14,10 +15,10 @@ pub table Tool | label: Str | hint: Str {
 }
 
 // A forged border has a mark at every this many paces.
-const forgery_spacing = 4
+const mark_spacing = 4
 
-// `at` is where a stroke last forged a mark, and `pack` whose scent it began with.
-data Forgery { pack: PackId, at: Vec2 }
+// Where the forgery that's under way last laid a mark, and whose scent it began with.
+data Tip { pack: PackId, at: Vec2 }
 
 // A place that the pointer has pressed, and the tool and the scent that were then chosen.
 data Dab { tool: Tool, scent: PackId?, at: Vec2, begins_stroke: Bool }
@@ -35,7 +36,7 @@ pub type Hand {
   pub readonly used: Set<Tool> = Set(),
   is_hesitating: Bool = false,
   trail: List<Deed> = [],
-  forgery: Forgery? = none,
+  tip: Tip? = none,
 }
 
 pub fn Hand.new() -> Hand { Hand {} }
@@ -92,13 +93,13 @@ pub fn Hand.withdraw(edit self) {
 // Drops all that was meant for the old forest and hasn't reached it. A stroke that's still held
 // goes on in the new one, but mustn't be joined to the stroke before it.
 pub fn Hand.start_over(edit self) {
-  if @trail.any(deed => deed is :dab(dab) and dab.begins_stroke) { @forgery = none }
+  if @trail.any(deed => deed is :dab(dab) and dab.begins_stroke) { @tip = none }
   @trail.clear()
 }
 
-// The pack whose mark would be forged at a place. A stroke keeps the one that it began with.
+// The pack whose mark would be forged at a place. A forgery keeps the one that it began with.
 pub fn Hand.scent_for(self, forest: Forest, at: Vec2) -> PackId {
-  if @is_pressed and not @is_hesitating and @forgery is some(forgery) { return forgery.pack }
+  if @is_pressed and not @is_hesitating and @tip is some(tip) { return tip.pack }
   @chosen_scent else forest.rival_at(at)
 }
 
@@ -110,8 +111,8 @@ pub fn Hand.touch(edit self, edit forest: Forest, edit chronicle: Chronicle) -> 
   if @is_pressed and @at is some(held) { deeds.push(@dab(held)) }
   for deed in deeds {
     if deed is not :dab(dab) or dab.begins_stroke or dab.tool != :forge {
-      @forgery = none
-      chronicle.end_stroke()
+      @tip = none
+      chronicle.end_forgery()
     }
 
     :dab(dab) = deed else {
@@ -127,21 +128,21 @@ pub fn Hand.touch(edit self, edit forest: Forest, edit chronicle: Chronicle) -> 
     }
   }
 
-  if not @is_pressed { chronicle.end_stroke() }
+  if not @is_pressed { chronicle.end_forgery() }
   deeds.any(deed => deed is not :dab(dab) or dab.tool != :look)
 }
 
 fn Hand.forge_toward(edit self, dab: Dab, edit forest: Forest, edit chronicle: Chronicle) {
   place = land.inside(dab.at, 0)
-  if @forgery is none {
+  if @tip is none {
     pack = dab.scent else forest.rival_at(place)
     forge(pack, place, edit forest, edit chronicle)
-    @forgery = Forgery { pack, at: place }
+    @tip = Tip { pack, at: place }
   }
 
-  while edit @forgery is some(forgery) and not land.is_within(forgery.at, place, forgery_spacing) {
-    forgery.at += land.toward(forgery.at, place) * forgery_spacing
-    forge(forgery.pack, forgery.at, edit forest, edit chronicle)
+  while edit @tip is some(tip) and not land.is_within(tip.at, place, mark_spacing) {
+    tip.at += land.toward(tip.at, place) * mark_spacing
+    forge(tip.pack, tip.at, edit forest, edit chronicle)
   }
 }
 

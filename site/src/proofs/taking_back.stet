@@ -10,7 +10,7 @@ pub fn forge_and_take_back(
   edit chronicle: Chronicle,
 ) {
   // The last forgery has ended, and the chronicle knows of no mark that is yet to be laid.
-  proved require not chronicle.forgeries.is_drawing()
+  proved require not chronicle.forgeries.has_unended()
   proved require every number in chronicle.forgeries.marks { number < forest.scent.laid }
   claim identical(forest, old forest)
   claim chronicle.differs_only_in_forgeries(old chronicle)
@@ -26,12 +26,12 @@ pub fn forge_and_take_back(
       chronicle.now,
     )
 
-    // So the next mark joins this stroke, and doesn't begin another.
-    invariant chronicle.forgeries.is_drawing()
+    // So the next mark joins this forgery, and doesn't begin another.
+    invariant chronicle.forgeries.has_unended()
 
     forge(pack, at, edit forest, edit chronicle)
   }
 
-  chronicle.end_stroke()
+  chronicle.end_forgery()
   take_back(edit forest, edit chronicle)
 }
