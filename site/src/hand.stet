@@ -20,10 +20,9 @@ const mark_spacing = 4
 // Where the forgery that's under way last laid a mark, and whose scent it began with.
 data Tip { pack: PackId, at: Vec2 }
 
-// A place that the pointer has pressed, and the tool and the scent that were then chosen.
-data Dab { tool: Tool, scent: PackId?, at: Vec2, begins_stroke: Bool }
-
-type Deed = dab(Dab) | take_back
+// What the hand has been asked to do, by the tool and the scent that were then chosen. A gap parts
+// one stroke from the next.
+type Deed = gap | look | rain(at: Vec2) | forge(at: Vec2, scent: PackId?) | take_back
 
 // `trail` has the deeds since the forest was last touched, which may be those of several strokes.
 // `used` has the tools that have ever changed a forest.
@@ -41,20 +40,26 @@ pub type Hand {
 
 pub fn Hand.new() -> Hand { Hand {} }
 
-fn Hand.dab(self, at: Vec2, begins_stroke: Bool = false) -> Deed {
-  :dab(Dab { tool: @tool, scent: @chosen_scent, at, begins_stroke })
+fn Hand.deed_at(self, at: Vec2) -> Deed {
+  match @tool {
+    :look => :look
+    :rain => :rain(at)
+    :forge => :forge(at, @chosen_scent)
+  }
 }
+
+fn Hand.begin_stroke(edit self, at: Vec2) { @trail.extend([:gap, @deed_at(at)]) }
 
 // A stroke that hesitates does nothing until it's confirmed or lifted, so that all of it can still
 // be withdrawn.
 pub fn Hand.press(edit self, at: Vec2, hesitates: Bool = false) {
   (@is_pressed, @is_hesitating, @at, @is_on_keys) = (true, hesitates, at, false)
-  @trail.push(@dab(at, begins_stroke: true))
+  @begin_stroke(at)
 }
 
 pub fn Hand.move(edit self, at: Vec2) {
   (@at, @is_on_keys) = (at, false)
-  if @is_pressed { @trail.push(@dab(at)) }
+  if @is_pressed { @trail.push(@deed_at(at)) }
 }
 
 // The keyboard has the hand from now until the pointer is next used.
@@ -62,7 +67,7 @@ pub fn Hand.aim(edit self, at: Vec2) { (@at, @is_on_keys) = (at, true) }
 
 // Uses the tool once, where the hand is.
 pub fn Hand.tap(edit self) {
-  if @at is some(at) { @trail.push(@dab(at, begins_stroke: true)) }
+  if @at is some(at) { @begin_stroke(at) }
 }
 
 pub fn Hand.is_forging(self) -> Bool { @is_pressed and @tool == :forge }
@@ -83,7 +88,7 @@ pub fn Hand.leave(edit self) {
 // Drops a stroke without acting on what's left of it.
 pub fn Hand.withdraw(edit self) {
   if @is_pressed {
-    start = @trail.find_last_where(deed => deed is :dab(dab) and dab.begins_stroke) else 0
+    start = @trail.find_last_where(deed => deed == :gap) else 0
     @trail = @trail[..start] + @trail[start..].filter(deed => deed == :take_back)
   }
 
@@ -91,11 +96,8 @@ pub fn Hand.withdraw(edit self) {
 }
 
 // Drops all that was meant for the old forest and hasn't reached it. A stroke that's still held
-// goes on in the new one, but mustn't be joined to the stroke before it.
-pub fn Hand.start_over(edit self) {
-  if @trail.any(deed => deed is :dab(dab) and dab.begins_stroke) { @tip = none }
-  @trail.clear()
-}
+// goes on in the new one.
+pub fn Hand.start_over(edit self) { @trail.retain(deed => deed == :gap) }
 
 // The pack whose mark would be forged at a place. A forgery keeps the one that it began with.
 pub fn Hand.scent_for(self, forest: Forest, at: Vec2) -> PackId {
@@ -107,35 +109,44 @@ pub fn Hand.scent_for(self, forest: Forest, at: Vec2) -> PackId {
 pub fn Hand.touch(edit self, edit forest: Forest, edit chronicle: Chronicle) -> Bool {
   if @is_pressed and @is_hesitating { return false }
 
+  // A stroke that's held acts again where it is, and any other is over.
   var deeds = replace(edit @trail, [])
-  if @is_pressed and @at is some(held) { deeds.push(@dab(held)) }
-  for deed in deeds {
-    if deed is not :dab(dab) or dab.begins_stroke or dab.tool != :forge {
-      @tip = none
-      chronicle.end_forgery()
-    }
+  if not @is_pressed { deeds.push(:gap) } else if @at is some(held) { deeds.push(@deed_at(held)) }
 
-    :dab(dab) = deed else {
-      take_back(edit forest, edit chronicle)
-      continue
-    }
-
-    if dab.tool != :look { @used.add(dab.tool) }
-    match dab.tool {
-      :look => {}
-      :rain => forest.rain_on(dab.at)
-      :forge => @forge_toward(dab, edit forest, edit chronicle)
-    }
-  }
-
-  if not @is_pressed { chronicle.end_forgery() }
-  deeds.any(deed => deed is not :dab(dab) or dab.tool != :look)
+  for deed in deeds { @carry_out(deed, edit forest, edit chronicle) }
+  deeds.any(deed => deed is not :gap | :look)
 }
 
-fn Hand.forge_toward(edit self, dab: Dab, edit forest: Forest, edit chronicle: Chronicle) {
-  place = land.inside(dab.at, 0)
+fn Hand.carry_out(edit self, deed: Deed, edit forest: Forest, edit chronicle: Chronicle) {
+  // Anything but more forging ends a forgery.
+  if deed is not :forge(_, _) {
+    @tip = none
+    chronicle.end_forgery()
+  }
+
+  match deed {
+    :gap | :look => {}
+    :rain(at) => {
+      @used.add(:rain)
+      forest.rain_on(at)
+    }
+    :forge(at, scent) => {
+      @used.add(:forge)
+      @forge_toward(land.inside(at, 0), scent, edit forest, edit chronicle)
+    }
+    :take_back => take_back(edit forest, edit chronicle)
+  }
+}
+
+fn Hand.forge_toward(
+  edit self,
+  place: Vec2,
+  scent: PackId?,
+  edit forest: Forest,
+  edit chronicle: Chronicle,
+) {
   if @tip is none {
-    pack = dab.scent else forest.rival_at(place)
+    pack = scent else forest.rival_at(place)
     forge(pack, place, edit forest, edit chronicle)
     @tip = Tip { pack, at: place }
   }
