@@ -48,7 +48,9 @@ pub fn Chronicle.note_forged(edit self, mark: Mark) { @forgeries.add(mark, @now)
 
 pub fn Chronicle.end_forgery(edit self) { @forgeries.end_newest(@now) }
 
-pub fn Chronicle.can_take_back(self) -> Bool { @forgeries.newest_unsmelled(@now) is not none }
+pub fn Chronicle.has_revocable_forgery(self) -> Bool {
+  @forgeries.newest_revocable(@now) is not none
+}
 
 pub fn Chronicle.take_back(edit self) -> Int? { @forgeries.take_back(@now) }
 

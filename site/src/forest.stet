@@ -13,7 +13,10 @@ import ./scent { Mark, Scent }
 import ./tracks { Print, Tracks }
 import ./weather { Shower, Weather, shower_radius }
 
-// The marks that are numbered from `first_unsmelled` on have been forged since the last tick.
+// A mark is revocable, which means that it can still be taken back, until a tick has run on it.
+// Those are the ones numbered from `first_revocable` on. The chronicle chooses which of them go, as
+// only it knows where a forgery begins. The forest keeps its own count in order to check that
+// choice, so that marks only fade with age whatever the chronicle says.
 pub type Forest {
   pub readonly ticks: Int = 0,
   pub readonly packs: List<Pack>,
@@ -22,7 +25,7 @@ pub type Forest {
   pub readonly meat: Meat = Meat(),
   pub readonly weather: Weather = Weather(),
   pub readonly herd: Herd,
-  pub readonly first_unsmelled: Int = 0,
+  pub readonly first_revocable: Int = 0,
   dice: Dice,
 }
   // No pack comes, goes or takes another's place.
@@ -36,18 +39,18 @@ pub type Forest {
   // Only time and a forger change the marks.
   claim every pub method except [step, forge, take_back] { identical(@scent, old @scent) }
   // Only time changes or removes a mark that was there when the last tick ended.
-  claim @first_unsmelled <= @scent.laid
+  claim @first_revocable <= @scent.laid
   claim every pub method except [step] {
-    @first_unsmelled == old @first_unsmelled and identical(@lasting_marks(), old @lasting_marks())
+    @first_revocable == old @first_revocable
+      and identical(@irrevocable_marks(), old @irrevocable_marks())
   }
   // Only time changes the packs, their meat and the deer.
   claim every pub method except [step] {
     identical(@packs, old @packs) and identical(@meat, old @meat) and identical(@herd, old @herd)
   }
 
-// The marks that can no longer be taken back.
-spec fn Forest.lasting_marks(self) -> [Mark] {
-  @scent.marks.filter(mark => mark.number < @first_unsmelled)
+spec fn Forest.irrevocable_marks(self) -> [Mark] {
+  @scent.marks.filter(mark => mark.number < @first_revocable)
 }
 
 proof fn filter_twice(marks: [Mark], first: Int, lower: Int) {
@@ -155,7 +158,7 @@ pub fn Forest.step(edit self) {
   claim do_marches_follow(old @packs, @packs)
 
   // From now on, every mark that's on the snow can only fade.
-  claim @first_unsmelled == @scent.laid
+  claim @first_revocable == @scent.laid
 
   // No kill is kept waiting, or taken early.
   claim every k, pack in @packs { hunt.is_a_tick_later((old @packs)[k].hunt, pack.hunt) }
@@ -205,7 +208,7 @@ fn Forest.move_wolves(edit self) {
   claim may_move_dens(old self, @packs)
   claim do_marches_follow(old @packs, @packs)
   claim every k, pack in @packs { identical(pack.hunt, (old @packs)[k].hunt) }
-  claim @first_unsmelled == @scent.laid
+  claim @first_revocable == @scent.laid
 
   @ticks += 1
   @weather_the_ground()
@@ -226,7 +229,7 @@ fn Forest.move_wolves(edit self) {
     if is_mealtime(pack.id, @ticks) { pack.move_den_if_overrun(air, @scent.marks) }
   }
 
-  @first_unsmelled = @scent.laid
+  @first_revocable = @scent.laid
   @leave_tracks()
 }
 
@@ -270,15 +273,15 @@ pub fn Forest.forge(edit self, pack: PackId, at: Vec2) {
   @scent.lay(pack, land.inside(at, 0))
 }
 
-// Takes back the forged mark with this number, and those after it. Marks only fade with age, so no
-// tick may have run since it was forged.
+// Takes back the forged mark with this number, and those after it. The guard checks the chronicle,
+// which has named that mark as a revocable one.
 pub fn Forest.take_back(edit self, first: Int) {
-  require @first_unsmelled <= first <= @scent.laid
+  require @first_revocable <= first <= @scent.laid
   claim identical(@scent.marks, (old @scent.marks).filter(mark => mark.number < first))
   claim identical(self, Forest { ..old self, scent: @scent }) and @scent.laid == first
 
   @scent.take_back(first)
-  proof filter_twice(old @scent.marks, first, @first_unsmelled)
+  proof filter_twice(old @scent.marks, first, @first_revocable)
 }
 
 // Whether nothing has happened to a forest but that marks have been forged.

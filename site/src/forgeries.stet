@@ -45,16 +45,17 @@ pub fn Forgeries.end_newest(edit self, now: Int) {
   }
 }
 
-// The number of the newest forgery's first mark, if no tick has run since that was laid.
-pub fn Forgeries.newest_unsmelled(self, now: Int) -> Int? {
+// The number of the newest forgery's first mark, if that forgery is revocable, as it is until a
+// tick has run on any of it. The forest can't tell this, since it only knows of single marks.
+pub fn Forgeries.newest_revocable(self, now: Int) -> Int? {
   forgery = try @recent.last()
   if forgery.began == now { forgery.first.number } else { none }
 }
 
-// Forgets the newest forgery, if there's time to, and returns the number of its first mark. The
+// Forgets the newest forgery, if it's revocable, and returns the number of its first mark. The
 // next marks to be laid will have its numbers, and mustn't pass for forged ones.
 pub fn Forgeries.take_back(edit self, now: Int) -> Int? {
-  claim result == old @newest_unsmelled(now)
+  claim result == old @newest_revocable(now)
   claim if result is some(first) {
     identical(@recent, (old @recent)[..(old @recent).size - 1]) and every number: Int {
       @marks.has(number) == (number < first and (old @marks).has(number))
@@ -63,7 +64,7 @@ pub fn Forgeries.take_back(edit self, now: Int) -> Int? {
     identical(self, old self)
   }
 
-  first = try @newest_unsmelled(now)
+  first = try @newest_revocable(now)
   _ = @recent.pop()
   @marks.retain(number => number < first)
   first
@@ -120,7 +121,7 @@ pub spec fn Forgeries.has_unended(self) -> Bool {
 // Whether nothing has happened but that one forgery has been begun, at this time and with this
 // mark.
 pub spec fn Forgeries.has_begun_since(self, before: Forgeries, first: Int, now: Int) -> Bool {
-  @newest_unsmelled(now) == first
+  @newest_revocable(now) == first
     and identical(@recent[..@recent.size - 1], before.recent)
     and every number: Int {
       before.marks.has(number) == (number < first and @marks.has(number))

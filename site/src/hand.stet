@@ -168,9 +168,9 @@ pub fn forge(pack: PackId, at: Vec2, edit forest: Forest, edit chronicle: Chroni
   chronicle.note_forged(forest.scent.marks.last() else panic("no mark was laid"))
 }
 
-// Takes the newest forgery off the snow and out of the chronicle, unless time has run on it.
+// Takes the newest forgery off the snow and out of the chronicle, if it's revocable.
 fn take_back(edit forest: Forest, edit chronicle: Chronicle) {
-  spec newest = (old chronicle).forgeries.newest_unsmelled(old chronicle.now)
+  spec newest = (old chronicle).forgeries.newest_revocable(old chronicle.now)
   claim if newest is some(first) {
     identical(forest.scent.marks, (old forest.scent.marks).filter(mark => mark.number < first))
   } else {

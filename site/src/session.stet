@@ -34,7 +34,7 @@ pub var is_hurrying = false
 // While the viewer looks back, the pointer only moves the view, whichever tool is in hand.
 pub live tool = if lookback.is_open { Tool.look } else { @hand.tool }
 
-pub live can_take_back = @has_fresh_forgery and not @hand.is_forging()
+pub live can_take_back = @has_revocable_forgery and not @hand.is_forging()
 
 // A browser that has never had a GPU gets no controls, but one that has lost it keeps them.
 pub live has_controls = @has_gpu != false or @gpus_found > 0
@@ -42,7 +42,7 @@ pub live has_controls = @has_gpu != false or @gpus_found > 0
 // A hidden tab has no frames, so a GPU may go and another come between one frame and the next.
 var gpus_found = 0
 
-var has_fresh_forgery = false
+var has_revocable_forgery = false
 var next_seed: u32? = none
 var screen: HTMLCanvasElement? = none
 
@@ -183,7 +183,7 @@ fn run_frames(
     lag -= ticks_in(seconds)
     last_frame = now
     has_changed = advance(edit forest, edit chronicle, edit lag)
-    @has_fresh_forgery = chronicle.can_take_back()
+    @has_revocable_forgery = chronicle.has_revocable_forgery()
     lookback.keep(chronicle.atlas)
     if now - reported >= milliseconds_between_reports {
       (@report, reported) = (Report.of(forest, chronicle), now)

@@ -13,12 +13,12 @@ test "a forgery that's taken back leaves the forest and its chronicle as if they
   kept.run_to(0, each(0, 10))
   var untouched = copy kept
   kept.click(fell, trespass)
-  expect kept.chronicle.can_take_back() and not are_alike(kept, untouched)
+  expect kept.chronicle.has_revocable_forgery() and not are_alike(kept, untouched)
 
   // The second time there's nothing to take, though the wolves' last marks are just as fresh.
   for _ in 0..2 {
     kept.take_back()
-    expect not kept.chronicle.can_take_back() and are_alike(kept, untouched)
+    expect not kept.chronicle.has_revocable_forgery() and are_alike(kept, untouched)
   }
 
   kept.run_to(0, 45)
@@ -32,7 +32,7 @@ test "once a tick has run on a forgery it stays, and only those made since can b
   kept.click(fen, fen_home)
   kept.tick()
   before = copy kept
-  expect not kept.chronicle.can_take_back()
+  expect not kept.chronicle.has_revocable_forgery()
 
   kept.click(fell, trespass)
   for _ in 0..2 { kept.take_back() }
