@@ -31,7 +31,7 @@ claim never uses Chronicle.take_back except [hand.take_back]
 view Page() {
   <main class="dark" on.keydown={commands.press(event)}>
     <ForestView/>
-    if session.has_controls {
+    if session.gpu_status.has_controls {
       <Names/>
       <News/>
       if viewpoint.followed is some(seen) { <WolfCard seen={seen}/> }
@@ -52,7 +52,7 @@ view Page() {
       if commands.sheet == :help { <Help on.close={commands.close()}/> }
       <tooltips.Tooltips/>
     }
-    if session.has_gpu == false {
+    if session.gpu_status.has_notice {
       <p class="panel notice" role="alert">"This page needs WebGPU."</p>
     }
   </main>

@@ -21,10 +21,20 @@ const most_ticks_a_frame = 3.0
 
 const hurried_speed = 4.0
 const milliseconds_between_reports = 240.0
+const time_between_tries = 2s
 
 pub const first_seed: u32 = 1
 
-pub var has_gpu: Bool? = none
+// A browser that has never had a GPU gets no controls, but one that has lost it keeps them.
+pub table GpuStatus | has_controls: Bool | has_notice: Bool {
+  awaited           | true               | false
+  absent            | false              | true
+  ready             | true               | false
+  just_lost         | true               | false
+  still_lost        | true               | true
+}
+
+pub var gpu_status = GpuStatus.awaited
 pub var report = Report {}
 pub var is_night = false
 pub var hand = Hand()
@@ -36,13 +46,12 @@ pub live tool = if lookback.is_open { Tool.look } else { @hand.tool }
 
 pub live can_take_back = @has_revocable_forgery and not @hand.is_forging()
 
-// A browser that has never had a GPU gets no controls, but one that has lost it keeps them.
-pub live has_controls = @has_gpu != false or @gpus_found > 0
-
-// A hidden tab has no frames, so a GPU may go and another come between one frame and the next.
-var gpus_found = 0
+// A scene is of one world, on one GPU. A hidden tab has no frames, so a GPU may go and another come
+// between one frame and the next.
+var needs_new_scene = false
 
 var has_revocable_forgery = false
+var reported_at = 0.0
 var next_seed: u32? = none
 var screen: HTMLCanvasElement? = none
 
@@ -116,34 +125,81 @@ pub fn withdraw() { @hand.withdraw() }
 
 // A browser may take its GPU away, as after a long sleep, and then have none for a while.
 task find_gpu {
+  await start_gpu(meanwhile: :absent)
   loop {
-    @has_gpu = await gpu.start()
-    if @has_gpu == true {
-      @gpus_found += 1
-      await gpu.lost()
-      @has_gpu = none
-    }
-
-    await sleep(2s)
+    await gpu.lost()
+    @gpu_status = :just_lost
+    await sleep(time_between_tries)
+    await start_gpu(meanwhile: :still_lost)
   }
 }
 
-// The forest, its trees and its chronicle are locals, so that they outlive a lost GPU and no view
-// has to watch them.
+fn start_gpu(meanwhile: GpuStatus) {
+  while not await gpu.start() {
+    @gpu_status = meanwhile
+    await sleep(time_between_tries)
+  }
+
+  (@gpu_status, @needs_new_scene) = (:ready, true)
+}
+
+// All that starting over replaces.
+data World { forest: Forest, woods: List<Tree>, chronicle: Chronicle }
+
+fn World.of(take forest: Forest) -> World {
+  woods = trees.plant(forest.packs.map(pack => pack.den))
+  World { woods, chronicle: Chronicle(forest), forest }
+}
+
+// The world is a local, so that it outlives a lost GPU and no view has to watch it.
 task play {
   run while @screen is some(canvas)
 
   // Settling takes about a second, so the page is given time to show itself first.
   await sleep(50ms)
-  var forest = Forest.settled(first_seed), woods = woods_of(forest), chronicle = Chronicle(forest)
-  while @has_gpu != true { await sleep(100ms) }
-  await run_frames(canvas, edit forest, edit woods, edit chronicle)
+  var world = World.of(Forest.settled(first_seed))
+  while @gpu_status != :ready { await sleep(100ms) }
+  await run_frames(canvas, edit world)
 }
 
-fn woods_of(forest: Forest) -> List<Tree> { trees.plant(forest.packs.map(pack => pack.den)) }
+// The frames go on without a GPU, so that the viewer's clicks and keys do what they always do.
+// `lag` is the part of a tick by which the picture is behind the forest.
+fn run_frames(canvas: HTMLCanvasElement, edit world: World) {
+  var scene = new_scene(world)
+  var last_frame = await Window.next_frame()
+  var lag = 0.0
+  loop {
+    now = await Window.next_frame()
+    seconds = (now - replace(edit last_frame, now)) / 1000.0
+    if @next_seed.take() is some(seed) { renew(edit world, seed) }
+
+    lag -= ticks_in(seconds)
+    has_changed = advance(edit world, edit lag)
+    tell_views(world, now)
+    move_view(world.forest, F32(lag), seconds)
+    if @gpu_status != :ready { continue }
+
+    if @needs_new_scene {
+      scene = new_scene(world)
+    } else if has_changed {
+      scene.update(world.forest)
+    }
+
+    draw(canvas, scene, world.forest, F32(lag))
+  }
+}
+
+fn renew(edit world: World, seed: u32) {
+  world = World.of(Forest(seed))
+  @needs_new_scene = true
+  lookback.forget()
+
+  // The old forest's entries mustn't stay on show, to be chosen, until the next report.
+  @report = Report.of(world.forest, world.chronicle)
+}
 
 fn ticks_in(seconds: F64) -> F64 {
-  speed = if @is_paused or lookback.is_open or @has_gpu != true {
+  speed = if @is_paused or lookback.is_open or @gpu_status != :ready {
     0.0
   } else if @is_hurrying {
     hurried_speed
@@ -154,79 +210,52 @@ fn ticks_in(seconds: F64) -> F64 {
   min(seconds * second * speed, most_ticks_a_frame)
 }
 
-// The frames go on without a GPU, so that the viewer's clicks and keys do what they always do.
-fn run_frames(
-  canvas: HTMLCanvasElement,
-  edit forest: Forest,
-  edit woods: List<Tree>,
-  edit chronicle: Chronicle,
-) {
-  // `scenes_gpu` counts which GPU the scene was made on, and is none if it's of an old forest.
-  var scene = Scene(forest, woods), scenes_gpu: Int? = @gpus_found
-  var last_frame = await Window.next_frame()
-  var lag = 0.0
-  var reported = 0.0
-  loop {
-    now = await Window.next_frame()
-    if @next_seed.take() is some(seed) {
-      forest = Forest(seed)
-      woods = woods_of(forest)
-      chronicle = Chronicle(forest)
-      scenes_gpu = none
-      lookback.forget()
-
-      // The old forest's entries mustn't stay on show, to be chosen, until the next report.
-      @report = Report.of(forest, chronicle)
-    }
-
-    seconds = (now - last_frame) / 1000.0
-    lag -= ticks_in(seconds)
-    last_frame = now
-    has_changed = advance(edit forest, edit chronicle, edit lag)
-    @has_revocable_forgery = chronicle.has_revocable_forgery()
-    lookback.keep(chronicle.atlas)
-    if now - reported >= milliseconds_between_reports {
-      (@report, reported) = (Report.of(forest, chronicle), now)
-      @is_night = sky.night(F32(forest.ticks) / second) > 0.5
-    }
-
-    viewpoint.fit_to_window()
-    viewpoint.keep_up(forest, F32(lag), seconds)
-
-    // The view may have moved under a hand that's at rest.
-    if @hand.is_on_keys {
-      aim_by_keys()
-    } else if @hand.at is not none {
-      hover(@pointer.0, @pointer.1)
-    }
-
-    if @has_gpu != true { continue }
-
-    if scenes_gpu != @gpus_found {
-      (scene, scenes_gpu) = (Scene(forest, woods), @gpus_found)
-    } else if has_changed {
-      scene.update(forest)
-    }
-
-    graphics.resize_to_display(canvas)
-    if lookback.map is some(map) {
-      scene.draw_past(canvas, map, lookback.entry, forest, viewpoint.camera)
-    } else {
-      scene.draw(canvas, forest, @hand, viewpoint.followed?.wolf, viewpoint.camera, F32(lag))
-    }
-  }
-}
-
 // Applies the viewer's touch, and runs the ticks that are due. Returns whether the forest changed.
-fn advance(edit forest: Forest, edit chronicle: Chronicle, edit lag: F64) -> Bool {
+fn advance(edit world: World, edit lag: F64) -> Bool {
   claim Chronicle.record.calls.size == Forest.step.calls.size
 
-  var has_changed = @hand.touch(edit forest, edit chronicle)
+  var has_changed = @hand.touch(edit world.forest, edit world.chronicle)
   while lag < 0.0 {
-    forest.step()
-    chronicle.record(forest)
+    world.forest.step()
+    world.chronicle.record(world.forest)
     (lag, has_changed) = (lag + 1.0, true)
   }
 
   has_changed
+}
+
+// A report is too much work for every frame.
+fn tell_views(world: World, now: F64) {
+  @has_revocable_forgery = world.chronicle.has_revocable_forgery()
+  lookback.keep(world.chronicle.atlas)
+  if now - @reported_at >= milliseconds_between_reports {
+    (@report, @reported_at) = (Report.of(world.forest, world.chronicle), now)
+    @is_night = sky.night(F32(world.forest.ticks) / second) > 0.5
+  }
+}
+
+fn move_view(forest: Forest, lag: F32, seconds: F64) {
+  viewpoint.fit_to_window()
+  viewpoint.keep_up(forest, lag, seconds)
+
+  // The view may have moved under a hand that's at rest.
+  if @hand.is_on_keys {
+    aim_by_keys()
+  } else if @hand.at is not none {
+    hover(@pointer.0, @pointer.1)
+  }
+}
+
+fn new_scene(world: World) -> Scene {
+  @needs_new_scene = false
+  Scene(world.forest, world.woods)
+}
+
+fn draw(canvas: HTMLCanvasElement, scene: Scene, forest: Forest, lag: F32) {
+  graphics.resize_to_display(canvas)
+  if lookback.map is some(map) {
+    scene.draw_past(canvas, map, lookback.entry, forest, viewpoint.camera)
+  } else {
+    scene.draw(canvas, forest, @hand, viewpoint.followed?.wolf, viewpoint.camera, lag)
+  }
 }
