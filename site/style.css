@@ -25,7 +25,7 @@ canvas.using-rain, canvas.using-forge { cursor: crosshair; }
 /* The clock goes above the tools where there's no room for it beside them. */
 .bars { display: flex; flex-wrap: wrap-reverse; justify-content: center; gap: 0.4rem; }
 .clock { min-width: 3.2rem; text-align: center; font: italic 1.05rem/1 Georgia, serif; font-variant-numeric: lining-nums tabular-nums; }
-.toolbar, .history { padding: 0.4rem; justify-content: center; --gap: 0.5rem; }
+.toolbar, .clock-bar { padding: 0.4rem; justify-content: center; --gap: 0.5rem; }
 .hint { padding: 0.25rem 0.8rem; justify-content: center; font-size: 0.85rem; text-align: center; }
 .hint p { margin: 0; }
 .hint select { width: auto; }
@@ -116,10 +116,14 @@ dialog.chronicle > * { margin: 0; min-width: 0; }
   .bars { margin-inline: 7.25rem; }
 }
 
-/* A low one has no height to spare, so the bars close up to stay side by side. */
+/* A low one has no height to spare, so the bars take more of its width, to stay side by side. */
 @media (max-height: 30rem) {
   .bars { margin-inline-start: 0; }
-  .toolbar, .history { padding: 0.3rem; --gap: 0; }
+}
+
+/* In a low window or a narrow one, the buttons of each bar close up. */
+@media (max-height: 30rem), (max-width: 40rem) {
+  .toolbar, .clock-bar { padding: 0.3rem; --gap: 0; }
 }
 
 /* On a phone that's held sideways, Forge's controls are as high up as the news, and keep clear of it. */
@@ -132,7 +136,6 @@ dialog.chronicle > * { margin: 0; min-width: 0; }
   .news, .wolf { inset: 0.5rem 0.5rem auto; width: auto; }
   .news ul { max-height: 3.6rem; }
   .timeline { max-width: none; }
-  .toolbar, .history { padding: 0.3rem; --gap: 0; }
   .toolbar .segmented svg { display: none; }
   .toolbar .segmented button { padding-inline: 0.55rem; }
   main:has(.wolf) .news { display: none; }

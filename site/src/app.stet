@@ -13,7 +13,8 @@ import ./views/chronicle_sheet { ChronicleSheet }
 import ./views/commands
 import ./views/forest_view { ForestView }
 import ./views/help { Help }
-import ./views/news { Names, News }
+import ./views/names { Names }
+import ./views/news { News }
 import ./views/standings { Standings }
 import ./views/timeline { Timeline }
 import ./views/toolbar { Toolbar }

@@ -308,7 +308,7 @@ test "on a phone, a finger reads the chronicle, looks back at a forgery and move
   viewer.run_for(31s)
   tab.resize(390, 800)
   wait(500ms)
-  expect not tab.bounding_box(css(".history")).overlaps(tab.bounding_box(css(".toolbar")))
+  expect not tab.bounding_box(css(".clock-bar")).overlaps(tab.bounding_box(css(".toolbar")))
 
   tab.tap("The chronicle")
   tab.type("Show", "My forgeries")

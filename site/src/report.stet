@@ -3,7 +3,7 @@ import fields
 import shading { Vec2 }
 import ./chronicle { Chronicle }
 import ./dispute { March }
-import ./entry
+import ./entry { Entry }
 import ./forest { Forest }
 import ./forgeries { Forgeries }
 import ./meat { Meat }
@@ -16,17 +16,17 @@ pub Standing is fields.Fields
 
 pub data Headline { key pack: PackId, text: Text, is_forged: Bool }
 
-pub data Entry { key label: Text, portions: Int }
+pub data LedgerLine { key label: Text, portions: Int }
 
 // `deer_between` is the percentage of the deer that are on ground which no pack holds.
 pub data Report {
   standings: List<Standing> = [],
   dens: List<Vec2> = [],
   headlines: List<Headline> = [],
-  news: entry.Entry? = none,
-  chronicle: List<entry.Entry> = [],
+  news: Entry? = none,
+  chronicle: List<Entry> = [],
   now: Int = 0,
-  ledger: List<Entry> = [],
+  ledger: List<LedgerLine> = [],
   wolves: Int = 0,
   deer_between: Int = 0,
 }
@@ -37,7 +37,7 @@ pub fn Report.of(forest: Forest, chronicle: Chronicle) -> Report {
   spec divided = forest.packs.sum(pack => pack.hunt.divided())
   claim result.ledger.size == 6
     and result.ledger[5].portions == divided
-    and result.ledger[..5].sum(entry => entry.portions) == divided
+    and result.ledger[..5].sum(line => line.portions) == divided
 
   holdings = forest.tracks.holdings()
   between = forest.herd.deer.count(deer => forest.tracks.holder_at(deer.at) is none)
@@ -65,17 +65,17 @@ fn standing_of(pack: Pack, patches: Int, forest: Forest) -> Standing {
   }
 }
 
-fn ledger_of(meat: Meat) -> List<Entry> {
+fn ledger_of(meat: Meat) -> List<LedgerLine> {
   // The last line is the total of the five above it.
-  claim result.size == 6 and result[..5].sum(entry => entry.portions) == result[5].portions
+  claim result.size == 6 and result[..5].sum(line => line.portions) == result[5].portions
 
   [
-    Entry { label: "In wolves' jaws", portions: meat.carried.values().sum() },
-    Entry { label: "In the dens", portions: meat.stored.sum() },
-    Entry { label: "Left on the snow", portions: meat.scraps.sum(left => left.portions) },
-    Entry { label: "Eaten by wolves", portions: meat.eaten_by_wolves },
-    Entry { label: "Eaten by ravens", portions: meat.eaten_by_ravens },
-    Entry { label: "All that has been divided", portions: meat.killed },
+    LedgerLine { label: "In wolves' jaws", portions: meat.carried.values().sum() },
+    LedgerLine { label: "In the dens", portions: meat.stored.sum() },
+    LedgerLine { label: "Left on the snow", portions: meat.scraps.sum(left => left.portions) },
+    LedgerLine { label: "Eaten by wolves", portions: meat.eaten_by_wolves },
+    LedgerLine { label: "Eaten by ravens", portions: meat.eaten_by_ravens },
+    LedgerLine { label: "All that has been divided", portions: meat.killed },
   ]
 }
 

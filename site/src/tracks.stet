@@ -89,7 +89,7 @@ pub fn Tracks.holding_near(self, pack: PackId, at: Vec2, radius: F32) -> Int {
 pub fn Tracks.holdings(self) -> List<Int> {
   var counts = List.filled(pack_count, 0)
   for patch in @patches {
-    if patch.mud >= held { counts[patch.pack] += 1 }
+    if patch.holder() is some(pack) { counts[pack] += 1 }
   }
 
   counts

@@ -5,7 +5,7 @@ import ../roster { PackId, pack_count }
 import ../session
 import ./commands
 import ./entry_text { EntryButton }
-import ./standings { Heading }
+import ./heading { Heading }
 
 const topics: List<Topic> =
   [Topic.everything, Topic.forgeries] + List.filled_by(pack_count, pack => Topic.pack(pack))

@@ -2,7 +2,7 @@
 import ../entry { Entry, area_text, time_text }
 import ../roster { PackId }
 import ./commands
-import ./news { Swatch }
+import ./swatch { Swatch }
 
 // Choosing an entry looks back at its ground.
 pub view EntryButton(entry: Entry) {

@@ -2,7 +2,7 @@
 import widgets/dialog
 import widgets/shortcuts
 import ./commands
-import ./standings { Heading }
+import ./heading { Heading }
 
 pub view Help(on.close) {
   <dialog.Dialog class="help" aria-label="How the forest works" on.close={on.close()}>

@@ -1,11 +1,12 @@
-// The title, the census and the disputes of the moment, and the names on the map.
+// The title, the census and the disputes of the moment.
 import icons { Icon }
 import ../herd { deer_count }
 import ../lookback
-import ../roster { PackId, pack_count }
+import ../roster { pack_count }
 import ../session
 import ../viewpoint
 import ./entry_text { EntryButton, YourForgery }
+import ./swatch { Swatch }
 
 pub view News() {
   var is_open = true
@@ -48,24 +49,4 @@ view Bulletin() {
       </li>
     }
   </ul>
-}
-
-pub view Swatch(pack: PackId) {
-  <span class="swatch" style.background-color="oklch(0.68 0.17 {roster.hue(pack)})"></span>
-}
-
-// Each pack's name is written under its den. An old map has them where they were, by daylight.
-pub view Names() {
-  dens = lookback.map?.dens else session.report.dens
-  is_night = session.is_night and not lookback.is_open
-  lightness = if is_night { 0.88 } else { 0.36 }
-
-  <div class="names" class.night={is_night} aria-hidden="true">
-    for pack, den in dens key pack {
-      (x, y) = viewpoint.camera.pixel_of(den)
-      <span style.translate="{x}px {y}px" style.color="oklch({lightness} 0.1 {roster.hue(pack)})">
-        {roster.name(pack)}
-      </span>
-    }
-  </div>
 }

@@ -1,11 +1,11 @@
 // A sheet that compares the packs, and accounts for all the meat.
-import icons { Icon }
 import extra/data_table
 import widgets/dialog
 import ../roster { PackId }
 import ../session
 import ../viewpoint
-import ./news { Swatch }
+import ./heading { Heading }
+import ./swatch { Swatch }
 
 pub view Standings(on.close) {
   live columns = [
@@ -43,18 +43,9 @@ pub view Standings(on.close) {
     </data_table.Table>
     <h3>"Where every portion of meat is"</h3>
     <dl class="ledger">
-      for entry in session.report.ledger {
-        <dt>{entry.label}</dt><dd class="number">{entry.portions.with_commas()}</dd>
+      for line in session.report.ledger {
+        <dt>{line.label}</dt><dd class="number">{line.portions.with_commas()}</dd>
       }
     </dl>
   </dialog.Sheet>
-}
-
-pub view Heading(title: Str, on.close) {
-  <header class="heading">
-    <h2>{title}</h2>
-    <button class="icon ghost" aria-label="Close" on.click={on.close()}>
-      <Icon name={icons.x}/>
-    </button>
-  </header>
 }

@@ -13,7 +13,7 @@ pub view Toolbar() {
     <Hint/>
     <div class="bars">
       <Tools/>
-      <div class="panel row history">
+      <div class="panel row clock-bar">
         <span class="clock" role="timer" aria-label="The forest's time">
           {time_text(session.report.now)}
         </span>

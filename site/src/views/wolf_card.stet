@@ -3,7 +3,7 @@ import icons { Icon }
 import ../roster
 import ../viewpoint
 import ../sighting { Sighting }
-import ./news { Swatch }
+import ./swatch { Swatch }
 
 pub view WolfCard(seen: Sighting) {
   <section class="panel wolf" aria-label="The wolf that you're following">
