@@ -138,14 +138,9 @@ test "Enter acts at the ring, which an arrow takes from a pointer that's at rest
   expect not viewer.has_cloud_at(480.0, 300.0)
 }
 
-test "the help opens by its key, and the controls fit a phone" {
+test "the help opens by its key" {
   set_time_limit(5m)
   tab = open_paused().tab
   tab.press("?")
   expect tab.is_visible("Stop following a wolf")
-
-  tab.click("Close")
-  tab.resize(390, 800)
-  bar = tab.bounding_box(css(".toolbar"))
-  expect bar.x >= 0.0 and bar.x + bar.width <= 390.0 and bar.height < 64.0
 }

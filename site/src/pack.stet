@@ -41,7 +41,8 @@ pub type Pack {
   claim fewest_wolves <= @wolves.size <= most_wolves
   // No den is ever outside the forest.
   claim land.has(@den)
-  // Nothing sends a wolf out again after it has turned back, until it next judges the border.
+  // Whatever its pack wanted, a wolf that last judged the border without a large party, and with a
+  // stranger in its nose, isn't roaming, chasing, feeding or marching.
   claim every wolf in @wolves { is_heedful(wolf) }
   // No two wolves in the forest have the same number, so none can get another's meat.
   claim have_own_numbers(@wolves)
@@ -78,9 +79,6 @@ fn newborn(pack: PackId, birth: Int, den: Vec2, edit dice: Dice) -> Wolf {
 }
 
 pub fn Pack.step(edit self, air: Air, edit scent: Scent, edit dice: Dice) {
-  // Whatever its pack wanted, a wolf that has just moved without a large party, and with a stranger
-  // in its nose, wasn't roaming, chasing, feeding or marching.
-  claim every wolf in @wolves { is_heedful(wolf) }
   claim every k, wolf in @wolves { has_judged(wolf, (old @wolves)[k].at, old self, air.marks) }
   claim may_follow(old @disputes.march, @disputes.march)
 

@@ -23,10 +23,14 @@ fn misfit(tab: BrowserTab, width: Int, height: Int) -> Text? {
     if boxes[..k].any(other => other.overlaps(box)) { return "two buttons overlap at {screen}" }
   }
 
-  // No button is over 44 pixels high, so two rows would be more than this.
   bars = css(".bars .panel")
-  if tab.count(bars) > 0 and tab.bounding_boxes(bars).any(bar => bar.height > 60.0) {
-    return "a bar has two rows at {screen}"
+  if tab.count(bars) == 0 { return none }
+
+  for bar in tab.bounding_boxes(bars) {
+    if not is_within(bar, width, height) { return "a bar is off a screen of {screen}" }
+
+    // No button is over 44 pixels high, so two rows would be more than this.
+    if bar.height > 60.0 { return "a bar has two rows at {screen}" }
   }
 
   none
@@ -55,7 +59,7 @@ test "on phones and tablets the buttons fit, and a tap on “Look back” opens 
 // Each side of each multiple of 16 pixels is tried, since that's where a style sheet's rules
 // change.
 fn screens_from_360_by_640() -> List<(Int, Int)> {
-  var screens = [(360, 640), (1920, 1080)].list()
+  var screens = [(360, 640), (390, 800), (1920, 1080)].list()
   for width in 368..=1024 by 16 {
     for side in [width - 1, width, width + 1] {
       screens.push((side, 640))

@@ -123,12 +123,8 @@ pub fn Wolf.heed(edit self, sniff: Sniff, companions: Size, den: Vec2) -> Bool {
   claim @verdict == nerve.judge(sniff.smell, companions)
   claim @smell == sniff.smell and @companions == companions
 
-  // Nothing, not even a chase, keeps a lone wolf going once it smells a stranger.
-  claim if sniff.smell.foreign > 0 and companions == 0 { not @errand.is_outbound }
-  claim if @verdict == :turn_back { @errand is :rest | :gather | :retreat | :go_home }
-  claim if @verdict != :turn_back { @errand == old @errand }
-
-  // Only a wolf that was on its way out turns round. Any other keeps to where it was going.
+  // A wolf that was on its way out turns round, even from a chase. Any other keeps to where it was
+  // going.
   claim if @verdict == :turn_back and (old @errand) is :roam | :chase | :feed | :march {
     @errand == :retreat
   } else {
