@@ -1,6 +1,6 @@
 // The chronicle and the old maps, as the page shows them.
 import shading { Vec2, direction, vec2 }
-import test_tabs { css, role, wait }
+import test_tabs { becomes_true, css, role, wait }
 import ./helpers/kept { opening }
 import ./draw/dens
 import ./draw/old_map
@@ -8,7 +8,9 @@ import ./draw/rings
 import ./draw/trees
 import ./forest { Forest }
 import ./land
-import ./helpers/controls { clock, entries, first_headline, forge, map_title, pressed, take_forge }
+import ./helpers/controls {
+  clock, entries, entries_on_forgeries, first_headline, forge, map_title, pressed, take_forge,
+}
 import ./helpers/landmarks { fen_home, fens_answer, first_entries, no_answer, trespass }
 import ./helpers/looking { Viewer, canvas, is_like, lightness, open_paused }
 import ./roster
@@ -363,7 +365,6 @@ test "the keys move and zoom an old map, and starting over takes an entry from t
   expect tab.count(css(".latest .choice")) == 0 and tab.texts(clock) == ["0:00"]
 }
 
-// This is README.md's example.
 test "a forgery in the nearest rival's scent makes the news, which leads to the map from before it" {
   set_time_limit(5m)
   viewer = open_paused()
@@ -376,6 +377,30 @@ test "a forgery in the nearest rival's scent makes the news, which leads to the 
 
   tab.click(css(".latest .choice"))
   expect tab.texts(map_title) == ["The forest at 0:00"]
+}
+
+test "README.md's example runs as shown, whether the viewer is quick to pause or slow" {
+  set_time_limit(10m)
+  viewer = open_paused()
+  (tab, headline) = (viewer.tab, "Juniper smells Larch on its land Your forgery")
+  viewer.run_for(each(2s, 10s, 20s))
+  tab.click("Forge")
+  name = tab.bounding_box(css(".names span", text: "Juniper"))
+  tab.point_at(canvas, name.x + name.width / 2.0, name.y + name.height / 2.0)
+  tab.pointer_down()
+  tab.pointer_up()
+  tab.click("Pause")
+  expect becomes_true(3s, () => tab.texts(first_headline) == [headline])
+  expect becomes_true(30s, () => tab.count(css(".latest .entry")) == 1)
+
+  news = tab.texts(css(".latest .entry"))
+  expect ["Juniper", "Larch", "Your forgery"].all(words => news[0].contains(words))
+
+  tab.click(css(".latest .choice"))
+  expect tab.texts(css(".timeline .entry")) == news
+
+  tab.click("Back to now")
+  expect entries_on_forgeries(viewer) == news
 }
 
 test "starting over empties the chronicle, but keeps its narrowing, the pause, the tool and the scent" {
