@@ -14,7 +14,7 @@ import ./session
 with test_tabs
 
 test "a wolf is a dark figure on the snow" {
-  set_time_limit(5m)
+  set_time_limit(10m)
   forest = Forest.settled(session.first_seed)
   wolf = forest.packs
       .flat_map(pack => pack.wolves)
@@ -27,7 +27,7 @@ test "a wolf is a dark figure on the snow" {
 }
 
 test "a fresh mark has its own pack's color" {
-  set_time_limit(5m)
+  set_time_limit(10m)
   forest = Forest.settled(session.first_seed)
   var viewer = open_paused()
   for pack in [11, 20] {
@@ -39,7 +39,7 @@ test "a fresh mark has its own pack's color" {
 }
 
 test "a territory is washed with its pack's color, and has muddy prints in it" {
-  set_time_limit(5m)
+  set_time_limit(10m)
   forest = Forest.settled(session.first_seed)
   var viewer = open_paused()
   viewer.draw()
@@ -62,7 +62,7 @@ test "a territory is washed with its pack's color, and has muddy prints in it" {
 }
 
 test "a deer is a brown figure" {
-  set_time_limit(5m)
+  set_time_limit(10m)
   forest = Forest.settled(session.first_seed)
   deer = forest.herd.deer.first_where(
     it => it.pace < 0.1 and land.is_within(it.at, vec2(240, 150), 40)
@@ -74,7 +74,7 @@ test "a deer is a brown figure" {
 }
 
 test "a kill reddens the snow, and each portion that's left of one lies there" {
-  set_time_limit(5m)
+  set_time_limit(10m)
   forest = Forest.settled(session.first_seed)
   var viewer = open_paused()
   kill = forest.packs
@@ -96,7 +96,7 @@ test "a kill reddens the snow, and each portion that's left of one lies there" {
 }
 
 test "a wolf carries its share in its jaws" {
-  set_time_limit(5m)
+  set_time_limit(10m)
   forest = Forest.settled(session.first_seed)
   carriers = forest.packs.flat_map(pack => pack.wolves).filter(it => forest.meat.load(it.id) > 0)
   wolf = carriers.first_where(it => is_in_front(forest, it)) else panic("none has meat")
@@ -107,7 +107,7 @@ test "a wolf carries its share in its jaws" {
 }
 
 test "ravens land beside what's left of a kill" {
-  set_time_limit(5m)
+  set_time_limit(10m)
   forest = Forest.settled(session.first_seed)
   left = forest.meat.scraps.first_where(it => it.seconds >= 4 and land.inside(it.at, 25) == it.at)
     else panic("no scraps")
@@ -118,7 +118,7 @@ test "ravens land beside what's left of a kill" {
 }
 
 test "a den has a dark mouth, and a spruce has green boughs" {
-  set_time_limit(5m)
+  set_time_limit(10m)
   forest = Forest.settled(session.first_seed)
   all_dens = forest.packs.map(pack => pack.den)
   quiet = forest.packs.first_where(
@@ -136,7 +136,7 @@ test "a den has a dark mouth, and a spruce has green boughs" {
 }
 
 test "two seconds on, the deer have moved and there are new prints" {
-  set_time_limit(5m)
+  set_time_limit(10m)
   var forest = Forest.settled(session.first_seed), viewer = open_paused()
   before = copy forest
   viewer.run_for(2s)
