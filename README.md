@@ -17,8 +17,8 @@ and march on each other's marks. You can wash the scent away with rain, or forge
    the map from before the dispute.
 5. Choose "Back to now", and open the chronicle. The entry is there, under "My forgeries".
 
-`stet prove` proves the claims. `stet test` runs the tests, which need Chromium and take about twenty
-minutes. `slow/rain_frames.py` times frames under 600 showers.
+`stet prove` proves the claims. `stet test` runs the tests, which need Chromium and take up to half an
+hour. `slow/rain_frames.py` times frames under 600 showers.
 
 ## What's proved, in short
 It's **proved** that a wolf judges a border only by the marks it smells and the companions it has nearby,
